@@ -1,0 +1,33 @@
+# Notes
+
+## Open questions
+- **Does a code stay flagged if a second regrade puts its answer back?** Here it does, since the recipient may have seen the answer in between.
+- **Does a withdrawn or expired code count toward the warning?** Here it does, since the recipient may have written its answer down.
+- **Does the warning forbid sharing?** Here it doesn't. The candidate may go on, once they've accepted it.
+- **Who is "the same recipient"?** Recipients have no accounts, so it goes by the name that the candidate types, ignoring case, accents, spaces and punctuation. "HUST" and "Bách khoa Hà Nội" count as two, so the form offers the names that were used before.
+- **Should a code always say whose it is?** Here the name, date of birth and candidate number are each the candidate's choice. A recipient is told if a code has none of them.
+- **How does a candidate get their record?** An officer puts an email address on it, and whoever has confirmed that address holds it. So officers are trusted to enter the right one.
+
+## Rules that must always hold
+
+Who may see and do what:
+- A **visitor** can enter a code and see its answer, and sees nothing else about any candidate.
+- A **candidate** sees their own marks, regrades and codes, and nobody else's. They make codes and withdraw them.
+- An **officer** sees every candidate's details and marks, enters them and regrades them. Officers can't see a candidate's codes, or tell that there are any.
+- An **admin** is an officer who also gives out roles.
+
+Marks:
+1. Only an officer enters or changes a record, and never their own.
+2. A mark is from 0 to 10, in hundredths of a point.
+3. A regrade never erases anything: the earlier marks stay, with who changed them, when and why.
+4. No two candidates have the same candidate number or email address.
+
+Codes:
+
+5. A code shows only what its candidate chose.
+6. Only its candidate makes a code, and nobody can change what it shows afterwards.
+7. A code gives the current answer, flagged if a regrade has changed that answer since the code was made. A regrade that leaves the answer alone can't be noticed.
+8. A withdrawn code reveals nothing, not even whether there was a regrade. It looks like a code that never existed, and so does an expired one.
+9. A withdrawn code never works again.
+10. A total is exact in hundredths, and a total equal to the threshold reaches it.
+11. If a total and the marks given to the same recipient would reveal one remaining mark, the code isn't made until the candidate has been warned and has accepted that.
