@@ -1,0 +1,67 @@
+// The officers' list of candidates. The server searches, sorts and pages it.
+import extra/data_table { Query }
+import ../../src/register { Listed }
+import ./layout { Layout }
+
+view RegisterScreen(
+  edit search: Text = "",
+  edit filter: Text = "",
+  edit sort: Text = "",
+  edit page: Int = 1,
+  edit page_size: Int = 25,
+) at "/candidates" in Layout {
+  live found = await Server.register.list(Query {
+    search: @search,
+    filter: @filter,
+    sort: @sort,
+    page: @page,
+    page_size: @page_size,
+  })
+
+  live query = Query {
+    search: @search,
+    filter: @filter,
+    sort: @sort,
+    page: @page,
+    page_size: @page_size,
+  }
+
+  live columns = [
+    data_table.column("name", "Name"),
+    data_table.column("number", "Number"),
+  ]
+  live table = data_table.table(
+    @found.rows,
+    entry => entry.id,
+    @columns,
+    @query,
+    default_sort: "number",
+    server_total: @found.total,
+    is_loading: @found.query != @query,
+    on.query: (@search, @filter, @sort, @page, @page_size) = value.parts(),
+  )
+
+  task live { await Server.follow_changes() }
+
+  <title>"Candidates"</title>
+  <header>
+    <hgroup>
+      <h1>"Candidates"</h1><p>"Open a record to regrade it or to correct its details."</p>
+    </hgroup>
+  </header>
+  <data_table.Search table={@table} label="Name, number or email"/>
+  <data_table.Table table={@table} label="Candidates" empty="No candidates have been entered yet.">
+    view cell(entry, field) { <RegisterCell entry={entry} field={field}/> }
+  </data_table.Table>
+  <data_table.Footer table={@table}/>
+}
+
+view RegisterCell(entry: Listed, field: Str) {
+  match field {
+    "name" => <div>
+      <a class="row-link" href="/candidates/{entry.id}">{entry.name}</a>
+      <small class="second-line">{entry.email}</small>
+    </div>
+    else => <span class="number">{entry.number}</span>
+  }
+}
