@@ -1,9 +1,11 @@
 // Who may see what. Records are private rows, which can only be read through this file.
+import calls
 import server/backend { Staff }
-import server/private_rows { Private }
-import ./state { Candidate }
+import server/private_rows
+import ./state { Candidate, State }
 
 // Only an officer's call has a `Staff`, and officers may read every record.
-pub fn open_for_office(_officer: Staff, stored: Private<Candidate>) -> Candidate {
-  stored.read(private_rows.read_as(stored.owner)) else panic("an owner can read their row")
+pub fn record_for_office(db: State, _officer: Staff, id: Str) -> Candidate {
+  stored = db.candidates.get(id) else fail calls.not_found("There's no such candidate.")
+  stored.read(private_rows.read_as(id)) else panic("a record is saved under its owner's id")
 }

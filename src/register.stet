@@ -1,23 +1,33 @@
 // The office's register of candidates. Only officers can call these.
-import calls
+import calls { Edit }
 import fields
 import text_search
 import extra/data_table { Query, ServerPage }
 import server/backend { Staff, Tx }
 import server/private_rows { Private }
 import ../share/details { Details }
+import ../share/marks { Marks, Sheet, SubjectMark }
 import ../share/office_time
 import ./access
-import ./state { Candidate, State }
+import ./history { Transcript }
+import ./state { Candidate, Grading, Reason, State }
 
-pub data Listed { id: Text, name: Text, number: Text, email: Text }
+pub data Listed {
+  id: Text,
+  name: Text,
+  number: Text,
+  email: Text,
+  marks: List<SubjectMark>,
+  regrades: Int,
+}
+
 pub Listed is fields.Fields
 
 export query list(officer: Staff, db: State, query: Query) -> ServerPage<Listed> {
   words = query.search_words()
   var found = List<Listed>()
-  for row in db.candidates.all_by(it => it.number) {
-    entry = listed(row.key(), access.open_for_office(officer, row.value()))
+  for id in db.candidates.all_by(it => it.number).keys() {
+    entry = listed(id, access.record_for_office(db, officer, id))
     if words.all(word => entry.mentions(word)) { found.push(entry) }
   }
 
@@ -29,7 +39,14 @@ export query list(officer: Staff, db: State, query: Query) -> ServerPage<Listed>
 
 fn listed(id: Str, candidate: Candidate) -> Listed {
   Details { name, number, email, .. } = candidate.details
-  Listed { id, name, number, email: "{email}" }
+  Listed {
+    id,
+    name,
+    number,
+    email: "{email}",
+    marks: marks.listed(candidate.marks()),
+    regrades: candidate.gradings.size - 1,
+  }
 }
 
 fn Listed.mentions(self, word: Str) -> Bool {
@@ -42,12 +59,59 @@ fn name_order(name: Str) -> (Text, Text) {
   (Text(plain.cut_last(' ').1 else plain), plain)
 }
 
+export query record(officer: Staff, db: State, id: Text) -> Transcript {
+  history.transcript(db, access.record_for_office(db, officer, id))
+}
+
 // Returns the new record's id.
-export mutation add(_officer: Staff, edit db: State, edit tx: Tx, details: Details) -> Text {
+export mutation add(
+  _officer: Staff,
+  edit db: State,
+  edit tx: Tx,
+  details: Details,
+  sheet: Sheet,
+) -> Text {
   id = tx.new_id()
   check_details(db, tx, id, details)
-  db.candidates.insert(id, Private(id, Candidate { details }))
+  first = new_grading(tx, marks.from_sheet(sheet), "First entry")
+  db.candidates.insert(id, Private(id, Candidate { details, gradings: [first] }))
   id
+}
+
+// All the changes on the sheet are one regrade, so no code sees some of them without the rest.
+export mutation regrade(
+  officer: Staff,
+  edit db: State,
+  edit tx: Tx,
+  id: Text,
+  sheet: Edit<Sheet>,
+  reason: Reason,
+) -> Sheet {
+  candidate = access.record_for_office(db, officer, id)
+  new_marks = marks.from_sheet(sheet.over(marks.to_sheet(candidate.marks())))
+  if new_marks == candidate.marks() { fail calls.invalid("You haven't changed any mark.") }
+  gradings = candidate.gradings + [new_grading(tx, new_marks, reason)]
+  db.candidates.put(id, Private(id, Candidate { ..candidate, gradings }))
+  marks.to_sheet(new_marks)
+}
+
+fn new_grading(tx: Tx, new_marks: Marks, reason: Reason) -> Grading {
+  if new_marks.size == 0 { fail calls.invalid("Enter a mark for at least one subject.") }
+  Grading { marks: new_marks, at: tx.now, officer_id: tx.user_id, reason }
+}
+
+export mutation correct(
+  officer: Staff,
+  edit db: State,
+  edit tx: Tx,
+  id: Text,
+  change: Edit<Details>,
+) -> Details {
+  candidate = access.record_for_office(db, officer, id)
+  details = change.over(candidate.details)
+  check_details(db, tx, id, details)
+  db.candidates.put(id, Private(id, Candidate { ..candidate, details }))
+  details
 }
 
 // Fails unless the record with this id may be given these details.

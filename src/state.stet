@@ -5,13 +5,23 @@ import server/private_rows { Private }
 import server/saved_state
 import server/store
 import ../share/details { Details }
+import ../share/marks { Marks }
 import ./roles { Role }
 
 // A form shows the message that follows each `where`.
 pub type UserName = Text
   where not it.is_blank() and it.char_count() <= 100, "Enter a name of up to 100 characters."
 
-pub data Candidate { details: Details }
+pub type Reason = Text
+  where not it.is_blank() and it.char_count() <= 300, "Give a reason, in up to 300 characters."
+
+// All of a candidate's marks, as an officer left them.
+pub data Grading { marks: Marks, at: Moment, officer_id: Text, reason: Reason }
+
+// The first grading is how the marks were entered, and each later one is a regrade.
+pub data Candidate { details: Details, gradings: List<Grading> } where gradings.size > 0
+
+pub fn Candidate.marks(self) -> Marks { @gradings[@gradings.size - 1].marks }
 
 pub data CandidateIndexes { number: store.Index<Text>, email: store.Index<Text> }
 
@@ -61,5 +71,15 @@ pub State is saved_state.Stored {
     is_unchanged = candidates.all_changes(before.candidates, (_, _, _) => false)
     kept_records = tx.keeps_rule("only an officer changes a record", is_officer or is_unchanged)
     proved require kept_records
+
+    only_grows = candidates.all_changes(before.candidates, (id, old_row, new_row) => {
+      earlier = (old_row else return true).read(private_rows.read_as(id)) else return true
+      later = (new_row else return false).read(private_rows.read_as(id)) else return false
+      later.gradings.size >= earlier.gradings.size
+        and later.gradings[..earlier.gradings.size] == earlier.gradings
+    })
+
+    kept_history = tx.keeps_rule("earlier marks are never erased", only_grows)
+    proved require kept_history
   }
 }

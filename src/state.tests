@@ -1,11 +1,19 @@
 // These tests break each rule in `State.rules` on purpose. The mutations never do, so nothing else
 // would notice if a rule were weakened or removed.
+import ../share/marks { marks_of }
 import ./register { details_of }
 
 const officer = Role.officer.rank()
 
-fn record(name: Str, number: Str) -> Private<Candidate> {
-  Private("{name}'s record", Candidate { details: details_of(name, number) })
+fn record(name: Str, number: Str, history: [Str] = ["math 8"]) -> Private<Candidate> {
+  gradings = history.map(written => Grading {
+    marks: marks_of(written),
+    at: Moment.epoch(),
+    officer_id: "binh",
+    reason: "Appeal",
+  })
+
+  Private("{name}'s record", Candidate { details: details_of(name, number), gradings })
 }
 
 // Returns whether the rules let `user_id` make this edit, starting from a State with An's record.
@@ -28,4 +36,13 @@ test "only an officer changes a record" {
   changed = each(record("an", "01000002"), record("chi", "01000003"))
   expect is_allowed("binh", officer, db => db.candidates.put(changed.owner, changed))
   expect not is_allowed("binh", db => db.candidates.put(changed.owner, changed))
+}
+
+test "earlier marks are never erased" {
+  regraded = record("an", "01000001", ["math 8", "math 9"])
+  expect is_allowed("binh", officer, db => db.candidates.put("an's record", regraded))
+  rewritten =
+    each(record("an", "01000001", ["math 9"]), record("an", "01000001", ["math 7", "math 9"]))
+  expect not is_allowed("binh", officer, db => db.candidates.put("an's record", rewritten))
+  expect not is_allowed("binh", officer, db => db.candidates.remove("an's record"))
 }
