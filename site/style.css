@@ -10,6 +10,21 @@
 .slim { max-width: 28rem }
 .second-line { display: block; color: var(--muted-foreground); font-size: .8rem; font-weight: 400 }
 
+.figure { font-size: 1.25rem; font-variant-numeric: tabular-nums }
+.fields { display: grid; gap: 1rem; grid-template-columns: repeat(auto-fill, minmax(14rem, 1fr)) }
+.fields.short { grid-template-columns: repeat(auto-fill, minmax(8.5rem, 1fr)) }
+dialog.roomy { width: 42rem }
+
+/* A record */
+.marks > li { display: grid; grid-template-columns: 9.5rem 1fr 3.5rem; align-items: center }
+.marks .figure { text-align: end }
+.bar { height: .5rem; border-radius: 1rem; background: var(--muted); overflow: hidden }
+.bar > span { display: block; height: 100%; background: var(--primary) }
+.regrade { padding-inline-start: .875rem; border-inline-start: 2px solid var(--border) }
+.regrade .change { font-weight: 600; font-variant-numeric: tabular-nums }
+.mark-strip { display: flex; flex-wrap: wrap; gap: .125rem .5rem; font-variant-numeric: tabular-nums }
+.mark-strip > span { min-width: 4.75rem; white-space: nowrap }
+
 /* Signing in */
 .sign-in { width: 100%; max-width: 24rem; margin-inline: auto }
 .signed-out { visibility: hidden }

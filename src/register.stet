@@ -59,18 +59,17 @@ fn name_order(name: Str) -> (Text, Text) {
   (Text(plain.cut_last(' ').1 else plain), plain)
 }
 
+export query count(_officer: Staff, db: State) -> Int { db.candidates.size() }
+
 export query record(officer: Staff, db: State, id: Text) -> Transcript {
   history.transcript(db, access.record_for_office(db, officer, id))
 }
 
+pub data NewRecord { details: Details, sheet: Sheet }
+
 // Returns the new record's id.
-export mutation add(
-  _officer: Staff,
-  edit db: State,
-  edit tx: Tx,
-  details: Details,
-  sheet: Sheet,
-) -> Text {
+export mutation add(_officer: Staff, edit db: State, edit tx: Tx, new: NewRecord) -> Text {
+  NewRecord { details, sheet } = new
   id = tx.new_id()
   check_details(db, tx, id, details)
   first = new_grading(tx, marks.from_sheet(sheet), "First entry")

@@ -1,9 +1,9 @@
 import calls { ExportCall }
 import email { Email }
 import tasks
-import test_tabs { css }
+import test_tabs { BrowserTab, css }
 import time
-import server/scenarios { TestClient, anonymous }
+import server/scenarios { TestClient, anonymous, wait }
 import ../share/marks { marks_of, sheet_of }
 import ./account { joined, signed_in }
 import ./main { play }
@@ -17,7 +17,7 @@ pub fn details_of(name: Str, number: Str) -> Details {
 pub const usual_marks = "math 8.4 literature 6.75 physics 7.85 chemistry 7.75"
 
 pub fn adding(name: Str, number: Str, written: Str = usual_marks) -> ExportCall<Text> {
-  Server.register.add(details_of(name, number), sheet_of(written))
+  Server.register.add(NewRecord { details: details_of(name, number), sheet: sheet_of(written) })
 }
 
 // The call that changes the written marks, and leaves the rest as they are now.
@@ -74,8 +74,10 @@ test "a number or an address can't be used twice, and nobody is born tomorrow" w
     expect office.send(adding("An", "01000002")) fails e
       and e.message == "Another candidate has that email address."
     unborn = Details { ..details_of("Chi", "01000003"), born: time.Date.of(2027, 3, 2) else never }
-    expect office.send(Server.register.add(unborn, sheet_of("math 5"))) fails e
-      and e.message == "A date of birth has to be in the past."
+    expect office.send(Server.register.add(NewRecord {
+      details: unborn,
+      sheet: sheet_of("math 5"),
+    })) fails e and e.message == "A date of birth has to be in the past."
   })
 }
 
@@ -111,5 +113,92 @@ test "the register goes by number or given name, and is searched without accents
     expect tab.texts(css(".row-link")) == ["Vũ An", "Bùi Chi", "Lê Đức"]
     tab.visit("/candidates?search=bui")
     expect tab.texts(css(".row-link")) == ["Bùi Chi"]
+  })
+}
+
+fn fill_in_details(tab: BrowserTab, number: Str) {
+  tab.type("Full name", "Lê Văn An")
+  tab.type("Candidate number", number)
+  tab.type("Date of birth", "2008-05-14")
+  tab.type("Email they sign in with", "An@example.com")
+}
+
+test "an officer enters a record, and is told of each mistake" with scenarios, test_tabs {
+  play(() => {
+    office = signed_in("admin")
+    _ = office.send(adding("Chi", "01000009", "history 5"))
+    tab = office.open_tab("/candidates")
+    tab.click("Add a candidate")
+    fill_in_details(tab, "123")
+    tab.type("Mathematics", "8,255")
+    tab.type("Physics", "0")
+    tab.click("Save the record")
+    expect tab.texts(css(".field-error"))
+      == ["A candidate number has 8 digits.", "Enter 0 to 10, with at most two decimals."]
+
+    tab.type("Candidate number", "01000009")
+    tab.type("Mathematics", "8,25")
+    tab.click("Save the record")
+    expect tab.texts(css(".field-error")) == ["Another candidate has that number."]
+
+    tab.type("Candidate number", "01000001")
+    tab.click("Save the record")
+    expect tab.is_visible("No. 01000001 · Born May 14, 2008 · an@example.com")
+    expect tab.texts(css(".marks .figure")) == ["8.25", "0.00"]
+    tab.click("Candidates")
+    expect tab.texts(css(".mark-strip > span")) == ["Math 8.25", "Phys 0.00", "Hist 5.00"]
+  })
+}
+
+test "a regrade changes, adds and removes marks, once, though its reply is lost"
+    with scenarios, test_tabs {
+  play(() => {
+    office = signed_in("admin")
+    tab = office.open_tab("/candidates/{office.send(adding("An", "01000001", "math 8 physics 7"))}")
+    tab.click("Regrade")
+    tab.type("Mathematics", "8.5")
+    tab.type("Physics", "")
+    tab.type("Chemistry", "7")
+    tab.click("Save the regrade")
+    expect tab.is_visible("Give a reason, in up to 300 characters.")
+    tab.type("Reason, which the candidate will see", "Wrong column")
+    tab.set_network(:lost_reply(1))
+    tab.click("Save the regrade")
+    wait(45s)
+    expect tab.texts(css(".marks .figure")) == ["8.50", "7.00"]
+    expect tab.texts(css(".regrade > *")) == [
+      "Mathematics: 8.00 → 8.50", "Physics: 7.00 → no mark", "Chemistry: no mark → 7.00",
+      "Wrong column", "Admin, Mar 1, 2027",
+    ]
+    tab.click("Candidates")
+    expect tab.texts(css("td .badge")) == ["1"]
+  })
+}
+
+test "an officer's regrade doesn't undo one that was saved meanwhile" with scenarios, test_tabs {
+  play(() => {
+    office = signed_in("admin")
+    id = office.send(adding("An", "01000001", "math 8 physics 7"))
+    tab = office.open_tab("/candidates/{id}")
+    tab.click("Regrade")
+    tab.type("Mathematics", "9")
+    tab.type("Reason, which the candidate will see", "Appeal")
+    _ = office.send(regrading(office, id, "physics 6"))
+    wait(2s)
+    tab.click("Save the regrade")
+    expect tab.value("Physics") == "6.00"
+    tab.click("Save the regrade")
+    expect tab.texts(css(".change")) == ["Mathematics: 8.00 → 9.00", "Physics: 7.00 → 6.00"]
+  })
+}
+
+test "an officer corrects a name, which isn't a regrade" with scenarios, test_tabs {
+  play(() => {
+    office = signed_in("admin")
+    tab = office.open_tab("/candidates/{office.send(adding("Le An", "01000001"))}")
+    tab.click("Correct details")
+    tab.type("Full name", "Lê An")
+    tab.click("Save the details")
+    expect tab.texts(css("h1")) == ["Lê An"] and tab.is_visible("No mark has been regraded.")
   })
 }

@@ -1,4 +1,5 @@
 // The officers' list of candidates. The server searches, sorts and pages it.
+import icons { Icon }
 import extra/data_table { Query }
 import ../../src/register { Listed }
 import ./layout { Layout }
@@ -29,6 +30,8 @@ view RegisterScreen(
   live columns = [
     data_table.column("name", "Name"),
     data_table.column("number", "Number"),
+    data_table.column("marks", "Marks", cell_class: "wrap", has_data: false),
+    data_table.column("regrades", "Regrades", sortable: false),
   ]
   live table = data_table.table(
     @found.rows,
@@ -48,6 +51,7 @@ view RegisterScreen(
     <hgroup>
       <h1>"Candidates"</h1><p>"Open a record to regrade it or to correct its details."</p>
     </hgroup>
+    <a class="button primary" href="/candidates/new"><Icon name={icons.plus}/>"Add a candidate"</a>
   </header>
   <data_table.Search table={@table} label="Name, number or email"/>
   <data_table.Table table={@table} label="Candidates" empty="No candidates have been entered yet.">
@@ -62,6 +66,12 @@ view RegisterCell(entry: Listed, field: Str) {
       <a class="row-link" href="/candidates/{entry.id}">{entry.name}</a>
       <small class="second-line">{entry.email}</small>
     </div>
+    "marks" => <div class="mark-strip">
+      for it in entry.marks {
+        <span><small class="muted">"{it.subject.short_title} "</small>"{it.mark}"</span>
+      }
+    </div>
+    "regrades" => if entry.regrades > 0 { <span class="badge warning">"{entry.regrades}"</span> }
     else => <span class="number">{entry.number}</span>
   }
 }
