@@ -12,11 +12,15 @@ pub fn name_of(db: State, user_id: Str) -> Text { db.names.get(user_id) else "" 
 
 export query my_name(user: User, db: State) -> Text { name_of(db, user.id) }
 
-pub data Me { name: Text, is_officer: Bool }
+pub data Me { name: Text, is_officer: Bool, has_record: Bool }
 
 // Who the page's header is drawn for, or none for a visitor.
 export query me(user: User?, db: State) -> Me? by anyone {
-  user.map(it => Me { name: name_of(db, it.id), is_officer: it.role >= Role.officer.rank() })
+  user.map(it => Me {
+    name: name_of(db, it.id),
+    is_officer: it.role >= Role.officer.rank(),
+    has_record: db.record_held_by(it.id) is not none,
+  })
 }
 
 export query is_admin(user: User) -> Bool { user.role >= Role.admin.rank() }
@@ -37,7 +41,7 @@ export mutation join(
   if not anyone_may_join { fail calls.forbidden("You need an invitation to join.") }
   account_mail.check_can_send()
   backend.sign_up_with_code(edit session, email, password, code, database, (draft, user) => {
-    draft.state.names.insert(user.id, name)
+    draft.state.put_account(user.id, name, user.name)
   })
 }
 

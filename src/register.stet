@@ -71,9 +71,10 @@ pub data NewRecord { details: Details, sheet: Sheet }
 export mutation add(_officer: Staff, edit db: State, edit tx: Tx, new: NewRecord) -> Text {
   NewRecord { details, sheet } = new
   id = tx.new_id()
+  if db.candidates.has(id) { panic("a new id has no record") }
   check_details(db, tx, id, details)
   first = new_grading(tx, marks.from_sheet(sheet), "First entry")
-  db.candidates.insert(id, Private(id, Candidate { details, gradings: [first] }))
+  save(edit db, tx, id, Candidate { details, gradings: [first] })
   id
 }
 
@@ -90,7 +91,7 @@ export mutation regrade(
   new_marks = marks.from_sheet(sheet.over(marks.to_sheet(candidate.marks())))
   if new_marks == candidate.marks() { fail calls.invalid("You haven't changed any mark.") }
   gradings = candidate.gradings + [new_grading(tx, new_marks, reason)]
-  db.candidates.put(id, Private(id, Candidate { ..candidate, gradings }))
+  save(edit db, tx, id, Candidate { ..candidate, gradings })
   marks.to_sheet(new_marks)
 }
 
@@ -109,7 +110,7 @@ export mutation correct(
   candidate = access.record_for_office(db, officer, id)
   details = change.over(candidate.details)
   check_details(db, tx, id, details)
-  db.candidates.put(id, Private(id, Candidate { ..candidate, details }))
+  save(edit db, tx, id, Candidate { ..candidate, details })
   details
 }
 
@@ -126,4 +127,11 @@ fn check_details(db: State, tx: Tx, id: Str, details: Details) {
   if details.born >= office_time.today(tx.now) {
     fail calls.invalid("A date of birth has to be in the past.", field: "born")
   }
+}
+
+// The record mustn't be the officer's own, either as it was or as it becomes.
+fn save(edit db: State, tx: Tx, id: Str, candidate: Candidate) {
+  access.check_not_own_record(db, tx.user_id, id)
+  db.candidates.put(id, Private(id, candidate))
+  access.check_not_own_record(db, tx.user_id, id)
 }

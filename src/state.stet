@@ -36,11 +36,23 @@ pub CandidateIndexes is store.Indexes<Text, Private<Candidate>> {
 // The owner of a private row is the id of the candidate whom it's about.
 pub type State {
   pub names: store.Table<Text, UserName> = store.Table(),  // by user id
+  pub addresses: store.Table<Text, Text> = store.Table(),  // confirmed email addresses, by user id
   pub candidates: store.Table<Text, Private<Candidate>, store.InMemory, CandidateIndexes> =
     store.Table(),
 }
 
 pub State is store.Tables
+
+pub fn State.put_account(edit self, user_id: Str, name: UserName, address: Str) {
+  @names.put(user_id, name)
+  @addresses.put(user_id, address.lower_ascii())
+}
+
+// Returns the id of the record that has this user's address.
+pub fn State.record_held_by(self, user_id: Str) -> Text? {
+  (id, _) = try @candidates.find(it => it.email, try @addresses.get(user_id))
+  id
+}
 
 pub const database = saved_state.Database<State>.new()
 
@@ -62,15 +74,28 @@ pub State is saved_state.Stored {
   // This runs after every change, whichever mutation, job or sign-up made it. If a rule is broken,
   // nothing is saved.
   fn rules(before: State, after: State, edit tx: saved_state.Tx) {
-    State { names, candidates } = after
+    State { names, addresses, candidates } = after
     is_officer = tx.role >= Role.officer.rank()
 
     only_own_name = names.all_changes(before.names, (member_id, _, _) => member_id == tx.user_id)
     tx.guard_rule("only staff can set someone else's name", only_own_name or is_officer)
 
+    is_confirmed = addresses.all_changes(before.addresses, (user_id, _, address) => {
+      address == tx.members.get(user_id).map(member => member.name.lower_ascii())
+    })
+
+    tx.guard_rule("an account's address is the one that it signs in with", is_confirmed)
+
     is_unchanged = candidates.all_changes(before.candidates, (_, _, _) => false)
     kept_records = tx.keeps_rule("only an officer changes a record", is_officer or is_unchanged)
     proved require kept_records
+
+    is_anothers = candidates.all_changes(before.candidates, (id, _, _) => {
+      before.record_held_by(tx.user_id) != id and after.record_held_by(tx.user_id) != id
+    })
+
+    kept_apart = tx.keeps_rule("nobody changes their own record", is_anothers)
+    proved require kept_apart
 
     only_grows = candidates.all_changes(before.candidates, (id, old_row, new_row) => {
       earlier = (old_row else return true).read(private_rows.read_as(id)) else return true

@@ -20,6 +20,7 @@ fn record(name: Str, number: Str, history: [Str] = ["math 8"]) -> Private<Candid
 fn is_allowed(user_id: Str, role: Int = 0, make_edit: fn(edit State)) -> Bool {
   var before = State {}
   before.candidates.insert("an's record", record("an", "01000001"))
+  before.put_account("an", "An", "an@example.com")
   var after = copy before, tx = saved_state.fake_tx(user_id, Moment.epoch(), role)
   make_edit(edit after)
   saved_state.run_rules(before, after, edit tx)
@@ -27,9 +28,9 @@ fn is_allowed(user_id: Str, role: Int = 0, make_edit: fn(edit State)) -> Bool {
 }
 
 test "only staff can set someone else's name" {
-  expect is_allowed("an", db => db.names.put("an", "An"))
-  expect not is_allowed("binh", db => db.names.put("an", "An"))
-  expect is_allowed("binh", officer, db => db.names.put("an", "An"))
+  expect is_allowed("an", db => db.names.put("an", "Lê An"))
+  expect not is_allowed("binh", db => db.names.put("an", "Lê An"))
+  expect is_allowed("binh", officer, db => db.names.put("an", "Lê An"))
 }
 
 test "only an officer changes a record" {
@@ -45,4 +46,13 @@ test "earlier marks are never erased" {
     each(record("an", "01000001", ["math 9"]), record("an", "01000001", ["math 7", "math 9"]))
   expect not is_allowed("binh", officer, db => db.candidates.put("an's record", rewritten))
   expect not is_allowed("binh", officer, db => db.candidates.remove("an's record"))
+}
+
+test "an account's address is the one that it signs in with" {
+  expect not is_allowed("binh", each(0, officer), db => db.addresses.put("binh", "an@example.com"))
+}
+
+test "nobody changes their own record" {
+  regraded = record("an", "01000001", ["math 8", "math 10"])
+  expect not is_allowed("an", officer, db => db.candidates.put("an's record", regraded))
 }

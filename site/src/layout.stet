@@ -30,6 +30,9 @@ view TopBar(me: Me?) {
   <header>
     <a class="brand" href="/"><Icon name={icons.graduation_cap}/>"Exam Results"</a>
     <nav>
+      if me is some(person) and (person.has_record or not person.is_officer) {
+        <NavLink section=""><Icon name={icons.scroll_text}/>"My results"</NavLink>
+      }
       if me?.is_officer == true {
         <NavLink section="candidates"><Icon name={icons.clipboard_list}/>"Candidates"</NavLink>
         <NavLink section="people"><Icon name={icons.users}/>"People"</NavLink>
