@@ -1,8 +1,11 @@
-// Who may see what. Records are private rows, which can only be read through this file.
+// Who may see what. Records and codes are private rows, which exports read only through this file.
 import calls
 import server/backend { Staff, User }
 import server/private_rows
-import ./state { Candidate, State }
+import ../share/office_time
+import ../share/terms { Statement }
+import ./state { Candidate, Code, State }
+import ./statement
 
 // Only an officer's call has a `Staff`, and officers may read every record.
 pub fn record_for_office(db: State, _officer: Staff, id: Str) -> Candidate {
@@ -17,7 +20,38 @@ pub fn check_not_own_record(db: State, officer_id: Str, id: Str) {
 }
 
 pub fn own_record(db: State, user: User) -> Candidate? {
+  claim if result is not none { db.record_held_by(user.id) is not none }
+
   id = try db.record_held_by(user.id)
   stored = try db.candidates.get(id)
   stored.read(private_rows.read_as(id))
+}
+
+pub fn own_code(db: State, user: User, id: Str) -> Code? {
+  claim if result is not none { db.is_code_of(user.id, id) }
+
+  stored = try db.codes.get(id)
+  stored.read(private_rows.read_as(try db.record_held_by(user.id)))
+}
+
+// Gives the oldest first.
+pub fn own_codes(db: State, user: User) -> List<Code> {
+  owner = db.record_held_by(user.id) else return []
+  db.code_ids_of(owner).filter_map(id => own_code(db, user, id)).sorted_by(code => code.made_at)
+}
+
+// A visitor gets just the statement, and never the record or the code that it's made from.
+pub fn statement_for_visitor(db: State, typed: Str, now: Moment) -> Statement? {
+  claim if db.withdrawals.has(state.code_id(typed)) { result is none }
+  claim if not db.codes.has(state.code_id(typed)) { result is none }
+  claim if result?.last_day is some(last) { not (last < office_time.today(now)) }
+
+  id = state.code_id(typed)
+  if db.withdrawals.has(id) { return none }
+  stored = try db.codes.get(id)
+  reader = private_rows.read_as(stored.owner)
+  code = try stored.read(reader)
+  if code.terms.has_expired(office_time.today(now)) { return none }
+  record = try db.candidates.get(stored.owner)
+  statement.of(try record.read(reader), code.terms, code.first_grading, code.made_on())
 }

@@ -19,7 +19,9 @@ import ./state { database }
 
 // Only these functions can look inside a private row.
 claim never uses private_rows.read_as except [
+  access.own_code,
   access.own_record,
+  access.statement_for_visitor,
   access.record_for_office,
   state.State.rules,
 ]

@@ -1,11 +1,17 @@
 // What the server saves, and the rules that it follows. Rows are held in memory, and each change is
 // synced to a log on disk before the reply is sent.
+import codec
+import sha256
+import time
 import server/members
 import server/private_rows { Private }
 import server/saved_state
 import server/store
+import ../share/code_text
 import ../share/details { Details }
 import ../share/marks { Marks }
+import ../share/office_time
+import ../share/terms { Terms }
 import ./roles { Role }
 
 // A form shows the message that follows each `where`.
@@ -33,12 +39,28 @@ pub CandidateIndexes is store.Indexes<Text, Private<Candidate>> {
   }
 }
 
+// `first_grading` is the position of the grading that was current when the code was made.
+pub data Code { text: Text, terms: Terms, made_at: Moment, first_grading: Size }
+
+pub fn Code.made_on(self) -> time.Date { office_time.today(@made_at) }
+
+// Ids appear in addresses and logs, so a code's id is a hash, from which it can't be worked out.
+pub fn code_id(typed: Str) -> Text { codec.hex(sha256.sha256(code_text.normalize(typed))) }
+
+pub data CodeIndexes { owner: store.Index<Text> }
+
+pub CodeIndexes is store.Indexes<Text, Private<Code>> {
+  fn add_keys(edit self, _id: Text, stored: Private<Code>) { @owner.add(stored.owner) }
+}
+
 // The owner of a private row is the id of the candidate whom it's about.
 pub type State {
   pub names: store.Table<Text, UserName> = store.Table(),  // by user id
   pub addresses: store.Table<Text, Text> = store.Table(),  // confirmed email addresses, by user id
   pub candidates: store.Table<Text, Private<Candidate>, store.InMemory, CandidateIndexes> =
     store.Table(),
+  pub codes: store.Table<Text, Private<Code>, store.InMemory, CodeIndexes> = store.Table(),
+  pub withdrawals: store.Table<Text, Moment> = store.Table(),  // by the code's id
 }
 
 pub State is store.Tables
@@ -52,6 +74,18 @@ pub fn State.put_account(edit self, user_id: Str, name: UserName, address: Str) 
 pub fn State.record_held_by(self, user_id: Str) -> Text? {
   (id, _) = try @candidates.find(it => it.email, try @addresses.get(user_id))
   id
+}
+
+pub fn State.is_code_of(self, user_id: Str, id: Str) -> Bool {
+  @codes.get(id) is some(stored) and @record_held_by(user_id) == stored.owner
+}
+
+pub fn State.code_ids_of(self, record_id: Str) -> List<Text> {
+  @codes.all_with_key(it => it.owner, record_id).keys()
+}
+
+pub fn State.withdraw(edit self, id: Str, now: Moment) {
+  if not @withdrawals.has(id) { @withdrawals.insert(id, now) }
 }
 
 pub const database = saved_state.Database<State>.new()
@@ -74,7 +108,7 @@ pub State is saved_state.Stored {
   // This runs after every change, whichever mutation, job or sign-up made it. If a rule is broken,
   // nothing is saved.
   fn rules(before: State, after: State, edit tx: saved_state.Tx) {
-    State { names, addresses, candidates } = after
+    State { names, addresses, candidates, codes, withdrawals } = after
     is_officer = tx.role >= Role.officer.rank()
 
     only_own_name = names.all_changes(before.names, (member_id, _, _) => member_id == tx.user_id)
@@ -106,5 +140,21 @@ pub State is saved_state.Stored {
 
     kept_history = tx.keeps_rule("earlier marks are never erased", only_grows)
     proved require kept_history
+
+    is_own = codes.all_changes(before.codes, (id, _, _) => after.is_code_of(tx.user_id, id))
+    kept_makers = tx.keeps_rule("only its candidate makes a code", is_own)
+    proved require kept_makers
+
+    kept_codes = tx.keeps_rule("a code never changes", codes.all_old_rows(before.codes, _ => false))
+    proved require kept_codes
+
+    may_withdraw =
+      withdrawals.all_changes(before.withdrawals, (id, _, _) => after.is_code_of(tx.user_id, id))
+    kept_withdrawers = tx.keeps_rule("no candidate withdraws another's code", may_withdraw)
+    proved require kept_withdrawers
+
+    is_final = withdrawals.all_old_rows(before.withdrawals, _ => false)
+    kept_withdrawals = tx.keeps_rule("a withdrawn code never works again", is_final)
+    proved require kept_withdrawals
   }
 }

@@ -1,6 +1,8 @@
 // These tests break each rule in `State.rules` on purpose. The mutations never do, so nothing else
 // would notice if a rule were weakened or removed.
 import ../share/marks { marks_of }
+import ../share/question { marks_in }
+import ./codes { terms_for }
 import ./register { details_of }
 
 const officer = Role.officer.rank()
@@ -16,11 +18,19 @@ fn record(name: Str, number: Str, history: [Str] = ["math 8"]) -> Private<Candid
   Private("{name}'s record", Candidate { details: details_of(name, number), gradings })
 }
 
-// Returns whether the rules let `user_id` make this edit, starting from a State with An's record.
+fn ans_code(recipient: Str = "Huế") -> Private<Code> {
+  terms = terms_for(marks_in([:math]), recipient)
+  Private("an's record", Code { text: "", terms, made_at: Moment.epoch(), first_grading: 0 })
+}
+
+// Returns whether the rules let `user_id` make this edit, starting from a State in which An has
+// a record, an active code and a withdrawn one.
 fn is_allowed(user_id: Str, role: Int = 0, make_edit: fn(edit State)) -> Bool {
   var before = State {}
   before.candidates.insert("an's record", record("an", "01000001"))
   before.put_account("an", "An", "an@example.com")
+  for id in ["active", "withdrawn"] { before.codes.insert(id, ans_code()) }
+  before.withdraw("withdrawn", Moment.epoch())
   var after = copy before, tx = saved_state.fake_tx(user_id, Moment.epoch(), role)
   make_edit(edit after)
   saved_state.run_rules(before, after, edit tx)
@@ -55,4 +65,23 @@ test "an account's address is the one that it signs in with" {
 test "nobody changes their own record" {
   regraded = record("an", "01000001", ["math 8", "math 10"])
   expect not is_allowed("an", officer, db => db.candidates.put("an's record", regraded))
+}
+
+test "only its candidate makes a code" {
+  expect is_allowed("an", db => db.codes.put("new", ans_code()))
+  expect not is_allowed("binh", each(0, officer), db => db.codes.put("new", ans_code()))
+}
+
+test "a code never changes" {
+  expect not is_allowed("an", db => db.codes.put("active", ans_code("Someone else")))
+  expect not is_allowed("an", db => db.codes.remove("withdrawn"))
+}
+
+test "no candidate withdraws another's code" {
+  expect is_allowed("an", db => db.withdraw("active", Moment.epoch()))
+  expect not is_allowed("binh", db => db.withdraw("active", Moment.epoch()))
+}
+
+test "a withdrawn code never works again" {
+  expect not is_allowed("an", each(0, officer), db => db.withdrawals.remove("withdrawn"))
 }

@@ -1,0 +1,33 @@
+// All that a candidate chooses for a code, and all that its recipient is then told.
+import time
+import ./question { Answer, Question }
+
+pub type Recipient = Text
+  where not it.is_blank() and it.char_count() <= 120, "Say who it's for, in up to 120 characters."
+
+pub type Detail = name | born | number
+
+pub data Terms {
+  recipient: Recipient,
+  question: Question,
+  details: Set<Detail>,
+  last_day: time.Date?,  // by the office's calendar
+}
+
+pub fn Terms.has_expired(self, today: time.Date) -> Bool {
+  @last_day is some(last) and last < today
+}
+
+// A detail is none if the candidate didn't choose it. Nothing here says when or how often marks
+// were regraded.
+pub data Statement {
+  recipient: Text,
+  name: Text?,
+  born: time.Date?,
+  number: Text?,
+  question: Question,
+  answer: Answer,
+  is_changed: Bool,
+  made_on: time.Date,
+  last_day: time.Date?,
+}

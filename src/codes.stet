@@ -1,0 +1,101 @@
+// A candidate's own codes.
+import calls
+import server/backend { Now, Tx, User }
+import server/private_rows { Private }
+import ../share/code_text
+import ../share/office_time
+import ../share/terms { Statement, Terms }
+import ./access
+import ./state { Candidate, Code, State }
+import ./statement
+
+// No code is ever deleted, so this keeps one candidate from filling the server.
+const max_codes = 200
+
+pub type Status = active | expired | withdrawn
+
+pub data OwnCode { key id: Text, text: Text, status: Status, statement: Statement }
+
+// Gives the newest first.
+export query list(user: User, db: State, now: Now) -> List<OwnCode> {
+  candidate = access.own_record(db, user) else return []
+  access.own_codes(db, user).reversed().map(code => shown(db, candidate, code, now))
+}
+
+export query one(user: User, db: State, now: Now, id: Text) -> OwnCode {
+  code = access.own_code(db, user, id) else fail no_such_code()
+  shown(db, own_record(db, user), code, now)
+}
+
+fn shown(db: State, candidate: Candidate, code: Code, now: Moment) -> OwnCode {
+  id = state.code_id(code.text)
+  OwnCode {
+    id,
+    text: code_text.in_groups(code.text),
+    status: status_of(db.withdrawals.has(id), code.terms.has_expired(office_time.today(now))),
+    statement: statement.of(candidate, code.terms, code.first_grading, code.made_on()),
+  }
+}
+
+table status_of(is_withdrawn: Bool, has_expired: Bool) -> Status {
+  true  | _     => :withdrawn
+  false | true  => :expired
+  false | false => :active
+}
+
+// What the recipient would see, if a code were made now.
+export query preview(user: User, db: State, now: Now, terms: Terms) -> Statement {
+  candidate = own_record(db, user)
+  check_terms(candidate, terms, now)
+  statement.of(candidate, terms, candidate.gradings.size - 1, office_time.today(now))
+}
+
+// Returns the new code's id.
+export mutation make(user: User, edit db: State, edit tx: Tx, terms: Terms) -> Text {
+  owner = db.record_held_by(tx.user_id) else fail no_marks()
+  candidate = own_record(db, user)
+  check_terms(candidate, terms, tx.now)
+  if db.codes.count_by(it => it.owner, owner) >= max_codes {
+    fail calls.invalid("You've made {max_codes} codes, which is the most that anyone may.")
+  }
+
+  code = Code {
+    text: code_text.random(),
+    terms,
+    made_at: tx.now,
+    first_grading: candidate.gradings.size - 1,
+  }
+
+  id = state.code_id(code.text)
+  db.codes.insert(id, Private(owner, code))
+  id
+}
+
+// A code never changes, so its id says all that the candidate decided on.
+export mutation withdraw(_user: User, edit db: State, edit tx: Tx, id: Text) {
+  if not db.is_code_of(tx.user_id, id) { fail no_such_code() }
+  db.withdraw(id, tx.now)
+}
+
+fn check_terms(candidate: Candidate, terms: Terms, now: Moment) {
+  if terms.question.problem() is some(problem) { fail calls.invalid(problem) }
+  for subject in terms.question.subjects {
+    if not candidate.marks().has(subject) {
+      fail calls.invalid("You have no mark in {subject.title}.")
+    }
+  }
+
+  if terms.has_expired(office_time.today(now)) {
+    fail calls.invalid("That last day has already passed.")
+  }
+}
+
+fn own_record(db: State, user: User) -> Candidate {
+  access.own_record(db, user) else fail no_marks()
+}
+
+fn no_marks() -> calls.CallError {
+  calls.forbidden("You can share your marks once the office has entered them.")
+}
+
+fn no_such_code() -> calls.CallError { calls.not_found("You have no such code.") }

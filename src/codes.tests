@@ -1,0 +1,153 @@
+import calls { Edit }
+import time
+import server/scenarios { TestClient, anonymous, kill, start, wait }
+import ../share/question { Question, at_least, marks_in, sciences, total_in }
+import ./account { joined, signed_in }
+import ./main { play }
+import ./register { adding, details_of, regrading }
+import ./visitors
+
+// An has Mathematics 8.40, Literature 6.75, Physics 7.85 and Chemistry 7.75, so the total of
+// `sciences` is 24.00.
+pub data Cast { office: TestClient, an: TestClient, record: Text }
+
+pub fn Cast.new() -> Cast {
+  office = signed_in("admin")
+  record = office.send(adding("Lê Văn An", "01000001"))
+  Cast { office, an: joined("an"), record }
+}
+
+pub fn Cast.regrade(self, written: Str) { _ = @office.send(regrading(@office, @record, written)) }
+
+pub fn terms_for(question: Question, recipient: Str = "Đại học Huế") -> Terms {
+  Terms { recipient, question, details: Set.of([:name]), last_day: none }
+}
+
+pub fn share(candidate: TestClient, terms: Terms) -> OwnCode {
+  candidate.send(Server.codes.one(candidate.send(Server.codes.make(terms))))
+}
+
+pub fn look_up(code: OwnCode) -> Statement? { anonymous().send(Server.visitors.look_up(code.text)) }
+
+fn reply_to(code: Str) -> Text {
+  copy anonymous().post_call(Server.visitors.look_up(code)).body
+}
+
+fn march(day: Int) -> time.Date { time.Date.of(2027, 3, day) else never }
+
+test "a threshold's reply has the verdict, and no mark, total or other detail" with scenarios {
+  play(() => {
+    code = share(Cast().an, terms_for(at_least(23.5, sciences)))
+    expect reply_to(code.text)
+      == [
+        `{"recipient":"Đại học Huế","name":"Lê Văn An",`,
+        `"question":{"subjects":["math","physics","chemistry"],"extent":{"threshold":23.50}},`,
+        `"answer":{"reaches":true},"is_changed":false,"made_on":"2027-03-01"}`,
+      ].join("")
+  })
+}
+
+test "each code gives the current answer, flagged only if that has changed" with scenarios {
+  play(() => {
+    cast = Cast()
+    cast.regrade("literature 7")  // This comes before the codes, so it flags none of them.
+    questions = [
+      marks_in([:literature]),
+      total_in(sciences),
+      at_least(24, sciences),
+      at_least(20, sciences),
+    ]
+    codes = questions.map(question => share(cast.an, terms_for(question)))
+    expect look_up(codes[2])?.answer == :reaches(true)
+
+    cast.regrade("math 8.39")
+    expect codes.map(code => look_up(code)?.answer)
+      == [:marks([7]), :total(23.99), :reaches(false), :reaches(true)]
+    expect codes.map(code => look_up(code)?.is_changed) == [false, true, true, false]
+  })
+}
+
+test "a withdrawn code is answered as an unknown one is, even after a restart" with scenarios {
+  play(() => {
+    cast = Cast()
+    (code, kept) =
+      (share(cast.an, terms_for(total_in(sciences))), share(cast.an, terms_for(total_in(sciences))))
+    cast.regrade("math 9")
+    cast.an.send(Server.codes.withdraw(code.id))
+    cast.an.send(Server.codes.withdraw(code.id))
+    kill()
+    start([])
+    expect reply_to(code.text) == reply_to("0000-0000-0000-0000")
+    expect look_up(kept)?.answer == :total(24.60)
+  })
+}
+
+test "a code works until the end of its last day in Vietnam" with scenarios {
+  play(() => {
+    (cast, terms) = (Cast(), Terms { ..terms_for(total_in(sciences)), last_day: march(1) })
+    code = share(cast.an, terms)
+    wait(7h + 58m)  // A scene starts at 16:00 there.
+    expect look_up(code) is not none
+    wait(2m)
+    expect reply_to(code.text) == reply_to("")
+    expect cast.an.send(Server.codes.one(code.id)).status is :expired
+    expect share(cast.an, terms) fails e and e.message == "That last day has already passed."
+  })
+}
+
+test "a code that couldn't be answered isn't made" with scenarios {
+  play(() => {
+    cast = Cast()
+    expect share(cast.an, terms_for(marks_in([:math, :history]))) fails e
+      and e.message == "You have no mark in History."
+    expect share(cast.an, terms_for(at_least(31, sciences))) fails e
+      and e.message == "Enter a threshold from 0.01 to 30.00."
+    expect share(cast.office, terms_for(total_in(sciences))) fails e
+      and e.message == "You can share your marks once the office has entered them."
+  })
+}
+
+test "a caller can't count their best subject twice" with scenarios {
+  play(() => {
+    an = Cast().an
+    body = `{"terms":{"recipient":"X","question":{"subjects":["math","SECOND"],"extent":"total"},"details":[],"last_day":null}}`
+    send = an.with_header("idempotency-key", "k1")
+    expect send.post("/_calls/codes/preview", body.replace("SECOND", "physics")).status() == 200
+    expect send.post("/_calls/codes/make", body.replace("SECOND", "math")).contains("each once")
+  })
+}
+
+test "nobody else can open or withdraw a code, and its id isn't a code" with scenarios {
+  play(() => {
+    cast = Cast()
+    code = share(cast.an, terms_for(total_in(sciences)))
+    _ = cast.office.send(adding("Chi", "01000002"))
+    for other in [joined("chi"), joined("stranger"), cast.office] {
+      expect other.send(Server.codes.list()).is_empty()
+      expect other.send(Server.codes.one(code.id)) fails e and e.kind is :not_found
+      expect other.send(Server.codes.withdraw(code.id)) fails e and e.kind is :not_found
+    }
+
+    expect anonymous().send(Server.codes.withdraw(code.id)) fails e and e.kind is :signed_out
+    expect look_up(code) is not none and reply_to(code.id) == reply_to("")
+  })
+}
+
+test "a code is made once, even if the server crashes or its disk fails" with scenarios {
+  play(() => {
+    an = Cast().an
+    same_call = an.with_header("idempotency-key", "first-code")
+    making = Server.codes.make(terms_for(total_in(sciences)))
+    _ = simulate(() => same_call.post_call(making))
+    _ = same_call.send(making)
+    expect an.send(Server.codes.list()).size == 1
+  })
+}
+
+test "a candidate can make 200 codes and no more" with scenarios {
+  play(() => {
+    (an, making) = (Cast().an, Server.codes.make(terms_for(total_in(sciences))))
+    for _ in 0..200 { _ = an.send(making) }
+    expect an.send(making) fails e and e.message.contains("You've made 200 codes")
+  })
+}

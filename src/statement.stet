@@ -1,0 +1,39 @@
+// Puts together what a code says. The candidate's preview comes from here too, so it can't differ
+// from what the recipient gets.
+import time
+import ../share/question
+import ../share/terms { Statement, Terms }
+import ./state { Candidate }
+
+// `first_grading` is the position of the grading that was current when the code was made.
+pub fn of(
+  candidate: Candidate,
+  terms: Terms,
+  first_grading: Size,
+  made_on: time.Date,
+) -> Statement {
+  spec gradings = candidate.gradings
+  claim result.question == terms.question
+  claim result.answer == question.answer(terms.question, gradings[gradings.size - 1].marks)
+  claim result.is_changed == any i in first_grading..gradings.size {
+    question.answer(terms.question, gradings[i].marks)
+      != question.answer(terms.question, gradings[first_grading].marks)
+  }
+
+  claim (result.name is not none) == terms.details.has(:name)
+  claim (result.born is not none) == terms.details.has(:born)
+  claim (result.number is not none) == terms.details.has(:number)
+
+  history = candidate.gradings[first_grading..].map(grading => grading.marks)
+  Statement {
+    recipient: terms.recipient,
+    name: if terms.details.has(:name) { candidate.details.name } else { none },
+    born: if terms.details.has(:born) { candidate.details.born } else { none },
+    number: if terms.details.has(:number) { candidate.details.number } else { none },
+    question: terms.question,
+    answer: question.answer(terms.question, candidate.marks()),
+    is_changed: question.has_changed(terms.question, history),
+    made_on,
+    last_day: terms.last_day,
+  }
+}
