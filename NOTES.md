@@ -31,3 +31,14 @@ Codes:
 9. A withdrawn code never works again.
 10. A total is exact in hundredths, and a total equal to the threshold reaches it.
 11. If a total and the marks given to the same recipient would reveal one remaining mark, the code isn't made until the candidate has been warned and has accepted that.
+
+## Other rules that a user would notice
+- Marks may be typed with a decimal comma. A third decimal is refused, and never rounded.
+- A regrade needs a reason, which the candidate sees. It may also add a subject or remove one. A code that covers a removed mark gives no answer, and is flagged.
+- Records and codes are never deleted.
+- A total needs at least two subjects. A threshold may be for one, and is from 0.01 to 10 points a subject.
+- Besides its answer, a code shows its subjects, its threshold, whom it's for, the day it was made and its last day.
+- A code may have a last day, and works until that ends in Vietnam (UTC+7).
+- A candidate can make 200 codes in all.
+- Changing a record's email address withdraws its codes, and so does disabling its holder's account. The new holder sees those codes as withdrawn.
+- Names are sorted by the given name, which comes last.

@@ -4,6 +4,7 @@ import server/scenarios { TestClient, anonymous, kill, start, wait }
 import ../share/question { Question, at_least, marks_in, sciences, total_in }
 import ./account { joined, signed_in }
 import ./main { play }
+import ./people { invited }
 import ./register { adding, details_of, regrading }
 import ./visitors
 
@@ -130,6 +131,30 @@ test "nobody else can open or withdraw a code, and its id isn't a code" with sce
 
     expect anonymous().send(Server.codes.withdraw(code.id)) fails e and e.kind is :signed_out
     expect look_up(code) is not none and reply_to(code.id) == reply_to("")
+  })
+}
+
+test "a record's codes outlast a new name, but not a new address" with scenarios {
+  play(() => {
+    cast = Cast()
+    code = share(cast.an, terms_for(total_in(sciences)))
+    names = ["Lê Văn An", "Lê Vân An", "Lê Vân Anh"].map(name => details_of(name, "01000001"))
+    _ = cast.office.send(Server.register.correct(cast.record, Edit.of(names[0], names[1])))
+    expect look_up(code)?.name == "Lê Vân An" and look_up(code)?.is_changed == false
+    _ = cast.office.send(Server.register.correct(cast.record, Edit.of(names[1], names[2])))
+    expect look_up(code) is none
+  })
+}
+
+test "disabling an account withdraws its codes for good, and nobody else's" with scenarios {
+  play(() => {
+    (cast, (chi, chi_id), terms) = (Cast(), invited("chi"), terms_for(total_in(sciences)))
+    _ = cast.office.send(adding("Chi", "01000002"))
+    (ans, chis) = (share(cast.an, terms), share(chi, terms))
+    for is_disabled in [true, false] {
+      cast.office.send(Server.people.set_disabled(chi_id, is_disabled))
+      expect look_up(chis) is none and look_up(ans) is not none
+    }
   })
 }
 

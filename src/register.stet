@@ -111,6 +111,7 @@ export mutation correct(
   details = change.over(candidate.details)
   check_details(db, tx, id, details)
   save(edit db, tx, id, Candidate { ..candidate, details })
+  if details.email != candidate.details.email { db.withdraw_all(id, tx.now) }
   details
 }
 

@@ -88,6 +88,11 @@ pub fn State.withdraw(edit self, id: Str, now: Moment) {
   if not @withdrawals.has(id) { @withdrawals.insert(id, now) }
 }
 
+// For when the person who made a record's codes can no longer withdraw them.
+pub fn State.withdraw_all(edit self, record_id: Str, now: Moment) {
+  for id in @code_ids_of(record_id) { @withdraw(id, now) }
+}
+
 pub const database = saved_state.Database<State>.new()
 
 // Users sign in with an email address that they've shown is theirs. Their session is in a cookie.
@@ -150,7 +155,8 @@ pub State is saved_state.Stored {
 
     may_withdraw =
       withdrawals.all_changes(before.withdrawals, (id, _, _) => after.is_code_of(tx.user_id, id))
-    kept_withdrawers = tx.keeps_rule("no candidate withdraws another's code", may_withdraw)
+    kept_withdrawers =
+      tx.keeps_rule("no candidate withdraws another's code", is_officer or may_withdraw)
     proved require kept_withdrawers
 
     is_final = withdrawals.all_old_rows(before.withdrawals, _ => false)

@@ -62,6 +62,9 @@ pub view CorrectionForm(id: Text, current: Details, on.close) {
     }
   >
     <DetailsFields details={edit @draft}/>
+    <p class="muted">
+      "A new email address hands the record to its owner, and withdraws any codes."
+    </p>
     <footer>
       <button type="button" on.click={on.close()}>"Cancel"</button>
       <button class="primary">"Save the details"</button>
