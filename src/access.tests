@@ -1,9 +1,14 @@
+import extra/data_table { Query }
 import server/access_test { Customer }
-import server/scenarios { anonymous }
+import server/scenarios { TestClient, anonymous }
 import server/two_worlds
+import ../share/question { Question, at_least, marks_in, sciences, total_in }
 import ./account { joined, signed_in }
+import ./codes { Cast, share, terms_for }
 import ./main { play }
 import ./people { invited }
+import ./register { adding, regrading }
+import ./visitors
 
 // This fails if a user can see or change what's another's, or use what's only for staff. It finds
 // each export by itself, so only what's meant to be shared is listed here.
@@ -12,6 +17,7 @@ test "each route keeps users apart" with scenarios {
   access_test.run(play, set_up_users, [
     :shared("/_calls/account/join"),
     :shared("/_calls/reset/*"),
+    :shared_input("/_calls/visitors/look_up", "code"),  // A code works for whoever has it.
   ])
 }
 
@@ -30,6 +36,56 @@ test "only staff can tell what a member's email address is" with scenarios {
   })
 }
 
+// In one of two worlds An is regraded. Her code's recipient and another candidate mustn't be able
+// to tell which.
+fn expect_unseen_regrade(question: Question, regrade: Str, is_withdrawn: Bool = false) {
+  two_worlds.run(play, worlds => {
+    (Cast { office, an, record }, visitor, chi) = (Cast(), anonymous(), joined("chi"))
+    _ = office.send(adding("Chi", "01000002"))
+    code = share(an, terms_for(question))
+    if is_withdrawn { an.send(Server.codes.withdraw(code.id)) }
+    call = regrading(office, record, regrade)
+    _ = worlds.secretly(owner: office, outsiders: [visitor, chi], () => office.post_call(call))
+    expect (visitor.send(Server.visitors.look_up(code.text)) is none) == is_withdrawn
+    _ = chi.send(Server.codes.preview(terms_for(question)))
+    _ = share(chi, terms_for(question))
+  })
+}
+
+test "a regrade of a mark that wasn't chosen can't be noticed" with scenarios {
+  set_time_limit(5m)
+  expect_unseen_regrade(marks_in([:math, :physics]), "chemistry 2")
+}
+
+test "a regrade that keeps the total can't be noticed" with scenarios {
+  set_time_limit(5m)
+  expect_unseen_regrade(total_in(sciences), "math 7.4 physics 8.85")
+}
+
+test "a regrade that stays on its side of the threshold can't be noticed" with scenarios {
+  set_time_limit(5m)
+  expect_unseen_regrade(at_least(20, sciences), "math 4.4")
+}
+
+test "no regrade can be noticed through a withdrawn code" with scenarios {
+  set_time_limit(5m)
+  expect_unseen_regrade(total_in(sciences), "math 1", is_withdrawn: true)
+}
+
+test "an officer can't tell that a candidate has made a code" with scenarios {
+  set_time_limit(5m)
+  two_worlds.run(play, worlds => {
+    (cast, making) = (Cast(), Server.codes.make(terms_for(total_in(sciences))))
+    _ = worlds.secretly(owner: cast.an, outsiders: [cast.office], () => cast.an.post_call(making))
+    cast.regrade("math 9")
+    _ = cast.office.send(Server.register.list(Query {}))
+
+    // After the scene, the officer tries every word that An is sent. A code is meant to work for
+    // whoever has it, so it's withdrawn first.
+    for code in cast.an.send(Server.codes.list()) { cast.an.send(Server.codes.withdraw(code.id)) }
+  })
+}
+
 // List what a lower role may use after `except`, so that a route that's added later is refused too.
 const only_for_admins = """
   /_calls/people/* except /_calls/people/list /_calls/people/invite /_calls/people/withdraw
@@ -43,6 +99,8 @@ fn set_up_users(name: Str) -> Customer {
   expect signed_out.post("/_calls/sign_out", "").status() == 204
   ((clerk, _), (leaver, leaver_id)) =
     (invited("clerk-{name}", :officer), invited("left-{name}", :officer))
+  give_record_and_code(admin, user, name)
+  give_record_and_code(admin, leaver, "left-{name}")
   Customer {
     people: [user],
     staff: [copy admin, copy clerk],  // They may see every user's data.
@@ -50,4 +108,11 @@ fn set_up_users(name: Str) -> Customer {
     refused: [(signed_out, "/_calls/account/my_name"), (clerk, only_for_admins)],
     leavers: [(leaver, admin.new_call(Server.people.set_disabled(leaver_id, true)))],
   }
+}
+
+fn give_record_and_code(office: TestClient, candidate: TestClient, name: Str) {
+  _ = office.send(adding(name, office.send(Server.register.count()).zero_pad(8)))
+  terms = terms_for(total_in(sciences), "The college of {name}")
+  _ = candidate.send(Server.codes.preview(terms))
+  _ = candidate.send(Server.visitors.look_up(share(candidate, terms).text))
 }

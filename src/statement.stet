@@ -13,16 +13,31 @@ pub fn of(
   made_on: time.Date,
 ) -> Statement {
   spec gradings = candidate.gradings
-  claim result.question == terms.question
+  claim result.question == terms.question and result.recipient == terms.recipient
+  claim result.made_on == made_on and result.last_day == terms.last_day
   claim result.answer == question.answer(terms.question, gradings[gradings.size - 1].marks)
   claim result.is_changed == any i in first_grading..gradings.size {
     question.answer(terms.question, gradings[i].marks)
       != question.answer(terms.question, gradings[first_grading].marks)
   }
 
-  claim (result.name is not none) == terms.details.has(:name)
-  claim (result.born is not none) == terms.details.has(:born)
-  claim (result.number is not none) == terms.details.has(:number)
+  claim if terms.details.has(:name) {
+    result.name == candidate.details.name
+  } else {
+    result.name is none
+  }
+
+  claim if terms.details.has(:born) {
+    result.born == candidate.details.born
+  } else {
+    result.born is none
+  }
+
+  claim if terms.details.has(:number) {
+    result.number == candidate.details.number
+  } else {
+    result.number is none
+  }
 
   history = candidate.gradings[first_grading..].map(grading => grading.marks)
   Statement {
