@@ -13,6 +13,11 @@
 .figure { font-size: 1.25rem; font-variant-numeric: tabular-nums }
 .fields { display: grid; gap: 1rem; grid-template-columns: repeat(auto-fill, minmax(14rem, 1fr)) }
 .fields.short { grid-template-columns: repeat(auto-fill, minmax(8.5rem, 1fr)) }
+.centered { width: 100%; max-width: 34rem; margin-inline: auto }
+.eyebrow {
+  display: flex; align-items: center; gap: .375rem; color: var(--primary-text);
+  font-size: .75rem; font-weight: 600; letter-spacing: .06em; text-transform: uppercase;
+}
 dialog.roomy { width: 42rem }
 
 /* A record */
@@ -24,6 +29,12 @@ dialog.roomy { width: 42rem }
 .regrade .change { font-weight: 600; font-variant-numeric: tabular-nums }
 .mark-strip { display: flex; flex-wrap: wrap; gap: .125rem .5rem; font-variant-numeric: tabular-nums }
 .mark-strip > span { min-width: 4.75rem; white-space: nowrap }
+
+/* Codes */
+.code { font-family: ui-monospace, monospace; letter-spacing: .04em }
+.code-form { display: grid; grid-template-columns: 1fr auto; gap: .5rem; align-items: start }
+.code-form :is(input, button) { height: 2.75rem; font-size: 1.05rem }
+.code-form input { width: 100%; text-transform: uppercase }
 
 /* Signing in */
 .sign-in { width: 100%; max-width: 24rem; margin-inline: auto }

@@ -30,6 +30,9 @@ view TopBar(me: Me?) {
   <header>
     <a class="brand" href="/"><Icon name={icons.graduation_cap}/>"Exam Results"</a>
     <nav>
+      if me is none {
+        <NavLink section=""><Icon name={icons.house}/>"Home"</NavLink>
+      }
       if me is some(person) and (person.has_record or not person.is_officer) {
         <NavLink section=""><Icon name={icons.scroll_text}/>"My results"</NavLink>
       }
@@ -37,6 +40,7 @@ view TopBar(me: Me?) {
         <NavLink section="candidates"><Icon name={icons.clipboard_list}/>"Candidates"</NavLink>
         <NavLink section="people"><Icon name={icons.users}/>"People"</NavLink>
       }
+      <NavLink section="check"><Icon name={icons.scan_search}/>"Check a code"</NavLink>
     </nav>
     if me is some(Me { name, .. }) {
       <div class="row">

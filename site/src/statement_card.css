@@ -1,0 +1,7 @@
+.statement { border-block-start: 4px solid var(--primary); overflow-wrap: anywhere }
+.identity h2 { font-size: 1.5rem }
+.identity p { color: var(--muted-foreground) }
+.large { font-size: 3rem; line-height: 1.15 }
+.verdict { display: flex; align-items: center; gap: .5rem; font-size: 1.75rem; font-weight: 650 }
+.verdict :global(svg) { width: 1em; height: 1em; flex: none }
+.provenance { padding-block-start: .75rem; border-block-start: 1px solid var(--border) }

@@ -1,0 +1,80 @@
+// The screen where a recipient enters a code.
+import calls { Edit }
+import test_tabs { BrowserTab, css, open_tab }
+import time
+import server/scenarios { becomes_true }
+import ../share/marks { sheet_of }
+import ../share/question { at_least, marks_in, sciences, total_in }
+import ../share/terms { Detail, Terms }
+import ./codes { Cast, OwnCode, share, terms_for }
+import ./main { play }
+import ./register { usual_marks }
+
+fn open_link(code: OwnCode) -> BrowserTab { open_tab("/check#{code.text}", browser: "college") }
+
+const flag = "A regrade has changed this answer since the code was made. This is the current one."
+
+test "a visitor types a code loosely, and sees just the chosen marks" with scenarios, test_tabs {
+  play(() => {
+    code = share(Cast().an, terms_for(marks_in([:physics, :literature])))
+    tab = open_tab("/", browser: "college")
+    tab.type("Share code", "7KQ2")
+    tab.click("Check")
+    expect tab.is_visible("A code has 16 letters and digits, and that has 4.")
+
+    tab.type("Share code", code.text.lower_ascii().replace("-", " "))
+    tab.click("Check")
+    expect tab.texts(css(".answer small")) == ["Vật lí", "Ngữ văn"]
+    expect tab.texts(css(".answer .figure")) == ["7.85", "6.75"]
+    expect tab.texts(css(".identity > *")) == ["Lê Văn An"]
+    expect tab.texts(css(".provenance")) == ["Shared with Đại học Huế on Mar 1, 2027."]
+
+    received = tab.received_text().replace("7.75rem", "")  // That's a length in the style sheet.
+    for secret in ["8.40", "7.75", "01000001", "2008-05-14"] {
+      expect not received.contains(secret)
+    }
+  })
+}
+
+test "a total comes with the details that were chosen" with scenarios, test_tabs {
+  play(() => {
+    (an, terms) = (Cast().an, terms_for(total_in(sciences)))
+    last_day = time.Date.of(2027, 4, 30)
+    tab = open_link(share(an, Terms { ..terms, details: Set.of(Detail.all), last_day }))
+    expect tab.texts(css(".answer p")) == ["24.00 out of 30", "Mathematics + Physics + Chemistry"]
+    expect tab.texts(css(".identity > *"))
+      == ["Lê Văn An", "Born May 14, 2008", "Candidate no. 01000001"]
+    expect tab.has_text(css(".provenance"), "Works through Apr 30, 2027.")
+
+    nameless = open_link(share(an, Terms { ..terms, details: Set() }))
+    expect nameless.texts(css(".identity > *")) == ["This code doesn't say whose result it is."]
+  })
+}
+
+test "a page that's left open follows a regrade, and then a withdrawal" with scenarios, test_tabs {
+  play(() => {
+    cast = Cast()
+    code = share(cast.an, terms_for(at_least(24, sciences)))
+    tab = open_link(code)
+    expect tab.is_visible("Reaches 24.00") and not tab.is_visible(flag)
+
+    cast.regrade("physics 7.84")
+    expect becomes_true(5s, () => tab.is_visible("Doesn't reach 24.00")) and tab.is_visible(flag)
+
+    cast.an.send(Server.codes.withdraw(code.id))
+    expect becomes_true(5s, () => tab.is_visible("This code shows nothing"))
+    unknown = open_tab("/check#0000-0000-0000-0000", browser: "college")
+    expect tab.texts(css("main")) == unknown.texts(css("main"))
+  })
+}
+
+test "a code gives no answer once one of its marks is removed" with scenarios, test_tabs {
+  play(() => {
+    cast = Cast()
+    code = share(cast.an, terms_for(at_least(5, sciences)))
+    removal = Edit.of(sheet_of(usual_marks), sheet_of("math 8.4 physics 7.85"))
+    _ = cast.office.send(Server.register.regrade(cast.record, removal, "Entered by mistake"))
+    tab = open_link(code)
+    expect tab.has_text(css(".answer"), "There's no answer") and tab.is_visible(flag)
+  })
+}
