@@ -1,0 +1,104 @@
+import ../share/marks { Mark, Points, marks_of }
+import ../share/question { Subjects, answer, at_least, marks_in, sciences, total_in }
+
+fn middling() -> Marks { marks_of("math 8 literature 5 physics 7 chemistry 6") }
+
+test "a total tells nothing by itself, and one mark once the others are known" {
+  expect known_marks([total_in(sciences)], middling()) == []
+  expect known_marks([total_in(sciences), marks_in([:math])], middling()) == [:math]
+  expect known_marks([total_in(sciences), marks_in([:math, :physics])], middling()) == sciences
+}
+
+test "totals that overlap give marks away" {
+  expect known_marks([total_in(sciences), total_in([:physics, :math])], middling()) == [:chemistry]
+  pairs = [
+    total_in([:math, :physics]),
+    total_in([:physics, :chemistry]),
+    total_in([:math, :chemistry]),
+  ]
+  expect known_marks(pairs[..2], middling()) == []
+  expect known_marks(pairs, middling()) == sciences
+}
+
+test "a total at either end of the scale gives every mark away" {
+  perfect = marks_of("math 10 physics 10 chemistry 10")
+  expect known_marks([each(total_in(sciences), at_least(30, sciences))], perfect) == sciences
+  expect known_marks([at_least(29.99, sciences)], perfect) == []
+  two_zeros = marks_of("math 4 physics 0 chemistry 0")
+  expect known_marks([total_in(sciences), marks_in([:math])], two_zeros) == sciences
+}
+
+test "two thresholds a hundredth apart are as good as a total" {
+  given = [total_in([:math, :physics]), at_least(21, sciences)]
+  expect known_marks(given + [at_least(21.01, [:chemistry, :math, :physics])], middling())
+    == [:chemistry]
+  expect known_marks(given + [at_least(21.02, sciences)], middling()) == []
+}
+
+// ## Against a model that tries other marks
+
+const four: List<Subject> = [:math, :literature, :physics, :chemistry]
+
+// Each bit of `choice` picks a subject.
+fn picked(choice: Int, among: [Subject]) -> List<Subject> {
+  among.filter(subject => (choice >> (among.find(subject) else never)) & 1 == 1)
+}
+
+type Choice = Int where 1 <= it <= 15
+type Nudge = Int where -2 <= it <= 2
+
+// The marks that can't be moved without changing an answer. Among four subjects, marks that sums
+// leave free can always be moved by two hundredths or less.
+fn fixed_marks(questions: [Question], marks: Marks) -> List<Subject> {
+  answers = questions.map(asked => answer(asked, marks))
+  var fixed = copy four
+  for attempt in 0..625 {
+    var other = copy marks
+    for i, subject in four {
+      moved = marks[subject] + Points.units(attempt / [1, 5, 25, 125][i] % 5 - 2)
+      if Mark.of(moved) is some(mark) { other[subject] = mark }
+    }
+
+    if questions.map(asked => answer(asked, other)) == answers {
+      fixed.retain(subject => other[subject] == marks[subject])
+    }
+  }
+
+  fixed
+}
+
+test "from sums, it finds just the marks that are fixed" (
+  a: Choice,
+  b: Choice,
+  c: Choice,
+  d: Choice?,
+) {
+  questions = [a, b, c, d else a].map(choice => total_in(picked(choice, four)))
+  expect known_marks(questions, middling()) == fixed_marks(questions, middling())
+}
+
+test "with thresholds and extreme marks, each mark that it finds is fixed" (
+  drawn: List<(Choice, Nudge?)>,
+) {
+  marks = marks_of("math 10 literature 0 physics 9.99 chemistry 6")
+  questions = drawn[..min(drawn.size, 5)].map(((choice, nudge)) => {
+    subjects = picked(choice, four)
+    total = subjects.sum(subject => marks[subject].units)
+    if nudge is some(step) {
+      at_least(Points.units(total + step), subjects)
+    } else {
+      total_in(subjects)
+    }
+  })
+
+  fixed = fixed_marks(questions, marks)
+  expect known_marks(questions, marks).all(subject => fixed.has(subject))
+}
+
+test "many totals over all the subjects don't overflow, and their order doesn't matter" (
+  drawn: List<u16>,
+) {
+  marks: Marks = Map.of(Subject.all, subject => (subject, Mark.of(5) else never))
+  questions = drawn.map(choice => total_in(picked(Int(choice) % 2047 + 1, Subject.all)))
+  expect known_marks(questions, marks) == known_marks(questions.reversed(), marks)
+}
