@@ -1,9 +1,24 @@
 // All that a candidate chooses for a code, and all that its recipient is then told.
+import text_search
 import time
+import unicode
 import ./question { Answer, Question }
 
 pub type Recipient = Text
   where not it.is_blank() and it.char_count() <= 120, "Say who it's for, in up to 120 characters."
+
+// Names that differ only in case, accents, spaces or punctuation are the same recipient.
+pub fn recipient_key(name: Str) -> Text {
+  var key = ""
+  for char in text_search.fold(name).chars {
+    if unicode.is_letter(char) or unicode.is_digit(char) { key.push_char(char) }
+  }
+
+  key
+}
+
+expect recipient_key("Đại học Kinh tế – Cơ sở 2") == "daihockinhtecoso2"
+expect recipient_key("東京大学") != recipient_key("京都大学")
 
 pub type Detail = name | born | number
 

@@ -75,7 +75,7 @@ test "no regrade can be noticed through a withdrawn code" with scenarios {
 test "an officer can't tell that a candidate has made a code" with scenarios {
   set_time_limit(5m)
   two_worlds.run(play, worlds => {
-    (cast, making) = (Cast(), Server.codes.make(terms_for(total_in(sciences))))
+    (cast, making) = (Cast(), Server.codes.make(terms_for(total_in(sciences)), []))
     _ = worlds.secretly(owner: cast.an, outsiders: [cast.office], () => cast.an.post_call(making))
     cast.regrade("math 9")
     _ = cast.office.send(Server.register.list(Query {}))

@@ -3,11 +3,13 @@ import calls
 import server/backend { Now, Tx, User }
 import server/private_rows { Private }
 import ../share/code_text
+import ../share/marks { Subject }
 import ../share/office_time
 import ../share/terms { Statement, Terms }
 import ./access
 import ./state { Candidate, Code, State }
 import ./statement
+import ./warning { Exposure }
 
 // No code is ever deleted, so this keeps one candidate from filling the server.
 const max_codes = 200
@@ -43,15 +45,27 @@ table status_of(is_withdrawn: Bool, has_expired: Bool) -> Status {
   false | false => :active
 }
 
-// What the recipient would see, if a code were made now.
-export query preview(user: User, db: State, now: Now, terms: Terms) -> Statement {
+pub data Preview { statement: Statement, exposures: List<Exposure> }
+
+// What the recipient would see, and could work out, if a code were made now.
+export query preview(user: User, db: State, now: Now, terms: Terms) -> Preview {
   candidate = own_record(db, user)
   check_terms(candidate, terms, now)
-  statement.of(candidate, terms, candidate.gradings.size - 1, office_time.today(now))
+  Preview {
+    statement: statement.of(candidate, terms, candidate.gradings.size - 1, office_time.today(now)),
+    exposures: db.exposures(candidate, access.own_codes(db, user), terms, now),
+  }
 }
 
-// Returns the new code's id.
-export mutation make(user: User, edit db: State, edit tx: Tx, terms: Terms) -> Text {
+// `accepted` has the marks that the candidate was warned of and is willing to give away. Returns
+// the new code's id.
+export mutation make(
+  user: User,
+  edit db: State,
+  edit tx: Tx,
+  terms: Terms,
+  accepted: List<Subject>,
+) -> Text {
   owner = db.record_held_by(tx.user_id) else fail no_marks()
   candidate = own_record(db, user)
   check_terms(candidate, terms, tx.now)
@@ -59,9 +73,17 @@ export mutation make(user: User, edit db: State, edit tx: Tx, terms: Terms) -> T
     fail calls.invalid("You've made {max_codes} codes, which is the most that anyone may.")
   }
 
+  exposed = db.exposures(candidate, access.own_codes(db, user), terms, tx.now).map(it => it.subject)
+  if exposed.first_where(subject => not accepted.has(subject)) is some(subject) {
+    fail calls.invalid(
+      "They could work out your mark in {subject.title}. Accept the warning, or share less."
+    )
+  }
+
   code = Code {
     text: code_text.random(),
     terms,
+    accepted: exposed,
     made_at: tx.now,
     first_grading: candidate.gradings.size - 1,
   }

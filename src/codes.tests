@@ -25,7 +25,7 @@ pub fn terms_for(question: Question, recipient: Str = "Đại học Huế") -> T
 }
 
 pub fn share(candidate: TestClient, terms: Terms) -> OwnCode {
-  candidate.send(Server.codes.one(candidate.send(Server.codes.make(terms))))
+  candidate.send(Server.codes.one(candidate.send(Server.codes.make(terms, []))))
 }
 
 pub fn look_up(code: OwnCode) -> Statement? { anonymous().send(Server.visitors.look_up(code.text)) }
@@ -111,10 +111,10 @@ test "a code that couldn't be answered isn't made" with scenarios {
 test "a caller can't count their best subject twice" with scenarios {
   play(() => {
     an = Cast().an
-    body = `{"terms":{"recipient":"X","question":{"subjects":["math","SECOND"],"extent":"total"},"details":[],"last_day":null}}`
+    body = `{"terms":{"recipient":"X","question":{"subjects":["math","SECOND"],"extent":"total"},"details":[],"last_day":null},"accepted":[]}`
     send = an.with_header("idempotency-key", "k1")
-    expect send.post("/_calls/codes/preview", body.replace("SECOND", "physics")).status() == 200
     expect send.post("/_calls/codes/make", body.replace("SECOND", "math")).contains("each once")
+    expect send.post("/_calls/codes/make", body.replace("SECOND", "physics")).status() == 200
   })
 }
 
@@ -162,7 +162,7 @@ test "a code is made once, even if the server crashes or its disk fails" with sc
   play(() => {
     an = Cast().an
     same_call = an.with_header("idempotency-key", "first-code")
-    making = Server.codes.make(terms_for(total_in(sciences)))
+    making = Server.codes.make(terms_for(total_in(sciences)), [])
     _ = simulate(() => same_call.post_call(making))
     _ = same_call.send(making)
     expect an.send(Server.codes.list()).size == 1
@@ -171,7 +171,7 @@ test "a code is made once, even if the server crashes or its disk fails" with sc
 
 test "a candidate can make 200 codes and no more" with scenarios {
   play(() => {
-    (an, making) = (Cast().an, Server.codes.make(terms_for(total_in(sciences))))
+    (an, making) = (Cast().an, Server.codes.make(terms_for(total_in(sciences)), []))
     for _ in 0..200 { _ = an.send(making) }
     expect an.send(making) fails e and e.message.contains("You've made 200 codes")
   })

@@ -27,7 +27,7 @@ pub fn known_marks(questions: [Question], marks: Marks) -> List<Subject> {
     before = copy ranges
     for fact in facts { narrow(edit ranges, fact) }
     known = Subject.all.filter(subject => ranges[subject].is_exact())
-    for subject in equations.solvable(exact_sums + known.map(it => Set.of([it]))) {
+    for subject in equations.solvable(known.map(it => Set.of([it])) + copy exact_sums) {
       ranges[subject] = Range.exactly(marks[subject].units)
     }
 

@@ -25,7 +25,9 @@ fn reduced(take row: Row, basis: [Row]) -> Row {
   var rest = row
   for known in basis {
     pivot = known.find_where(count => count != 0) else panic("a basis has no row of zeros")
-    rest = in_lowest_terms(List.filled_by(rest.size, i => rest[i] * known[pivot] - known[i] * rest[pivot]))
+    rest = in_lowest_terms(
+      List.filled_by(rest.size, i => rest[i] * known[pivot] - known[i] * rest[pivot])
+    )
   }
 
   rest
@@ -38,4 +40,6 @@ fn in_lowest_terms(row: Row) -> Row {
   row.map(count => count / max(divisor, 1))
 }
 
-fn gcd(a: Int, b: Int) -> Int { if b == 0 { a } else { gcd(b, a % b) } }
+fn gcd(a: Int, b: Int) -> Int {
+  if b == 0 { a } else { gcd(b, a % b) }
+}

@@ -9,10 +9,11 @@ import server/saved_state
 import server/store
 import ../share/code_text
 import ../share/details { Details }
-import ../share/marks { Marks }
+import ../share/marks { Marks, Subject }
 import ../share/office_time
 import ../share/terms { Terms }
 import ./roles { Role }
+import ./warning { Earlier, Exposure }
 
 // A form shows the message that follows each `where`.
 pub type UserName = Text
@@ -39,8 +40,13 @@ pub CandidateIndexes is store.Indexes<Text, Private<Candidate>> {
   }
 }
 
-// `first_grading` is the position of the grading that was current when the code was made.
-pub data Code { text: Text, terms: Terms, made_at: Moment, first_grading: Size }
+pub data Code {
+  text: Text,
+  terms: Terms,
+  accepted: List<Subject>,  // the marks that the candidate was warned of
+  made_at: Moment,
+  first_grading: Size,  // the position of the grading that was current then
+}
 
 pub fn Code.made_on(self) -> time.Date { office_time.today(@made_at) }
 
@@ -82,6 +88,23 @@ pub fn State.is_code_of(self, user_id: Str, id: Str) -> Bool {
 
 pub fn State.code_ids_of(self, record_id: Str) -> List<Text> {
   @codes.all_with_key(it => it.owner, record_id).keys()
+}
+
+// What a candidate who has made these codes has to be warned of, before one with these terms.
+pub fn State.exposures(
+  self,
+  candidate: Candidate,
+  made: [Code],
+  terms: Terms,
+  now: Moment,
+) -> List<Exposure> {
+  earlier = made.map(code => Earlier {
+    terms: code.terms,
+    is_active: not (@withdrawals.has(code_id(code.text))
+      or code.terms.has_expired(office_time.today(now))),
+  })
+
+  warning.exposures(terms, earlier, candidate.marks())
 }
 
 pub fn State.withdraw(edit self, id: Str, now: Moment) {
@@ -152,6 +175,22 @@ pub State is saved_state.Stored {
 
     kept_codes = tx.keeps_rule("a code never changes", codes.all_old_rows(before.codes, _ => false))
     proved require kept_codes
+
+    was_warned = codes.all_changes(before.codes, (_, _, new_row) => {
+      stored = new_row else return true
+      reader = private_rows.read_as(stored.owner)
+      code = stored.read(reader) else return false
+      record = candidates.get(stored.owner) else return false
+      candidate = record.read(reader) else return false
+      made = before.code_ids_of(stored.owner).filter_map(id => {
+        other = try before.codes.get(id)
+        some(copy (try other.read(reader)))
+      })
+
+      before.exposures(candidate, made, code.terms, tx.now).all(it => code.accepted.has(it.subject))
+    })
+
+    tx.guard_rule("no code gives a mark away without a warning", was_warned)
 
     may_withdraw =
       withdrawals.all_changes(before.withdrawals, (id, _, _) => after.is_code_of(tx.user_id, id))

@@ -1,13 +1,13 @@
 // These tests break each rule in `State.rules` on purpose. The mutations never do, so nothing else
 // would notice if a rule were weakened or removed.
 import ../share/marks { marks_of }
-import ../share/question { marks_in }
+import ../share/question { Question, marks_in, total_in }
 import ./codes { terms_for }
 import ./register { details_of }
 
 const officer = Role.officer.rank()
 
-fn record(name: Str, number: Str, history: [Str] = ["math 8"]) -> Private<Candidate> {
+fn record(name: Str, number: Str, history: [Str] = ["math 8 physics 7"]) -> Private<Candidate> {
   gradings = history.map(written => Grading {
     marks: marks_of(written),
     at: Moment.epoch(),
@@ -18,9 +18,15 @@ fn record(name: Str, number: Str, history: [Str] = ["math 8"]) -> Private<Candid
   Private("{name}'s record", Candidate { details: details_of(name, number), gradings })
 }
 
-fn ans_code(recipient: Str = "Huế") -> Private<Code> {
-  terms = terms_for(marks_in([:math]), recipient)
-  Private("an's record", Code { text: "", terms, made_at: Moment.epoch(), first_grading: 0 })
+fn ans_code(question: Question = marks_in([:math]), accepted: [Subject] = []) -> Private<Code> {
+  terms = terms_for(question)
+  Private("an's record", Code {
+    text: "",
+    terms,
+    accepted,
+    made_at: Moment.epoch(),
+    first_grading: 0,
+  })
 }
 
 // Returns whether the rules let `user_id` make this edit, starting from a State in which An has
@@ -50,7 +56,7 @@ test "only an officer changes a record" {
 }
 
 test "earlier marks are never erased" {
-  regraded = record("an", "01000001", ["math 8", "math 9"])
+  regraded = record("an", "01000001", ["math 8 physics 7", "math 9"])
   expect is_allowed("binh", officer, db => db.candidates.put("an's record", regraded))
   rewritten =
     each(record("an", "01000001", ["math 9"]), record("an", "01000001", ["math 7", "math 9"]))
@@ -63,7 +69,7 @@ test "an account's address is the one that it signs in with" {
 }
 
 test "nobody changes their own record" {
-  regraded = record("an", "01000001", ["math 8", "math 10"])
+  regraded = record("an", "01000001", ["math 8 physics 7", "math 10"])
   expect not is_allowed("an", officer, db => db.candidates.put("an's record", regraded))
 }
 
@@ -73,7 +79,7 @@ test "only its candidate makes a code" {
 }
 
 test "a code never changes" {
-  expect not is_allowed("an", db => db.codes.put("active", ans_code("Someone else")))
+  expect not is_allowed("an", db => db.codes.put("active", ans_code(marks_in([:physics]))))
   expect not is_allowed("an", db => db.codes.remove("withdrawn"))
 }
 
@@ -84,4 +90,10 @@ test "no candidate withdraws another's code" {
 
 test "a withdrawn code never works again" {
   expect not is_allowed("an", each(0, officer), db => db.withdrawals.remove("withdrawn"))
+}
+
+test "no code gives a mark away without a warning" {
+  total = total_in([:math, :physics])
+  expect is_allowed("an", db => db.codes.put("new", ans_code(total, [:physics])))
+  expect not is_allowed("an", db => db.codes.put("new", ans_code(total)))
 }

@@ -1,0 +1,77 @@
+import tasks
+import server/scenarios
+import ../share/marks { marks_of }
+import ../share/question { at_least, marks_in, sciences, total_in }
+import ./codes { Cast, share, terms_for }
+import ./main { play }
+
+// The subjects that a new code is warned of, if every code is for the same recipient.
+fn warned(new: Question, active: [Question], ended: [Question] = []) -> List<Subject> {
+  codes = active.map(asked => Earlier { terms: terms_for(asked), is_active: true })
+    + ended.map(asked => Earlier { terms: terms_for(asked), is_active: false })
+  marks = marks_of("math 8 literature 5 physics 7 chemistry 6")
+  exposures(terms_for(new), codes, marks).map(exposure => exposure.subject)
+}
+
+const two_marks = marks_in([:math, :physics])
+const their_total = total_in(sciences)
+
+test "a total and all but one of its marks are warned of, whichever comes last" {
+  expect warned(their_total, [two_marks]) == [:chemistry]
+  expect warned(two_marks, [their_total]) == [:chemistry]
+  expect warned(marks_in([:chemistry]), [marks_in([:math]), their_total]) == [:physics]
+}
+
+test "there's no warning while two marks remain, or none does" {
+  expect warned(their_total, []) == []
+  expect warned(their_total, [marks_in([:math, :literature])]) == []
+  expect warned(their_total, [marks_in(sciences)]) == []
+  expect warned(marks_in([:chemistry]), [two_marks, their_total]) == []
+}
+
+test "there's no warning for a threshold, or for a code that plays no part" {
+  expect warned(at_least(21, sciences), [two_marks]) == []
+  expect warned(marks_in([:literature]), [two_marks, their_total]) == []
+}
+
+test "a code that has ended may be remembered, but no longer excuses a mark" {
+  expect warned(their_total, [], ended: [two_marks]) == [:chemistry]
+  expect warned(their_total, [], ended: [two_marks, their_total]) == [:chemistry]
+  expect warned(their_total, [two_marks], ended: [marks_in([:chemistry])]) == [:chemistry]
+}
+
+test "two totals that differ by one subject are warned of" {
+  pair = total_in([:math, :physics])
+  expect warned(their_total, [pair]) == [:chemistry]
+  expect warned(their_total, [], ended: [pair]) == [:chemistry]
+  expect warned(their_total, [pair], ended: [their_total]) == [:chemistry]
+}
+
+// ## On the server
+
+test "the code isn't made until that warning is accepted, however the name is typed"
+    with scenarios {
+  play(() => {
+    an = Cast().an
+    _ = share(an, terms_for(two_marks, "Đại học Huế"))
+    _ = share(an, terms_for(their_total, "Đại học Vinh"))
+    terms = terms_for(their_total, " dai-hoc  HUE.")
+    expect an.send(Server.codes.preview(terms)).exposures
+      == [Exposure { subject: :chemistry, mark: 7.75, total: sciences }]
+    expect an.send(Server.codes.make(terms, [])) fails e and e.message.contains("Chemistry")
+    expect an.send(Server.codes.make(terms, [:math])) fails e and e.message.contains("Chemistry")
+    _ = an.send(Server.codes.make(terms, [:chemistry]))
+    expect an.send(Server.codes.list()).size == 3
+  })
+}
+
+test "a total and its marks that are sent at once can't both slip past the warning" with scenarios {
+  play(() => {
+    simulate(only: [], () => {
+      (an, questions) = (Cast().an, [two_marks, their_total])
+      replies =
+        tasks.map_index(2, i => an.post_call(Server.codes.make(terms_for(questions[i]), [])))
+      expect replies.count(reply => reply.status() == 200) == 1
+    })
+  })
+}
