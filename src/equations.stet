@@ -40,6 +40,8 @@ fn in_lowest_terms(row: Row) -> Row {
   row.map(count => count / max(divisor, 1))
 }
 
-fn gcd(a: Int, b: Int) -> Int {
-  if b == 0 { a } else { gcd(b, a % b) }
+fn gcd(first: Int, second: Int) -> Int {
+  var a = first, b = second
+  while b != 0 { (a, b) = (b, a % b) }
+  a
 }
