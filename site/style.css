@@ -14,6 +14,7 @@
 .fields { display: grid; gap: 1rem; grid-template-columns: repeat(auto-fill, minmax(14rem, 1fr)) }
 .fields.short { grid-template-columns: repeat(auto-fill, minmax(8.5rem, 1fr)) }
 .centered { width: 100%; max-width: 34rem; margin-inline: auto }
+.halves { display: grid; gap: 2rem 2.5rem; align-items: start; grid-template-columns: repeat(auto-fit, minmax(min(24rem, 100%), 1fr)) }
 .eyebrow {
   display: flex; align-items: center; gap: .375rem; color: var(--primary-text);
   font-size: .75rem; font-weight: 600; letter-spacing: .06em; text-transform: uppercase;
@@ -35,6 +36,17 @@ dialog.roomy { width: 42rem }
 .code-form { display: grid; grid-template-columns: 1fr auto; gap: .5rem; align-items: start }
 .code-form :is(input, button) { height: 2.75rem; font-size: 1.05rem }
 .code-form input { width: 100%; text-transform: uppercase }
+.code-row { flex-wrap: wrap }
+.code-row > div { flex: 1 1 20rem }
+.code-row .summary { font-weight: 600 }
+.code-row .action { min-width: 5.5rem; text-align: end }
+.code-row.muted .code { color: inherit; text-decoration: line-through }
+.ticket {
+  padding: 2rem .75rem; border: 2px dashed var(--primary); border-radius: var(--radius);
+  background: var(--card); color: var(--primary-text);
+  font-size: clamp(1.25rem, 3vw, 2rem); font-weight: 600; text-align: center; user-select: all;
+}
+.ticket.ended { border-color: var(--border); color: var(--muted-foreground); text-decoration: line-through }
 
 /* Signing in */
 .sign-in { width: 100%; max-width: 24rem; margin-inline: auto }

@@ -4,7 +4,7 @@ import server/scenarios { TestClient, anonymous }
 import server/two_worlds
 import ../share/question { Question, at_least, marks_in, sciences, total_in }
 import ./account { joined, signed_in }
-import ./codes { Cast, share, terms_for }
+import ./codes { Cast, codes_of, share, terms_for }
 import ./main { play }
 import ./people { invited }
 import ./register { adding, regrading }
@@ -82,7 +82,7 @@ test "an officer can't tell that a candidate has made a code" with scenarios {
 
     // After the scene, the officer tries every word that An is sent. A code is meant to work for
     // whoever has it, so it's withdrawn first.
-    for code in cast.an.send(Server.codes.list()) { cast.an.send(Server.codes.withdraw(code.id)) }
+    for code in codes_of(cast.an) { cast.an.send(Server.codes.withdraw(code.id)) }
   })
 }
 

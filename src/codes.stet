@@ -5,7 +5,7 @@ import server/private_rows { Private }
 import ../share/code_text
 import ../share/marks { Subject }
 import ../share/office_time
-import ../share/terms { Statement, Terms }
+import ../share/terms { Statement, Terms, recipient_key }
 import ./access
 import ./state { Candidate, Code, State }
 import ./statement
@@ -18,10 +18,20 @@ pub type Status = active | expired | withdrawn
 
 pub data OwnCode { key id: Text, text: Text, status: Status, statement: Statement }
 
-// Gives the newest first.
-export query list(user: User, db: State, now: Now) -> List<OwnCode> {
+// `name` is as it was typed for their newest code.
+pub data RecipientCodes { key name: Text, codes: List<OwnCode> = [] }
+
+// Gives the newest first, among recipients and among each one's codes.
+export query by_recipient(user: User, db: State, now: Now) -> List<RecipientCodes> {
   candidate = access.own_record(db, user) else return []
-  access.own_codes(db, user).reversed().map(code => shown(db, candidate, code, now))
+  var groups = Map<Text, RecipientCodes>()
+  for code in access.own_codes(db, user).reversed() {
+    name = code.terms.recipient
+    edit group = groups.get_or_insert(recipient_key(name), RecipientCodes { name })
+    group.codes.push(shown(db, candidate, code, now))
+  }
+
+  groups.values()
 }
 
 export query one(user: User, db: State, now: Now, id: Text) -> OwnCode {

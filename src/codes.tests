@@ -1,4 +1,5 @@
 import calls { Edit }
+import test_tabs { css }
 import time
 import server/scenarios { TestClient, anonymous, kill, start, wait }
 import ../share/question { Question, at_least, marks_in, sciences, total_in }
@@ -26,6 +27,10 @@ pub fn terms_for(question: Question, recipient: Str = "Đại học Huế") -> T
 
 pub fn share(candidate: TestClient, terms: Terms) -> OwnCode {
   candidate.send(Server.codes.one(candidate.send(Server.codes.make(terms, []))))
+}
+
+pub fn codes_of(candidate: TestClient) -> List<OwnCode> {
+  candidate.send(Server.codes.by_recipient()).flat_map(recipient => copy recipient.codes)
 }
 
 pub fn look_up(code: OwnCode) -> Statement? { anonymous().send(Server.visitors.look_up(code.text)) }
@@ -124,7 +129,7 @@ test "nobody else can open or withdraw a code, and its id isn't a code" with sce
     code = share(cast.an, terms_for(total_in(sciences)))
     _ = cast.office.send(adding("Chi", "01000002"))
     for other in [joined("chi"), joined("stranger"), cast.office] {
-      expect other.send(Server.codes.list()).is_empty()
+      expect codes_of(other).is_empty()
       expect other.send(Server.codes.one(code.id)) fails e and e.kind is :not_found
       expect other.send(Server.codes.withdraw(code.id)) fails e and e.kind is :not_found
     }
@@ -165,7 +170,7 @@ test "a code is made once, even if the server crashes or its disk fails" with sc
     making = Server.codes.make(terms_for(total_in(sciences)), [])
     _ = simulate(() => same_call.post_call(making))
     _ = same_call.send(making)
-    expect an.send(Server.codes.list()).size == 1
+    expect codes_of(an).size == 1
   })
 }
 
@@ -174,5 +179,58 @@ test "a candidate can make 200 codes and no more" with scenarios {
     (an, making) = (Cast().an, Server.codes.make(terms_for(total_in(sciences)), []))
     for _ in 0..200 { _ = an.send(making) }
     expect an.send(making) fails e and e.message.contains("You've made 200 codes")
+  })
+}
+
+// ## Through the page
+
+test "a candidate sees what each recipient is told, and which codes still work"
+    with scenarios, test_tabs {
+  play(() => {
+    cast = Cast()
+    tab = cast.an.open_tab("/codes")
+    expect tab.is_visible("You haven't shared anything")
+    tab.hide()
+    _ = share(cast.an, Terms {
+      ..terms_for(marks_in([:math, :literature]), "hue"),
+      last_day: march(1),
+    })
+
+    _ = share(cast.an, terms_for(at_least(24, sciences), "Viettel"))
+    _ = share(cast.an, terms_for(at_least(5, [:math]), "Viettel"))
+    cast.an.send(Server.codes.withdraw(share(cast.an, terms_for(total_in(sciences), "Huế")).id))
+    cast.regrade("chemistry 7")
+    wait(9h)
+
+    later = cast.an.open_tab("/codes")
+    expect later.texts(css("section h2")) == ["Huế", "Viettel"]
+    expect later.texts(css(".summary")) == [
+      "Mathematics + Physics + Chemistry = 23.25",
+      "Mathematics 8.40, Literature 6.75",
+      "Mathematics reaches 5.00",
+      "Mathematics + Physics + Chemistry doesn't reach 24.00",
+    ]
+    expect later.texts(css(".badge"))
+      == ["Withdrawn", "Expired", "Active", "Changed by a regrade", "Active"]
+    expect later.count(css("li button")) == 2
+  })
+}
+
+test "a candidate copies a code's link, and later withdraws it" with scenarios, test_tabs {
+  play(() => {
+    an = Cast().an
+    code = share(an, terms_for(total_in(sciences)))
+    tab = an.open_tab("/codes")
+    tab.click(code.text)
+    tab.click("Copy a link")
+    expect (tab.copied() else "").ends_with("/check#{code.text}")
+
+    tab.click("Withdraw {code.text}")
+    tab.click("Cancel")
+    expect look_up(code) is not none
+    tab.click("Withdraw {code.text}")
+    tab.click("Withdraw it")
+    expect look_up(code) is none
+    expect tab.is_visible("This code shows nothing") and not tab.is_visible("Copy the code")
   })
 }

@@ -2,7 +2,7 @@ import tasks
 import server/scenarios
 import ../share/marks { marks_of }
 import ../share/question { at_least, marks_in, sciences, total_in }
-import ./codes { Cast, share, terms_for }
+import ./codes { Cast, codes_of, share, terms_for }
 import ./main { play }
 
 // The subjects that a new code is warned of, if every code is for the same recipient.
@@ -61,7 +61,7 @@ test "the code isn't made until that warning is accepted, however the name is ty
     expect an.send(Server.codes.make(terms, [])) fails e and e.message.contains("Chemistry")
     expect an.send(Server.codes.make(terms, [:math])) fails e and e.message.contains("Chemistry")
     _ = an.send(Server.codes.make(terms, [:chemistry]))
-    expect an.send(Server.codes.list()).size == 3
+    expect codes_of(an).size == 3
   })
 }
 

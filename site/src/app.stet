@@ -5,6 +5,8 @@ import site
 import ./layout { Layout }
 import ./account_screen
 import ./check_screen
+import ./code_screen
+import ./codes_screen
 import ./home_screen
 import ./people_screen
 import ./record_screens

@@ -62,15 +62,19 @@ view Outcome(code: Text) {
 
   match @reply {
     some(some(statement)) => <StatementCard statement={statement}/>
-    some(none) => <div class="empty">
-      <Icon name={icons.eye_off}/>
-      <h2>"This code shows nothing"</h2>
-      <p>"It may be mistyped, expired or withdrawn. Ask the candidate for a new one."</p>
-    </div>
+    some(none) => <NothingShown/>
     none => if @reply.failure is some(failure) {
       <p class="alert danger">{failure.message}</p>
     } else {
       <p class="muted">"Checking…"</p>
     }
   }
+}
+
+pub view NothingShown() {
+  <div class="empty">
+    <Icon name={icons.eye_off}/>
+    <h2>"This code shows nothing"</h2>
+    <p>"It may be mistyped, expired or withdrawn. Ask the candidate for a new one."</p>
+  </div>
 }

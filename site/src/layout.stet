@@ -36,6 +36,9 @@ view TopBar(me: Me?) {
       if me is some(person) and (person.has_record or not person.is_officer) {
         <NavLink section=""><Icon name={icons.scroll_text}/>"My results"</NavLink>
       }
+      if me?.has_record == true {
+        <NavLink section="codes"><Icon name={icons.key_round}/>"My codes"</NavLink>
+      }
       if me?.is_officer == true {
         <NavLink section="candidates"><Icon name={icons.clipboard_list}/>"Candidates"</NavLink>
         <NavLink section="people"><Icon name={icons.users}/>"People"</NavLink>

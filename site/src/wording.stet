@@ -1,6 +1,7 @@
 // Questions and answers, put into words.
 import locale
 import ../../share/marks { Subject }
+import ../../share/question { Answer, Question }
 
 pub fn subject_list(subjects: [Subject]) -> Text {
   locale.list(subjects.map(subject => Text(subject.title)))
@@ -9,4 +10,16 @@ pub fn subject_list(subjects: [Subject]) -> Text {
 // As in "Mathematics + Physics".
 pub fn sum_of(subjects: [Subject]) -> Text {
   subjects.map(subject => Text(subject.title)).join(" + ")
+}
+
+pub fn summary(question: Question, answer: Answer) -> Text {
+  (subjects, sum) = (question.subjects, sum_of(question.subjects))
+  match (answer, question.extent) {
+    (:marks(shown), _) =>
+      List.filled_by(shown.size, i => "{subjects[i].title} {shown[i]}").join(", ")
+    (:total(total), _) => "{sum} = {total}"
+    (:reaches(true), :threshold(least)) => "{sum} reaches {least}"
+    (:reaches(false), :threshold(least)) => "{sum} doesn't reach {least}"
+    else => "No answer for {subject_list(subjects)}, since a mark was removed"
+  }
 }
