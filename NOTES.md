@@ -42,3 +42,4 @@ Codes:
 - A candidate can make 200 codes in all.
 - Changing a record's email address withdraws its codes, and so does disabling its holder's account. The new holder sees those codes as withdrawn.
 - Names are sorted by the given name, which comes last.
+- The warning also covers marks that follow from overlapping totals, from two thresholds a hundredth apart, or from a total at an end of the scale. It goes by today's marks, and leaves out a mark that an active code already shows that recipient.

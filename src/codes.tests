@@ -1,5 +1,5 @@
 import calls { Edit }
-import test_tabs { css }
+import test_tabs { BrowserTab, css }
 import time
 import server/scenarios { TestClient, anonymous, kill, start, wait }
 import ../share/question { Question, at_least, marks_in, sciences, total_in }
@@ -232,5 +232,60 @@ test "a candidate copies a code's link, and later withdraws it" with scenarios, 
     tab.click("Withdraw it")
     expect look_up(code) is none
     expect tab.is_visible("This code shows nothing") and not tab.is_visible("Copy the code")
+  })
+}
+
+// Opens the form, and chooses the group A00.
+pub fn begin_code(candidate: TestClient, recipient: Str, kind: Str) -> BrowserTab {
+  tab = candidate.open_tab("/")
+  tab.click("Share a result")
+  tab.type("Who is it for?", recipient)
+  tab.click(kind)
+  tab.click("A00")
+  tab
+}
+
+test "the preview is what the recipient gets, and a lost reply makes one code"
+    with scenarios, test_tabs {
+  play(() => {
+    an = Cast().an
+    tab = begin_code(an, "Viettel", "Yes or no")
+    tab.click("Physics")
+    tab.type("Threshold", "16,16")
+    expect tab.texts(css(".answer p")) == ["Doesn't reach 16.16", "Mathematics + Chemistry"]
+    tab.type("Threshold", "16,15")
+    tab.click("Name")
+    tab.click("Candidate no.")
+    tab.type("Last day it works (optional)", "2027-03-09")
+    expect tab.is_visible("Reaches 16.15")
+    expect tab.texts(css(".identity > *")) == ["Candidate no. 01000001"]
+    preview = tab.texts(css(".statement"))
+
+    tab.set_network(:lost_reply(1), only: "/_calls/codes/make")
+    tab.click("Make the code")
+    wait(45s)
+    [code] = codes_of(an) else never
+    expect tab.is_visible(code.text) and code.statement.last_day == march(9)
+    expect anonymous().open_tab("/check#{code.text}").texts(css(".statement")) == preview
+  })
+}
+
+test "the form says what's missing or wrong" with scenarios, test_tabs {
+  play(() => {
+    an = Cast().an
+    tab = begin_code(an, " ", "Yes or no")
+    expect tab.texts(css("fieldset button")) == ["A00", "C01"]
+    expect tab.is_visible("Say who it's for, in up to 120 characters.")
+    tab.type("Who is it for?", "Viettel")
+    tab.type("Threshold", "23.999")
+    expect tab.is_visible("Enter the threshold, with at most two decimals.")
+    tab.type("Threshold", "31")
+    expect tab.is_visible("Enter a threshold from 0.01 to 30.00.")
+    tab.click("Marks")
+    expect tab.texts(css(".answer .figure")) == ["8.40", "7.85", "7.75"]
+    tab.type("Last day it works (optional)", "2027-02-28")
+    expect tab.is_visible("That last day has already passed.")
+    tab.click("Make the code")
+    expect codes_of(an).is_empty()
   })
 }

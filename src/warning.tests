@@ -1,8 +1,9 @@
 import tasks
-import server/scenarios
+import test_tabs { css }
+import server/scenarios { wait }
 import ../share/marks { marks_of }
 import ../share/question { at_least, marks_in, sciences, total_in }
-import ./codes { Cast, codes_of, share, terms_for }
+import ./codes { Cast, begin_code, codes_of, share, terms_for }
 import ./main { play }
 
 // The subjects that a new code is warned of, if every code is for the same recipient.
@@ -73,5 +74,43 @@ test "a total and its marks that are sent at once can't both slip past the warni
         tasks.map_index(2, i => an.post_call(Server.codes.make(terms_for(questions[i]), [])))
       expect replies.count(reply => reply.status() == 200) == 1
     })
+  })
+}
+
+// ## Through the page
+
+const chemistry_warning = "They could work out that your Chemistry mark is 7.75, by taking Mathematics and Physics from your total."
+const acceptance = "I understand. Share it anyway."
+
+test "a candidate is warned before sharing, and may go on" with scenarios, test_tabs {
+  play(() => {
+    an = Cast().an
+    an.send(Server.codes.withdraw(share(an, terms_for(two_marks, "Viettel")).id))
+    tab = begin_code(an, "viettel", "A total")
+    expect tab.texts(css(".exposure p")) == [chemistry_warning]
+    tab.click("Make the code")
+    expect codes_of(an).size == 1
+
+    tab.click(acceptance)
+    tab.type("Who is it for?", "FPT")
+    expect tab.count(css(".exposure")) == 0
+    tab.type("Who is it for?", "Viettel")
+    tab.press("escape")
+    expect not tab.is_checked(acceptance)
+    tab.click(acceptance)
+    tab.click("Make the code")
+    expect codes_of(an).size == 2
+  })
+}
+
+test "a form that's out of date gets the warning in place of a code" with scenarios, test_tabs {
+  play(() => {
+    an = Cast().an
+    tab = begin_code(an, "Viettel", "A total")
+    tab.set_network(:late_request(2s))
+    tab.click("Make the code")
+    _ = share(an, terms_for(two_marks, "Viettel"))
+    wait(10s)
+    expect tab.is_visible(chemistry_warning) and codes_of(an).size == 1
   })
 }

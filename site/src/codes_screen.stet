@@ -15,6 +15,7 @@ view CodesScreen() at "/codes" in Layout {
   <title>"My codes"</title>
   <header>
     <hgroup><h1>"My codes"</h1><p>"What you've told each college and employer."</p></hgroup>
+    <a class="button primary" href="/codes/new"><Icon name={icons.plus}/>"New code"</a>
   </header>
   if @recipients.is_empty() {
     <div class="empty">

@@ -20,6 +20,7 @@ view HomeScreen() at "/" in Layout {
   if @mine.transcript is some(transcript) {
     <header>
       <RecordHeading details={transcript.details}/>
+      <a class="button primary" href="/codes/new"><Icon name={icons.key_round}/>"Share a result"</a>
     </header>
     <MarksAndRegrades transcript={transcript}/>
   } else {
