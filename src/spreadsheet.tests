@@ -1,0 +1,57 @@
+import ../share/marks { marks_of }
+
+fn problems_in(text: Str) -> List<Text> { read(text).problems.map(it => "{it.line}: {it.message}") }
+
+test "cells are read under English or Vietnamese headings, whatever separates them" {
+  text = each(
+    "Name,Number,Born,Email,Physics,History,Math\nLê An,01000001,2008-05-04,an@example.com,7,,8.25\n",
+    "\u{feff}SBD;Họ và tên;Ngày sinh;Email;Toán;Vật lí\r\n01000001;Lê An;4/5/2008;AN@example.com;8,25;7\r\n;;;;;\r\n",
+    "name\tnumber\tborn\temail\ttoan\tphys\n Lê An \t01000001\t04/05/2008\tan@example.com\t8,25\t7,0",
+  )
+  Reading { rows: [row], problems: [] } = read(text) else never
+  Details { name, number, born, email } = row.details
+  expect "{name} {number} {born} {email}" == "Lê An 01000001 2008-05-04 an@example.com"
+  expect row.marks == marks_of("math 8.25 physics 7")
+}
+
+test "each bad row is reported with its line" {
+  text = """
+    Name,Number,Born,Email,Math
+    An,1000001,2008-05-04,an@example.com,8
+    An,01000001,5/14/2008,an@example.com,8
+    An,01000001,4/5/08,an@example.com,8
+
+    An,01000001,2008-05-04,an,8
+    An,01000001,2008-05-04,an@example.com,8,25
+    An,01000001,2008-05-04,an@example.com,11
+    An,01000001,2008-05-04,an@example.com,
+    """
+  expect problems_in(text) == [
+    "2: A candidate number has 8 digits.",
+    "3: Write the date of birth as 31/05/2008 or 2008-05-31.",
+    "4: Write the date of birth as 31/05/2008 or 2008-05-31.",
+    "6: That isn't an email address.",
+    "7: This has 6 cells, but there are 5 headings.",
+    "8: Mathematics has to be 0 to 10, with at most two decimals.",
+    "9: Enter a mark for at least one subject.",
+  ]
+}
+
+test "headings that are unknown, repeated or missing are refused" {
+  expect problems_in("Name,Number,Born,Email,Maths") == ["1: “Maths” isn't a known heading."]
+  expect problems_in("Name,Number,Born,Email,Math,Toán") == ["1: “Toán” repeats another column."]
+  expect problems_in("Name,Math")
+    == ["1: The headings have to include Name, Number, Born and Email."]
+}
+
+test "2,000 rows are read, and one more is refused" {
+  (header, row) = ("Name,Number,Born,Email,Math\n", "An,01000001,2008-05-04,an@example.com,8\n")
+  expect read(header + row.repeat(2_000)).rows.size == 2_000
+  expect problems_in(header + row.repeat(2_001))
+    == ["2002: Import up to 2,000 candidates at a time."]
+}
+
+test "no text makes it panic" (text: Text) {
+  _ = read(text)
+  _ = read("Name,Number,Born,Email,Math\nAn,01000001,{text},{text},{text}")
+}
