@@ -27,7 +27,8 @@ export query list(officer: Staff, db: State, query: Query) -> ServerPage<Listed>
   words = query.search_words()
   var found = List<Listed>()
   for id in db.candidates.all_by(it => it.number).keys() {
-    entry = listed(id, access.record_for_office(db, officer, id))
+    candidate = access.record_for_office(db, officer, id)
+    entry = Listed(id, candidate.details, candidate.marks(), candidate.gradings.size - 1)
     if words.all(word => entry.mentions(word)) { found.push(entry) }
   }
 
@@ -37,16 +38,9 @@ export query list(officer: Staff, db: State, query: Query) -> ServerPage<Listed>
   query.page_of(found)
 }
 
-fn listed(id: Str, candidate: Candidate) -> Listed {
-  Details { name, number, email, .. } = candidate.details
-  Listed {
-    id,
-    name,
-    number,
-    email: "{email}",
-    marks: marks.listed(candidate.marks()),
-    regrades: candidate.gradings.size - 1,
-  }
+pub fn Listed.new(id: Str, details: Details, current: Marks, regrades: Int = 0) -> Listed {
+  Details { name, number, email, .. } = details
+  Listed { id, name, number, email: "{email}", marks: marks.listed(current), regrades }
 }
 
 fn Listed.mentions(self, word: Str) -> Bool {
@@ -69,11 +63,14 @@ pub data NewRecord { details: Details, sheet: Sheet }
 
 // Returns the new record's id.
 export mutation add(_officer: Staff, edit db: State, edit tx: Tx, new: NewRecord) -> Text {
-  NewRecord { details, sheet } = new
+  enter(edit db, edit tx, new.details, marks.from_sheet(new.sheet))
+}
+
+pub fn enter(edit db: State, edit tx: Tx, details: Details, first_marks: Marks) -> Text {
   id = tx.new_id()
   if db.candidates.has(id) { panic("a new id has no record") }
-  check_details(db, tx, id, details)
-  first = new_grading(tx, marks.from_sheet(sheet), "First entry")
+  check_details(db, tx.now, details)
+  first = new_grading(tx, first_marks, "First entry")
   save(edit db, tx, id, Candidate { details, gradings: [first] })
   id
 }
@@ -109,14 +106,14 @@ export mutation correct(
 ) -> Details {
   candidate = access.record_for_office(db, officer, id)
   details = change.over(candidate.details)
-  check_details(db, tx, id, details)
+  check_details(db, tx.now, details, id)
   save(edit db, tx, id, Candidate { ..candidate, details })
   if details.email != candidate.details.email { db.withdraw_all(id, tx.now) }
   details
 }
 
-// Fails unless the record with this id may be given these details.
-fn check_details(db: State, tx: Tx, id: Str, details: Details) {
+// Fails unless a new record, or the one with this id, may be given these details.
+pub fn check_details(db: State, now: Moment, details: Details, id: Str? = none) {
   if db.candidates.find(it => it.number, details.number) is some((other, _)) and other != id {
     fail calls.invalid("Another candidate has that number.", field: "number")
   }
@@ -125,7 +122,7 @@ fn check_details(db: State, tx: Tx, id: Str, details: Details) {
     fail calls.invalid("Another candidate has that email address.", field: "email")
   }
 
-  if details.born >= office_time.today(tx.now) {
+  if details.born >= office_time.today(now) {
     fail calls.invalid("A date of birth has to be in the past.", field: "born")
   }
 }

@@ -4,6 +4,7 @@ import server/http
 import ./account
 import ./account_mail
 import ./codes
+import ./imports
 import ./people
 import ./register
 import ./reset
@@ -22,6 +23,7 @@ pub fn config() -> http.Config {
 pub fn add(edit router: backend.Router) {
   account.add_routes(edit router)
   codes.add_routes(edit router)
+  imports.add_routes(edit router)
   people.add_routes(edit router)
   register.add_routes(edit router)
   reset.add_routes(edit router)

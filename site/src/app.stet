@@ -8,6 +8,7 @@ import ./check_screen
 import ./code_screen
 import ./codes_screen
 import ./home_screen
+import ./import_screen
 import ./new_code_screen
 import ./people_screen
 import ./record_screens

@@ -1,6 +1,7 @@
 // The officers' list of candidates. The server searches, sorts and pages it.
 import icons { Icon }
 import extra/data_table { Query }
+import ../../share/marks { SubjectMark }
 import ../../src/register { Listed }
 import ./layout { Layout }
 
@@ -51,6 +52,7 @@ view RegisterScreen(
     <hgroup>
       <h1>"Candidates"</h1><p>"Open a record to regrade it or to correct its details."</p>
     </hgroup>
+    <a class="button" href="/candidates/import"><Icon name={icons.upload}/>"Import"</a>
     <a class="button primary" href="/candidates/new"><Icon name={icons.plus}/>"Add a candidate"</a>
   </header>
   <data_table.Search table={@table} label="Name, number or email"/>
@@ -66,12 +68,16 @@ view RegisterCell(entry: Listed, field: Str) {
       <a class="row-link" href="/candidates/{entry.id}">{entry.name}</a>
       <small class="second-line">{entry.email}</small>
     </div>
-    "marks" => <div class="mark-strip">
-      for it in entry.marks {
-        <span><small class="muted">"{it.subject.short_title} "</small>"{it.mark}"</span>
-      }
-    </div>
+    "marks" => <MarkStrip entries={entry.marks}/>
     "regrades" => if entry.regrades > 0 { <span class="badge warning">"{entry.regrades}"</span> }
     else => <span class="number">{entry.number}</span>
   }
+}
+
+pub view MarkStrip(entries: List<SubjectMark>) {
+  <div class="mark-strip">
+    for it in entries {
+      <span><small class="muted">"{it.subject.short_title} "</small>"{it.mark}"</span>
+    }
+  </div>
 }

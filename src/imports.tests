@@ -1,0 +1,51 @@
+import test_tabs { css }
+import server/scenarios
+import ./account { joined, signed_in }
+import ./main { play }
+import ./register { adding }
+
+const two_rows = """
+  Name,Number,Born,Email,Math,History
+  Lê An,01000001,14/05/2008,an@example.com,8.25,
+  Vũ Chi,01000002,01/12/2008,chi@example.com,6,9.5
+  """
+
+test "one bad row stops them all" with scenarios {
+  play(() => {
+    office = signed_in("admin")
+    (third, refusal) = each(
+      ("Hà,01000001,2008-01-01,ha@example.com,5,", "Line 4: Line 2 has the same number"),
+      ("Hà,01000003,2008-01-01,CHI@example.com,5,", "Line 4: Line 3 has the same number"),
+      ("Hà,01000003,2030-01-01,ha@example.com,5,", "Line 4: A date of birth"),
+      ("Me,01000003,2008-01-01,admin@example.com,10,", "your own record"),
+    )
+    expect office.send(Server.imports.save("{two_rows}\n{third}")) fails e
+      and e.message.contains(refusal)
+    expect office.send(Server.register.count()) == 0
+  })
+}
+
+test "a candidate can't import, or use the preview to look for others" with scenarios {
+  play(() => {
+    an = joined("an")
+    expect an.send(Server.imports.save(two_rows)) fails e and e.kind is :forbidden
+    expect an.send(Server.imports.preview(two_rows)) fails e and e.kind is :forbidden
+  })
+}
+
+test "an officer sees a file's problem, mends it, and imports the rest" with scenarios, test_tabs {
+  play(() => {
+    office = signed_in("admin")
+    _ = office.send(adding("Hà", "01000003"))
+    tab = office.open_tab("/candidates")
+    tab.click("Import")
+    tab.add_file("marks.csv", "text/csv", "{two_rows}\nHà,01000003,2008-01-01,ha@example.com,5,")
+    tab.drop_files(css(".drop-zone"), ["marks.csv"])
+    expect tab.texts(css(".problems li")) == ["Line 4: Another candidate has that number."]
+
+    tab.type("Rows, with their headings", two_rows)
+    expect tab.texts(css(".mark-strip > span")) == ["Math 8.25", "Math 6.00", "Hist 9.50"]
+    tab.click("Import 2 candidates")
+    expect tab.texts(css(".row-link")) == ["Lê An", "Vũ Chi", "Hà"]
+  })
+}
