@@ -1,5 +1,6 @@
 // Who may see what. Records and codes are private rows, which exports read only through this file.
 import calls
+import email { Email }
 import server/backend { Staff, User }
 import server/private_rows
 import ../share/office_time
@@ -13,10 +14,14 @@ pub fn record_for_office(db: State, _officer: Staff, id: Str) -> Candidate {
   stored.read(private_rows.read_as(id)) else panic("a record is saved under its owner's id")
 }
 
+pub const own_record_refusal = "Another officer has to look after your own record."
+
+pub fn is_own_address(db: State, officer: Staff, address: Email) -> Bool {
+  db.addresses.get(officer.id) == "{address}"
+}
+
 pub fn check_not_own_record(db: State, officer_id: Str, id: Str) {
-  if db.record_held_by(officer_id) == id {
-    fail calls.forbidden("Another officer has to look after your own record.")
-  }
+  if db.record_held_by(officer_id) == id { fail calls.forbidden(own_record_refusal) }
 }
 
 pub fn own_record(db: State, user: User) -> Candidate? {

@@ -17,7 +17,7 @@ test "one bad row stops them all" with scenarios {
       ("Hà,01000001,2008-01-01,ha@example.com,5,", "Line 4: Line 2 has the same number"),
       ("Hà,01000003,2008-01-01,CHI@example.com,5,", "Line 4: Line 3 has the same number"),
       ("Hà,01000003,2030-01-01,ha@example.com,5,", "Line 4: A date of birth"),
-      ("Me,01000003,2008-01-01,admin@example.com,10,", "your own record"),
+      ("Me,01000003,2008-01-01,admin@example.com,10,", "Line 4: Another officer has to"),
     )
     expect office.send(Server.imports.save("{two_rows}\n{third}")) fails e
       and e.message.contains(refusal)

@@ -152,9 +152,9 @@ pub State is saved_state.Stored {
     kept_records = tx.keeps_rule("only an officer changes a record", is_officer or is_unchanged)
     proved require kept_records
 
-    is_anothers = candidates.all_changes(before.candidates, (id, _, _) => {
-      before.record_held_by(tx.user_id) != id and after.record_held_by(tx.user_id) != id
-    })
+    (held, holds) = (before.record_held_by(tx.user_id), after.record_held_by(tx.user_id))
+    is_anothers =
+      candidates.all_changes(before.candidates, (id, _, _) => held != id and holds != id)
 
     kept_apart = tx.keeps_rule("nobody changes their own record", is_anothers)
     proved require kept_apart
