@@ -3,18 +3,22 @@
 /* Vietnamese pupils write in violet ink. The build works out the other colors from this one. */
 @palette { color: #4c3fa8; gray: warm }
 
-:root { --font-heading: "Noto Serif", "Times New Roman", serif }
+:root { --font-heading: "Noto Serif", "Times New Roman", serif; --font-size: 15px }
 
-.shell > main { max-width: 72rem }
 .account { --gap: .5rem; color: inherit; text-decoration: none }
 .slim { max-width: 28rem }
+.broad { max-width: 42rem }
 .second-line { display: block; color: var(--muted-foreground); font-size: .8rem; font-weight: 400 }
 
 .figure { font-size: 1.25rem; font-variant-numeric: tabular-nums }
 .fields { display: grid; gap: 1rem; grid-template-columns: repeat(auto-fill, minmax(14rem, 1fr)) }
 .fields.short { grid-template-columns: repeat(auto-fill, minmax(8.5rem, 1fr)) }
 .centered { width: 100%; max-width: 34rem; margin-inline: auto }
-.halves { display: grid; gap: 2rem 2.5rem; align-items: start; grid-template-columns: repeat(auto-fit, minmax(min(24rem, 100%), 1fr)) }
+.halves {
+  display: grid; gap: 2rem 2.5rem; align-items: start; max-width: none;
+  grid-template-columns: repeat(auto-fit, minmax(min(24rem, 100%), 1fr));
+}
+.halves > .form-error { grid-column: -2 }
 .eyebrow {
   display: flex; align-items: center; gap: .375rem; color: var(--primary-text);
   font-size: .75rem; font-weight: 600; letter-spacing: .06em; text-transform: uppercase;
@@ -27,20 +31,23 @@ dialog.roomy { width: 42rem }
 .bar { height: .5rem; border-radius: 1rem; background: var(--muted); overflow: hidden }
 .bar > span { display: block; height: 100%; background: var(--primary) }
 .regrade { padding-inline-start: .875rem; border-inline-start: 2px solid var(--border) }
+.regrade p { margin: 0 }
 .regrade .change { font-weight: 600; font-variant-numeric: tabular-nums }
 .mark-strip { display: flex; flex-wrap: wrap; gap: .125rem .5rem; font-variant-numeric: tabular-nums }
-.mark-strip > span { min-width: 4.75rem; white-space: nowrap }
+.mark-strip > span { min-width: 3rem; white-space: nowrap }
+.pasted { min-height: 7rem; max-height: 14rem; font-size: .875rem; letter-spacing: 0 }
 
 /* Codes */
 .code { font-family: ui-monospace, monospace; letter-spacing: .04em }
 .code-form { display: grid; grid-template-columns: 1fr auto; gap: .5rem; align-items: start }
 .code-form :is(input, button) { height: 2.75rem; font-size: 1.05rem }
 .code-form input { width: 100%; text-transform: uppercase }
-.code-row { flex-wrap: wrap }
+.code-row { flex-wrap: wrap; align-items: center }
 .code-row > div { flex: 1 1 20rem }
 .code-row .summary { font-weight: 600 }
 .code-row .action { min-width: 5.5rem; text-align: end }
 .code-row.muted .code { color: inherit; text-decoration: line-through }
+.exposure .stack { --gap: .5rem }
 .ticket {
   padding: 2rem .75rem; border: 2px dashed var(--primary); border-radius: var(--radius);
   background: var(--card); color: var(--primary-text);

@@ -5,7 +5,7 @@ import ../../share/question { Extent, Question, Subjects }
 import ../../share/terms { Detail, Recipient, Terms }
 
 pub table Kind | title: Str  | hint: Str {
-  threshold    | "Yes or no" | "Only whether a total reaches a threshold"
+  threshold    | "Yes or no" | "Does a total reach a threshold?"
   total        | "A total"   | "The sum, without the marks in it"
   marks        | "Marks"     | "The mark in each subject you pick"
 }

@@ -12,3 +12,9 @@
   border-color: var(--primary);
   background: color-mix(in srgb, var(--primary) 8%, var(--card));
 }
+
+button[aria-pressed=true] { background: var(--primary); color: var(--primary-foreground) }
+
+@media (max-width: 32rem) {
+  .tiles { grid-template-columns: 1fr }
+}

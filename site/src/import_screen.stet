@@ -34,7 +34,7 @@ view ImportScreen() at "/candidates/import" in Layout {
   <hgroup>
     <h1>"Import candidates"</h1>
     <p>
-      "This adds to the {@registered.with_noun("record", "records")} in the register, and changes none of them."
+      "The register has {@registered.with_noun("candidate", "candidates")} so far. An import only adds new ones."
     </p>
   </hgroup>
   <uploads.DropZone class="card stack" on.files={if value.first() is some(file) { open(file) }}>

@@ -73,7 +73,7 @@ view NewCodeForm(own: Marks, earlier: List<Text>) {
       </div>
       <DetailsField chosen={edit @choices.details}/>
     </div>
-    <div class="stack preview">
+    <div class="stack">
       <h2>"What they'll see"</h2>
       match @progress {
         :ready(terms) => <PreviewPane terms={terms} accepted={edit @accepted}/>

@@ -11,7 +11,7 @@ pub view NewRecordForm() {
   var draft = Draft<NewRecord>.blank().preset((edit new) => new.sheet.set(marks.to_sheet(Map())))
 
   <form
-    class="card"
+    class="card broad"
     edits={edit @draft}
     key={1}
     on.submit={

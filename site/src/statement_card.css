@@ -1,4 +1,5 @@
 .statement { border-block-start: 4px solid var(--primary); overflow-wrap: anywhere }
+p, h2 { margin: 0 }
 .identity h2 { font-size: 1.5rem }
 .identity p { color: var(--muted-foreground) }
 .large { font-size: 3rem; line-height: 1.15 }

@@ -19,7 +19,7 @@ pub view StatementCard(statement: Statement) {
     }
     <div class="answer"><AnswerBody question={statement.question} answer={statement.answer}/></div>
     <small class="muted provenance">
-      "Shared with {statement.recipient} on {locale.date(statement.made_on)}."
+      "The candidate made this code for “{statement.recipient}” on {locale.date(statement.made_on)}."
       if statement.last_day is some(day) { " Works through {locale.date(day)}." }
     </small>
   </article>

@@ -12,8 +12,8 @@ pub view RecordHeading(details: Details) {
 }
 
 pub view MarksAndRegrades(transcript: Transcript) {
-  <div class="columns">
-    <section class="wide">
+  <div class="halves">
+    <section class="stack">
       <h2>"Marks"</h2>
       <ul class="list marks">
         for entry in marks.listed(transcript.marks) {
@@ -25,7 +25,7 @@ pub view MarksAndRegrades(transcript: Transcript) {
         }
       </ul>
     </section>
-    <section>
+    <section class="stack">
       <h2>"Regrades"</h2>
       if transcript.regrades.is_empty() { <p>"No mark has been regraded."</p> }
       for i, regrade in transcript.regrades key i { <RegradeEntry regrade={regrade}/> }
