@@ -191,6 +191,8 @@ test "a candidate sees what each recipient is told, and which codes still work"
     tab = cast.an.open_tab("/codes")
     expect tab.is_visible("You haven't shared anything")
     tab.hide()
+    _ = share(cast.an, terms_for(marks_in([:literature, :physics]), "FPT"))
+    _ = share(cast.an, terms_for(total_in(sciences), "FPT"))
     _ = share(cast.an, Terms {
       ..terms_for(marks_in([:math, :literature]), "hue"),
       last_day: march(1),
@@ -203,16 +205,26 @@ test "a candidate sees what each recipient is told, and which codes still work"
     wait(9h)
 
     later = cast.an.open_tab("/codes")
-    expect later.texts(css("section h2")) == ["Huế", "Viettel"]
+    expect later.texts(css("section h2")) == ["Huế", "Viettel", "FPT"]
     expect later.texts(css(".summary")) == [
-      "Mathematics + Physics + Chemistry = 23.25",
-      "Mathematics 8.40, Literature 6.75",
+      "Total of Mathematics + Physics + Chemistry",
+      "Marks in Mathematics and Literature",
       "Mathematics reaches 5.00",
       "Mathematics + Physics + Chemistry doesn't reach 24.00",
+      "Mathematics + Physics + Chemistry = 23.25",
+      "Literature 6.75, Physics 7.85",
     ]
-    expect later.texts(css(".badge"))
-      == ["Withdrawn", "Expired", "Active", "Changed by a regrade", "Active"]
-    expect later.count(css("li button")) == 2
+    expect later.texts(css(".badge")) == [
+      "Withdrawn",
+      "Expired",
+      "Active",
+      "Changed by a regrade",
+      "Active",
+      "Changed by a regrade",
+      "Active",
+      "Active",
+    ]
+    expect later.count(css("li button")) == 4
   })
 }
 

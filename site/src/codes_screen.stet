@@ -37,9 +37,16 @@ view CodesScreen() at "/codes" in Layout {
 view CodeRow(code: OwnCode) {
   live statement = code.statement
 
+  // A code that has ended may never have given today's answer, so only its question is listed.
+  live summary = if code.status is :active {
+    wording.summary(@statement.question, @statement.answer)
+  } else {
+    wording.topic(@statement.question)
+  }
+
   <li class="code-row" class.muted={code.status is not :active} tabindex="-1">
     <div>
-      <span class="summary">{wording.summary(@statement.question, @statement.answer)}</span>
+      <span class="summary">{@summary}</span>
       <small>
         "Made {locale.date(@statement.made_on)}"
         if @statement.last_day is some(day) { " · Last day {locale.date(day)}" }

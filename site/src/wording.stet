@@ -23,3 +23,11 @@ pub fn summary(question: Question, answer: Answer) -> Text {
     else => "No answer for {subject_list(subjects)}, since a mark was removed"
   }
 }
+
+pub fn topic(question: Question) -> Text {
+  match question.extent {
+    :marks => "Marks in {subject_list(question.subjects)}"
+    :total => "Total of {sum_of(question.subjects)}"
+    :threshold(least) => "Whether {sum_of(question.subjects)} reaches {least}"
+  }
+}
