@@ -3,7 +3,7 @@
 import calls
 import icons { Icon }
 import router
-import ../../share/marks { Marks }
+import ../../share/marks { Marks, Subject }
 import ../../share/terms { Terms }
 import ../../src/codes { Preview }
 import ../../src/results
@@ -35,13 +35,13 @@ view NewCodeScreen() at "/codes/new" in Layout {
 view NewCodeForm(own: Marks, earlier: List<Text>) {
   var choices = Choices {}
 
-  // The preview whose warning they've accepted. Any change to the form takes that back.
-  var accepted: Preview? = none
+  // The marks that they're willing to give away. Any change to the form takes that back.
+  var accepted: List<Subject> = []
   live progress = @choices.progress()
 
   task take_back_acceptance {
     restart on @progress
-    @accepted = none
+    @accepted = []
   }
 
   fn make() {
@@ -50,8 +50,7 @@ view NewCodeForm(own: Marks, earlier: List<Text>) {
       :needs(problem) => fail calls.invalid(problem)
     }
 
-    subjects = @accepted.map(preview => preview.exposures.map(it => it.subject)) else []
-    id = await Server.codes.make(terms, subjects)
+    id = await Server.codes.make(terms, @accepted)
     router.replace("/codes/{id}")
   }
 
@@ -84,7 +83,7 @@ view NewCodeForm(own: Marks, earlier: List<Text>) {
   </form>
 }
 
-view PreviewPane(terms: Terms, edit accepted: Preview?) {
+view PreviewPane(terms: Terms, edit accepted: List<Subject>) {
   live latest = Server.codes.preview(terms)
   live shown = calls.keep_previous(@latest)
 
@@ -92,7 +91,8 @@ view PreviewPane(terms: Terms, edit accepted: Preview?) {
     <p class="alert danger">{failure.message}</p>
   } else if @shown.value is some(preview) {
     <StatementCard statement={preview.statement}/>
-    if not preview.exposures.is_empty() {
+    exposed = preview.exposures.map(exposure => exposure.subject)
+    if not exposed.is_empty() {
       <div class="alert warning exposure" role="alert">
         <Icon name={icons.triangle_alert}/>
         <div class="stack">
@@ -104,8 +104,8 @@ view PreviewPane(terms: Terms, edit accepted: Preview?) {
           <label>
             <input
               type="checkbox"
-              checked={@accepted == preview}
-              on.change={@accepted = if checked { preview } else { none }}
+              checked={@accepted == exposed}
+              on.change={@accepted = if checked { exposed } else { [] }}
             />
             "I understand. Share it anyway."
           </label>
