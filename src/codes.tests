@@ -2,11 +2,12 @@ import calls { Edit }
 import test_tabs { BrowserTab, css }
 import time
 import server/scenarios { TestClient, anonymous, kill, start, wait }
+import ../share/marks { sheet_of }
 import ../share/question { Question, at_least, marks_in, sciences, total_in }
 import ./account { joined, signed_in }
 import ./main { play }
 import ./people { invited }
-import ./register { adding, details_of, regrading }
+import ./register { adding, details_of, regrading, usual_marks }
 import ./visitors
 
 // An has Mathematics 8.40, Literature 6.75, Physics 7.85 and Chemistry 7.75, so the total of
@@ -299,5 +300,16 @@ test "the form says what's missing or wrong" with scenarios, test_tabs {
     expect tab.is_visible("That last day has already passed.")
     tab.click("Make the code")
     expect codes_of(an).is_empty()
+  })
+}
+
+test "an open form follows a regrade that removes a chosen subject" with scenarios, test_tabs {
+  play(() => {
+    cast = Cast()
+    tab = begin_code(cast.an, "Viettel", "A total")
+    removal = Edit.of(sheet_of(usual_marks), sheet_of("math 8.4 physics 7"))
+    _ = cast.office.send(Server.register.regrade(cast.record, removal, "Entered by mistake"))
+    wait(5s)
+    expect tab.texts(css(".answer p")) == ["15.40 out of 20", "Mathematics + Physics"]
   })
 }

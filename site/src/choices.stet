@@ -1,6 +1,6 @@
 // What a candidate has filled in so far for a new code.
 import time
-import ../../share/marks { Subject }
+import ../../share/marks { Marks, Subject }
 import ../../share/question { Extent, Question, Subjects }
 import ../../share/terms { Detail, Recipient, Terms }
 
@@ -33,10 +33,11 @@ pub data Choices {
 
 pub type Progress = ready(Terms) | needs(Text)
 
-pub fn Choices.progress(self) -> Progress {
+// A subject whose mark has just been removed has no box to untick, so it's left out.
+pub fn Choices.progress(self, own: Marks) -> Progress {
   recipient =
     Recipient.of(@recipient.trim()) else return :needs("Say who it's for, in up to 120 characters.")
-  subjects = Subjects.of(Subject.all.filter(subject => @subjects.has(subject)))
+  subjects = Subjects.of(Subject.all.filter(subject => @subjects.has(subject) and own.has(subject)))
     else return :needs("Choose at least one subject.")
   extent = @extent() else return :needs("Enter the threshold, with at most two decimals.")
   question = Question { subjects, extent }

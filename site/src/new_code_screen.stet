@@ -37,7 +37,7 @@ view NewCodeForm(own: Marks, earlier: List<Text>) {
 
   // The marks that they're willing to give away. Any change to the form takes that back.
   var accepted: List<Subject> = []
-  live progress = @choices.progress()
+  live progress = @choices.progress(own)
 
   task take_back_acceptance {
     restart on @progress
