@@ -1,0 +1,103 @@
+#!/usr/bin/env python3
+"""Runs the built server at full size: ten of the largest imports, and a candidate's 200 codes."""
+import json
+import os
+import random
+import re
+import subprocess
+import tempfile
+import time
+import urllib.request
+import uuid
+
+URL = os.environ["URL"].rstrip("/")
+PASSWORD = "a-long-test-password"
+HEADINGS = "Name,Number,Born,Email,Math,Lit,Lang,Phys,Chem,Bio,Hist,Geo,Econ,Info,Tech"
+SUBJECTS = """math literature foreign_language physics chemistry biology history geography
+economics informatics technology""".split()
+slowest = {}
+
+
+class Client:
+    cookie = ""
+
+    def call(self, export, **arguments):
+        headers = {
+            "Content-Type": "application/json",
+            "Idempotency-Key": str(uuid.uuid4()),
+            "Origin": URL,
+            "Cookie": self.cookie,
+        }
+        request = urllib.request.Request(f"{URL}/_calls/{export}", json.dumps(arguments).encode(), headers)
+        began = time.monotonic()
+        with urllib.request.urlopen(request, timeout=60) as reply:
+            self.cookie = reply.headers.get("Set-Cookie", self.cookie).split(";")[0]
+            body = reply.read()
+        slowest[export] = max(slowest.get(export, 0), time.monotonic() - began)
+        return json.loads(body or "null")
+
+
+def wait_for(attempt):
+    for _ in range(300):
+        try:
+            return attempt()
+        except (OSError, IndexError):
+            time.sleep(0.1)
+    return attempt()
+
+
+def fill_register(office):
+    for first in range(0, 20_000, 2_000):
+        rows = [
+            f"Nguyễn Thị Hồng Nhung,{n:08},14/05/2008,c{n}@example.com" + ",7.25" * len(SUBJECTS)
+            for n in range(first, first + 2_000)
+        ]
+        text = "\n".join([HEADINGS] + rows)
+        assert office.call("imports/preview", text=text)["problems"] == []
+        assert office.call("imports/save", text=text) == 2_000
+    assert office.call("register/list", query={"search": "nhung", "sort": "name"})["total"] == 20_000
+
+
+def make_codes(candidate):
+    """They're all for one recipient, so each is checked against all the earlier ones."""
+    draw = random.Random(1)
+    for _ in range(200):
+        subjects = draw.sample(SUBJECTS, draw.randint(2, 10))
+        is_reached = draw.random() < 0.5
+        threshold = round(7.25 * len(subjects) + (0 if is_reached else 0.01), 2)
+        question = {"subjects": subjects, "extent": {"threshold": threshold}}
+        terms = {"recipient": "Viettel", "question": question, "details": []}
+        code = candidate.call("codes/one", id=candidate.call("codes/make", terms=terms, accepted=SUBJECTS))
+        assert Client().call("visitors/look_up", code=code["text"])["answer"] == {"reaches": is_reached}
+
+
+def exercise(log_path):
+    office, candidate = Client(), Client()
+    wait_for(lambda: urllib.request.urlopen(f"{URL}/healthz"))
+    office.call("account/sign_in", email="admin@example.com", password=PASSWORD)
+    fill_register(office)
+
+    # With SMTP=log, the server prints the invitation.
+    office.call("people/invite", name="Nhung", email="c7@example.com", role="candidate")
+    invitation = wait_for(lambda: re.findall(r"/reset#([\w.-]+)", open(log_path).read())[0])
+    candidate.call("reset/set_password", code=invitation, password=PASSWORD)
+    candidate.call("account/sign_in", email="c7@example.com", password=PASSWORD)
+    make_codes(candidate)
+
+
+with tempfile.TemporaryDirectory() as folder, open(f"{folder}/log", "w") as log:
+    settings = {
+        "DATA": f"{folder}/data",
+        "SMTP": "log",
+        "ADMIN_EMAIL": "admin@example.com",
+        "ADMIN_PASSWORD": PASSWORD,
+    }
+    server = subprocess.Popen([os.environ["PROGRAM"]], env=os.environ | settings, stdout=log, stderr=log)
+    try:
+        exercise(log.name)
+    finally:
+        server.terminate()
+        server.wait()
+
+for export, seconds in slowest.items():
+    print(f"{export}: {seconds * 1000:.0f} ms at worst")
