@@ -51,6 +51,17 @@ pub fn statement_for_visitor(db: State, typed: Str, now: Moment) -> Statement? {
   claim if not db.codes.has(state.code_id(typed)) { result is none }
   claim if result?.last_day is some(last) { not (last < office_time.today(now)) }
 
+  // Refusing every code would meet those claims, so this says that an active one is answered, from
+  // its own candidate's record.
+  claim if not db.withdrawals.has(state.code_id(typed))
+      and db.codes.row(state.code_id(typed)) is some(row)
+      and row.read(private_rows.read_as(row.owner)) is some(found)
+      and not (found.terms.last_day is some(last) and last < office_time.today(now))
+      and db.candidates.row(row.owner) is some(held)
+      and held.read(private_rows.read_as(row.owner)) is some(candidate) {
+    result == statement.of(candidate, found.terms, found.first_grading, found.made_on())
+  }
+
   id = state.code_id(typed)
   if db.withdrawals.has(id) { return none }
   stored = try db.codes.get(id)

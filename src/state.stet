@@ -78,6 +78,14 @@ pub fn State.put_account(edit self, user_id: Str, name: UserName, address: Str) 
 
 // Returns the id of the record that has this user's address.
 pub fn State.record_held_by(self, user_id: Str) -> Text? {
+  // The rules and the code both call this, so only this claim would notice a mistake in it.
+  claim if result is some(held) {
+    @candidates.row(held) is some(stored)
+      and if stored.read(private_rows.read_as(stored.owner)) is some(candidate) {
+        @addresses.row(user_id) == "{candidate.details.email}"
+      }
+  }
+
   (id, _) = try @candidates.find(it => it.email, try @addresses.get(user_id))
   id
 }
