@@ -43,3 +43,4 @@ Codes:
 - Changing a record's email address withdraws its codes, and so does disabling its holder's account. The new holder sees those codes as withdrawn.
 - Names are sorted by the given name, which comes last.
 - The warning also covers marks that follow from overlapping totals, from two thresholds a hundredth apart, or from a total at an end of the scale. It goes by today's marks, and leaves out a mark that an active code already shows that recipient.
+- An import adds up to 2,000 candidates, all or none, and never changes a record. It reads 04/05/2008 as the 4th of May.
