@@ -232,9 +232,11 @@ test "a candidate sees what each recipient is told, and which codes still work"
 test "a candidate copies a code's link, and later withdraws it" with scenarios, test_tabs {
   play(() => {
     an = Cast().an
-    code = share(an, terms_for(total_in(sciences)))
+    code = share(an, terms_for(at_least(16, [:math, :physics])))
     tab = an.open_tab("/codes")
     tab.click(code.text)
+    tab.click("Copy the code")
+    expect tab.copied() == code.text
     tab.click("Copy a link")
     expect (tab.copied() else "").ends_with("/check#{code.text}")
 
@@ -245,6 +247,8 @@ test "a candidate copies a code's link, and later withdraws it" with scenarios, 
     tab.click("Withdraw it")
     expect look_up(code) is none
     expect tab.is_visible("This code shows nothing") and not tab.is_visible("Copy the code")
+    tab.click("My codes")
+    expect tab.texts(css(".summary")) == ["Whether Mathematics + Physics reaches 16.00"]
   })
 }
 
@@ -261,7 +265,10 @@ pub fn begin_code(candidate: TestClient, recipient: Str, kind: Str) -> BrowserTa
 test "the preview is what the recipient gets, and a lost reply makes one code"
     with scenarios, test_tabs {
   play(() => {
-    an = Cast().an
+    cast = Cast()
+    cast.regrade("math 1")  // Regrades that came before a code don't flag its preview.
+    cast.regrade("math 8.4")
+    an = cast.an
     tab = begin_code(an, "Viettel", "Yes or no")
     tab.click("Physics")
     tab.type("Threshold", "16,16")

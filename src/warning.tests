@@ -1,5 +1,6 @@
 import tasks
-import test_tabs { css }
+import test_tabs { css, role }
+import time
 import server/scenarios { wait }
 import ../share/marks { marks_of }
 import ../share/question { at_least, marks_in, sciences, total_in }
@@ -77,6 +78,18 @@ test "a total and its marks that are sent at once can't both slip past the warni
   })
 }
 
+test "a mark needs no warning while a code shows it, and does once that has ended" with scenarios {
+  play(() => {
+    (an, preview) = (Cast().an, Server.codes.preview(terms_for(their_total)))
+    _ = share(an, terms_for(two_marks))
+    last_day = time.Date.of(2027, 3, 1)
+    code = share(an, Terms { ..terms_for(marks_in([:chemistry])), last_day })
+    expect an.send(preview).exposures.is_empty()
+    if each(true, false) { an.send(Server.codes.withdraw(code.id)) } else { wait(9h) }
+    expect an.send(preview).exposures.map(exposure => exposure.subject) == [:chemistry]
+  })
+}
+
 // ## Through the page
 
 const chemistry_warning = "They could work out that your Chemistry mark is 7.75, by taking Mathematics and Physics from your total."
@@ -112,5 +125,23 @@ test "a form that's out of date gets the warning in place of a code" with scenar
     _ = share(an, terms_for(two_marks, "Viettel"))
     wait(10s)
     expect tab.is_visible(chemistry_warning) and codes_of(an).size == 1
+  })
+}
+
+test "an earlier recipient is offered, and their two totals are warned of"
+    with scenarios, test_tabs {
+  play(() => {
+    an = Cast().an
+    for name in ["Đại học Huế", "FPT"] {
+      _ = share(an, terms_for(total_in([:math, :chemistry]), name))
+    }
+
+    tab = begin_code(an, "", "A total")
+    tab.type("Who is it for?", "hue")
+    expect tab.texts(role(:option)) == ["Đại học Huế"]
+    tab.click(role(:option))
+    expect tab.texts(css(".exposure p")) == [
+      "They could work out that your Physics mark is 7.85, since no other mark would fit their answers.",
+    ]
   })
 }
