@@ -1,6 +1,6 @@
 // Plays a clever recipient, who works out what marks they can from the answers that they hold.
 // All the numbers here are in hundredths.
-import ../share/marks { Marks, Subject, top_mark }
+import ../share/marks { Marks, SubjectMark, top_mark }
 import ../share/question { Question }
 import ./equations
 
@@ -13,69 +13,85 @@ fn Range.within(self, other: Range) -> Range {
   Range { low: max(@low, other.low), high: min(@high, other.high) }
 }
 
-// The marks in these subjects add up to something in this range.
-data Fact { subjects: Set<Subject>, sum: Range }
+// An answer that the recipient holds: the one that this question gave from these marks.
+pub data Sighting { question: Question, marks: Marks }
 
-// Returns the subjects whose exact mark follows from the answers to these questions.
-pub fn known_marks(questions: [Question], marks: Marks) -> List<Subject> {
-  facts = merged(questions.flat_map(asked => facts_from(asked, marks)))
-  exact_sums = facts.filter(fact => fact.sum.is_exact()).map(fact => fact.subjects)
-  var ranges = Map.of(Subject.all, subject => (subject, Range { low: 0, high: top_mark.units }))
+// The range that each sum is known to be in. A sum is the positions of its unknowns, in order.
+type Facts = Map<List<Int>, Range>
+
+// Returns the marks that follow exactly from these answers. A subject has an unknown for each mark
+// that it has had, so this allows for a recipient who knows which subjects were regraded.
+pub fn marks_given_away(sightings: [Sighting]) -> List<SubjectMark> {
+  var unknowns = List<SubjectMark>(), facts: Facts = Map()
+  for sighting in sightings { learn(edit facts, edit unknowns, sighting) }
+  var exact_sums = List<List<Int>>()
+  for sum, range in facts {
+    if range.is_exact() { exact_sums.push(sum) }
+  }
+
+  var ranges = List.filled(unknowns.size, Range { low: 0, high: top_mark.units })
 
   // Each way of reasoning can feed the other. Ranges only shrink, so this ends.
   loop {
     before = copy ranges
-    for fact in facts { narrow(edit ranges, fact) }
-    known = Subject.all.filter(subject => ranges[subject].is_exact())
-    for subject in equations.solvable(known.map(it => Set.of([it])) + copy exact_sums) {
-      ranges[subject] = Range.exactly(marks[subject].units)
+    for sum, range in facts { narrow(edit ranges, sum, range) }
+    known = List.filled_by(ranges.size, at => at).filter(at => ranges[at].is_exact())
+    for at in equations.solvable(
+      known.map(at => List.filled(1, at)) + copy exact_sums,
+      ranges.size,
+    ) {
+      ranges[at] = Range.exactly(unknowns[at].mark.units)
     }
 
-    if ranges == before { return known }
+    if ranges == before { return known.map(at => unknowns[at]) }
   }
 }
 
-fn facts_from(asked: Question, marks: Marks) -> List<Fact> {
-  subjects = Set.of(asked.subjects)
-  highest = top_mark.units * subjects.size
-  match (question.answer(asked, marks), asked.extent) {
-    (:marks(_), _) =>
-      asked.subjects.map(it => Fact { subjects: Set.of([it]), sum: Range.exactly(marks[it].units) })
-    (:total(total), _) => [Fact { subjects, sum: Range.exactly(total.units) }]
-    (:reaches(true), :threshold(least)) => [
-      Fact { subjects, sum: Range { low: least.units, high: highest } },
-    ]
-    (:reaches(false), :threshold(least)) => [
-      Fact { subjects, sum: Range { low: 0, high: least.units - 1 } },
-    ]
-    else => []
+fn learn(edit facts: Facts, edit unknowns: List<SubjectMark>, sighting: Sighting) {
+  asked = sighting.question
+  answer = question.answer(asked, sighting.marks)
+  if answer is :incomplete { return }
+  var sum = List<Int>()
+  for subject in asked.subjects {
+    sum.push(position_of(edit unknowns, SubjectMark { subject, mark: sighting.marks[subject] }))
+  }
+
+  match (answer, asked.extent) {
+    (:marks(shown), _) => {
+      for i, mark in shown { add_fact(edit facts, [sum[i]], Range.exactly(mark.units)) }
+    }
+    (:total(total), _) => add_fact(edit facts, sum, Range.exactly(total.units))
+    (:reaches(true), :threshold(least)) =>
+      add_fact(edit facts, sum, Range { low: least.units, high: top_mark.units * sum.size })
+    (:reaches(false), :threshold(least)) =>
+      add_fact(edit facts, sum, Range { low: 0, high: least.units - 1 })
+    else => {}
   }
 }
 
-// Makes one fact of those about the same subjects, since two thresholds can pin a total down.
-fn merged(facts: [Fact]) -> List<Fact> {
-  var kept = List<Fact>()
-  for fact in facts {
-    if kept.find_where(other => other.subjects == fact.subjects) is some(at) {
-      kept[at].sum = kept[at].sum.within(fact.sum)
-    } else {
-      kept.push(fact)
-    }
-  }
+// Adds the unknown if it's new.
+fn position_of(edit unknowns: List<SubjectMark>, unknown: SubjectMark) -> Int {
+  if unknowns.find(unknown) is some(at) { return at }
+  unknowns.push(unknown)
+  unknowns.size - 1
+}
 
-  kept
+// Facts about the same sum become one, since two thresholds can pin a total down.
+fn add_fact(edit facts: Facts, sum: [Int], range: Range) {
+  edit known = facts.get_or_insert(sum.sorted(), range)
+  known = known.within(range)
 }
 
 // Each mark in a sum has to make up what the others can't, and leave room for what they must.
-fn narrow(edit ranges: Map<Subject, Range>, fact: Fact) {
-  for subject in fact.subjects {
-    var allowed = fact.sum
-    for other in fact.subjects {
-      if other == subject { continue }
+fn narrow(edit ranges: List<Range>, sum: [Int], range: Range) {
+  for unknown in sum {
+    var allowed = range
+    for other in sum {
+      if other == unknown { continue }
       allowed.low -= ranges[other].high
       allowed.high -= ranges[other].low
     }
 
-    ranges[subject] = ranges[subject].within(allowed)
+    ranges[unknown] = ranges[unknown].within(allowed)
   }
 }

@@ -1,7 +1,14 @@
-import ../share/marks { Mark, Points, marks_of }
+import random
+import ../share/marks { Mark, Points, Subject, listed, marks_of }
 import ../share/question { Subjects, answer, at_least, marks_in, sciences, total_in }
 
 fn middling() -> Marks { marks_of("math 8 literature 5 physics 7 chemistry 6") }
+
+// The subjects that these questions give away, if nothing has been regraded.
+fn known_marks(questions: [Question], marks: Marks) -> List<Subject> {
+  found = marks_given_away(questions.map(question => Sighting { question, marks }))
+  Subject.all.filter(subject => found.any(it => it.subject == subject))
+}
 
 test "a total tells nothing by itself, and one mark once the others are known" {
   expect known_marks([total_in(sciences)], middling()) == []
@@ -33,6 +40,35 @@ test "two thresholds a hundredth apart are as good as a total" {
   expect known_marks(given + [at_least(21.01, [:chemistry, :math, :physics])], middling())
     == [:chemistry]
   expect known_marks(given + [at_least(21.02, sciences)], middling()) == []
+}
+
+test "a regraded mark is a new unknown, and the others carry over" {
+  regraded = marks_of("math 8 physics 9 chemistry 6")
+  old_physics = Sighting { question: marks_in([:physics]), marks: middling() }
+  old_total = Sighting { question: total_in(sciences), marks: middling() }
+  new_total = Sighting { question: total_in(sciences), marks: regraded }
+  new_pair = Sighting { question: total_in([:math, :physics]), marks: regraded }
+  expect marks_given_away([old_physics, new_pair]) == listed(marks_of("physics 7"))
+  expect marks_given_away([old_total, new_total]) == []
+  expect marks_given_away([old_physics, old_total, new_total])
+    == listed(marks_of("physics 7")) + listed(marks_of("physics 9"))
+}
+
+test "totals over dozens of regraded marks don't overflow" {
+  var draw = random.new(1), sightings = List<Sighting>()
+  for _ in 0..200 {
+    var marks: Marks = Map()
+    for subject in Subject.all {
+      marks[subject] = Mark.of(Points.units(500 + draw.below(8))) else never
+    }
+
+    sightings.push(Sighting {
+      question: total_in(picked(draw.below(2047) + 1, Subject.all)),
+      marks,
+    })
+  }
+
+  expect marks_given_away(sightings).size == 8 * Subject.all.size
 }
 
 // ## Against a model that tries other marks

@@ -1,47 +1,43 @@
-// Which marks follow from knowing some sums of them, by Gaussian elimination in whole numbers.
-import ../share/marks { Subject }
+// Which unknowns follow from knowing some sums of them, by Gaussian elimination.
 
-// How many times a known sum counts each subject, in the order of `Subject.all`.
+// Each regrade adds unknowns, so whole numbers could overflow, and this works modulo a prime. That's
+// exact for up to 22 unknowns, whose determinants are all smaller. With more, it could only be
+// wrong about a determinant that's a multiple of the prime.
+const prime = 2_147_483_647
+
+// How many times a known sum counts each unknown.
 type Row = List<Int>
 
-pub fn solvable(known_sums: [Set<Subject>]) -> List<Subject> {
-  var basis = List<Row>()
-  for subjects in known_sums {
-    rest = reduced(row_for(subjects), basis)
-    if not is_zero(rest) { basis.push(rest) }
+// `pivot` is the position of the row's first count that isn't zero.
+data BasisRow { counts: Row, pivot: Int }
+
+// The unknowns are numbered from 0, and each sum lists the ones that it adds up.
+pub fn solvable(known_sums: [List<Int>], unknown_count: Size) -> List<Int> {
+  var basis = List<BasisRow>()
+  for sum in known_sums {
+    counts = reduced(row_for(sum, unknown_count), basis)
+    if counts.find_where(count => count != 0) is some(pivot) {
+      basis.push(BasisRow { counts, pivot })
+    }
   }
 
-  Subject.all.filter(subject => is_zero(reduced(row_for(Set.of([subject])), basis)))
+  List.filled_by(unknown_count, unknown => unknown).filter(unknown => {
+    reduced(row_for([unknown], unknown_count), basis).all(count => count == 0)
+  })
 }
 
-fn row_for(subjects: Set<Subject>) -> Row {
-  Subject.all.map(subject => if subjects.has(subject) { 1 } else { 0 })
+fn row_for(sum: [Int], unknown_count: Size) -> Row {
+  List.filled_by(unknown_count, unknown => if sum.has(unknown) { 1 } else { 0 })
 }
-
-fn is_zero(row: Row) -> Bool { row.all(count => count == 0) }
 
 // What's left of a row once the basis is taken out of it. That's zero if it follows from the basis.
-fn reduced(take row: Row, basis: [Row]) -> Row {
+fn reduced(take row: Row, basis: [BasisRow]) -> Row {
   var rest = row
   for known in basis {
-    pivot = known.find_where(count => count != 0) else panic("a basis has no row of zeros")
-    rest = in_lowest_terms(
-      List.filled_by(rest.size, i => rest[i] * known[pivot] - known[i] * rest[pivot])
-    )
+    (scale, times) = (known.counts[known.pivot], rest[known.pivot])
+    if times == 0 { continue }
+    for i in 0..rest.size { rest[i] = (rest[i] * scale - known.counts[i] * times).floor_mod(prime) }
   }
 
   rest
-}
-
-// Without this the numbers would double in length at each step, and overflow.
-fn in_lowest_terms(row: Row) -> Row {
-  var divisor = 0
-  for count in row { divisor = gcd(divisor, count.abs()) }
-  row.map(count => count / max(divisor, 1))
-}
-
-fn gcd(first: Int, second: Int) -> Int {
-  var a = first, b = second
-  while b != 0 { (a, b) = (b, a % b) }
-  a
 }

@@ -3,7 +3,7 @@
 import ../share/marks { Mark, Marks, Subject }
 import ../share/question { Question }
 import ../share/terms { Terms, recipient_key }
-import ./deduction
+import ./deduction { Sighting }
 
 // One of the candidate's earlier codes. It counts even if it no longer works, since its recipient
 // may have written the answer down.
@@ -50,8 +50,11 @@ fn exposed(new: Question, given: [Question], active: [Question], marks: Marks) -
 }
 
 fn newly_known(new: Question, held: [Question], marks: Marks) -> List<Subject> {
-  known = deduction.known_marks(held, marks)
-  deduction.known_marks(held + [new], marks).filter(subject => not known.has(subject))
+  before = held.map(question => Sighting { question, marks })
+  known = deduction.marks_given_away(before)
+  deduction.marks_given_away(before + [Sighting { question: new, marks }])
+    .filter(found => not known.has(found))
+    .map(found => found.subject)
 }
 
 // Finds a total of which every other mark is shown, where the new code is the total or shows one.
