@@ -42,5 +42,6 @@ Codes:
 - A candidate can make 200 codes in all.
 - Changing a record's email address withdraws its codes, and so does disabling its holder's account. The new holder sees those codes as withdrawn.
 - Names are sorted by the given name, which comes last.
-- The warning also covers marks that follow from overlapping totals, from two thresholds a hundredth apart, or from a total at an end of the scale. It goes by today's marks, and leaves out a mark that an active code already shows that recipient.
+- The warning also covers marks that follow from overlapping totals, from two thresholds a hundredth apart, or from a total at an end of the scale. It leaves out a subject whose mark an active code shows that recipient today.
+- The warning counts the answers that codes gave before a regrade, so it may name a mark that has since been changed or removed. It also treats every earlier answer as if it were up to date, so after a regrade it may warn when it needn't.
 - An import adds up to 2,000 candidates, all or none, and never changes a record. It reads 04/05/2008 as the 4th of May.

@@ -22,6 +22,14 @@ pub fn Cast.new() -> Cast {
 
 pub fn Cast.regrade(self, written: Str) { _ = @office.send(regrading(@office, @record, written)) }
 
+pub fn Cast.remove_mark(self, subject: Subject) {
+  current = copy @office.send(Server.register.record(@record)).marks
+  var fewer = copy current
+  _ = fewer.swap_remove(subject)
+  removal = Edit.of(marks.to_sheet(current), marks.to_sheet(fewer))
+  _ = @office.send(Server.register.regrade(@record, removal, "Entered by mistake"))
+}
+
 pub fn terms_for(question: Question, recipient: Str = "Đại học Huế") -> Terms {
   Terms { recipient, question, details: Set.of([:name]), last_day: none }
 }

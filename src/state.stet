@@ -106,13 +106,26 @@ pub fn State.exposures(
   terms: Terms,
   now: Moment,
 ) -> List<Exposure> {
-  earlier = made.map(code => Earlier {
-    terms: code.terms,
-    is_active: not (@withdrawals.has(code_id(code.text))
-      or code.terms.has_expired(office_time.today(now))),
+  earlier = made.map(code => {
+    withdrawn_at = @withdrawals.get(code_id(code.text))
+    Earlier {
+      terms: code.terms,
+      is_active: withdrawn_at is none and not code.terms.has_expired(office_time.today(now)),
+      history: candidate.marks_during(code, withdrawn_at),
+    }
   })
 
-  warning.exposures(terms, earlier, candidate.marks())
+  warning.exposures(terms, earlier, candidate.gradings.map(grading => grading.marks))
+}
+
+// The marks from which this code could have been answered, oldest first.
+fn Candidate.marks_during(self, code: Code, withdrawn_at: Moment?) -> List<Marks> {
+  regrades = @gradings[code.first_grading + 1..].filter(regrade => {
+    not (withdrawn_at is some(end) and end < regrade.at)
+      and not code.terms.has_expired(office_time.today(regrade.at))
+  })
+
+  [@gradings[code.first_grading].marks] + regrades.map(regrade => regrade.marks)
 }
 
 pub fn State.withdraw(edit self, id: Str, now: Moment) {

@@ -1,34 +1,58 @@
 // What a candidate is warned of before a code is made: the marks that its recipient could work out,
 // though no active code shows them.
-import ../share/marks { Mark, Marks, Subject }
+import ../share/marks { Mark, Marks, Subject, SubjectMark }
 import ../share/question { Question }
 import ../share/terms { Terms, recipient_key }
 import ./deduction { Sighting }
 
 // One of the candidate's earlier codes. It counts even if it no longer works, since its recipient
-// may have written the answer down.
-pub data Earlier { terms: Terms, is_active: Bool }
+// may have written the answer down. `history` has the marks as they stood while it worked.
+pub data Earlier { terms: Terms, is_active: Bool, history: List<Marks> }
 
 // `total` has the subjects of the total that leaves this mark once the others are subtracted. It's
 // none if working the mark out takes more than that.
-pub data Exposure { key subject: Subject, mark: Mark, total: List<Subject>? }
+pub data Exposure {
+  key subject: Subject,
+  mark: Mark,
+  is_former: Bool = false,  // A regrade has since changed or removed it.
+  total: List<Subject>?,
+}
 
-pub fn exposures(new: Terms, codes: [Earlier], marks: Marks) -> List<Exposure> {
+// `history` has the marks of each grading, and ends with today's.
+pub fn exposures(new: Terms, codes: [Earlier], history: [Marks]) -> List<Exposure> {
+  (current, latest) = (history[history.size - 1], latest_marks(history))
   theirs = codes.filter(code => recipient_key(code.terms.recipient) == recipient_key(new.recipient))
   given = theirs.map(code => code.terms.question)
-  active = theirs.filter(code => code.is_active).map(code => code.terms.question)
-  exposed(new.question, given, active, marks).map(subject => Exposure {
-    subject,
-    mark: marks[subject],
-    total: total_that_leaves(subject, new.question, given)?.subjects,
+  answering = theirs
+    .filter(code => code.is_active and code.terms.question.subjects.all(it => current.has(it)))
+    .map(code => code.terms.question)
+
+  answer = Sighting { question: new.question, marks: current }
+  from_notes = newly_known(answer, notes_taken(theirs, current))
+  deduced = from_notes + newly_known(answer, notes_as_if_fresh(theirs, [current, latest]))
+  exposed(new.question, given, answering, deduced.map(it => it.subject)).map(subject => {
+    found = from_notes.filter(it => it.subject == subject).map(it => it.mark)
+    mark = if found.is_empty() or found.has(latest[subject]) { latest[subject] } else { found[0] }
+    Exposure {
+      subject,
+      mark,
+      is_former: current.get(subject) != mark,
+      total: total_that_leaves(subject, new.question, given)?.subjects,
+    }
   })
 }
 
-// `given` is all that the recipient has been given before, and `active` is what still works.
-fn exposed(new: Question, given: [Question], active: [Question], marks: Marks) -> List<Subject> {
+// `given` is all that the recipient has been given before, and `answering` is what gives an answer
+// today.
+fn exposed(
+  new: Question,
+  given: [Question],
+  answering: [Question],
+  deduced: [Subject],
+) -> List<Subject> {
   // The harm is that they subtract their way to a mark, and the candidate isn't told.
   claim every subject: Subject {
-    if marks.has(subject) and not is_listed(subject, new, active) {
+    if not is_listed(subject, new, answering) {
       if leaves_only(subject, new, new, given) { result.has(subject) } and every total in given {
         if leaves_only(subject, total, new, given)
             and any other in total.subjects { is_listed(other, new, []) } {
@@ -38,24 +62,67 @@ fn exposed(new: Question, given: [Question], active: [Question], marks: Marks) -
     }
   }
 
-  claim every subject in result { marks.has(subject) and not is_listed(subject, new, active) }
+  claim every subject in result { not is_listed(subject, new, answering) }
 
-  // They may or may not remember the codes that have ended, so this tries it both ways.
-  deduced = newly_known(new, given, marks) + newly_known(new, active, marks)
   Subject.all.filter(subject => {
-    marks.has(subject)
-      and not is_shown(subject, new, active)
+    not is_shown(subject, new, answering)
       and (total_that_leaves(subject, new, given) is not none or deduced.has(subject))
   })
 }
 
-fn newly_known(new: Question, held: [Question], marks: Marks) -> List<Subject> {
-  before = held.map(question => Sighting { question, marks })
-  known = deduction.marks_given_away(before)
-  deduction.marks_given_away(before + [Sighting { question: new, marks }])
-    .filter(found => not known.has(found))
-    .map(found => found.subject)
+// Each subject's last mark, even if a regrade has removed it, since another may put it back.
+fn latest_marks(history: [Marks]) -> Marks {
+  var latest: Marks = Map()
+  for marks in history {
+    for subject, mark in marks { latest[subject] = mark }
+  }
+
+  latest
 }
+
+// ## Harder deductions
+// Nobody knows when a recipient looked, or what they wrote down. A mark that's no news with one set
+// of notes may be with another, so several are tried.
+
+type Notes = List<Sighting>
+
+fn newly_known(new: Sighting, possible: [Notes]) -> List<SubjectMark> {
+  var found = List<SubjectMark>()
+  for i, notes in possible {
+    if possible[..i].has(notes) { continue }
+    known = deduction.marks_given_away(notes)
+    found.append(deduction.marks_given_away(notes + [copy new]).filter(it => not known.has(it)))
+  }
+
+  found
+}
+
+// They may have noted every answer that their codes ever gave, or just the first and today's.
+fn notes_taken(codes: [Earlier], current: Marks) -> List<Notes> {
+  var every_answer = Notes(), first_and_current = Notes()
+  for code in codes {
+    question = code.terms.question
+    for marks in code.history { every_answer.push(Sighting { question, marks }) }
+    first_and_current.push(Sighting { question, marks: code.history[0] })
+    if code.is_active and code.history.size > 1 {
+      first_and_current.push(Sighting { question, marks: current })
+    }
+  }
+
+  [every_answer, first_and_current]
+}
+
+// To err toward warning, these take every answer to be up to date, with the ended codes and
+// without.
+fn notes_as_if_fresh(codes: [Earlier], versions: [Marks]) -> List<Notes> {
+  active = codes.filter(code => code.is_active)
+  versions.flat_map(marks => [
+    codes.map(code => Sighting { question: code.terms.question, marks }),
+    active.map(code => Sighting { question: code.terms.question, marks }),
+  ])
+}
+
+// ## One mark left over from a total
 
 // Finds a total of which every other mark is shown, where the new code is the total or shows one.
 fn total_that_leaves(subject: Subject, new: Question, given: [Question]) -> Question? {

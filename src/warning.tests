@@ -9,10 +9,10 @@ import ./main { play }
 
 // The subjects that a new code is warned of, if every code is for the same recipient.
 fn warned(new: Question, active: [Question], ended: [Question] = []) -> List<Subject> {
-  codes = active.map(asked => Earlier { terms: terms_for(asked), is_active: true })
-    + ended.map(asked => Earlier { terms: terms_for(asked), is_active: false })
-  marks = marks_of("math 8 literature 5 physics 7 chemistry 6")
-  exposures(terms_for(new), codes, marks).map(exposure => exposure.subject)
+  history: List<Marks> = [marks_of("math 8 literature 5 physics 7 chemistry 6")]
+  codes = active.map(asked => Earlier { terms: terms_for(asked), is_active: true, history })
+    + ended.map(asked => Earlier { terms: terms_for(asked), is_active: false, history })
+  exposures(terms_for(new), codes, history).map(exposure => exposure.subject)
 }
 
 const two_marks = marks_in([:math, :physics])
@@ -90,6 +90,90 @@ test "a mark needs no warning while a code shows it, and does once that has ende
   })
 }
 
+// ## With a regrade between one code and the next
+
+// Makes the code whatever it gives away, and returns its id.
+fn share_anyway(cast: Cast, question: Question) -> Text {
+  cast.an.send(Server.codes.make(terms_for(question), Subject.all))
+}
+
+// The warning, as in "physics was 7.85". This also checks that it holds the code back.
+fn warning_for(cast: Cast, question: Question) -> List<Text> {
+  found = copy cast.an.send(Server.codes.preview(terms_for(question))).exposures
+  if not found.is_empty() {
+    expect share(cast.an, terms_for(question)) fails e and e.message.contains("Accept the warning")
+  }
+
+  found.map(it => "{it.subject.name} {if it.is_former { "was" } else { "is" }} {it.mark}")
+}
+
+test "a mark that was shown before its regrade doesn't excuse the new one" with scenarios {
+  play(() => {
+    (cast, is_regraded_first) = (Cast(), each(false, true))
+    ids = [marks_in([:physics]), total_in([:math, :chemistry])].map(it => share_anyway(cast, it))
+    if is_regraded_first { cast.regrade("physics 9") }
+    for id in ids { cast.an.send(Server.codes.withdraw(id)) }
+    wait(1s)
+    if not is_regraded_first { cast.regrade("physics 9") }
+    expect warning_for(cast, their_total) == ["physics is 9.00"]
+  })
+}
+
+test "a mark that has been removed is warned of, since it may come back" with scenarios {
+  play(() => {
+    cast = Cast()
+    _ = share_anyway(cast, total_in([:math, :physics]))
+    cast.remove_mark(:physics)
+    expect warning_for(cast, marks_in([:math])) == ["physics was 7.85"]
+  })
+}
+
+test "two totals are warned of if they'd give a mark away once it's put back" with scenarios {
+  play(() => {
+    cast = Cast()
+    _ = share_anyway(cast, their_total)
+    cast.remove_mark(:physics)
+    cast.regrade("math 9")
+    expect warning_for(cast, total_in([:math, :chemistry])) == ["physics was 7.85"]
+  })
+}
+
+test "a code that gives no answer today doesn't excuse its marks" with scenarios {
+  play(() => {
+    cast = Cast()
+    _ = share_anyway(cast, two_marks)
+    _ = share_anyway(cast, marks_in([:chemistry]))
+    cast.remove_mark(:physics)
+    cast.regrade("math 9")
+    expect warning_for(cast, total_in([:math, :chemistry])) == ["math is 9.00"]
+  })
+}
+
+test "a mark that was given away is warned of again after its regrade" with scenarios {
+  play(() => {
+    cast = Cast()
+    for question in [total_in([:math, :physics]), their_total] {
+      cast.an.send(Server.codes.withdraw(share_anyway(cast, question)))
+    }
+
+    cast.regrade("chemistry 9")
+    expect warning_for(cast, their_total) == ["chemistry is 9.00"]
+  })
+}
+
+test "a total gives away only the marks that stood while it worked" with scenarios {
+  play(() => {
+    (cast, last_day) = (Cast(), time.Date.of(2027, 3, 1))
+    code = share(cast.an, Terms { ..terms_for(their_total), last_day })
+    cast.regrade("chemistry 9")
+    if each(true, false) { cast.an.send(Server.codes.withdraw(code.id)) } else { wait(9h) }
+    expect warning_for(cast, two_marks) == ["chemistry is 9.00"]
+    wait(1s)
+    cast.regrade("chemistry 5")
+    expect warning_for(cast, two_marks) == ["chemistry was 7.75"]
+  })
+}
+
 // ## Through the page
 
 const chemistry_warning = "They could work out that your Chemistry mark is 7.75, by taking Mathematics and Physics from your total."
@@ -142,6 +226,17 @@ test "an earlier recipient is offered, and their two totals are warned of"
     tab.click(role(:option))
     expect tab.texts(css(".exposure p")) == [
       "They could work out that your Physics mark is 7.85, since no other mark would fit their answers.",
+    ]
+  })
+}
+
+test "the warning doesn't call a removed mark the current one" with scenarios, test_tabs {
+  play(() => {
+    cast = Cast()
+    _ = share(cast.an, terms_for(total_in([:math, :literature]), "Viettel"))
+    cast.remove_mark(:literature)
+    expect begin_code(cast.an, "Viettel", "Marks").texts(css(".exposure p")) == [
+      "They could work out that your Literature mark was 6.75, by taking Mathematics from your total.",
     ]
   })
 }

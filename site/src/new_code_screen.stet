@@ -121,5 +121,6 @@ fn explanation(exposure: Exposure) -> Text {
     none => "since no other mark would fit their answers"
   }
 
-  "They could work out that your {exposure.subject.title} mark is {exposure.mark}, {how}."
+  verb = if exposure.is_former { "was" } else { "is" }
+  "They could work out that your {exposure.subject.title} mark {verb} {exposure.mark}, {how}."
 }
