@@ -7,6 +7,7 @@
 - **Who is "the same recipient"?** Recipients have no accounts, so it goes by the name that the candidate types, ignoring case, accents, spaces and punctuation. "HUST" and "Bách khoa Hà Nội" count as two, so the form offers the names that were used before.
 - **Should a code always say whose it is?** Here the name, date of birth and candidate number are each the candidate's choice. A recipient is told if a code has none of them.
 - **How does a candidate get their record?** An officer puts an email address on it, and whoever has confirmed that address holds it. So officers are trusted to enter the right one.
+- **How is the new holder of a record warned?** Rule 11 has to count an earlier holder's codes, but naming a mark would reveal them. So once a new address has taken a record from an account, each total, and each choice of marks that leaves a subject out, gets a general warning to accept, whether or not there are such codes. That includes a candidate who has only moved to a new address.
 
 ## Rules that must always hold
 
@@ -39,8 +40,9 @@ Codes:
 - A total needs at least two subjects. A threshold may be for one, and is from 0.01 to 10 points a subject.
 - Besides its answer, a code shows its subjects, its threshold, whom it's for, the day it was made and its last day.
 - A code may have a last day, and works until that ends in Vietnam (UTC+7).
-- A candidate can make 200 codes in all.
-- Changing a record's email address withdraws its codes, and so does disabling its holder's account. The new holder sees those codes as withdrawn.
+- An account can make 200 codes for its record.
+- Changing a record's email address withdraws its codes, and so does disabling its holder's account. A code is shown only to the account that made it, and only while that holds the record.
+- The first release didn't save who made a code. Once such a code is withdrawn, it's shown to nobody, and its record gets the general warning of one that has changed hands.
 - Names are sorted by the given name, which comes last.
 - The warning also covers marks that follow from overlapping totals, from two thresholds a hundredth apart, or from a total at an end of the scale. It leaves out a subject whose mark an active code shows that recipient today.
 - The warning counts the answers that codes gave before a regrade, so it may name a mark that has since been changed or removed. It also treats every earlier answer as if it were up to date, so after a regrade it may warn when it needn't.

@@ -35,8 +35,9 @@ pub fn own_record(db: State, user: User) -> Candidate? {
 pub fn own_code(db: State, user: User, id: Str) -> Code? {
   claim if result is not none { db.is_code_of(user.id, id) }
 
+  if not db.is_code_of(user.id, id) { return none }
   stored = try db.codes.get(id)
-  stored.read(private_rows.read_as(try db.record_held_by(user.id)))
+  stored.read(private_rows.read_as(stored.owner))
 }
 
 // Gives the oldest first.

@@ -2,6 +2,7 @@ import extra/data_table { Query }
 import server/access_test { Customer }
 import server/scenarios { TestClient, anonymous }
 import server/two_worlds
+import ../share/marks { Subject }
 import ../share/question { Question, at_least, marks_in, sciences, total_in }
 import ./account { joined, signed_in }
 import ./codes { Cast, codes_of, share, terms_for }
@@ -83,6 +84,25 @@ test "an officer can't tell that a candidate has made a code" with scenarios {
     // After the scene, the officer tries every word that An is sent. A code is meant to work for
     // whoever has it, so it's withdrawn first.
     for code in codes_of(cast.an) { cast.an.send(Server.codes.withdraw(code.id)) }
+  })
+}
+
+test "nor can an officer who hands the record to a second account" with scenarios {
+  set_time_limit(5m)
+  two_worlds.run(play, worlds => {
+    (cast, second) = (Cast(), joined("second"))
+    making = Server.codes.make(terms_for(marks_in([:math, :physics])), [])
+    outsiders = [copy cast.office, copy second]
+    _ = worlds.secretly(owner: cast.an, outsiders: outsiders, () => cast.an.post_call(making))
+    _ = codes_of(cast.an)
+    cast.hand_to("second")
+
+    // If An's code changed the warning, they could guess their way to her recipients.
+    probe = terms_for(total_in(sciences))
+    _ = second.send(Server.codes.preview(probe))
+    _ = second.post_call(Server.codes.make(probe, []))
+    _ = second.post_call(Server.codes.make(probe, [:math, :physics]))
+    _ = second.send(Server.codes.make(probe, Subject.all))
   })
 }
 

@@ -55,7 +55,8 @@ table status_of(is_withdrawn: Bool, has_expired: Bool) -> Status {
   false | false => :active
 }
 
-pub data Preview { statement: Statement, exposures: List<Exposure> }
+// `at_risk` has the marks that codes which this account can't see might help to give away.
+pub data Preview { statement: Statement, exposures: List<Exposure>, at_risk: List<Subject> }
 
 // What the recipient would see, and could work out, if a code were made now.
 export query preview(user: User, db: State, now: Now, terms: Terms) -> Preview {
@@ -64,6 +65,7 @@ export query preview(user: User, db: State, now: Now, terms: Terms) -> Preview {
   Preview {
     statement: statement.of(candidate, terms, candidate.gradings.size - 1, office_time.today(now)),
     exposures: db.exposures(candidate, access.own_codes(db, user), terms, now),
+    at_risk: db.marks_at_risk(user.id, candidate, terms),
   }
 }
 
@@ -79,23 +81,30 @@ export mutation make(
   owner = db.record_held_by(tx.user_id) else fail no_marks()
   candidate = own_record(db, user)
   check_terms(candidate, terms, tx.now)
-  if db.codes.count_by(it => it.owner, owner) >= max_codes {
+  made = access.own_codes(db, user)
+  if made.size >= max_codes {
     fail calls.invalid("You've made {max_codes} codes, which is the most that anyone may.")
   }
 
-  exposed = db.exposures(candidate, access.own_codes(db, user), terms, tx.now).map(it => it.subject)
+  exposed = db.exposures(candidate, made, terms, tx.now).map(it => it.subject)
   if exposed.first_where(subject => not accepted.has(subject)) is some(subject) {
     fail calls.invalid(
       "They could work out your mark in {subject.title}. Accept the warning, or share less."
     )
   }
 
+  at_risk = db.marks_at_risk(user.id, candidate, terms)
+  if not at_risk.all(subject => accepted.has(subject)) {
+    fail calls.invalid("They may hold earlier codes for this record. Accept the warning to go on.")
+  }
+
   code = Code {
     text: code_text.random(),
     terms,
-    accepted: exposed,
+    accepted: Subject.all.filter(subject => exposed.has(subject) or at_risk.has(subject)),
     made_at: tx.now,
     first_grading: candidate.gradings.size - 1,
+    maker_id: tx.user_id,
   }
 
   id = state.code_id(code.text)

@@ -2,6 +2,7 @@ import calls { Edit }
 import test_tabs { BrowserTab, css }
 import time
 import server/scenarios { TestClient, anonymous, kill, start, wait }
+import ../share/details { Details }
 import ../share/marks { sheet_of }
 import ../share/question { Question, at_least, marks_in, sciences, total_in }
 import ./account { joined, signed_in }
@@ -28,6 +29,13 @@ pub fn Cast.remove_mark(self, subject: Subject) {
   _ = fewer.swap_remove(subject)
   removal = Edit.of(marks.to_sheet(current), marks.to_sheet(fewer))
   _ = @office.send(Server.register.regrade(@record, removal, "Entered by mistake"))
+}
+
+// Gives the record the address of `joined(name)`.
+pub fn Cast.hand_to(self, name: Str) {
+  current = copy @office.send(Server.register.record(@record)).details
+  readdressed = Details { ..current, email: details_of(name, current.number).email }
+  _ = @office.send(Server.register.correct(@record, Edit.of(current, readdressed)))
 }
 
 pub fn terms_for(question: Question, recipient: Str = "Đại học Huế") -> Terms {
@@ -160,6 +168,24 @@ test "a record's codes outlast a new name, but not a new address" with scenarios
   })
 }
 
+test "a record's codes don't go with it to another account" with scenarios {
+  play(() => {
+    (cast, chi, terms) = (Cast(), joined("chi"), terms_for(at_least(20, sciences)))
+    ans = share(cast.an, terms)
+    cast.hand_to("chi")
+    for account in [cast.an, chi] {
+      expect codes_of(account).is_empty()
+      expect account.send(Server.codes.one(ans.id)) fails e and e.kind is :not_found
+      expect account.send(Server.codes.withdraw(ans.id)) fails e and e.kind is :not_found
+    }
+
+    chis = share(chi, terms)
+    cast.hand_to("an")
+    expect codes_of(cast.an) == [OwnCode { ..ans, status: :withdrawn }]
+    expect look_up(ans) is none and look_up(chis) is none
+  })
+}
+
 test "disabling an account withdraws its codes for good, and nobody else's" with scenarios {
   play(() => {
     (cast, (chi, chi_id), terms) = (Cast(), invited("chi"), terms_for(total_in(sciences)))
@@ -183,11 +209,13 @@ test "a code is made once, even if the server crashes or its disk fails" with sc
   })
 }
 
-test "a candidate can make 200 codes and no more" with scenarios {
+test "a candidate can make 200 codes and no more, which the next holder can't tell" with scenarios {
   play(() => {
-    (an, making) = (Cast().an, Server.codes.make(terms_for(total_in(sciences)), []))
-    for _ in 0..200 { _ = an.send(making) }
-    expect an.send(making) fails e and e.message.contains("You've made 200 codes")
+    (cast, making) = (Cast(), Server.codes.make(terms_for(total_in(sciences)), []))
+    for _ in 0..200 { _ = cast.an.send(making) }
+    expect cast.an.send(making) fails e and e.message.contains("You've made 200 codes")
+    cast.hand_to("chi")
+    expect share(joined("chi"), terms_for(at_least(20, sciences))).status is :active
   })
 }
 

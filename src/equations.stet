@@ -1,8 +1,8 @@
 // Which unknowns follow from knowing some sums of them, by Gaussian elimination.
 
-// Each regrade adds unknowns, so whole numbers could overflow, and this works modulo a prime. That's
-// exact for up to 22 unknowns, whose determinants are all smaller. With more, it could only be
-// wrong about a determinant that's a multiple of the prime.
+// Each regrade adds unknowns, so whole numbers could overflow, and this works modulo a prime.
+// That's exact for up to 22 unknowns, whose determinants are all smaller. With more, it could only
+// be wrong about a determinant that's a multiple of the prime.
 const prime = 2_147_483_647
 
 // How many times a known sum counts each unknown.
@@ -36,7 +36,9 @@ fn reduced(take row: Row, basis: [BasisRow]) -> Row {
   for known in basis {
     (scale, times) = (known.counts[known.pivot], rest[known.pivot])
     if times == 0 { continue }
-    for i in 0..rest.size { rest[i] = (rest[i] * scale - known.counts[i] * times).floor_mod(prime) }
+    for i in 0..rest.size {
+      rest[i] = (rest[i] * scale - known.counts[i] * times).floor_mod(prime)
+    }
   }
 
   rest

@@ -24,6 +24,7 @@ claim never uses private_rows.read_as except [
   access.own_record,
   access.statement_for_visitor,
   access.record_for_office,
+  state.State.is_code_of,
   state.State.rules,
 ]
 

@@ -107,8 +107,11 @@ export mutation correct(
   candidate = access.record_for_office(db, officer, id)
   details = change.over(candidate.details)
   check_details(db, tx.now, details, id)
-  save(edit db, tx, id, Candidate { ..candidate, details })
-  if details.email != candidate.details.email { db.withdraw_all(id, tx.now) }
+  is_readdressed = details.email != candidate.details.email
+  had_holder = tx.members.by_name("{candidate.details.email}") is not none
+  has_changed_hands = candidate.has_changed_hands or (is_readdressed and had_holder)
+  save(edit db, tx, id, Candidate { ..candidate, details, has_changed_hands })
+  if is_readdressed { db.withdraw_all(id, tx.now) }
   details
 }
 

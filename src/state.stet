@@ -26,7 +26,11 @@ pub type Reason = Text
 pub data Grading { marks: Marks, at: Moment, officer_id: Text, reason: Reason }
 
 // The first grading is how the marks were entered, and each later one is a regrade.
-pub data Candidate { details: Details, gradings: List<Grading> } where gradings.size > 0
+pub data Candidate {
+  details: Details,
+  gradings: List<Grading>,
+  has_changed_hands: Bool = false,  // whether a new address has ever taken it from an account
+} where gradings.size > 0
 
 pub fn Candidate.marks(self) -> Marks { @gradings[@gradings.size - 1].marks }
 
@@ -45,7 +49,8 @@ pub data Code {
   terms: Terms,
   accepted: List<Subject>,  // the marks that the candidate was warned of
   made_at: Moment,
-  first_grading: Size,  // the position of the grading that was current then
+  first_grading: Size,     // the position of the grading that was current then
+  maker_id: Text? = none,  // the account that made it, which the first release didn't save
 }
 
 pub fn Code.made_on(self) -> time.Date { office_time.today(@made_at) }
@@ -90,8 +95,15 @@ pub fn State.record_held_by(self, user_id: Str) -> Text? {
   id
 }
 
+// A code belongs to the account that made it, for as long as that holds its record.
 pub fn State.is_code_of(self, user_id: Str, id: Str) -> Bool {
-  @codes.get(id) is some(stored) and @record_held_by(user_id) == stored.owner
+  stored = @codes.get(id) else return false
+  if @record_held_by(user_id) != stored.owner { return false }
+  code = stored.read(private_rows.read_as(stored.owner)) else return false
+
+  // A record's codes are withdrawn when it changes hands, so one that isn't is its holder's.
+  maker_id = code.maker_id else return not @withdrawals.has(id)
+  maker_id == user_id
 }
 
 pub fn State.code_ids_of(self, record_id: Str) -> List<Text> {
@@ -116,6 +128,20 @@ pub fn State.exposures(
   })
 
   warning.exposures(terms, earlier, candidate.gradings.map(grading => grading.marks))
+}
+
+// The marks that these terms might give away along with codes that the user can't see. Once a
+// record has changed hands, this is the same whether or not there are any, so it doesn't tell them.
+pub fn State.marks_at_risk(
+  self,
+  user_id: Str,
+  candidate: Candidate,
+  terms: Terms,
+) -> List<Subject> {
+  record_id = @record_held_by(user_id) else return []
+  sees_every_code = @code_ids_of(record_id).all(id => @is_code_of(user_id, id))
+  if sees_every_code and not candidate.has_changed_hands { return [] }
+  warning.at_risk(terms.question, candidate.gradings.map(grading => grading.marks))
 }
 
 // The marks from which this code could have been answered, oldest first.
@@ -190,7 +216,12 @@ pub State is saved_state.Stored {
     kept_history = tx.keeps_rule("earlier marks are never erased", only_grows)
     proved require kept_history
 
-    is_own = codes.all_changes(before.codes, (id, _, _) => after.is_code_of(tx.user_id, id))
+    is_own = codes.all_changes(before.codes, (_, _, new_row) => {
+      stored = new_row else return false
+      held == stored.owner
+        and stored.read(private_rows.read_as(stored.owner))?.maker_id == tx.user_id
+    })
+
     kept_makers = tx.keeps_rule("only its candidate makes a code", is_own)
     proved require kept_makers
 
@@ -204,17 +235,19 @@ pub State is saved_state.Stored {
       record = candidates.get(stored.owner) else return false
       candidate = record.read(reader) else return false
       made = before.code_ids_of(stored.owner).filter_map(id => {
+        if not before.is_code_of(tx.user_id, id) { return none }
         other = try before.codes.get(id)
         some(copy (try other.read(reader)))
       })
 
       before.exposures(candidate, made, code.terms, tx.now).all(it => code.accepted.has(it.subject))
+        and before.marks_at_risk(tx.user_id, candidate, code.terms).all(it => code.accepted.has(it))
     })
 
     tx.guard_rule("no code gives a mark away without a warning", was_warned)
 
     may_withdraw =
-      withdrawals.all_changes(before.withdrawals, (id, _, _) => after.is_code_of(tx.user_id, id))
+      withdrawals.all_changes(before.withdrawals, (id, _, _) => before.is_code_of(tx.user_id, id))
     kept_withdrawers =
       tx.keeps_rule("no candidate withdraws another's code", is_officer or may_withdraw)
     proved require kept_withdrawers

@@ -18,7 +18,11 @@ fn record(name: Str, number: Str, history: [Str] = ["math 8 physics 7"]) -> Priv
   Private("{name}'s record", Candidate { details: details_of(name, number), gradings })
 }
 
-fn ans_code(question: Question = marks_in([:math]), accepted: [Subject] = []) -> Private<Code> {
+fn ans_code(
+  question: Question = marks_in([:math]),
+  accepted: [Subject] = [],
+  maker_id: Text? = "an",
+) -> Private<Code> {
   terms = terms_for(question)
   Private("an's record", Code {
     text: "",
@@ -26,16 +30,22 @@ fn ans_code(question: Question = marks_in([:math]), accepted: [Subject] = []) ->
     accepted,
     made_at: Moment.epoch(),
     first_grading: 0,
+    maker_id,
   })
 }
 
 // Returns whether the rules let `user_id` make this edit, starting from a State in which An has
-// a record, an active code and a withdrawn one.
-fn is_allowed(user_id: Str, role: Int = 0, make_edit: fn(edit State)) -> Bool {
+// a record, an active code and a withdrawn one. `maker_id` is who made those.
+fn is_allowed(
+  user_id: Str,
+  role: Int = 0,
+  maker_id: Text? = "an",
+  make_edit: fn(edit State),
+) -> Bool {
   var before = State {}
   before.candidates.insert("an's record", record("an", "01000001"))
   before.put_account("an", "An", "an@example.com")
-  for id in ["active", "withdrawn"] { before.codes.insert(id, ans_code()) }
+  for id in ["active", "withdrawn"] { before.codes.insert(id, ans_code(maker_id: maker_id)) }
   before.withdraw("withdrawn", Moment.epoch())
   var after = copy before, tx = saved_state.fake_tx(user_id, Moment.epoch(), role)
   make_edit(edit after)
@@ -76,6 +86,8 @@ test "nobody changes their own record" {
 test "only its candidate makes a code" {
   expect is_allowed("an", db => db.codes.put("new", ans_code()))
   expect not is_allowed("binh", each(0, officer), db => db.codes.put("new", ans_code()))
+  unsigned = each(ans_code(maker_id: "binh"), ans_code(maker_id: none))
+  expect not is_allowed(each("an", "binh"), db => db.codes.put("new", unsigned))
 }
 
 test "a code never changes" {
@@ -86,6 +98,7 @@ test "a code never changes" {
 test "no candidate withdraws another's code" {
   expect is_allowed("an", db => db.withdraw("active", Moment.epoch()))
   expect not is_allowed("binh", db => db.withdraw("active", Moment.epoch()))
+  expect not is_allowed("an", maker_id: "chi", db => db.withdraw("active", Moment.epoch()))
 }
 
 test "a withdrawn code never works again" {
@@ -95,5 +108,16 @@ test "a withdrawn code never works again" {
 test "no code gives a mark away without a warning" {
   total = total_in([:math, :physics])
   expect is_allowed("an", db => db.codes.put("new", ans_code(total, [:physics])))
-  expect not is_allowed("an", db => db.codes.put("new", ans_code(total)))
+  maker_id: Text? = each("an", "chi", none)
+  expect not is_allowed("an", maker_id: maker_id, db => db.codes.put("new", ans_code(total)))
+}
+
+test "a code with no saved maker is its holder's only until it's withdrawn" {
+  var db = State {}
+  db.candidates.insert("an's record", record("an", "01000001"))
+  db.put_account("an", "An", "an@example.com")
+  db.codes.insert("old", ans_code(maker_id: none))
+  expect db.is_code_of("an", "old") and not db.is_code_of("binh", "old")
+  db.withdraw("old", Moment.epoch())
+  expect not db.is_code_of("an", "old")
 }

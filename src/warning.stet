@@ -70,6 +70,17 @@ fn exposed(
   })
 }
 
+// The marks that `new` could leave as the only one missing from a total, whatever else its
+// recipient has been given.
+pub fn at_risk(new: Question, history: [Marks]) -> List<Subject> {
+  match new.extent {
+    :total => new.subjects
+    :marks =>
+      Subject.all.filter(it => not new.subjects.has(it) and history.any(marks => marks.has(it)))
+    :threshold(_) => []
+  }
+}
+
 // Each subject's last mark, even if a regrade has removed it, since another may put it back.
 fn latest_marks(history: [Marks]) -> Marks {
   var latest: Marks = Map()
@@ -133,6 +144,8 @@ fn total_that_leaves(subject: Subject, new: Question, given: [Question]) -> Ques
 }
 
 fn leaves(total: Question, subject: Subject, new: Question, given: [Question]) -> Bool {
+  claim result == leaves_only(subject, total, new, given)
+
   total.extent is :total
     and total.subjects.has(subject)
     and total.subjects.all(other => other == subject or is_shown(other, new, given))

@@ -4,8 +4,10 @@ import time
 import server/scenarios { wait }
 import ../share/marks { marks_of }
 import ../share/question { at_least, marks_in, sciences, total_in }
+import ./account { joined }
 import ./codes { Cast, begin_code, codes_of, share, terms_for }
 import ./main { play }
+import ./register { adding }
 
 // The subjects that a new code is warned of, if every code is for the same recipient.
 fn warned(new: Question, active: [Question], ended: [Question] = []) -> List<Subject> {
@@ -174,6 +176,35 @@ test "a total gives away only the marks that stood while it worked" with scenari
   })
 }
 
+// ## Once the record has changed hands
+
+test "a new holder accepts whatever the last one's codes could give away" with scenarios {
+  play(() => {
+    (cast, chi) = (Cast(), joined("chi"))
+    _ = share(cast.an, terms_for(two_marks))
+    for name in ["typo", "chi"] { cast.hand_to(name) }
+    cast.remove_mark(:literature)
+    previews = [their_total, two_marks, at_least(20, sciences)].map(question => {
+      chi.send(Server.codes.preview(terms_for(question)))
+    })
+
+    expect previews.all(it => it.exposures.is_empty())
+    expect previews.map(it => it.at_risk) == [sciences, [:literature, :chemistry], []]
+    expect chi.send(Server.codes.make(terms_for(their_total), [:chemistry])) fails e
+      and e.message.contains("earlier codes")
+    _ = chi.send(Server.codes.make(terms_for(their_total), sciences))
+  })
+}
+
+test "correcting an address that was nobody's brings no warning" with scenarios {
+  play(() => {
+    first = Cast()
+    cast = Cast { ..first, record: first.office.send(adding("Typo", "01000002")) }
+    cast.hand_to("chi")
+    expect share(joined("chi"), terms_for(their_total)).status is :active
+  })
+}
+
 // ## Through the page
 
 const chemistry_warning = "They could work out that your Chemistry mark is 7.75, by taking Mathematics and Physics from your total."
@@ -238,5 +269,19 @@ test "the warning doesn't call a removed mark the current one" with scenarios, t
     expect begin_code(cast.an, "Viettel", "Marks").texts(css(".exposure p")) == [
       "They could work out that your Literature mark was 6.75, by taking Mathematics from your total.",
     ]
+  })
+}
+
+test "a new holder is told that there may be other codes, and may go on" with scenarios, test_tabs {
+  play(() => {
+    Cast().hand_to("chi")
+    chi = joined("chi")
+    tab = begin_code(chi, "Viettel", "A total")
+    expect tab.has_text(css(".exposure"), "earlier codes that your account can't see")
+    tab.click("Make the code")
+    expect codes_of(chi).is_empty()
+    tab.click(acceptance)
+    tab.click("Make the code")
+    expect codes_of(chi).size == 1
   })
 }

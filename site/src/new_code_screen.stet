@@ -91,13 +91,19 @@ view PreviewPane(terms: Terms, edit accepted: List<Subject>) {
     <p class="alert danger">{failure.message}</p>
   } else if @shown.value is some(preview) {
     <StatementCard statement={preview.statement}/>
-    exposed = preview.exposures.map(exposure => exposure.subject)
+    exposed = preview.exposures.map(exposure => exposure.subject) + preview.at_risk
     if not exposed.is_empty() {
       <div class="alert warning exposure" role="alert">
         <Icon name={icons.triangle_alert}/>
         <div class="stack">
-          <strong>"This gives away more than it shows"</strong>
+          verb = if preview.exposures.is_empty() { "may give" } else { "gives" }
+          <strong>"This {verb} away more than it shows"</strong>
           for exposure in preview.exposures { <p>{explanation(exposure)}</p> }
+          if not preview.at_risk.is_empty() {
+            <p>
+              "This record may have earlier codes that your account can't see. If they were given any, they may be able to work out a mark."
+            </p>
+          }
           <small>
             "This counts all your codes for them, even ended ones, which they may have noted."
           </small>
