@@ -78,6 +78,21 @@ export mutation make(
   terms: Terms,
   accepted: List<Subject>,
 ) -> Text {
+  require user.id == tx.user_id
+
+  // It saves just what was chosen, against the marks that are current.
+  claim if succeeds {
+    db.codes.differs_only_at(old db.codes, result)
+      and (old db).record_held_by(user.id) is some(record_id)
+      and (old db).saved_record(record_id) is some(record)
+      and db.saved_code(record_id, result) is some(saved)
+      and identical(saved.terms, terms)
+      and saved.first_grading == record.gradings.size - 1
+      and saved.made_at == (old tx).now
+      and saved.maker_id == user.id
+      and state.code_id(saved.text) == result
+  }
+
   owner = db.record_held_by(tx.user_id) else fail no_marks()
   candidate = own_record(db, user)
   check_terms(candidate, terms, tx.now)

@@ -76,6 +76,15 @@ pub type State {
 
 pub State is store.Tables
 
+// How a claim reads the private rows.
+pub spec fn State.saved_record(self, record_id: Str) -> Candidate? {
+  (try @candidates.row(record_id)).read(private_rows.read_as(record_id))
+}
+
+pub spec fn State.saved_code(self, record_id: Str, id: Str) -> Code? {
+  (try @codes.row(id)).read(private_rows.read_as(record_id))
+}
+
 pub fn State.put_account(edit self, user_id: Str, name: UserName, address: Str) {
   @names.put(user_id, name)
   @addresses.put(user_id, address.lower_ascii())
@@ -227,6 +236,26 @@ pub State is saved_state.Stored {
 
     kept_codes = tx.keeps_rule("a code never changes", codes.all_old_rows(before.codes, _ => false))
     proved require kept_codes
+
+    starts_now = codes.all_changes(before.codes, (_, _, new_row) => {
+      stored = new_row else return true
+      reader = private_rows.read_as(stored.owner)
+      code = stored.read(reader) else return false
+      record = candidates.get(stored.owner) else return false
+      candidate = record.read(reader) else return false
+      code.made_at == tx.now and code.first_grading == candidate.gradings.size - 1
+    })
+
+    kept_starts = tx.keeps_rule("a new code starts from the current marks", starts_now)
+    proved require kept_starts
+
+    is_findable = codes.all_changes(before.codes, (id, _, new_row) => {
+      stored = new_row else return true
+      stored.read(private_rows.read_as(stored.owner)) is some(code) and code_id(code.text) == id
+    })
+
+    kept_ids = tx.keeps_rule("a code is saved where its text leads", is_findable)
+    proved require kept_ids
 
     was_warned = codes.all_changes(before.codes, (_, _, new_row) => {
       stored = new_row else return true

@@ -25,7 +25,7 @@ fn ans_code(
 ) -> Private<Code> {
   terms = terms_for(question)
   Private("an's record", Code {
-    text: "",
+    text: "NEW",
     terms,
     accepted,
     made_at: Moment.epoch(),
@@ -40,10 +40,11 @@ fn is_allowed(
   user_id: Str,
   role: Int = 0,
   maker_id: Text? = "an",
+  history: [Str] = ["math 8 physics 7"],
   make_edit: fn(edit State),
 ) -> Bool {
   var before = State {}
-  before.candidates.insert("an's record", record("an", "01000001"))
+  before.candidates.insert("an's record", record("an", "01000001", history))
   before.put_account("an", "An", "an@example.com")
   for id in ["active", "withdrawn"] { before.codes.insert(id, ans_code(maker_id: maker_id)) }
   before.withdraw("withdrawn", Moment.epoch())
@@ -84,10 +85,31 @@ test "nobody changes their own record" {
 }
 
 test "only its candidate makes a code" {
-  expect is_allowed("an", db => db.codes.put("new", ans_code()))
-  expect not is_allowed("binh", each(0, officer), db => db.codes.put("new", ans_code()))
+  expect is_allowed("an", db => db.codes.put(code_id("NEW"), ans_code()))
+  expect not is_allowed("binh", each(0, officer), db => db.codes.put(code_id("NEW"), ans_code()))
   unsigned = each(ans_code(maker_id: "binh"), ans_code(maker_id: none))
-  expect not is_allowed(each("an", "binh"), db => db.codes.put("new", unsigned))
+  expect not is_allowed(each("an", "binh"), db => db.codes.put(code_id("NEW"), unsigned))
+}
+
+fn altered(stored: Private<Code>, alter: fn(edit Code)) -> Private<Code> {
+  var code = copy (stored.read(private_rows.read_as(stored.owner)) else never)
+  alter(edit code)
+  Private(stored.owner, code)
+}
+
+test "a new code starts from the current marks" {
+  (first_grading, delay) = (each(0, 1, 2), each(0s, 1s))
+  stored = altered(ans_code(), code => {
+    code.first_grading = first_grading
+    code.made_at += delay
+  })
+
+  expect is_allowed("an", history: ["math 8", "math 9"], db => db.codes.put(code_id("NEW"), stored))
+    == (first_grading == 1 and delay == 0s)
+}
+
+test "a code is saved where its text leads" {
+  expect not is_allowed("an", db => db.codes.put(code_id("OTHER"), ans_code()))
 }
 
 test "a code never changes" {
@@ -107,9 +129,13 @@ test "a withdrawn code never works again" {
 
 test "no code gives a mark away without a warning" {
   total = total_in([:math, :physics])
-  expect is_allowed("an", db => db.codes.put("new", ans_code(total, [:physics])))
+  expect is_allowed("an", db => db.codes.put(code_id("NEW"), ans_code(total, [:physics])))
   maker_id: Text? = each("an", "chi", none)
-  expect not is_allowed("an", maker_id: maker_id, db => db.codes.put("new", ans_code(total)))
+  expect not is_allowed(
+    "an",
+    maker_id: maker_id,
+    db => db.codes.put(code_id("NEW"), ans_code(total)),
+  )
 }
 
 test "a code with no saved maker is its holder's only until it's withdrawn" {
