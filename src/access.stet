@@ -25,7 +25,11 @@ pub fn check_not_own_record(db: State, officer_id: Str, id: Str) {
 }
 
 pub fn own_record(db: State, user: User) -> Candidate? {
-  claim if result is not none { db.record_held_by(user.id) is not none }
+  claim if db.record_held_by(user.id) is some(held) {
+    identical(result, db.saved_record(held))
+  } else {
+    result is none
+  }
 
   id = try db.record_held_by(user.id)
   stored = try db.candidates.get(id)
@@ -42,6 +46,24 @@ pub fn own_code(db: State, user: User, id: Str) -> Code? {
 
 // Gives the oldest first.
 pub fn own_codes(db: State, user: User) -> List<Code> {
+  claim if db.record_held_by(user.id) is some(record_id) {
+    every code in result {
+      any id: Text {
+        db.is_code_of(user.id, id) and identical(db.saved_code(record_id, id), some(code))
+      }
+    }
+  } else {
+    result.is_empty()
+  }
+
+  claim if db.record_held_by(user.id) is some(record_id) {
+    every id: Text {
+      if db.is_code_of(user.id, id) and db.saved_code(record_id, id) is some(saved) {
+        any code in result { identical(code, saved) }
+      }
+    }
+  }
+
   owner = db.record_held_by(user.id) else return []
   db.code_ids_of(owner).filter_map(id => own_code(db, user, id)).sorted_by(code => code.made_at)
 }

@@ -10,6 +10,7 @@ import ./access
 import ./state { Candidate, Code, State }
 import ./statement
 import ./warning { Exposure }
+import ./warning_rule
 
 // No code is ever deleted, so this keeps one candidate from filling the server.
 const max_codes = 200
@@ -60,6 +61,23 @@ pub data Preview { statement: Statement, exposures: List<Exposure>, at_risk: Lis
 
 // What the recipient would see, and could work out, if a code were made now.
 export query preview(user: User, db: State, now: Now, terms: Terms) -> Preview {
+  claim if succeeds and db.record_held_by(user.id) is some(record_id) {
+    every subject: Subject {
+      if warning_rule.gives_away(db, record_id, terms, now, subject) {
+        (any exposure in result.exposures { exposure.subject == subject })
+          or result.at_risk.has(subject)
+      }
+    }
+  }
+
+  // It refuses only terms that no code could be made for.
+  claim succeeds
+    == (db.record_held_by(user.id) is some(record_id)
+      and db.saved_record(record_id) is some(record)
+      and terms.question.problem() is none
+      and not (terms.last_day is some(last) and last < office_time.today(now))
+      and every subject in terms.question.subjects { record.marks().has(subject) })
+
   candidate = own_record(db, user)
   check_terms(candidate, terms, now)
   Preview {
@@ -93,22 +111,40 @@ export mutation make(
       and state.code_id(saved.text) == result
   }
 
+  // The candidate has accepted each mark that it gives away.
+  claim if succeeds and (old db).record_held_by(user.id) is some(record_id) {
+    every subject: Subject {
+      if warning_rule.gives_away(old db, record_id, terms, (old tx).now, subject) {
+        accepted.has(subject)
+          and db.saved_code(record_id, result) is some(saved)
+          and saved.accepted.has(subject)
+      }
+    }
+  }
+
+  // Below the limit, it's made just when all of the preview's warning has been accepted.
+  claim if preview(user, old db, (old tx).now, terms) returns previewed {
+    if access.own_codes(old db, user).size < 200 {
+      succeeds
+        == ((every exposure in previewed.exposures { accepted.has(exposure.subject) })
+          and every subject in previewed.at_risk { accepted.has(subject) })
+    }
+  }
+
   owner = db.record_held_by(tx.user_id) else fail no_marks()
   candidate = own_record(db, user)
-  check_terms(candidate, terms, tx.now)
-  made = access.own_codes(db, user)
-  if made.size >= max_codes {
+  Preview { exposures, at_risk, .. } = preview(user, db, tx.now, terms)
+  if access.own_codes(db, user).size >= max_codes {
     fail calls.invalid("You've made {max_codes} codes, which is the most that anyone may.")
   }
 
-  exposed = db.exposures(candidate, made, terms, tx.now).map(it => it.subject)
+  exposed = exposures.map(it => it.subject)
   if exposed.first_where(subject => not accepted.has(subject)) is some(subject) {
     fail calls.invalid(
       "They could work out your mark in {subject.title}. Accept the warning, or share less."
     )
   }
 
-  at_risk = db.marks_at_risk(user.id, candidate, terms)
   if not at_risk.all(subject => accepted.has(subject)) {
     fail calls.invalid("They may hold earlier codes for this record. Accept the warning to go on.")
   }
@@ -116,10 +152,15 @@ export mutation make(
   code = Code {
     text: code_text.random(),
     terms,
-    accepted: Subject.all.filter(subject => exposed.has(subject) or at_risk.has(subject)),
+    accepted: exposed + copy at_risk,
     made_at: tx.now,
     first_grading: candidate.gradings.size - 1,
     maker_id: tx.user_id,
+  }
+
+  prove every exposure in exposures { code.accepted.has(exposure.subject) }
+  prove every subject: Subject {
+    if at_risk.has(subject) { code.accepted.has(subject) }
   }
 
   id = state.code_id(code.text)

@@ -1,5 +1,7 @@
 // What the server saves, and the rules that it follows. Rows are held in memory, and each change is
 // synced to a log on disk before the reply is sent.
+part earlier_codes
+
 import codec
 import sha256
 import time
@@ -14,6 +16,7 @@ import ../share/office_time
 import ../share/terms { Terms }
 import ./roles { Role }
 import ./warning { Earlier, Exposure }
+import ./warning_rule
 
 // A form shows the message that follows each `where`.
 pub type UserName = Text
@@ -116,51 +119,9 @@ pub fn State.is_code_of(self, user_id: Str, id: Str) -> Bool {
 }
 
 pub fn State.code_ids_of(self, record_id: Str) -> List<Text> {
+  claim every id: Text { result.has(id) == (@codes.row(id)?.owner == record_id) }
+
   @codes.all_with_key(it => it.owner, record_id).keys()
-}
-
-// What a candidate who has made these codes has to be warned of, before one with these terms.
-pub fn State.exposures(
-  self,
-  candidate: Candidate,
-  made: [Code],
-  terms: Terms,
-  now: Moment,
-) -> List<Exposure> {
-  earlier = made.map(code => {
-    withdrawn_at = @withdrawals.get(code_id(code.text))
-    Earlier {
-      terms: code.terms,
-      is_active: withdrawn_at is none and not code.terms.has_expired(office_time.today(now)),
-      history: candidate.marks_during(code, withdrawn_at),
-    }
-  })
-
-  warning.exposures(terms, earlier, candidate.gradings.map(grading => grading.marks))
-}
-
-// The marks that these terms might give away along with codes that the user can't see. Once a
-// record has changed hands, this is the same whether or not there are any, so it doesn't tell them.
-pub fn State.marks_at_risk(
-  self,
-  user_id: Str,
-  candidate: Candidate,
-  terms: Terms,
-) -> List<Subject> {
-  record_id = @record_held_by(user_id) else return []
-  sees_every_code = @code_ids_of(record_id).all(id => @is_code_of(user_id, id))
-  if sees_every_code and not candidate.has_changed_hands { return [] }
-  warning.at_risk(terms.question, candidate.gradings.map(grading => grading.marks))
-}
-
-// The marks from which this code could have been answered, oldest first.
-fn Candidate.marks_during(self, code: Code, withdrawn_at: Moment?) -> List<Marks> {
-  regrades = @gradings[code.first_grading + 1..].filter(regrade => {
-    not (withdrawn_at is some(end) and end < regrade.at)
-      and not code.terms.has_expired(office_time.today(regrade.at))
-  })
-
-  [@gradings[code.first_grading].marks] + regrades.map(regrade => regrade.marks)
 }
 
 pub fn State.withdraw(edit self, id: Str, now: Moment) {
@@ -194,6 +155,11 @@ pub State is saved_state.Stored {
   fn rules(before: State, after: State, edit tx: saved_state.Tx) {
     State { names, addresses, candidates, codes, withdrawals } = after
     is_officer = tx.role >= Role.officer.rank()
+
+    // The guard on warnings, below, shares its code with `make`. This doesn't.
+    if not tx.skips_proof {
+      proved require warning_rule.is_kept(before, after, tx.now)
+    }
 
     only_own_name = names.all_changes(before.names, (member_id, _, _) => member_id == tx.user_id)
     tx.guard_rule("only staff can set someone else's name", only_own_name or is_officer)

@@ -20,13 +20,20 @@ pub data Exposure {
 
 // `history` has the marks of each grading, and ends with today's.
 pub fn exposures(new: Terms, codes: [Earlier], history: [Marks]) -> List<Exposure> {
-  (current, latest) = (history[history.size - 1], latest_marks(history))
-  theirs = codes.filter(code => recipient_key(code.terms.recipient) == recipient_key(new.recipient))
-  given = theirs.map(code => code.terms.question)
-  answering = theirs
-    .filter(code => code.is_active and code.terms.question.subjects.all(it => current.has(it)))
-    .map(code => code.terms.question)
+  claim every subject: Subject {
+    if needs_warning(
+      subject,
+      new.question,
+      questions_given(new, codes),
+      questions_answered(new, codes, history[history.size - 1]),
+    ) {
+      any exposure in result { exposure.subject == subject }
+    }
+  }
 
+  (current, latest) = (history[history.size - 1], latest_marks(history))
+  theirs = for_same_recipient(new, codes)
+  (given, answering) = (questions_given(new, codes), questions_answered(new, codes, current))
   answer = Sighting { question: new.question, marks: current }
   from_notes = newly_known(answer, notes_taken(theirs, current))
   deduced = from_notes + newly_known(answer, notes_as_if_fresh(theirs, [current, latest]))
@@ -42,6 +49,43 @@ pub fn exposures(new: Terms, codes: [Earlier], history: [Marks]) -> List<Exposur
   })
 }
 
+fn for_same_recipient(new: Terms, codes: [Earlier]) -> List<Earlier> {
+  claim identical(result, codes.filter(code => have_same_recipient(code.terms, new)))
+
+  key = recipient_key(new.recipient)
+  var theirs = List<Earlier>()
+  for code in codes {
+    if recipient_key(code.terms.recipient) == key { theirs.push(code) }
+  }
+
+  theirs
+}
+
+pub fn questions_given(new: Terms, codes: [Earlier]) -> List<Question> {
+  claim every code in codes {
+    if have_same_recipient(code.terms, new) {
+      any asked in result { identical(asked, code.terms.question) }
+    }
+  }
+
+  for_same_recipient(new, codes).map(code => code.terms.question)
+}
+
+pub fn questions_answered(new: Terms, codes: [Earlier], current: Marks) -> List<Question> {
+  claim every asked in result {
+    any code in codes {
+      identical(code.terms.question, asked)
+        and have_same_recipient(code.terms, new)
+        and code.is_active
+        and every chosen in asked.subjects { current.has(chosen) }
+    }
+  }
+
+  for_same_recipient(new, codes)
+    .filter(code => code.is_active and code.terms.question.subjects.all(it => current.has(it)))
+    .map(code => code.terms.question)
+}
+
 // `given` is all that the recipient has been given before, and `answering` is what gives an answer
 // today.
 fn exposed(
@@ -52,14 +96,7 @@ fn exposed(
 ) -> List<Subject> {
   // The harm is that they subtract their way to a mark, and the candidate isn't told.
   claim every subject: Subject {
-    if not is_listed(subject, new, answering) {
-      if leaves_only(subject, new, new, given) { result.has(subject) } and every total in given {
-        if leaves_only(subject, total, new, given)
-            and any other in total.subjects { is_listed(other, new, []) } {
-          result.has(subject)
-        }
-      }
-    }
+    if needs_warning(subject, new, given, answering) { result.has(subject) }
   }
 
   claim every subject in result { not is_listed(subject, new, answering) }
@@ -73,6 +110,15 @@ fn exposed(
 // The marks that `new` could leave as the only one missing from a total, whatever else its
 // recipient has been given.
 pub fn at_risk(new: Question, history: [Marks]) -> List<Subject> {
+  claim every subject: Subject {
+    result.has(subject)
+      == if new.subjects.has(subject) {
+        new.extent is :total
+      } else {
+        new.extent is :marks and any marks in history { marks.has(subject) }
+      }
+  }
+
   match new.extent {
     :total => new.subjects
     :marks =>
@@ -162,12 +208,36 @@ fn shows(asked: Question, subject: Subject) -> Bool {
 // ## What the claims mean
 // These are kept apart from the code above, so that one slip can't change both.
 
-spec fn is_listed(subject: Subject, new: Question, others: [Question]) -> Bool {
+pub spec fn have_same_recipient(one: Terms, other: Terms) -> Bool {
+  recipient_key(one.recipient) returns _
+    and recipient_key(other.recipient) returns _
+    and recipient_key(one.recipient) == recipient_key(other.recipient)
+}
+
+pub spec fn needs_warning(
+  subject: Subject,
+  new: Question,
+  given: [Question],
+  answering: [Question],
+) -> Bool {
+  not is_listed(subject, new, answering)
+    and (leaves_only(subject, new, new, given) or any total in given {
+      leaves_only(subject, total, new, given)
+        and any other in total.subjects { is_listed(other, new, []) }
+    })
+}
+
+pub spec fn is_listed(subject: Subject, new: Question, others: [Question]) -> Bool {
   (new.extent is :marks and new.subjects.has(subject))
     or any asked in others { asked.extent is :marks and asked.subjects.has(subject) }
 }
 
-spec fn leaves_only(subject: Subject, total: Question, new: Question, given: [Question]) -> Bool {
+pub spec fn leaves_only(
+  subject: Subject,
+  total: Question,
+  new: Question,
+  given: [Question],
+) -> Bool {
   total.extent is :total
     and total.subjects.has(subject)
     and every other in total.subjects { other == subject or is_listed(other, new, given) }

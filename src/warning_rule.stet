@@ -1,0 +1,156 @@
+// When a candidate has to be warned, in terms of the saved rows. Only claims use this. It goes over
+// every code of the record, whoever made it, and calls nothing that finds codes or works out the
+// warning, so that one slip can't change both.
+import ../share/marks { Subject }
+import ../share/office_time
+import ../share/question { Question }
+import ../share/terms { Terms }
+import ./state { Candidate, Code, State }
+import ./warning
+
+// Whether each code that a change adds lists every mark that it gives away as accepted.
+pub spec fn is_kept(before: State, after: State, now: Moment) -> Bool {
+  every id: Text {
+    if before.codes.row(id) is none
+        and after.codes.row(id) is some(stored)
+        and after.saved_code(stored.owner, id) is some(code) {
+      every subject: Subject {
+        if gives_away(before, stored.owner, code.terms, now, subject) { code.accepted.has(subject) }
+      }
+    }
+  }
+}
+
+// Whether a code with these terms would let its recipient subtract their way to this mark.
+pub spec fn gives_away(
+  db: State,
+  record_id: Str,
+  new: Terms,
+  now: Moment,
+  subject: Subject,
+) -> Bool {
+  db.saved_record(record_id) is some(record)
+    and (any grading in record.gradings { grading.marks.has(subject) })
+    and is_left_over(db, record_id, new, subject)
+    and not is_on_show(db, record_id, new, now, subject)
+}
+
+// The new code has to play a part, as the total or as one of its marks.
+spec fn is_left_over(db: State, record_id: Str, new: Terms, subject: Subject) -> Bool {
+  leaves_only(db, record_id, new, new.question, subject) or any id: Text {
+    given(db, record_id, new, id) is some(code)
+      and leaves_only(db, record_id, new, code.terms.question, subject)
+      and any other in code.terms.question.subjects { lists(new.question, other) }
+  }
+}
+
+spec fn leaves_only(
+  db: State,
+  record_id: Str,
+  new: Terms,
+  total: Question,
+  subject: Subject,
+) -> Bool {
+  total.extent is :total
+    and total.subjects.has(subject)
+    and every other in total.subjects { other == subject or is_told(db, record_id, new, other) }
+}
+
+// A code that has ended counts here.
+spec fn is_told(db: State, record_id: Str, new: Terms, subject: Subject) -> Bool {
+  lists(new.question, subject) or any id: Text {
+    given(db, record_id, new, id) is some(code) and lists(code.terms.question, subject)
+  }
+}
+
+// A mark needs no warning if the recipient can simply read it today.
+spec fn is_on_show(db: State, record_id: Str, new: Terms, now: Moment, subject: Subject) -> Bool {
+  lists(new.question, subject) or any id: Text {
+    given(db, record_id, new, id) is some(code)
+      and lists(code.terms.question, subject)
+      and answers(db, record_id, code, now)
+  }
+}
+
+pub spec fn is_active(db: State, code: Code, now: Moment) -> Bool {
+  state.code_id(code.text) returns _
+    and db.withdrawals.row(state.code_id(code.text)) is none
+    and not (code.terms.last_day is some(last) and last < office_time.today(now))
+}
+
+spec fn answers(db: State, record_id: Str, code: Code, now: Moment) -> Bool {
+  is_active(db, code, now)
+    and db.saved_record(record_id) is some(record)
+    and every chosen in code.terms.question.subjects {
+      record.gradings[record.gradings.size - 1].marks.has(chosen)
+    }
+}
+
+// The code with this id, if it's this record's and was made for the same recipient.
+spec fn given(db: State, record_id: Str, new: Terms, id: Str) -> Code? {
+  code = try db.saved_code(record_id, id)
+  if warning.have_same_recipient(code.terms, new) { code } else { none }
+}
+
+spec fn lists(question: Question, subject: Subject) -> Bool {
+  question.extent is :marks and question.subjects.has(subject)
+}
+
+// ## The steps of the proof
+
+// What a code could give away, whatever the earlier ones were.
+pub spec fn could_give_away(record: Candidate, new: Question, subject: Subject) -> Bool {
+  (any grading in record.gradings { grading.marks.has(subject) })
+    and if new.subjects.has(subject) { new.extent is :total } else { new.extent is :marks }
+}
+
+pub spec fn are_all_codes(db: State, record_id: Str, made: [Code]) -> Bool {
+  (every code in made {
+    any id: Text { identical(db.saved_code(record_id, id), some(code)) }
+  })
+    and every id: Text {
+      if db.saved_code(record_id, id) is some(saved) {
+        any code in made { identical(code, saved) }
+      }
+    }
+}
+
+// It's enough to go by lists of questions, if `asked` leaves none out and `answered` adds none.
+pub proof fn follows_from_lists(
+  db: State,
+  record_id: Str,
+  new: Terms,
+  now: Moment,
+  subject: Subject,
+  asked: [Question],
+  answered: [Question],
+) {
+  require every id: Text {
+    if given(db, record_id, new, id) is some(code) {
+      any question in asked { identical(question, code.terms.question) }
+    }
+  }
+
+  require every question in answered {
+    any id: Text {
+      given(db, record_id, new, id) is some(code)
+        and identical(code.terms.question, question)
+        and answers(db, record_id, code, now)
+    }
+  }
+
+  require gives_away(db, record_id, new, now, subject)
+  claim warning.needs_warning(subject, new.question, asked, answered)
+
+  prove not is_on_show(db, record_id, new, now, subject)
+  prove not warning.is_listed(subject, new.question, answered)
+  prove every other: Subject {
+    if is_told(db, record_id, new, other) { warning.is_listed(other, new.question, asked) }
+  }
+
+  prove every total: Question {
+    if leaves_only(db, record_id, new, total, subject) {
+      warning.leaves_only(subject, total, new.question, asked)
+    }
+  }
+}
