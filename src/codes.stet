@@ -24,6 +24,8 @@ pub data RecipientCodes { key name: Text, codes: List<OwnCode> = [] }
 
 // Gives the newest first, among recipients and among each one's codes.
 export query by_recipient(user: User, db: State, now: Now) -> List<RecipientCodes> {
+  claim if succeeds and every id: Text { not db.is_code_of(user.id, id) } { result.is_empty() }
+
   candidate = access.own_record(db, user) else return []
   var groups = Map<Text, RecipientCodes>()
   for code in access.own_codes(db, user).reversed() {
@@ -170,6 +172,9 @@ export mutation make(
 
 // A code never changes, so its id says all that the candidate decided on.
 export mutation withdraw(_user: User, edit db: State, edit tx: Tx, id: Text) {
+  claim succeeds == (old db).is_code_of((old tx).user_id, id)
+  claim if succeeds { db.withdrawals.row(id) is not none }
+
   if not db.is_code_of(tx.user_id, id) { fail no_such_code() }
   db.withdraw(id, tx.now)
 }

@@ -1,12 +1,14 @@
-// Proofs that a visitor's reply doesn't depend on what's hidden from them. Nothing calls these.
-// Each looks a code up, changes a secret, and looks it up again. A refusal could give a secret
-// away too, so it counts as a leak.
+// Proofs that a reply doesn't depend on what's hidden from its caller. Nothing calls these. Each
+// gets a reply, changes a secret, and asks again. A refusal could give a secret away too, so it's
+// compared, or else counts as a leak.
 import time
-import server/backend { Now }
+import server/backend { Now, Staff, User }
 import server/private_rows { Private }
 import ../share/question
 import ../share/terms { Statement, Terms }
-import ./state { Candidate, Grading, State }
+import ./codes
+import ./register
+import ./state { Candidate, Code, Grading, State }
 import ./statement
 import ./visitors
 
@@ -52,4 +54,48 @@ pub fn harmless_regrade_is_unseen(
   if question.answer(terms.question, regrade.marks) != before.answer { return true }
   regraded = Candidate { ..candidate, gradings: candidate.gradings + [regrade] }
   statement.of(regraded, terms, first_grading, made_on) == before
+}
+
+// To anyone but its maker, a code's id is like one that was never used, even if they hold its
+// record.
+pub fn anothers_code_is_unseen(
+  edit db: State,
+  user: User,
+  now: Now,
+  id: Text,
+  record_id: Text,
+  code: Code,
+) -> ProofOnly<Bool> fails nothing {
+  claim result
+
+  if code.maker_id is none or code.maker_id == user.id { return proof_only(true) }
+  db.codes.remove(id)
+  without = outcome(() => codes.one(user, db, now, id))
+  db.codes.put(id, Private(record_id, code))
+  with_code = outcome(() => codes.one(user, db, now, id))
+  proof_only(identical(without, with_code))
+}
+
+// Making and withdrawing a code changes nothing in the record that an officer is shown.
+pub fn record_reveals_no_code(
+  edit db: State,
+  officer: Staff,
+  record_id: Text,
+  id: Text,
+  code: Private<Code>,
+  withdrawn_at: Moment?,
+) -> ProofOnly<Bool> fails nothing {
+  claim result
+
+  before = outcome(() => register.record(officer, db, record_id))
+  db.codes.put(id, code)
+  if withdrawn_at is some(moment) { db.withdraw(id, moment) }
+  after = outcome(() => register.record(officer, db, record_id))
+  proof_only(identical(before, after))
+}
+
+type Outcome<T, E> = replied(T) | refused(E)
+
+fn outcome<T, E>(ask: fn() -> T fails E) -> Outcome<T, E> {
+  :replied(ask() catch refusal { return :refused(refusal) })
 }

@@ -109,6 +109,12 @@ pub fn State.record_held_by(self, user_id: Str) -> Text? {
 
 // A code belongs to the account that made it, for as long as that holds its record.
 pub fn State.is_code_of(self, user_id: Str, id: Str) -> Bool {
+  // As above, the rules and the code both call this.
+  claim result
+    == (@record_held_by(user_id) is some(held)
+      and @saved_code(held, id) is some(saved)
+      and (saved.maker_id == user_id or (saved.maker_id is none and @withdrawals.row(id) is none)))
+
   stored = @codes.get(id) else return false
   if @record_held_by(user_id) != stored.owner { return false }
   code = stored.read(private_rows.read_as(stored.owner)) else return false
@@ -119,7 +125,10 @@ pub fn State.is_code_of(self, user_id: Str, id: Str) -> Bool {
 }
 
 pub fn State.code_ids_of(self, record_id: Str) -> List<Text> {
-  claim every id: Text { result.has(id) == (@codes.row(id)?.owner == record_id) }
+  claim every id in result { @codes.row(id)?.owner == record_id }
+  claim every id: Text {
+    if @codes.row(id)?.owner == record_id { result.has(id) }
+  }
 
   @codes.all_with_key(it => it.owner, record_id).keys()
 }
@@ -130,7 +139,26 @@ pub fn State.withdraw(edit self, id: Str, now: Moment) {
 
 // For when the person who made a record's codes can no longer withdraw them.
 pub fn State.withdraw_all(edit self, record_id: Str, now: Moment) {
-  for id in @code_ids_of(record_id) { @withdraw(id, now) }
+  claim every id: Text {
+    if @codes.row(id)?.owner == record_id { @withdrawals.row(id) is not none }
+  }
+
+  claim @only_adds_withdrawals(old self, record_id)
+
+  ids = @code_ids_of(record_id)
+  for done, id in ids {
+    invariant every i in 0..done { @withdrawals.row(ids[i]) is not none }
+    invariant @only_adds_withdrawals(old self, record_id)
+
+    @withdraw(id, now)
+  }
+}
+
+spec fn State.only_adds_withdrawals(self, before: State, record_id: Str) -> Bool {
+  every id: Text {
+    identical(@withdrawals.row(id), before.withdrawals.row(id))
+      or (before.withdrawals.row(id) is none and before.codes.row(id)?.owner == record_id)
+  }
 }
 
 pub const database = saved_state.Database<State>.new()
@@ -246,6 +274,16 @@ pub State is saved_state.Stored {
     kept_withdrawers =
       tx.keeps_rule("no candidate withdraws another's code", is_officer or may_withdraw)
     proved require kept_withdrawers
+
+    leaves_none_working = candidates.all_changes(before.candidates, (id, old_row, new_row) => {
+      earlier = (old_row else return true).read(private_rows.read_as(id)) else return true
+      later = (new_row else return true).read(private_rows.read_as(id)) else return true
+      later.details.email == earlier.details.email
+        or after.code_ids_of(id).all(code => withdrawals.has(code))
+    })
+
+    kept_handovers = tx.keeps_rule("a new address withdraws a record's codes", leaves_none_working)
+    proved require kept_handovers
 
     is_final = withdrawals.all_old_rows(before.withdrawals, _ => false)
     kept_withdrawals = tx.keeps_rule("a withdrawn code never works again", is_final)

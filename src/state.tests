@@ -123,6 +123,19 @@ test "no candidate withdraws another's code" {
   expect not is_allowed("an", maker_id: "chi", db => db.withdraw("active", Moment.epoch()))
 }
 
+test "a new address withdraws a record's codes" {
+  moved = Private("an's record", Candidate {
+    ..copy (record("an", "01000001").read(private_rows.read_as("an's record")) else never),
+    details: details_of("chi", "01000001"),
+  })
+
+  withdraws = each(true, false)
+  expect withdraws == is_allowed("binh", officer, db => {
+    db.candidates.put("an's record", moved)
+    if withdraws { db.withdraw("active", Moment.epoch()) }
+  })
+}
+
 test "a withdrawn code never works again" {
   expect not is_allowed("an", each(0, officer), db => db.withdrawals.remove("withdrawn"))
 }
