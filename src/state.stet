@@ -219,6 +219,18 @@ pub State is saved_state.Stored {
     kept_history = tx.keeps_rule("earlier marks are never erased", only_grows)
     proved require kept_history
 
+    are_signed = candidates.all_changes(before.candidates, (id, old_row, new_row) => {
+      later = (new_row else return true).read(private_rows.read_as(id)) else return false
+      first_new = old_row?.read(private_rows.read_as(id))?.gradings.size else 0
+      later.gradings.size <= first_new
+        or later.gradings[first_new..].all(
+          grading => grading.officer_id == tx.user_id and grading.at == tx.now
+        )
+    })
+
+    kept_signatures = tx.keeps_rule("a grading says who made it and when", are_signed)
+    proved require kept_signatures
+
     is_own = codes.all_changes(before.codes, (_, _, new_row) => {
       stored = new_row else return false
       held == stored.owner

@@ -34,6 +34,12 @@ fn ans_code(
   })
 }
 
+fn altered<T: Copy + Owned>(stored: Private<T>, alter: fn(edit T)) -> Private<T> {
+  var row = copy (stored.read(private_rows.read_as(stored.owner)) else never)
+  alter(edit row)
+  Private(stored.owner, row)
+}
+
 // Returns whether the rules let `user_id` make this edit, starting from a State in which An has
 // a record, an active code and a withdrawn one. `maker_id` is who made those.
 fn is_allowed(
@@ -75,13 +81,36 @@ test "earlier marks are never erased" {
   expect not is_allowed("binh", officer, db => db.candidates.remove("an's record"))
 }
 
+test "a grading says who made it and when" {
+  graded = each(record("an", "01000001", ["math 8 physics 7", "math 9"]), record("chi", "01000003"))
+  backdated =
+    altered(graded, candidate => { candidate.gradings[candidate.gradings.size - 1].at -= 1s })
+
+  expect is_allowed("binh", officer, db => db.candidates.put(graded.owner, graded))
+  expect not is_allowed("hoa", officer, db => db.candidates.put(graded.owner, graded))
+  expect not is_allowed("binh", officer, db => db.candidates.put(graded.owner, backdated))
+}
+
 test "an account's address is the one that it signs in with" {
   expect not is_allowed("binh", each(0, officer), db => db.addresses.put("binh", "an@example.com"))
 }
 
 test "nobody changes their own record" {
-  regraded = record("an", "01000001", ["math 8 physics 7", "math 10"])
+  regraded = altered(record("an", "01000001", ["math 8 physics 7", "math 10"]), candidate => {
+    candidate.gradings[1].officer_id = "an"
+  })
+
   expect not is_allowed("an", officer, db => db.candidates.put("an's record", regraded))
+}
+
+test "the table itself refuses a second record with the same number or address" {
+  var db = State {}
+  db.candidates.insert("an's record", record("an", "01000001"))
+  expect db.candidates.has_conflict(
+    "new",
+    each(record("chi", "01000001"), record("an", "01000002")),
+  )
+  expect not db.candidates.has_conflict("new", record("chi", "01000002"))
 }
 
 test "only its candidate makes a code" {
@@ -89,12 +118,6 @@ test "only its candidate makes a code" {
   expect not is_allowed("binh", each(0, officer), db => db.codes.put(code_id("NEW"), ans_code()))
   unsigned = each(ans_code(maker_id: "binh"), ans_code(maker_id: none))
   expect not is_allowed(each("an", "binh"), db => db.codes.put(code_id("NEW"), unsigned))
-}
-
-fn altered(stored: Private<Code>, alter: fn(edit Code)) -> Private<Code> {
-  var code = copy (stored.read(private_rows.read_as(stored.owner)) else never)
-  alter(edit code)
-  Private(stored.owner, code)
 }
 
 test "a new code starts from the current marks" {
@@ -124,9 +147,8 @@ test "no candidate withdraws another's code" {
 }
 
 test "a new address withdraws a record's codes" {
-  moved = Private("an's record", Candidate {
-    ..copy (record("an", "01000001").read(private_rows.read_as("an's record")) else never),
-    details: details_of("chi", "01000001"),
+  moved = altered(record("an", "01000001"), candidate => {
+    candidate.details = details_of("chi", "01000001")
   })
 
   withdraws = each(true, false)
