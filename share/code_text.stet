@@ -33,3 +33,9 @@ pub fn in_groups(code: Str) -> Text {
 expect normalize(" 7kq2–m9xd 4htb-oIl0\n") == "7KQ2M9XD4HTB0110"
 expect normalize(alphabet) == alphabet
 expect in_groups("7KQ2M9XD4HTBC8WN") == "7KQ2-M9XD-4HTB-C8WN"
+
+test "each new code is different, and reads back from how it's shown" {
+  codes = List.filled_by(100, _ => random())
+  expect codes.all(code => code.size == 16 and normalize(in_groups(code).lower_ascii()) == code)
+  expect Set.of(codes).size == 100 and Set.of(codes.join("").bytes).size == 32
+}

@@ -18,6 +18,9 @@ pub fn recipient_key(name: Str) -> Text {
 }
 
 expect recipient_key("Đại học Kinh tế – Cơ sở 2") == "daihockinhtecoso2"
+
+// Some keyboards type each accent as a character of its own.
+expect recipient_key("Hue\u{302}\u{301}") == recipient_key("Huế")
 expect recipient_key("東京大学") != recipient_key("京都大学")
 
 pub type Detail = name | born | number

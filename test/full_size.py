@@ -1,5 +1,5 @@
 #!/usr/bin/env python3
-"""Runs the built server at full size: ten of the largest imports, and a candidate's 200 codes."""
+"""Runs the built server at full size: ten of the largest imports, and two candidates' 200 codes."""
 import json
 import os
 import random
@@ -71,18 +71,40 @@ def make_codes(candidate):
         assert Client().call("visitors/look_up", code=code["text"])["answer"] == {"reaches": is_reached}
 
 
+def make_totals_between_regrades(office, candidate, record):
+    """Every mark changes after each 20 totals, so the warning has 110 marks to work out."""
+    def sheet(mark):
+        return [{"subject": subject, "typed": f"{mark / 100:.2f}"} for subject in SUBJECTS]
+
+    draw = random.Random(2)
+    for mark in range(725, 735):
+        for _ in range(20):
+            question = {"subjects": draw.sample(SUBJECTS, draw.randint(2, 10)), "extent": "total"}
+            terms = {"recipient": "Viettel", "question": question, "details": []}
+            candidate.call("codes/make", terms=terms, accepted=SUBJECTS)
+        change = {"was": sheet(mark), "now": sheet(mark + 1)}
+        office.call("register/regrade", id=record, sheet=change, reason="Appeal")
+
+
+def invite(office, email, log_path):
+    def invitations():  # With SMTP=log, the server prints them.
+        return re.findall(r"/reset#([\w.-]+)", open(log_path).read())
+
+    candidate, earlier = Client(), len(invitations())
+    office.call("people/invite", name="Nhung", email=email, role="candidate")
+    candidate.call("reset/set_password", code=wait_for(lambda: invitations()[earlier]), password=PASSWORD)
+    candidate.call("account/sign_in", email=email, password=PASSWORD)
+    return candidate
+
+
 def exercise(log_path):
-    office, candidate = Client(), Client()
+    office = Client()
     wait_for(lambda: urllib.request.urlopen(f"{URL}/healthz"))
     office.call("account/sign_in", email="admin@example.com", password=PASSWORD)
     fill_register(office)
-
-    # With SMTP=log, the server prints the invitation.
-    office.call("people/invite", name="Nhung", email="c7@example.com", role="candidate")
-    invitation = wait_for(lambda: re.findall(r"/reset#([\w.-]+)", open(log_path).read())[0])
-    candidate.call("reset/set_password", code=invitation, password=PASSWORD)
-    candidate.call("account/sign_in", email="c7@example.com", password=PASSWORD)
-    make_codes(candidate)
+    make_codes(invite(office, "c7@example.com", log_path))
+    [row] = office.call("register/list", query={"search": "c8@example.com"})["rows"]
+    make_totals_between_regrades(office, invite(office, row["email"], log_path), row["id"])
 
 
 with tempfile.TemporaryDirectory() as folder, open(f"{folder}/log", "w") as log:
