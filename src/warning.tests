@@ -151,6 +151,22 @@ test "a code that gives no answer today doesn't excuse its marks" with scenarios
   })
 }
 
+test "nor does it excuse a mark that it once helped to give away" with scenarios {
+  play(() => {
+    cast = Cast()
+    for question in [
+      total_in([:math, :literature]),
+      marks_in([:literature]),
+      total_in([:physics, :chemistry]),
+    ] {
+      _ = share_anyway(cast, question)
+    }
+
+    cast.remove_mark(:literature)
+    expect warning_for(cast, their_total) == ["math is 8.40"]
+  })
+}
+
 test "a mark that was given away is warned of again after its regrade" with scenarios {
   play(() => {
     cast = Cast()
