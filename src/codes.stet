@@ -24,17 +24,35 @@ pub data RecipientCodes { key name: Text, codes: List<OwnCode> = [] }
 
 // Gives the newest first, among recipients and among each one's codes.
 export query by_recipient(user: User, db: State, now: Now) -> List<RecipientCodes> {
+  claim if succeeds {
+    every group in result {
+      every listed in group.codes { is_among(listed, access.own_codes(db, user)) }
+    }
+  }
+
   claim if succeeds and every id: Text { not db.is_code_of(user.id, id) } { result.is_empty() }
 
   candidate = access.own_record(db, user) else return []
   var groups = Map<Text, RecipientCodes>()
-  for code in access.own_codes(db, user).reversed() {
+  made = access.own_codes(db, user)
+  for code in made.reversed() {
+    invariant every _, kept in groups {
+      every listed in kept.codes { is_among(listed, made) }
+    }
+
     name = code.terms.recipient
     edit group = groups.get_or_insert(recipient_key(name), RecipientCodes { name })
     group.codes.push(shown(db, candidate, code, now))
   }
 
   groups.values()
+}
+
+spec fn is_among(listed: OwnCode, made: [Code]) -> Bool {
+  any code in made {
+    listed.statement.recipient == code.terms.recipient
+      and listed.statement.question == code.terms.question
+  }
 }
 
 export query one(user: User, db: State, now: Now, id: Text) -> OwnCode {
