@@ -197,7 +197,9 @@ test "a total gives away only the marks that stood while it worked" with scenari
 test "a new holder accepts whatever the last one's codes could give away" with scenarios {
   play(() => {
     (cast, chi) = (Cast(), joined("chi"))
-    _ = share(cast.an, terms_for(two_marks))
+
+    // Later edits of the record mustn't make the warning depend on whether there's such a code.
+    if each(true, false) { _ = share(cast.an, terms_for(two_marks)) }
     for name in ["typo", "chi"] { cast.hand_to(name) }
     cast.remove_mark(:literature)
     previews = [their_total, two_marks, at_least(20, sciences)].map(question => {
@@ -212,9 +214,11 @@ test "a new holder accepts whatever the last one's codes could give away" with s
   })
 }
 
-test "correcting an address that was nobody's brings no warning" with scenarios {
+test "a correction that takes the record from nobody brings no warning" with scenarios {
   play(() => {
     first = Cast()
+    first.hand_to("an")
+    expect share(first.an, terms_for(their_total)).status is :active
     cast = Cast { ..first, record: first.office.send(adding("Typo", "01000002")) }
     cast.hand_to("chi")
     expect share(joined("chi"), terms_for(their_total)).status is :active
