@@ -131,13 +131,13 @@ export mutation make(
       and state.code_id(saved.text) == result
   }
 
-  // The candidate has accepted each mark that it gives away.
-  claim if succeeds and (old db).record_held_by(user.id) is some(record_id) {
-    every subject: Subject {
+  // The candidate has accepted each mark that it gives away, and the code records that.
+  claim if succeeds
+      and (old db).record_held_by(user.id) is some(record_id)
+      and db.saved_code(record_id, result) is some(saved) {
+    (every subject in saved.accepted { accepted.has(subject) }) and every subject: Subject {
       if warning_rule.gives_away(old db, record_id, terms, (old tx).now, subject) {
-        accepted.has(subject)
-          and db.saved_code(record_id, result) is some(saved)
-          and saved.accepted.has(subject)
+        saved.accepted.has(subject)
       }
     }
   }
@@ -183,8 +183,16 @@ export mutation make(
     if at_risk.has(subject) { code.accepted.has(subject) }
   }
 
+  prove every subject: Subject {
+    if warning_rule.gives_away(db, owner, code.terms, tx.now, subject) {
+      code.accepted.has(subject)
+    }
+  }
+
   id = state.code_id(code.text)
+  spec made = code
   db.codes.insert(id, Private(owner, code))
+  prove identical(db.saved_code(owner, id), some(made))
   id
 }
 

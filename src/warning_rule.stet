@@ -1,6 +1,6 @@
 // When a candidate has to be warned, in terms of the saved rows. Only claims use this. It goes over
 // every code of the record, whoever made it, and calls nothing that finds codes or works out the
-// warning, so that one slip can't change both.
+// warning, so that one slip can't change both. It does share `recipient_key`.
 import ../share/marks { Subject }
 import ../share/office_time
 import ../share/question { Question }
