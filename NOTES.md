@@ -8,12 +8,13 @@
 - **Should a code always say whose it is?** Here the name, date of birth and candidate number are each the candidate's choice. A recipient is told if a code has none of them.
 - **How does a candidate get their record?** An officer puts an email address on it, and whoever has confirmed that address holds it. So officers are trusted to enter the right one.
 - **How is the new holder of a record warned?** Rule 11 has to count an earlier holder's codes, but naming a mark would reveal them. So once a new address has taken a record from an account, each total, and each choice of marks that leaves a subject out, gets a general warning to accept, whether or not there are such codes. That includes a candidate who has only moved to a new address.
+- **What if a regrade alone gives a mark away,** as by taking a shared total to the top of the scale? Here nobody is warned, since the warning comes before sharing.
 
 ## Rules that must always hold
 
 Who may see and do what:
 - A **visitor** can enter a code and see its answer, and sees nothing else about any candidate.
-- A **candidate** sees their own marks, regrades and codes, and nobody else's. They make codes and withdraw them.
+- A **candidate** sees their own marks, regrades and codes, and nobody else's. An earlier holder's codes aren't theirs. They make codes and withdraw them.
 - An **officer** sees every candidate's details and marks, enters them and regrades them. Officers can't see a candidate's codes, or tell that there are any.
 - An **admin** is an officer who also gives out roles.
 

@@ -19,24 +19,32 @@ Open http://127.0.0.1:8081, sign in as that admin, and add a candidate. Then cre
     stet test --thorough --scripts
 
 ## What's proved
-The proofs take Stet's libraries on trust, including its store and its sign-in.
+The proofs take Stet's libraries on trust, including its store and its sign-in. They cover the server's replies and this release's changes, and not the page, a call that panics, or what an earlier release saved.
 
 - Totals are exact in hundredths, and one that equals the threshold reaches it. A mark that wasn't chosen makes no difference to an answer (share/question.stet).
-- An active code is answered from its own candidate's current marks, with just the personal details that were saved as chosen. It's flagged exactly when its answer has changed since the marks that it was saved against (src/access.stet, src/statement.stet). That making a code saves the right choices and starting point is only tested.
-- A withdrawn code gets the same reply as one that never existed, whatever has been regraded. A regrade that leaves a code's answer alone changes nothing that the code says (src/privacy.stet).
-- Given a recipient's earlier codes, the warning names every mark that the new code would leave as the only one missing from a total (src/warning.stet). Finding that recipient's codes is only tested.
-- No mutation lets anyone but an officer change a record, lets anyone change the record that their own account holds, or erases earlier marks. None makes a code for anyone but its candidate, alters a code, lets a candidate withdraw another's, or undoes a withdrawal (src/state.stet).
+- Making a code saves just the terms that were sent, and starts from the marks that are current. Below the limit of 200, valid terms aren't refused once their warning is accepted (src/codes.stet). Which totals and thresholds are valid is only tested.
+- An active code is answered from its own candidate's current marks, with just the personal details that were chosen. It's flagged exactly when its answer has changed since it was made (src/visitors.stet, src/access.stet, src/statement.stet).
+- A code's maker can withdraw it while they hold the record. It then gets the same reply as one that never existed, whatever has been regraded. A regrade that leaves a code's answer alone changes nothing that the code says (src/codes.stet, src/privacy.stet).
+- If a new code would leave a mark as the only one missing from a total, the preview warns of that subject, and the code isn't made unless it's accepted. That counts every code that the record has for that recipient, even one that has ended or that another account made, and whatever has been regraded. It leaves out a mark that one of their codes shows today (src/warning_rule.stet). Which spellings are the same recipient, and the figure that the warning quotes, are only tested.
+- An account can list, open or withdraw only codes that it made, on the record that it holds. Opening another's gets the same reply as opening one that doesn't exist. A code from the first release has no saved maker, and counts as its holder's until it's withdrawn. The record that an officer opens doesn't depend on any code (src/codes.stet, src/privacy.stet).
+- No mutation lets anyone but an officer change a record, lets anyone change the record that their own account holds, erases earlier marks, adds marks under another officer's name or another time, or changes a record's address without withdrawing its codes. None makes a code for anyone but its candidate, alters a code, lets a candidate withdraw another's, or undoes a withdrawal (src/state.stet).
 
-Two more rules are checked on every save, and not proved: a code that needs a warning isn't saved unless that was accepted, and an account's saved address is the one that it signs in with.
+## What's checked on every save, and not proved
+- A code isn't saved unless all of its warning was accepted, including the harder deductions. This check uses the warning's own code, so it catches a route that forgets to ask, and not a mistake in the deductions.
+- No two records have the same number or address.
+- An account's saved address is the one that it signs in with, and only staff set another's name.
 
 ## What's only tested
 - Everything that the page shows.
-- The warning's harder deductions, such as from overlapping totals, which are compared with a model that tries other marks. It can miss a mark that's pinned down only by several overlapping thresholds, and it doesn't warn when a mark is merely narrowed to a range.
-- That no route tells an outsider of a hidden regrade, or an officer of a candidate's codes. How long a reply takes isn't compared.
+- The warning's harder deductions, such as from overlapping totals or across regrades. They're compared with a model that tries other marks, and with one of recipients who note every answer. The warning can miss a mark that's pinned down only by several overlapping thresholds, and it doesn't warn when a mark is merely narrowed to a range.
+- That a harmless code gets no warning, and that a candidate's list has all of their codes.
+- That no other reply tells an outsider of a hidden regrade, or tells an officer or a record's next holder of a candidate's codes. How long a reply takes isn't compared.
+- That the marks which are saved are the ones that the officer typed, and when a day ends in Vietnam.
+- That disabling an account withdraws its codes.
 - Imports, lost replies, people acting at once, crashes and restarts.
 
 ## Finding your way
-Start at share/question.stet, which says what a code means. src/state.stet has the saved data and its rules, and src/access.stet says who may read what. The screens are in site/src/.
+Start at share/question.stet, which says what a code means. src/state.stet has the saved data and its rules, and src/access.stet says who may read what. src/warning_rule.stet says when a candidate has to be warned, and src/warning.stet works that out. The screens are in site/src/.
 
 The page uses Stet's look, data_table, dialog, toasts, menus, combobox, uploads, avatar and icons. It leaves out data_table's grid, since a regrade needs a reason and is saved as a whole, and MultiSelect, since a candidate's few subjects are quicker to tick beside their marks.
 
