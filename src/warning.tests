@@ -92,8 +92,6 @@ test "a mark needs no warning while a code shows it, and does once that has ende
   })
 }
 
-// ## With a regrade between one code and the next
-
 // Makes the code whatever it gives away, and returns its id.
 fn share_anyway(cast: Cast, question: Question) -> Text {
   cast.an.send(Server.codes.make(terms_for(question), Subject.all))
@@ -108,6 +106,28 @@ fn warning_for(cast: Cast, question: Question) -> List<Text> {
 
   found.map(it => "{it.subject.name} {if it.is_former { "was" } else { "is" }} {it.mark}")
 }
+
+test "two totals are warned of if only two tens can make up the difference" with scenarios {
+  play(() => {
+    cast = Cast()
+    cast.regrade("physics 10 chemistry 10")
+    _ = share_anyway(cast, total_in([:math, :literature]))
+    expect warning_for(cast, total_in([:math, :literature, :physics, :chemistry]))
+      == ["physics is 10.00", "chemistry is 10.00"]
+  })
+}
+
+test "thresholds on different subjects are warned of if they leave a mark no room" with scenarios {
+  play(() => {
+    cast = Cast()
+    _ = share_anyway(cast, total_in([:math, :physics]))
+    _ = share_anyway(cast, at_least(24, sciences))
+    expect warning_for(cast, at_least(7.76, [:chemistry])) == ["chemistry is 7.75"]
+    expect warning_for(cast, at_least(7.77, [:chemistry])) == []
+  })
+}
+
+// ## With a regrade between one code and the next
 
 test "a mark that was shown before its regrade doesn't excuse the new one" with scenarios {
   play(() => {
