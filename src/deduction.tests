@@ -113,6 +113,24 @@ test "from sums, it finds just the marks that are fixed" (
   expect known_marks(questions, middling()) == fixed_marks(questions, middling())
 }
 
+// Each threshold is just reached, just missed or far off. The next test has those that are near.
+test "from any mix of answers, it finds just the marks that are fixed" (seed: u16) {
+  var draw = random.new(seed), marks: Marks = Map(), questions = List<Question>()
+  for subject in four {
+    marks[subject] = Mark.of(Points.units(500 * draw.below(3))) else never
+  }
+
+  for _ in 0..6 {
+    subjects = picked(draw.below(15) + 1, four)
+    least = subjects.sum(subject => marks[subject].units) + [0, 0, 1, 1, -50, 50][draw.below(6)]
+    questions.push(
+      if draw.below(4) == 0 { total_in(subjects) } else { at_least(Points.units(least), subjects) }
+    )
+
+    expect known_marks(questions, marks) == fixed_marks(questions, marks)
+  }
+}
+
 test "with thresholds and extreme marks, each mark that it finds is fixed" (
   drawn: List<(Choice, Nudge?)>,
 ) {
