@@ -45,6 +45,6 @@ Codes:
 - Changing a record's email address withdraws its codes, and so does disabling its holder's account. A code is shown only to the account that made it, and only while that holds the record.
 - The first release didn't save who made a code. Once such a code is withdrawn, it's shown to nobody, and its record gets the general warning of one that has changed hands.
 - Names are sorted by the given name, which comes last.
-- The warning also covers marks that follow from overlapping totals, from two thresholds a hundredth apart, or from a total at an end of the scale. It leaves out a subject whose mark an active code shows that recipient today.
+- The warning also covers marks that follow from any mix of totals, thresholds that are exactly reached or missed by a hundredth, and the ends of the scale. It leaves out a subject whose mark an active code shows that recipient today.
 - The warning counts the answers that codes gave before a regrade, so it may name a mark that has since been changed or removed. It also treats every earlier answer as if it were up to date, so after a regrade it may warn when it needn't.
 - An import adds up to 2,000 candidates, all or none, and never changes a record. It reads 04/05/2008 as the 4th of May.

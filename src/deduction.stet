@@ -2,6 +2,7 @@
 // All the numbers here are in hundredths.
 import ../share/marks { Marks, SubjectMark, top_mark }
 import ../share/question { Question }
+import ./bounds { Bound }
 import ./equations
 
 data Range { low: Int, high: Int }
@@ -24,27 +25,23 @@ type Facts = Map<List<Int>, Range>
 pub fn marks_given_away(sightings: [Sighting]) -> List<SubjectMark> {
   var unknowns = List<SubjectMark>(), facts: Facts = Map()
   for sighting in sightings { learn(edit facts, edit unknowns, sighting) }
-  var exact_sums = List<List<Int>>()
+  for at in 0..unknowns.size {
+    add_fact(edit facts, [at], Range { low: 0, high: top_mark.units })
+  }
+
+  // A sum that's inside its range could be a little more or less, so it pins nothing down.
+  var exact_sums = List<List<Int>>(), touched = List<Bound>()
   for sum, range in facts {
-    if range.is_exact() { exact_sums.push(sum) }
-  }
-
-  var ranges = List.filled(unknowns.size, Range { low: 0, high: top_mark.units })
-
-  // Each way of reasoning can feed the other. Ranges only shrink, so this ends.
-  loop {
-    before = copy ranges
-    for sum, range in facts { narrow(edit ranges, sum, range) }
-    known = List.filled_by(ranges.size, at => at).filter(at => ranges[at].is_exact())
-    for at in equations.solvable(
-      known.map(at => List.filled(1, at)) + copy exact_sums,
-      ranges.size,
-    ) {
-      ranges[at] = Range.exactly(unknowns[at].mark.units)
+    value = sum.sum(at => unknowns[at].mark.units)
+    if range.is_exact() {
+      exact_sums.push(sum)
+    } else if value == range.low or value == range.high {
+      touched.push(Bound { sum, is_lowest: value == range.low })
     }
-
-    if ranges == before { return known.map(at => unknowns[at]) }
   }
+
+  exact_sums.append(bounds.pinned(touched, exact_sums, unknowns.size))
+  equations.solvable(exact_sums, unknowns.size).map(at => unknowns[at])
 }
 
 fn learn(edit facts: Facts, edit unknowns: List<SubjectMark>, sighting: Sighting) {
@@ -80,18 +77,4 @@ fn position_of(edit unknowns: List<SubjectMark>, unknown: SubjectMark) -> Int {
 fn add_fact(edit facts: Facts, sum: [Int], range: Range) {
   edit known = facts.get_or_insert(sum.sorted(), range)
   known = known.within(range)
-}
-
-// Each mark in a sum has to make up what the others can't, and leave room for what they must.
-fn narrow(edit ranges: List<Range>, sum: [Int], range: Range) {
-  for unknown in sum {
-    var allowed = range
-    for other in sum {
-      if other == unknown { continue }
-      allowed.low -= ranges[other].high
-      allowed.high -= ranges[other].low
-    }
-
-    ranges[unknown] = ranges[unknown].within(allowed)
-  }
 }

@@ -71,6 +71,24 @@ test "totals over dozens of regraded marks don't overflow" {
   expect marks_given_away(sightings).size == 8 * Subject.all.size
 }
 
+test "where the numbers would overflow, a total at the top of the scale still counts" {
+  var draw = random.new(1), sightings = List<Sighting>()
+  for _ in 0..150 {
+    var marks: Marks = Map()
+    for subject in Subject.all {
+      marks[subject] = Mark.of(Points.units(500 + draw.below(12))) else never
+    }
+
+    total = Points.units(Subject.all.sum(subject => marks[subject].units))
+    sightings.push(Sighting { question: at_least(total, Subject.all), marks })
+  }
+
+  perfect = marks_of("math 10 physics 10 chemistry 10")
+  sightings.push(Sighting { question: total_in(sciences), marks: perfect })
+  found = marks_given_away(sightings)
+  expect listed(perfect).all(mark => found.has(mark))
+}
+
 // ## Against a model that tries other marks
 
 const four: List<Subject> = [:math, :literature, :physics, :chemistry]
