@@ -356,3 +356,19 @@ test "an open form follows a regrade that removes a chosen subject" with scenari
     expect tab.texts(css(".answer p")) == ["15.40 out of 20", "Mathematics + Physics"]
   })
 }
+
+test "a code for marks isn't made beside the preview of a yes or no" with scenarios, test_tabs {
+  play(() => {
+    an = Cast().an
+    tab = begin_code(an, "Viettel", "Yes or no")
+    tab.type("Threshold", "20")
+    tab.set_network(:late_reply(1500ms), only: "/_calls/codes/preview")
+    tab.click("Marks")
+    expect tab.is_visible("Reaches 20.00")
+    tab.press_in("Last day it works (optional)", "enter")
+    wait(5s)
+    expect codes_of(an).is_empty()
+    tab.click("Make the code")
+    expect codes_of(an).size == 1
+  })
+}

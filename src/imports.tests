@@ -1,5 +1,5 @@
 import test_tabs { css }
-import server/scenarios
+import server/scenarios { wait }
 import ./account { joined, signed_in }
 import ./main { play }
 import ./register { adding }
@@ -47,5 +47,20 @@ test "an officer sees a file's problem, mends it, and imports the rest" with sce
     expect tab.texts(css(".mark-strip > span")) == ["Math 8.25", "Math 6.00", "Hist 9.50"]
     tab.click("Import 2 candidates")
     expect tab.texts(css(".row-link")) == ["Lê An", "Vũ Chi", "Hà"]
+  })
+}
+
+test "rows that the preview hasn't shown yet aren't imported" with scenarios, test_tabs {
+  play(() => {
+    office = signed_in("admin")
+    tab = office.open_tab("/candidates/import")
+    tab.type("Rows, with their headings", two_rows)
+    tab.set_network(:late_reply(1500ms), only: "/_calls/imports/preview")
+    tab.paste("Rows, with their headings", "\nHà,01000003,2008-01-01,ha@example.com,5,")
+    if tab.is_enabled("Import 2 candidates") { tab.click("Import 2 candidates") }
+    wait(5s)
+    expect office.send(Server.register.count()) == 0
+    tab.click("Import 3 candidates")
+    expect office.send(Server.register.count()) == 3
   })
 }
