@@ -1,7 +1,7 @@
 import calls { Edit }
 import test_tabs { BrowserTab, css }
 import time
-import server/scenarios { TestClient, anonymous, kill, start, wait }
+import server/scenarios { TestClient, anonymous, becomes_true, kill, start, wait }
 import ../share/details { Details }
 import ../share/marks { sheet_of }
 import ../share/question { Question, at_least, marks_in, sciences, total_in }
@@ -370,5 +370,27 @@ test "a code for marks isn't made beside the preview of a yes or no" with scenar
     expect codes_of(an).is_empty()
     tab.click("Make the code")
     expect codes_of(an).size == 1
+  })
+}
+
+test "however slow the preview, the recipient gets what it showed at the press"
+    with scenarios, test_tabs {
+  set_time_limit(5m)
+  play(() => {
+    an = Cast().an
+    _ = share(an, terms_for(marks_in([:math, :physics]), "Viettel"))
+    tab = begin_code(an, "Viettel", each("A total", "Marks", "Yes or no"))
+    tab.set_network(:late_reply(1900ms), only: "/_calls/codes/preview", optional: true)
+    tab.click(each("A total", "Marks", "C01", "Chemistry", "Date of birth"))
+
+    // She presses as soon as she can.
+    expect becomes_true(5s, () => tab.count(css("button.primary:enabled")) == 1)
+    preview = tab.texts(css(".statement"))
+    if tab.count(css(".exposure")) > 0 { tab.press_in("I understand. Share it anyway.", "space") }
+    tab.press_in("Make the code", "enter")
+    wait(5s)
+    expect codes_of(an).size == 2
+    recipient = anonymous().open_tab("/check#{codes_of(an)[0].text}")
+    expect recipient.texts(css(".statement")) == preview
   })
 }
