@@ -47,4 +47,5 @@ Codes:
 - Names are sorted by the given name, which comes last.
 - The warning also covers marks that follow from any mix of totals, thresholds that are exactly reached or missed by a hundredth, and the ends of the scale. It leaves out a subject whose mark an active code shows that recipient today.
 - The warning counts the answers that codes gave before a regrade, so it may name a mark that has since been changed or removed. It also treats every earlier answer as if it were up to date, so after a regrade it may warn when it needn't.
+- While a preview is catching up with its form, it's dimmed, and the code can't be made or the rows imported.
 - An import adds up to 2,000 candidates, all or none, and never changes a record. It reads 04/05/2008 as the 4th of May.

@@ -12,6 +12,8 @@ limits src/main.stet
 // The sites that the page may load from or send to. It checks each address against this as it runs (stet doc NEEDS, Pages).
 limits site
   may connect to self
+  // A result that's kept is for earlier input, and this module stops anyone from acting on it.
+  only site/src/previewed may use calls.keep_previous
 
 ui site/
 shared share/  // Both the server and the page may import these files, so anyone can read them.

@@ -379,9 +379,13 @@ test "however slow the preview, the recipient gets what it showed at the press"
   play(() => {
     an = Cast().an
     _ = share(an, terms_for(marks_in([:math, :physics]), "Viettel"))
-    tab = begin_code(an, "Viettel", each("A total", "Marks", "Yes or no"))
+    tab = an.open_tab("/codes/new")
+    tab.type("Who is it for?", "Viettel")
+    tab.type("Threshold", "15")
+    tab.press_in("A00", "space")
+    tab.press_in(each("A total", "Marks", "Yes or no"), "space")
     tab.set_network(:late_reply(1900ms), only: "/_calls/codes/preview", optional: true)
-    tab.click(each("A total", "Marks", "C01", "Chemistry", "Date of birth"))
+    tab.press_in(each("A total", "Marks", "C01", "Chemistry", "Date of birth"), "space")
 
     // She presses as soon as she can.
     expect becomes_true(5s, () => tab.count(css("button.primary:enabled")) == 1)

@@ -9,6 +9,7 @@ import ../../src/imports
 import ../../src/register { Listed }
 import ../../src/spreadsheet { Problem }
 import ./layout { Layout }
+import ./previewed { Previewed }
 import ./register_screen { MarkStrip }
 import ./wording
 
@@ -64,7 +65,6 @@ view ImportScreen() at "/candidates/import" in Layout {
 
 view Review(text: Text) {
   live latest = Server.imports.preview(text)
-  live shown = calls.keep_previous(@latest)
 
   fn save() {
     count = await Server.imports.save(text)
@@ -74,18 +74,22 @@ view Review(text: Text) {
 
   if @latest.failure is some(failure) {
     <p class="alert danger">{failure.message}</p>
-  } else if @shown.value is some(preview) {
-    if preview.problems.is_empty() {
-      <header>
-        <h2>"Ready to import"</h2>
-        <button class="primary" on.click={await save()}>
-          "Import {preview.rows.size.with_noun("candidate", "candidates")}"
-        </button>
-      </header>
-      <NewRows rows={preview.rows}/>
-    } else {
-      <Problems problems={preview.problems}/>
-    }
+  } else {
+    <Previewed latest={@latest}>
+      view body(preview) {
+        if preview.problems.is_empty() {
+          <header class="row">
+            <h2>"Ready to import"</h2>
+            <button class="primary end" on.click={await save()}>
+              "Import {preview.rows.size.with_noun("candidate", "candidates")}"
+            </button>
+          </header>
+          <NewRows rows={preview.rows}/>
+        } else {
+          <Problems problems={preview.problems}/>
+        }
+      }
+    </Previewed>
   }
 }
 

@@ -11,6 +11,7 @@ import ../../src/warning { Exposure }
 import ./choices { Choices }
 import ./code_fields { DetailsField, KindField, RecipientField, SubjectsField }
 import ./layout { Field, Layout }
+import ./previewed { Previewed }
 import ./statement_card { StatementCard }
 import ./wording
 
@@ -76,48 +77,62 @@ view NewCodeForm(own: Marks, earlier: List<Text>) {
       <h2>"What they'll see"</h2>
       match @progress {
         :ready(terms) => <PreviewPane terms={terms} accepted={edit @accepted}/>
-        :needs(problem) => <p class="empty">{problem}</p>
+        :needs(problem) => {
+          <p class="empty">{problem}</p>
+          <MakeButton/>
+        }
       }
-      <button class="primary">"Make the code"</button>
     </div>
   </form>
 }
 
 view PreviewPane(terms: Terms, edit accepted: List<Subject>) {
   live latest = Server.codes.preview(terms)
-  live shown = calls.keep_previous(@latest)
 
   if @latest.failure is some(failure) {
     <p class="alert danger">{failure.message}</p>
-  } else if @shown.value is some(preview) {
-    <StatementCard statement={preview.statement}/>
-    exposed = preview.exposures.map(exposure => exposure.subject) + preview.at_risk
-    if not exposed.is_empty() {
-      <div class="alert warning exposure" role="alert">
-        <Icon name={icons.triangle_alert}/>
-        <div class="stack">
-          verb = if preview.exposures.is_empty() { "may give" } else { "gives" }
-          <strong>"This {verb} away more than it shows"</strong>
-          for exposure in preview.exposures { <p>{explanation(exposure)}</p> }
-          if not preview.at_risk.is_empty() {
-            <p>
-              "This record may have earlier codes that your account can't see. If they were given any, they may be able to work out a mark."
-            </p>
-          }
-          <small>
-            "This counts all your codes for them, even ended ones, which they may have noted."
-          </small>
-          <label>
-            <input
-              type="checkbox"
-              checked={@accepted == exposed}
-              on.change={@accepted = if checked { exposed } else { [] }}
-            />
-            "I understand. Share it anyway."
-          </label>
-        </div>
+    <MakeButton/>
+  } else {
+    <Previewed latest={@latest}>
+      view body(preview) {
+        <StatementCard statement={preview.statement}/>
+        <Warning preview={preview} accepted={edit @accepted}/>
+        <MakeButton/>
+      }
+    </Previewed>
+  }
+}
+
+view MakeButton() { <button class="primary">"Make the code"</button> }
+
+view Warning(preview: Preview, edit accepted: List<Subject>) {
+  exposed = preview.exposures.map(exposure => exposure.subject) + preview.at_risk
+
+  if not exposed.is_empty() {
+    <div class="alert warning exposure" role="alert">
+      <Icon name={icons.triangle_alert}/>
+      <div class="stack">
+        verb = if preview.exposures.is_empty() { "may give" } else { "gives" }
+        <strong>"This {verb} away more than it shows"</strong>
+        for exposure in preview.exposures { <p>{explanation(exposure)}</p> }
+        if not preview.at_risk.is_empty() {
+          <p>
+            "This record may have earlier codes that your account can't see. If they were given any, they may be able to work out a mark."
+          </p>
+        }
+        <small>
+          "This counts all your codes for them, even ended ones, which they may have noted."
+        </small>
+        <label>
+          <input
+            type="checkbox"
+            checked={@accepted == exposed}
+            on.change={@accepted = if checked { exposed } else { [] }}
+          />
+          "I understand. Share it anyway."
+        </label>
       </div>
-    }
+    </div>
   }
 }
 
