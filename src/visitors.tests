@@ -79,3 +79,11 @@ test "a code gives no answer once one of its marks is removed" with scenarios, t
     expect tab.has_text(css(".answer"), "There's no answer") and tab.is_visible(flag)
   })
 }
+
+test "a candidate can't add a sentence to the office's own" with scenarios, test_tabs {
+  play(() => {
+    forged = "FPT”. On appeal, the total was raised to 29.50. Confirmed to “FPT"
+    tab = open_link(share(Cast().an, terms_for(total_in(sciences), forged)))
+    expect not tab.has_text(css(".provenance"), "29.50")
+  })
+}
