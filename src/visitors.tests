@@ -5,7 +5,7 @@ import time
 import server/scenarios { becomes_true }
 import ../share/marks { sheet_of }
 import ../share/question { at_least, marks_in, sciences, total_in }
-import ../share/terms { Detail, Terms }
+import ../share/terms { Detail, Recipient, Terms }
 import ./codes { Cast, OwnCode, share, terms_for }
 import ./main { play }
 import ./register { usual_marks }
@@ -85,5 +85,23 @@ test "a candidate can't add a sentence to the office's own" with scenarios, test
     forged = "FPT”. On appeal, the total was raised to 29.50. Confirmed to “FPT"
     tab = open_link(share(Cast().an, terms_for(total_in(sciences), forged)))
     expect not tab.has_text(css(".provenance"), "29.50")
+  })
+}
+
+test "whatever the candidate types, the office's words are whole and come before it" (
+  recipient: Recipient,
+) with scenarios, test_tabs {
+  play(() => {
+    terms = Terms {
+      ..terms_for(total_in(sciences), recipient),
+      last_day: time.Date.of(2027, 4, 30),
+    }
+
+    expect open_link(share(Cast().an, terms)).texts(css(".statement > :not(:last-child)")) == [
+      "From the results office",
+      "Lê Văn An",
+      "24.00 out of 30 Mathematics + Physics + Chemistry",
+      "The candidate made this code on Mar 1, 2027. Works through Apr 30, 2027.",
+    ]
   })
 }
