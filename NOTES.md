@@ -39,7 +39,7 @@ Codes:
 - A regrade needs a reason, which the candidate sees. It may also add a subject or remove one. A code that covers a removed mark gives no answer, and is flagged.
 - Records and codes are never deleted.
 - A total needs at least two subjects. A threshold may be for one, and is from 0.01 to 10 points a subject.
-- Besides its answer, a code shows its subjects, its threshold, whom it's for, the day it was made and its last day.
+- Besides its answer, a code shows its subjects, its threshold, the day it was made and its last day. Whom it's for comes last, marked as the candidate's own words.
 - A code may have a last day, and works until that ends in Vietnam (UTC+7).
 - An account can make 200 codes for its record.
 - Changing a record's email address withdraws its codes, and so does disabling its holder's account. A code is shown only to the account that made it, and only while that holds the record.

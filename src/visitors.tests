@@ -27,8 +27,9 @@ test "a visitor types a code loosely, and sees just the chosen marks" with scena
     expect tab.texts(css(".answer small")) == ["Vật lí", "Ngữ văn"]
     expect tab.texts(css(".answer .figure")) == ["7.85", "6.75"]
     expect tab.texts(css(".identity > *")) == ["Lê Văn An"]
-    expect tab.texts(css(".provenance"))
-      == ["The candidate made this code for “Đại học Huế” on Mar 1, 2027."]
+    expect tab.texts(css(".provenance")) == ["The candidate made this code on Mar 1, 2027."]
+    expect tab.texts(css(".recipient > *"))
+      == ["Who it's for, in the candidate's own words:", "Đại học Huế"]
 
     received = tab.received_text().replace("7.75rem", "")  // That's a length in the style sheet.
     for secret in ["8.40", "7.75", "01000001", "2008-05-14"] {

@@ -19,9 +19,15 @@ pub view StatementCard(statement: Statement) {
     }
     <div class="answer"><AnswerBody question={statement.question} answer={statement.answer}/></div>
     <small class="muted provenance">
-      "The candidate made this code for “{statement.recipient}” on {locale.date(statement.made_on)}."
+      "The candidate made this code on {locale.date(statement.made_on)}."
       if statement.last_day is some(day) { " Works through {locale.date(day)}." }
     </small>
+
+    // The candidate can type anything here, so it's set apart, and nothing of the office's follows.
+    <div class="recipient">
+      <small class="muted">"Who it's for, in the candidate's own words:"</small>
+      <p>{statement.recipient}</p>
+    </div>
   </article>
 }
 
