@@ -73,6 +73,11 @@ pub fn statement_for_visitor(db: State, typed: Str, now: Moment) -> Statement? {
   claim if db.withdrawals.has(state.code_id(typed)) { result is none }
   claim if not db.codes.has(state.code_id(typed)) { result is none }
   claim if result?.last_day is some(last) { not (last < office_time.today(now)) }
+  claim if db.codes.row(state.code_id(typed)) is some(row)
+      and db.saved_code(row.owner, state.code_id(typed))?.terms.last_day is some(last)
+      and last < office_time.today(now) {
+    result is none
+  }
 
   // Refusing every code would meet those claims, so this says that an active one is answered, from
   // its own candidate's record.
