@@ -38,7 +38,7 @@ The proofs take Stet's libraries on trust, including its store and its sign-in. 
 - Everything that the page shows.
 - The warning's harder deductions, such as from overlapping totals or across regrades. They're compared with a model that tries other marks, and with one of recipients who note every answer. They don't cover a mark that's merely narrowed to a range, even one so narrow that only one hundredth fits. They're exact for up to 22 marks, counting each regraded one again.
 - That a harmless code gets no warning, and that a candidate's list has all of their codes.
-- That no other reply tells an outsider of a hidden regrade, or tells an officer or a record's next holder of a candidate's codes. Those tests don't reach a few writes, such as saving an import or resetting a password, and don't compare how long a reply takes.
+- That no other reply tells an outsider of a hidden regrade, or tells an officer or a record's next holder of a candidate's codes. Those tests don't compare how long a reply takes.
 - That the marks which are saved are the ones that the officer typed, and when a day ends in Vietnam.
 - That disabling an account withdraws its codes.
 - Imports, lost replies, people acting at once, crashes and restarts.

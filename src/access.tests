@@ -1,15 +1,17 @@
 import extra/data_table { Query }
 import server/access_test { Customer }
-import server/scenarios { TestClient, anonymous }
+import server/scenarios { TestClient, anonymous, checkpoint }
 import server/two_worlds
 import ../share/marks { Subject }
 import ../share/question { Question, at_least, marks_in, sciences, total_in }
-import ./account { joined, signed_in }
+import ./account { joined, mailed_code, signed_in }
 import ./codes { Cast, codes_of, share, terms_for }
 import ./main { play }
 import ./people { invited }
 import ./register { adding, regrading }
 import ./visitors
+import ./imports
+import ./reset
 
 // This fails if a user can see or change what's another's, or use what's only for staff. It finds
 // each export by itself, so only what's meant to be shared is listed here.
@@ -37,6 +39,17 @@ test "only staff can tell what a member's email address is" with scenarios {
   })
 }
 
+// `two_worlds` can't make up a spreadsheet or a mailed link, so each outsider is given those here.
+fn import_and_reset(outsiders: [TestClient]) {
+  for i, outsider in outsiders {
+    rows = "Name,Number,Born,Email,Math\nHà,0900000{i},14/05/2008,ha{i}@example.com,5"
+    _ = outsider.post_call(Server.imports.save(rows))
+    (_, since) = (joined("ha{i}"), checkpoint())
+    outsider.send(Server.reset.send_link("ha{i}@example.com"))
+    outsider.send(Server.reset.set_password(mailed_code("ha{i}", since), "another-password"))
+  }
+}
+
 // In one of two worlds An is regraded. Her code's recipient and another candidate mustn't be able
 // to tell which.
 fn expect_unseen_regrade(question: Question, regrade: Str, is_withdrawn: Bool = false) {
@@ -50,6 +63,7 @@ fn expect_unseen_regrade(question: Question, regrade: Str, is_withdrawn: Bool = 
     expect (visitor.send(Server.visitors.look_up(code.text)) is none) == is_withdrawn
     _ = chi.send(Server.codes.preview(terms_for(question)))
     _ = share(chi, terms_for(question))
+    import_and_reset([visitor, chi])
   })
 }
 
@@ -80,6 +94,7 @@ test "an officer can't tell that a candidate has made a code" with scenarios {
     _ = worlds.secretly(owner: cast.an, outsiders: [cast.office], () => cast.an.post_call(making))
     cast.regrade("math 9")
     _ = cast.office.send(Server.register.list(Query {}))
+    import_and_reset([cast.office])
 
     // After the scene, the officer tries every word that An is sent. A code is meant to work for
     // whoever has it, so it's withdrawn first.
@@ -103,6 +118,7 @@ test "nor can an officer who hands the record to a second account" with scenario
     _ = second.post_call(Server.codes.make(probe, []))
     _ = second.post_call(Server.codes.make(probe, [:math, :physics]))
     _ = second.send(Server.codes.make(probe, Subject.all))
+    import_and_reset(outsiders)
   })
 }
 
