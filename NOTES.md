@@ -1,6 +1,11 @@
 # Notes
 
 ## Open questions
+The first three let someone be harmed, so please answer them before a release.
+- **May one officer change a record's address, with no trace?** Here they may. So they can hand a record to a second account of their own, make codes in the candidate's name, and hand it back. They can also regrade their own marks, if another of their accounts holds the record. The alternative is a history that the candidate sees, or a second officer's approval.
+- **Should a new name, number or date of birth end a record's codes?** Here the codes go on, and show the new details with no flag. That suits a typo, but an officer can also make a code vouch for another person. The alternative is to withdraw or flag them.
+- **Should a candidate be warned when a withdrawal, an expiry or a regrade leaves a mark given away?** Here the warning only comes before sharing. So someone who shares three marks and their total, and then withdraws one mark's code, isn't told that the other codes still give that mark, and each regrade of it. Nor are they if a regrade takes a total to the top of the scale. The alternative is a notice in the withdrawal's dialog and under My codes.
+- **Should a narrow range be warned of?** Here it isn't, so "reaches 7.75" and "doesn't reach 7.77" get no warning, though they all but give the mark. The alternative is to warn below a width that you choose.
 - **Does a code stay flagged if a second regrade puts its answer back?** Here it does, since the recipient may have seen the answer in between.
 - **Does a withdrawn or expired code count toward the warning?** Here it does, since the recipient may have written its answer down.
 - **Does the warning forbid sharing?** Here it doesn't. The candidate may go on, once they've accepted it.
@@ -8,7 +13,6 @@
 - **Should a code always say whose it is?** Here the name, date of birth and candidate number are each the candidate's choice. A recipient is told if a code has none of them.
 - **How does a candidate get their record?** An officer puts an email address on it, and whoever has confirmed that address holds it. So officers are trusted to enter the right one.
 - **How is the new holder of a record warned?** Rule 11 has to count an earlier holder's codes, but naming a mark would reveal them. So once a new address has taken a record from an account, each total, and each choice of marks that leaves a subject out, gets a general warning to accept, whether or not there are such codes. That includes a candidate who has only moved to a new address.
-- **What if a regrade alone gives a mark away,** as by taking a shared total to the top of the scale? Here nobody is warned, since the warning comes before sharing.
 
 ## Rules that must always hold
 

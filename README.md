@@ -40,7 +40,9 @@ The proofs take Stet's libraries on trust, including its store and its sign-in. 
 - That a harmless code gets no warning, and that a candidate's list has all of their codes.
 - That no other reply tells an outsider of a hidden regrade, or tells an officer or a record's next holder of a candidate's codes. Those tests don't compare how long a reply takes.
 - That the marks which are saved are the ones that the officer typed, and when a day ends in Vietnam.
-- That disabling an account withdraws its codes.
+- That disabling an account withdraws its codes, and that an officer withdraws none except by that or by a new address. The proofs would let an officer's change withdraw any code.
+- That only an admin gives roles.
+- That a code can't be guessed, and which typed texts count as the same code.
 - Imports, lost replies, people acting at once, crashes and restarts.
 
 ## Finding your way
