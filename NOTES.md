@@ -1,18 +1,10 @@
 # Notes
 
 ## Open questions
-The first three let someone be harmed, so please answer them before a release.
+TICKET.md answers these, and each goes once the program does as it says.
 - **May one officer change a record's address, with no trace?** Here they may. So they can hand a record to a second account of their own, make codes in the candidate's name, and hand it back. They can also regrade their own marks, if another of their accounts holds the record. The alternative is a history that the candidate sees, or a second officer's approval.
 - **Should a new name, number or date of birth end a record's codes?** Here the codes go on, and show the new details with no flag. That suits a typo, but an officer can also make a code vouch for another person. The alternative is to withdraw or flag them.
 - **Should a candidate be warned when a withdrawal, an expiry or a regrade leaves a mark given away?** Here the warning only comes before sharing. So someone who shares three marks and their total, and then withdraws one mark's code, isn't told that the other codes still give that mark, and each regrade of it. Nor are they if a regrade takes a total to the top of the scale. The alternative is a notice in the withdrawal's dialog and under My codes.
-- **Should a narrow range be warned of?** Here it isn't, so "reaches 7.75" and "doesn't reach 7.77" get no warning, though they all but give the mark. The alternative is to warn below a width that you choose.
-- **Does a code stay flagged if a second regrade puts its answer back?** Here it does, since the recipient may have seen the answer in between.
-- **Does a withdrawn or expired code count toward the warning?** Here it does, since the recipient may have written its answer down.
-- **Does the warning forbid sharing?** Here it doesn't. The candidate may go on, once they've accepted it.
-- **Who is "the same recipient"?** Recipients have no accounts, so it goes by the name that the candidate types, ignoring case, accents, spaces and punctuation. "HUST" and "Bách khoa Hà Nội" count as two, so the form offers the names that were used before.
-- **Should a code always say whose it is?** Here the name, date of birth and candidate number are each the candidate's choice. A recipient is told if a code has none of them.
-- **How does a candidate get their record?** An officer puts an email address on it, and whoever has confirmed that address holds it. So officers are trusted to enter the right one.
-- **How is the new holder of a record warned?** Rule 11 has to count an earlier holder's codes, but naming a mark would reveal them. So once a new address has taken a record from an account, each total, and each choice of marks that leaves a subject out, gets a general warning to accept, whether or not there are such codes. That includes a candidate who has only moved to a new address.
 
 ## Rules that must always hold
 
@@ -32,24 +24,30 @@ Codes:
 
 5. A code shows only what its candidate chose.
 6. Only its candidate makes a code, and nobody can change what it shows afterwards.
-7. A code gives the current answer, flagged if a regrade has changed that answer since the code was made. A regrade that leaves the answer alone can't be noticed.
+7. A code gives the current answer, flagged if a regrade has changed that answer since the code was made. The flag stays if a second regrade puts the answer back. A regrade that leaves the answer alone can't be noticed.
 8. A withdrawn code reveals nothing, not even whether there was a regrade. It looks like a code that never existed, and so does an expired one.
 9. A withdrawn code never works again.
 10. A total is exact in hundredths, and a total equal to the threshold reaches it.
-11. If a total and the marks given to the same recipient would reveal one remaining mark, the code isn't made until the candidate has been warned and has accepted that.
+11. If a total and the marks given to the same recipient would reveal one remaining mark, the code isn't made until the candidate has been warned and has accepted that. A withdrawn or expired code counts, since the recipient may have written its answer down.
 
 ## Other rules that a user would notice
+- An officer puts an email address on a record, and whoever has confirmed that address holds it. So officers are trusted to enter the right one.
 - Marks may be typed with a decimal comma. A third decimal is refused, and never rounded.
 - A regrade needs a reason, which the candidate sees. It may also add a subject or remove one. A code that covers a removed mark gives no answer, and is flagged.
 - Records and codes are never deleted.
 - A total needs at least two subjects. A threshold may be for one, and is from 0.01 to 10 points a subject.
+- The name, date of birth and candidate number are each the candidate's choice. A recipient is told if a code has none of them.
 - Besides its answer, a code shows its subjects, its threshold, the day it was made and its last day. Whom it's for comes last, marked as the candidate's own words.
 - A code may have a last day, and works until that ends in Vietnam (UTC+7).
 - An account can make 200 codes for its record.
 - Changing a record's email address withdraws its codes, and so does disabling its holder's account. A code is shown only to the account that made it, and only while that holds the record.
 - The first release didn't save who made a code. Once such a code is withdrawn, it's shown to nobody, and its record gets the general warning of one that has changed hands.
 - Names are sorted by the given name, which comes last.
+- Recipients have no accounts, so "the same recipient" goes by the name that the candidate types, ignoring case, accents, spaces and punctuation. "HUST" and "Bách khoa Hà Nội" count as two, so the form offers the names that were used before.
+- The warning never forbids sharing. The candidate may go on, once they've accepted it.
+- A mark that's only narrowed to a range gets no warning, as with "reaches 7.75" and "doesn't reach 7.77".
 - The warning also covers marks that follow from any mix of totals, thresholds that are exactly reached or missed by a hundredth, and the ends of the scale. It leaves out a subject whose mark an active code shows that recipient today.
 - The warning counts the answers that codes gave before a regrade, so it may name a mark that has since been changed or removed. It also treats every earlier answer as if it were up to date, so after a regrade it may warn when it needn't.
+- Rule 11 counts an earlier holder's codes, but naming a mark would reveal them. So once a new address has taken a record from an account, each total, and each choice of marks that leaves a subject out, gets a general warning to accept, whether or not there are such codes. That includes a candidate who has only moved to a new address.
 - While a preview is catching up with its form, it's dimmed, and the code can't be made or the rows imported.
 - An import adds up to 2,000 candidates, all or none, and never changes a record. It reads 04/05/2008 as the 4th of May.

@@ -6,7 +6,7 @@ A results office for Vietnam's high school graduation exam.
 - **Candidates** make a code for a college or an employer. It shows chosen marks, a total, or only whether a total reaches a threshold. They see a preview first, are warned if their codes together would give a mark away, and can withdraw a code at any time.
 - **Recipients** enter the code with no account, and see the current answer, flagged if a regrade changed it.
 
-NOTES.md has the rules, and the questions that the brief left open.
+NOTES.md has the rules.
 
 ## Starting it
 It's written in Stet, and needs Node 22.15 or later. The tests also use Chromium and Python 3.
