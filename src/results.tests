@@ -1,7 +1,8 @@
 import calls { Edit }
 import test_tabs { css }
-import server/scenarios { becomes_true }
+import server/scenarios { becomes_true, kill, start, wait }
 import ./account { joined, signed_in }
+import ./codes { Cast }
 import ./main { play }
 import ./people { invited }
 import ./register { adding, details_of, regrading }
@@ -32,6 +33,31 @@ test "a record goes with its address, when that's corrected" with scenarios {
     _ = office.send(Server.register.correct(id, correction))
     expect an.send(Server.results.mine()).transcript is none
     expect anh.send(Server.results.mine()).transcript?.details.number == "01000001"
+  })
+}
+
+test "a record that's handed away and back shows both corrections, even after a restart"
+    with scenarios, test_tabs {
+  play(() => {
+    (cast, (hoa, _)) = (Cast(), invited("hoa", :officer))
+    cast.hand_to("second")
+    wait(2h)
+    Cast { ..cast, office: hoa }.hand_to("an")
+    cast.hand_to("an")  // This saves the details unchanged.
+    if each(false, true) {
+      kill()
+      start([])
+    }
+
+    for tab in [cast.an.open_tab("/"), cast.office.open_tab("/candidates/{cast.record}")] {
+      expect tab.texts(css(".correction > *")) == [
+        "Email address: second@example.com → an@example.com",
+        "hoa, Mar 1, 2027, 11:00 AM",
+        "Email address: an@example.com → second@example.com",
+        "Admin, Mar 1, 2027, 9:00 AM",
+      ]
+      expect tab.is_visible("No mark has been regraded.")
+    }
   })
 }
 
