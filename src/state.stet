@@ -28,11 +28,15 @@ pub type Reason = Text
 // All of a candidate's marks, as an officer left them.
 pub data Grading { marks: Marks, at: Moment, officer_id: Text, reason: Reason }
 
+// One save that changed a record's details.
+pub data Correction { was: Details, now: Details, at: Moment, officer_id: Text }
+
 // The first grading is how the marks were entered, and each later one is a regrade.
 pub data Candidate {
   details: Details,
   gradings: List<Grading>,
-  has_changed_hands: Bool = false,  // whether a new address has ever taken it from an account
+  has_changed_hands: Bool = false,     // whether a new address has ever taken it from an account
+  corrections: List<Correction> = [],  // oldest first; the first two releases saved none
 } where gradings.size > 0
 
 pub fn Candidate.marks(self) -> Marks { @gradings[@gradings.size - 1].marks }
@@ -230,6 +234,18 @@ pub State is saved_state.Stored {
 
     kept_signatures = tx.keeps_rule("a grading says who made it and when", are_signed)
     proved require kept_signatures
+
+    are_traced = candidates.all_changes(before.candidates, (id, old_row, new_row) => {
+      later = (new_row else return true).read(private_rows.read_as(id)) else return false
+      earlier = old_row?.read(private_rows.read_as(id)) else return later.corrections.is_empty()
+      (was, now) = (earlier.details, later.details)
+      if was == now { return later.corrections == earlier.corrections }
+      later.corrections
+        == earlier.corrections + [Correction { was, now, at: tx.now, officer_id: tx.user_id }]
+    })
+
+    kept_traces = tx.keeps_rule("each change of details leaves one lasting entry", are_traced)
+    proved require kept_traces
 
     is_own = codes.all_changes(before.codes, (_, _, new_row) => {
       stored = new_row else return false

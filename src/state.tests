@@ -40,17 +40,25 @@ fn altered<T: Copy + Owned>(stored: Private<T>, alter: fn(edit T)) -> Private<T>
   Private(stored.owner, row)
 }
 
+// The record once Binh has given it these details.
+fn corrected(stored: Private<Candidate>, now: Details) -> Private<Candidate> {
+  altered(stored, candidate => {
+    was = replace(edit candidate.details, now)
+    candidate.corrections.push(Correction { was, now, at: Moment.epoch(), officer_id: "binh" })
+  })
+}
+
 // Returns whether the rules let `user_id` make this edit, starting from a State in which An has
 // a record, an active code and a withdrawn one. `maker_id` is who made those.
 fn is_allowed(
   user_id: Str,
   role: Int = 0,
   maker_id: Text? = "an",
-  history: [Str] = ["math 8 physics 7"],
+  ans_record: Private<Candidate> = record("an", "01000001"),
   make_edit: fn(edit State),
 ) -> Bool {
   var before = State {}
-  before.candidates.insert("an's record", record("an", "01000001", history))
+  before.candidates.insert("an's record", ans_record)
   before.put_account("an", "An", "an@example.com")
   for id in ["active", "withdrawn"] { before.codes.insert(id, ans_code(maker_id: maker_id)) }
   before.withdraw("withdrawn", Moment.epoch())
@@ -67,7 +75,11 @@ test "only staff can set someone else's name" {
 }
 
 test "only an officer changes a record" {
-  changed = each(record("an", "01000002"), record("chi", "01000003"))
+  changed = each(
+    corrected(record("an", "01000001"), details_of("an", "01000002")),
+    record("chi", "01000003"),
+  )
+
   expect is_allowed("binh", officer, db => db.candidates.put(changed.owner, changed))
   expect not is_allowed("binh", db => db.candidates.put(changed.owner, changed))
 }
@@ -89,6 +101,26 @@ test "a grading says who made it and when" {
   expect is_allowed("binh", officer, db => db.candidates.put(graded.owner, graded))
   expect not is_allowed("hoa", officer, db => db.candidates.put(graded.owner, graded))
   expect not is_allowed("binh", officer, db => db.candidates.put(graded.owner, backdated))
+}
+
+test "each change of details leaves one lasting entry" {
+  first = corrected(record("an", "01000001"), details_of("Lê An", "01000001"))
+  second = corrected(first, details_of("Lê An", "01000002"))
+  (saved, is_honest) = each(
+    (second, true),
+    (altered(second, it => it.corrections.truncate(1)), false),
+    (altered(second, it => { _ = it.corrections.remove(0) }), false),
+    (altered(second, it => { it.corrections[1].was.number = "01000003" }), false),
+    (altered(second, it => { it.corrections[1].now.number = "01000003" }), false),
+    (altered(second, it => { it.corrections[1].officer_id = "hoa" }), false),
+    (altered(second, it => { it.corrections[1].at -= 1s }), false),
+    (altered(first, it => it.corrections.clear()), false),
+    (corrected(first, details_of("Lê An", "01000001")), false),
+    (corrected(record("chi", "01000003"), details_of("chi", "01000004")), false),
+  )
+
+  expect is_honest
+    == is_allowed("binh", officer, ans_record: first, db => db.candidates.put(saved.owner, saved))
 }
 
 test "an account's address is the one that it signs in with" {
@@ -127,7 +159,8 @@ test "a new code starts from the current marks" {
     code.made_at += delay
   })
 
-  expect is_allowed("an", history: ["math 8", "math 9"], db => db.codes.put(code_id("NEW"), stored))
+  ans_record = record("an", "01000001", ["math 8", "math 9"])
+  expect is_allowed("an", ans_record: ans_record, db => db.codes.put(code_id("NEW"), stored))
     == (first_grading == 1 and delay == 0s)
 }
 
@@ -147,10 +180,7 @@ test "no candidate withdraws another's code" {
 }
 
 test "a new address withdraws a record's codes" {
-  moved = altered(record("an", "01000001"), candidate => {
-    candidate.details = details_of("chi", "01000001")
-  })
-
+  moved = corrected(record("an", "01000001"), details_of("chi", "01000001"))
   withdraws = each(true, false)
   expect withdraws == is_allowed("binh", officer, db => {
     db.candidates.put("an's record", moved)
