@@ -2,7 +2,6 @@
 
 ## Open questions
 TICKET.md answers these, and each goes once the program does as it says.
-- **May one officer change a record's address, with no trace?** Here they may. So they can hand a record to a second account of their own, make codes in the candidate's name, and hand it back. They can also regrade their own marks, if another of their accounts holds the record. The alternative is a history that the candidate sees, or a second officer's approval.
 - **Should a new name, number or date of birth end a record's codes?** Here the codes go on, and show the new details with no flag. That suits a typo, but an officer can also make a code vouch for another person. The alternative is to withdraw or flag them.
 - **Should a candidate be warned when a withdrawal, an expiry or a regrade leaves a mark given away?** Here the warning only comes before sharing. So someone who shares three marks and their total, and then withdraws one mark's code, isn't told that the other codes still give that mark, and each regrade of it. Nor are they if a regrade takes a total to the top of the scale. The alternative is a notice in the withdrawal's dialog and under My codes.
 
@@ -10,8 +9,8 @@ TICKET.md answers these, and each goes once the program does as it says.
 
 Who may see and do what:
 - A **visitor** can enter a code and see its answer, and sees nothing else about any candidate.
-- A **candidate** sees their own marks, regrades and codes, and nobody else's. An earlier holder's codes aren't theirs. They make codes and withdraw them.
-- An **officer** sees every candidate's details and marks, enters them and regrades them. Officers can't see a candidate's codes, or tell that there are any.
+- A **candidate** sees their own marks, regrades, corrections and codes, and nobody else's. An earlier holder's codes aren't theirs. They make codes and withdraw them.
+- An **officer** sees every candidate's details and marks, enters them, corrects them and regrades them. Officers can't see a candidate's codes, or tell that there are any.
 - An **admin** is an officer who also gives out roles.
 
 Marks:
@@ -30,10 +29,15 @@ Codes:
 10. A total is exact in hundredths, and a total equal to the threshold reaches it.
 11. If a total and the marks given to the same recipient would reveal one remaining mark, the code isn't made until the candidate has been warned and has accepted that. A withdrawn or expired code counts, since the recipient may have written its answer down.
 
+Corrections:
+
+12. No detail of a record changes without a lasting entry that says who changed it, when and from what. An entry is the same whether or not the record has codes.
+
 ## Other rules that a user would notice
 - An officer puts an email address on a record, and whoever has confirmed that address holds it. So officers are trusted to enter the right one.
 - Marks may be typed with a decimal comma. A third decimal is refused, and never rounded.
 - A regrade needs a reason, which the candidate sees. It may also add a subject or remove one. A code that covers a removed mark gives no answer, and is flagged.
+- One officer may correct a name, number, date of birth or address. My results and the officer's view list each correction, newest first, with the old and new values, the officer and the time. Details that are saved together are one entry, and saving them unchanged adds none. Whoever holds the record sees them all, including an earlier holder's address.
 - Records and codes are never deleted.
 - A total needs at least two subjects. A threshold may be for one, and is from 0.01 to 10 points a subject.
 - The name, date of birth and candidate number are each the candidate's choice. A recipient is told if a code has none of them.

@@ -2,11 +2,13 @@
 
 A results office for Vietnam's high school graduation exam.
 
-- **Officers** enter marks, one candidate at a time or from a spreadsheet, and regrade them.
+- **Officers** enter marks, one candidate at a time or from a spreadsheet, and regrade them. They also correct a candidate's details. The candidate sees each regrade and correction, and who made it.
 - **Candidates** make a code for a college or an employer. It shows chosen marks, a total, or only whether a total reaches a threshold. They see a preview first, are warned if their codes together would give a mark away, and can withdraw a code at any time.
 - **Recipients** enter the code with no account, and see the current answer, flagged if a regrade changed it.
 
 NOTES.md has the rules.
+
+The app can't recognize an officer's second account. So an officer can hand a record to one and make codes in the candidate's name, which leaves corrections for the candidate to see. They can also regrade their own marks, if another of their accounts holds the record.
 
 ## Starting it
 It's written in Stet, and needs Node 22.15 or later. The tests also use Chromium and Python 3.
@@ -28,6 +30,7 @@ The proofs take Stet's libraries on trust, including its store and its sign-in. 
 - If a new code would leave a mark as the only one missing from a total, the preview warns of that subject, and the code isn't made unless it's accepted. That counts every code that the record has for that recipient, even one that has ended or that another account made, and whatever has been regraded. It leaves out a mark that one of their codes shows today (src/warning_rule.stet). Which spellings are the same recipient, and the figure that the warning quotes, are only tested.
 - An account can list, open or withdraw only codes that it made, on the record that it holds. Opening another's gets the same reply as opening one that doesn't exist. A code from the first release has no saved maker, and counts as its holder's until it's withdrawn. The record that an officer opens doesn't depend on any code (src/codes.stet, src/privacy.stet).
 - No mutation lets anyone but an officer change a record, lets anyone change the record that their own account holds, erases earlier marks, adds marks under another officer's name or another time, or changes a record's address without withdrawing its codes. None makes a code for anyone but its candidate, alters a code, lets a candidate withdraw another's, or undoes a withdrawal (src/state.stet).
+- Each change of a record's details adds one entry, with just the old and new details, the officer and the time. Nothing else adds one, and nothing alters or erases one (src/state.stet). Listing them is only tested.
 
 ## What's checked on every save, and not proved
 - A code isn't saved unless all of its warning was accepted, including the harder deductions. This check uses the warning's own code, so it catches a route that forgets to ask, and not a mistake in the deductions.

@@ -30,9 +30,9 @@ dialog.roomy { width: 42rem }
 .marks .figure { text-align: end }
 .bar { height: .5rem; border-radius: 1rem; background: var(--muted); overflow: hidden }
 .bar > span { display: block; height: 100%; background: var(--primary) }
-.regrade { padding-inline-start: .875rem; border-inline-start: 2px solid var(--border) }
-.regrade p { margin: 0 }
-.regrade .change { font-weight: 600; font-variant-numeric: tabular-nums }
+.regrade, .correction { padding-inline-start: .875rem; border-inline-start: 2px solid var(--border) }
+.regrade p, .correction p { margin: 0 }
+.change { font-weight: 600; font-variant-numeric: tabular-nums }
 .mark-strip { display: flex; flex-wrap: wrap; gap: .125rem .5rem; font-variant-numeric: tabular-nums }
 .mark-strip > span { min-width: 3rem; white-space: nowrap }
 .pasted { min-height: 7rem; max-height: 14rem; font-size: .875rem; letter-spacing: 0 }

@@ -1,4 +1,4 @@
-// A record's marks and regrades, as its candidate and the officers are shown them.
+// A record's marks, regrades and corrections, as its candidate and the officers are shown them.
 import ../share/details { Details }
 import ../share/marks { Mark, Marks, Subject }
 import ./account
@@ -9,8 +9,10 @@ pub data MarkChange { key subject: Subject, was: Mark?, now: Mark? }
 
 pub data Regrade { at: Moment, officer: Text, reason: Text, changes: List<MarkChange> }
 
-// The newest regrade is first.
-pub data Transcript { details: Details, marks: Marks, entered_at: Moment, regrades: List<Regrade> }
+pub data DetailsChange { at: Moment, officer: Text, was: Details, now: Details }
+
+// The newest regrade is first, and so is the newest correction.
+pub data Transcript { details: Details, marks: Marks, entered_at: Moment, regrades: List<Regrade>, corrections: List<DetailsChange> }
 
 pub fn transcript(db: State, candidate: Candidate) -> Transcript {
   gradings = candidate.gradings
@@ -30,6 +32,12 @@ pub fn transcript(db: State, candidate: Candidate) -> Transcript {
     marks: candidate.marks(),
     entered_at: gradings[0].at,
     regrades,
+    corrections: candidate.corrections.reversed().map(correction => DetailsChange {
+      at: correction.at,
+      officer: account.name_of(db, correction.officer_id),
+      was: correction.was,
+      now: correction.now,
+    }),
   }
 }
 

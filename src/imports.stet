@@ -32,11 +32,11 @@ export mutation save(officer: Staff, edit db: State, edit tx: Tx, text: Text) ->
       identical(db.candidates.row(own), (old db).candidates.row(own))
     }
 
-    // Each record that's been added has their id on it, and the time.
+    // Each record that's been added has their id on it, the time, and no corrections.
     invariant tx.now == (old tx).now
     invariant every id: Text {
       identical(db.candidates.row(id), (old db).candidates.row(id))
-        or (db.saved_record(id) is some(added) and every grading in added.gradings {
+        or (db.saved_record(id) is some(added) and added.corrections.is_empty() and every grading in added.gradings {
           grading.officer_id == tx.user_id and grading.at == tx.now
         })
     }

@@ -10,7 +10,7 @@ import ../share/marks { Marks, Sheet, SubjectMark }
 import ../share/office_time
 import ./access
 import ./history { Transcript }
-import ./state { Candidate, Grading, Reason, State }
+import ./state { Candidate, Correction, Grading, Reason, State }
 
 pub data Listed {
   id: Text,
@@ -110,7 +110,17 @@ export mutation correct(
   is_readdressed = details.email != candidate.details.email
   had_holder = tx.members.by_name("{candidate.details.email}") is not none
   has_changed_hands = candidate.has_changed_hands or (is_readdressed and had_holder)
-  save(edit db, tx, id, Candidate { ..candidate, details, has_changed_hands })
+  var corrections = candidate.corrections
+  if details != candidate.details {
+    corrections.push(Correction {
+      was: candidate.details,
+      now: details,
+      at: tx.now,
+      officer_id: tx.user_id,
+    })
+  }
+
+  save(edit db, tx, id, Candidate { ..candidate, details, has_changed_hands, corrections })
   if is_readdressed { db.withdraw_all(id, tx.now) }
   details
 }

@@ -65,6 +65,22 @@ test "of three regrades made at once from the same screen, one is saved" with sc
   })
 }
 
+test "of three corrections made at once, the one that's saved is the one entry" with scenarios {
+  play(() => {
+    simulate(only: [], () => {
+      (office, was) = (signed_in("admin"), details_of("An", "01000001"))
+      id = office.send(adding("An", "01000001"))
+      replies = tasks.map_index(3, i => {
+        office.post_call(Server.register.correct(id, Edit.of(was, details_of("An", "0200000{i}"))))
+      })
+
+      expect replies.count(reply => reply.status() == 200) == 1
+      record = office.send(Server.register.record(id))
+      expect record.corrections.map(it => (it.was, it.now)) == [(was, record.details)]
+    })
+  })
+}
+
 test "a number or an address can't be used twice, and nobody is born tomorrow" with scenarios {
   play(() => {
     office = signed_in("admin")
@@ -200,5 +216,28 @@ test "an officer corrects a name, which isn't a regrade" with scenarios, test_ta
     tab.type("Full name", "Lê An")
     tab.click("Save the details")
     expect tab.texts(css("h1")) == ["Lê An"] and tab.is_visible("No mark has been regraded.")
+    expect tab.texts(css(".correction > *"))
+      == ["Name: Le An → Lê An", "Admin, Mar 1, 2027, 9:00 AM"]
+  })
+}
+
+test "details that are corrected together are one entry, though its reply is lost"
+    with scenarios, test_tabs {
+  play(() => {
+    office = signed_in("admin")
+    tab = office.open_tab("/candidates/{office.send(adding("Anh", "01000001"))}")
+    tab.click("Correct details")
+    fill_in_details(tab, "01000009")
+    tab.type("Date of birth", "2008-04-05")
+    tab.set_network(:lost_reply(1))
+    tab.click("Save the details")
+    wait(45s)
+    expect tab.texts(css(".correction > *")) == [
+      "Name: Anh → Lê Văn An",
+      "Candidate number: 01000001 → 01000009",
+      "Date of birth: May 14, 2008 → Apr 5, 2008",
+      "Email address: anh@example.com → an@example.com",
+      "Admin, Mar 1, 2027, 9:00 AM",
+    ]
   })
 }

@@ -4,7 +4,7 @@ import router
 import ../../src/account
 import ../../src/results
 import ./layout { Layout }
-import ./transcript { MarksAndRegrades, RecordHeading }
+import ./transcript { MarksAndHistory, RecordHeading }
 
 view HomeScreen() at "/" in Layout {
   live me = await Server.account.me()
@@ -22,7 +22,7 @@ view HomeScreen() at "/" in Layout {
       <RecordHeading details={transcript.details}/>
       <a class="button primary" href="/codes/new"><Icon name={icons.key_round}/>"Share a result"</a>
     </header>
-    <MarksAndRegrades transcript={transcript}/>
+    <MarksAndHistory transcript={transcript}/>
   } else {
     <div class="empty">
       <Icon name={icons.hourglass}/>

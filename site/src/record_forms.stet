@@ -63,7 +63,7 @@ pub view CorrectionForm(id: Text, current: Details, on.close) {
   >
     <DetailsFields details={edit @draft}/>
     <p class="muted">
-      "A new email address hands the record to its owner, and withdraws any codes."
+      "The candidate will see what you change. A new email address hands the record to its owner, and withdraws any codes."
     </p>
     <footer>
       <button type="button" on.click={on.close()}>"Cancel"</button>

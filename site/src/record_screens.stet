@@ -5,7 +5,7 @@ import ../../src/account
 import ../../src/register
 import ./layout { Layout }
 import ./record_forms { CorrectionForm, NewRecordForm, RegradeForm }
-import ./transcript { MarksAndRegrades, RecordHeading }
+import ./transcript { MarksAndHistory, RecordHeading }
 
 view NewRecordScreen() at "/candidates/new" in Layout {
   live registered = await Server.register.count()
@@ -33,7 +33,7 @@ view RecordScreen(id: Text) at "/candidates/{id}" in Layout {
       <Icon name={icons.pencil}/>"Regrade"
     </button>
   </header>
-  <MarksAndRegrades transcript={@record}/>
+  <MarksAndHistory transcript={@record}/>
 
   if @is_regrading {
     <dialog.AlertDialog class="roomy" aria-label="New marks" on.close={@is_regrading = false}>

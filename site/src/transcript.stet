@@ -2,7 +2,7 @@
 import locale
 import ../../share/details { Details }
 import ../../share/marks { Mark, Subject }
-import ../../src/history { Regrade, Transcript }
+import ../../src/history { DetailsChange, Regrade, Transcript }
 
 pub view RecordHeading(details: Details) {
   <hgroup>
@@ -11,7 +11,7 @@ pub view RecordHeading(details: Details) {
   </hgroup>
 }
 
-pub view MarksAndRegrades(transcript: Transcript) {
+pub view MarksAndHistory(transcript: Transcript) {
   <div class="halves">
     <section class="stack">
       <h2>"Marks"</h2>
@@ -32,6 +32,12 @@ pub view MarksAndRegrades(transcript: Transcript) {
       <small class="muted">"First entered on {locale.moment_date(transcript.entered_at)}"</small>
     </section>
   </div>
+  if not transcript.corrections.is_empty() {
+    <section class="stack">
+      <h2>"Corrections"</h2>
+      for i, change in transcript.corrections key i { <CorrectionEntry change={change}/> }
+    </section>
+  }
 }
 
 pub view SubjectName(subject: Subject) {
@@ -52,3 +58,19 @@ view RegradeEntry(regrade: Regrade) {
 }
 
 fn or_none(mark: Mark?) -> Text { mark.map(it => "{it}") else "no mark" }
+
+view CorrectionEntry(change: DetailsChange) {
+  DetailsChange { was, now, officer, at } = change
+
+  <div class="correction">
+    if was.name != now.name { <p class="change">"Name: {was.name} → {now.name}"</p> }
+    if was.number != now.number {
+      <p class="change">"Candidate number: {was.number} → {now.number}"</p>
+    }
+    if was.born != now.born {
+      <p class="change">"Date of birth: {locale.date(was.born)} → {locale.date(now.born)}"</p>
+    }
+    if was.email != now.email { <p class="change">"Email address: {was.email} → {now.email}"</p> }
+    <small class="muted">"{officer}, {locale.date_time(at)}"</small>
+  </div>
+}
