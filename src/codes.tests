@@ -31,11 +31,16 @@ pub fn Cast.remove_mark(self, subject: Subject) {
   _ = @office.send(Server.register.regrade(@record, removal, "Entered by mistake"))
 }
 
+pub fn Cast.correct(self, alter: fn(edit Details)) {
+  current = copy @office.send(Server.register.record(@record)).details
+  var details = copy current
+  alter(edit details)
+  _ = @office.send(Server.register.correct(@record, Edit.of(current, details)))
+}
+
 // Gives the record the address of `joined(name)`.
 pub fn Cast.hand_to(self, name: Str) {
-  current = copy @office.send(Server.register.record(@record)).details
-  readdressed = Details { ..current, email: details_of(name, current.number).email }
-  _ = @office.send(Server.register.correct(@record, Edit.of(current, readdressed)))
+  @correct(details => { details.email = details_of(name, details.number).email })
 }
 
 pub fn terms_for(question: Question, recipient: Str = "Đại học Huế") -> Terms {
@@ -52,7 +57,7 @@ pub fn codes_of(candidate: TestClient) -> List<OwnCode> {
 
 pub fn look_up(code: OwnCode) -> Statement? { anonymous().send(Server.visitors.look_up(code.text)) }
 
-fn reply_to(code: Str) -> Text {
+pub fn reply_to(code: Str) -> Text {
   copy anonymous().post_call(Server.visitors.look_up(code)).body
 }
 

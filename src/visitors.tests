@@ -1,18 +1,22 @@
 // The screen where a recipient enters a code.
 import calls { Edit }
-import test_tabs { BrowserTab, css, open_tab }
+import test_tabs { BrowserTab, css, in_row, open_tab }
 import time
 import server/scenarios { becomes_true }
 import ../share/marks { sheet_of }
 import ../share/question { at_least, marks_in, sciences, total_in }
 import ../share/terms { Detail, Recipient, Terms }
-import ./codes { Cast, OwnCode, share, terms_for }
+import ./codes { Cast, OwnCode, reply_to, share, terms_for }
 import ./main { play }
 import ./register { usual_marks }
 
 fn open_link(code: OwnCode) -> BrowserTab { open_tab("/check#{code.text}", browser: "college") }
 
 const flag = "A regrade has changed this answer since the code was made. This is the current one."
+
+const new_name = "The office has corrected the name since the code was made."
+
+fn flags_on(code: OwnCode) -> List<Text> { open_link(code).texts(css(".statement .alert")) }
 
 test "a visitor types a code loosely, and sees just the chosen marks" with scenarios, test_tabs {
   play(() => {
@@ -67,6 +71,37 @@ test "a page that's left open follows a regrade, and then a withdrawal" with sce
     expect becomes_true(5s, () => tab.is_visible("This code shows nothing"))
     unknown = open_tab("/check#0000-0000-0000-0000", browser: "college")
     expect tab.texts(css("main")) == unknown.texts(css("main"))
+  })
+}
+
+test "a new name is flagged on just the codes that showed the old one" with scenarios, test_tabs {
+  play(() => {
+    (cast, terms) = (Cast(), terms_for(marks_in([:math])))
+    a = share(cast.an, terms)
+    b = share(cast.an, Terms { ..terms, details: Set.of([:number]) })
+    c = share(cast.an, terms)
+    cast.an.send(Server.codes.withdraw(c.id))
+    earlier_reply = reply_to(b.text)
+
+    cast.correct(details => { details.name = "Lê Văn Ân" })
+    expect open_link(a).texts(css(".identity > *, .figure")) == ["Lê Văn Ân", "8.40"]
+    expect flags_on(a) == [new_name]
+    expect reply_to(b.text) == earlier_reply
+    expect reply_to(c.text) == reply_to("0000-0000-0000-0000")
+    d = share(cast.an, terms)
+    expect flags_on(d) == []
+
+    cast.correct(details => { details.name = "Lê Văn An" })
+    expect flags_on(a) == [new_name] and flags_on(d) == [new_name]
+    cast.regrade("math 8.5")
+    expect flags_on(a) == [new_name, flag] and flags_on(b) == [flag]
+
+    mine = cast.an.open_tab("/codes")
+    expect [a, b, c].map(code => mine.texts(in_row(code.text, css(".badge")))) == [
+      ["Name corrected", "Changed by a regrade", "Active"],
+      ["Changed by a regrade", "Active"],
+      ["Withdrawn"],
+    ]
   })
 }
 
