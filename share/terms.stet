@@ -37,7 +37,7 @@ pub fn Terms.has_expired(self, today: time.Date) -> Bool {
 }
 
 // A detail is none if the candidate didn't choose it. Nothing here says when or how often marks
-// were regraded.
+// were regraded or details corrected, or what they were before.
 pub data Statement {
   recipient: Text,
   name: Text?,
@@ -46,6 +46,7 @@ pub data Statement {
   question: Question,
   answer: Answer,
   is_changed: Bool,
+  corrected: List<Detail>,  // those that it shows, and that have been corrected since it was made
   made_on: time.Date,
   last_day: time.Date?,
 }

@@ -66,7 +66,7 @@ fn shown(db: State, candidate: Candidate, code: Code, now: Moment) -> OwnCode {
     id,
     text: code_text.in_groups(code.text),
     status: status_of(db.withdrawals.has(id), code.terms.has_expired(office_time.today(now))),
-    statement: statement.of(candidate, code.terms, code.first_grading, code.made_on()),
+    statement: statement.of(candidate, code.terms, code.first_grading, code.first_correction, code.made_on()),
   }
 }
 
@@ -101,7 +101,7 @@ export query preview(user: User, db: State, now: Now, terms: Terms) -> Preview {
   candidate = own_record(db, user)
   check_terms(candidate, terms, now)
   Preview {
-    statement: statement.of(candidate, terms, candidate.gradings.size - 1, office_time.today(now)),
+    statement: statement.of(candidate, terms, candidate.gradings.size - 1, candidate.corrections.size, office_time.today(now)),
     exposures: db.exposures(candidate, access.own_codes(db, user), terms, now),
     at_risk: db.marks_at_risk(user.id, candidate, terms),
   }
@@ -118,7 +118,7 @@ export mutation make(
 ) -> Text {
   require user.id == tx.user_id
 
-  // It saves just what was chosen, against the marks that are current.
+  // It saves just what was chosen, against the marks and details that are current.
   claim if succeeds {
     db.codes.differs_only_at(old db.codes, result)
       and (old db).record_held_by(user.id) is some(record_id)
@@ -126,6 +126,7 @@ export mutation make(
       and db.saved_code(record_id, result) is some(saved)
       and identical(saved.terms, terms)
       and saved.first_grading == record.gradings.size - 1
+      and saved.first_correction == record.corrections.size
       and saved.made_at == (old tx).now
       and saved.maker_id == user.id
       and state.code_id(saved.text) == result

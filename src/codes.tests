@@ -70,7 +70,7 @@ test "a threshold's reply has the verdict, and no mark, total or other detail" w
       == [
         `{"recipient":"Đại học Huế","name":"Lê Văn An",`,
         `"question":{"subjects":["math","physics","chemistry"],"extent":{"threshold":23.50}},`,
-        `"answer":{"reaches":true},"is_changed":false,"made_on":"2027-03-01"}`,
+        `"answer":{"reaches":true},"is_changed":false,"corrected":[],"made_on":"2027-03-01"}`,
       ].join("")
   })
 }

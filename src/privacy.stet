@@ -8,7 +8,7 @@ import ../share/question
 import ../share/terms { Statement, Terms }
 import ./codes
 import ./register
-import ./state { Candidate, Code, Grading, State }
+import ./state { Candidate, Code, Correction, Grading, State }
 import ./statement
 import ./visitors
 
@@ -45,15 +45,38 @@ pub fn harmless_regrade_is_unseen(
   regrade: Grading,
   terms: Terms,
   first_grading: Size,
+  first_correction: Size,
   made_on: time.Date,
 ) -> Bool fails nothing {
   claim result
 
   if first_grading >= candidate.gradings.size { return true }
-  before = statement.of(candidate, terms, first_grading, made_on)
+  before = statement.of(candidate, terms, first_grading, first_correction, made_on)
   if question.answer(terms.question, regrade.marks) != before.answer { return true }
   regraded = Candidate { ..candidate, gradings: candidate.gradings + [regrade] }
-  statement.of(regraded, terms, first_grading, made_on) == before
+  statement.of(regraded, terms, first_grading, first_correction, made_on) == before
+}
+
+// So does a correction that leaves alone the details that it shows.
+pub fn hidden_correction_is_unseen(
+  candidate: Candidate,
+  correction: Correction,
+  terms: Terms,
+  first_grading: Size,
+  first_correction: Size,
+  made_on: time.Date,
+) -> Bool fails nothing {
+  claim result
+
+  Correction { was, now, .. } = correction
+  if was != candidate.details or first_correction > candidate.corrections.size { return true }
+  if terms.details.has(:name) and now.name != was.name { return true }
+  if terms.details.has(:born) and now.born != was.born { return true }
+  if terms.details.has(:number) and now.number != was.number { return true }
+  before = statement.of(candidate, terms, first_grading, first_correction, made_on)
+  corrections = candidate.corrections + [correction]
+  corrected = Candidate { ..candidate, details: now, corrections }
+  statement.of(corrected, terms, first_grading, first_correction, made_on) == before
 }
 
 // To anyone but its maker, a code's id is like one that was never used, even if they hold its

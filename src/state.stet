@@ -56,8 +56,9 @@ pub data Code {
   terms: Terms,
   accepted: List<Subject>,  // the marks that the candidate was warned of
   made_at: Moment,
-  first_grading: Size,     // the position of the grading that was current then
-  maker_id: Text? = none,  // the account that made it, which the first release didn't save
+  first_grading: Size,         // the position of the grading that was current then
+  maker_id: Text? = none,      // the account that made it, which the first release didn't save
+  first_correction: Size = 0,  // how many corrections the record had then
 }
 
 pub fn Code.made_on(self) -> time.Date { office_time.today(@made_at) }
@@ -265,10 +266,12 @@ pub State is saved_state.Stored {
       code = stored.read(reader) else return false
       record = candidates.get(stored.owner) else return false
       candidate = record.read(reader) else return false
-      code.made_at == tx.now and code.first_grading == candidate.gradings.size - 1
+      code.made_at == tx.now
+        and code.first_grading == candidate.gradings.size - 1
+        and code.first_correction == candidate.corrections.size
     })
 
-    kept_starts = tx.keeps_rule("a new code starts from the current marks", starts_now)
+    kept_starts = tx.keeps_rule("a new code starts from the current marks and details", starts_now)
     proved require kept_starts
 
     is_findable = codes.all_changes(before.codes, (id, _, new_row) => {

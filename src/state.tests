@@ -152,16 +152,18 @@ test "only its candidate makes a code" {
   expect not is_allowed(each("an", "binh"), db => db.codes.put(code_id("NEW"), unsigned))
 }
 
-test "a new code starts from the current marks" {
-  (first_grading, delay) = (each(0, 1, 2), each(0s, 1s))
+test "a new code starts from the current marks and details" {
+  (first_grading, first_correction, delay) = (each(0, 1, 2), each(0, 1, 2), each(0s, 1s))
   stored = altered(ans_code(), code => {
     code.first_grading = first_grading
+    code.first_correction = first_correction
     code.made_at += delay
   })
 
-  ans_record = record("an", "01000001", ["math 8", "math 9"])
+  ans_record =
+    corrected(record("an", "01000001", ["math 8", "math 9"]), details_of("an", "01000002"))
   expect is_allowed("an", ans_record: ans_record, db => db.codes.put(code_id("NEW"), stored))
-    == (first_grading == 1 and delay == 0s)
+    == (first_grading == 1 and first_correction == 1 and delay == 0s)
 }
 
 test "a code is saved where its text leads" {

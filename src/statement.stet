@@ -2,14 +2,16 @@
 // from what the recipient gets.
 import time
 import ../share/question
-import ../share/terms { Statement, Terms }
-import ./state { Candidate }
+import ../share/terms { Detail, Statement, Terms }
+import ./state { Candidate, Correction }
 
-// `first_grading` is the position of the grading that was current when the code was made.
+// `first_grading` is the position of the grading that was current when the code was made, and
+// `first_correction` is how many corrections there had been.
 pub fn of(
   candidate: Candidate,
   terms: Terms,
   first_grading: Size,
+  first_correction: Size,
   made_on: time.Date,
 ) -> Statement {
   spec gradings = candidate.gradings
@@ -39,6 +41,16 @@ pub fn of(
     result.number is none
   }
 
+  claim every detail: Detail {
+    result.corrected.has(detail) == (terms.details.has(detail)
+      and any i in first_correction..candidate.corrections.size {
+        Correction { was, now, .. } = candidate.corrections[i]
+        (detail is :name and was.name != now.name)
+          or (detail is :born and was.born != now.born)
+          or (detail is :number and was.number != now.number)
+      })
+  }
+
   history = candidate.gradings[first_grading..].map(grading => grading.marks)
   Statement {
     recipient: terms.recipient,
@@ -48,6 +60,7 @@ pub fn of(
     question: terms.question,
     answer: question.answer(terms.question, candidate.marks()),
     is_changed: question.has_changed(terms.question, history),
+    corrected: [],
     made_on,
     last_day: terms.last_day,
   }

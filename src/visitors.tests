@@ -1,12 +1,14 @@
 // The screen where a recipient enters a code.
 import calls { Edit }
+import random
 import test_tabs { BrowserTab, css, in_row, open_tab }
 import time
 import server/scenarios { becomes_true }
+import ../share/details { Details }
 import ../share/marks { sheet_of }
 import ../share/question { at_least, marks_in, sciences, total_in }
 import ../share/terms { Detail, Recipient, Terms }
-import ./codes { Cast, OwnCode, reply_to, share, terms_for }
+import ./codes { Cast, OwnCode, look_up, reply_to, share, terms_for }
 import ./main { play }
 import ./register { usual_marks }
 
@@ -140,4 +142,51 @@ test "whatever the candidate types, the office's words are whole and come before
       "The candidate made this code on Mar 1, 2027. Works through Apr 30, 2027.",
     ]
   })
+}
+
+test "a recipient who keeps looking is told of just the details that they saw change" (seed: u16)
+    with scenarios {
+  set_time_limit(5m)
+  play(() => {
+    (cast, terms) = (Cast(), terms_for(total_in(sciences)))
+    var draw = random.new(seed), watched = List<(OwnCode, Set<Detail>)>()
+    for _ in 0..6 {
+      watched.push((share(cast.an, Terms { ..terms, details: some_details(edit draw) }), Set()))
+      chosen = some_details(edit draw)
+      cast.correct(details => flip(edit details, chosen))
+      for edit entry in watched {
+        (first, reply) = (copy entry.0.statement, look_up(entry.0) else panic("it's active"))
+        if reply.name != first.name { entry.1.add(:name) }
+        if reply.born != first.born { entry.1.add(:born) }
+        if reply.number != first.number { entry.1.add(:number) }
+        corrected = Detail.all.filter(detail => entry.1.has(detail))
+        Statement { name, born, number, .. } = reply
+        expect reply == Statement { ..first, name, born, number, corrected }
+      }
+    }
+  })
+}
+
+fn some_details(edit draw: random.Rng) -> Set<Detail> {
+  var chosen = Set<Detail>()
+  for detail in Detail.all {
+    if draw.below(2) == 0 { chosen.add(detail) }
+  }
+
+  chosen
+}
+
+// Each detail goes back and forth between two values, so it's often put back.
+fn flip(edit details: Details, chosen: Set<Detail>) {
+  if chosen.has(:name) {
+    details.name = if details.name == "An" { "Lê Văn An" } else { "An" }
+  }
+
+  if chosen.has(:born) {
+    details.born = time.Date.of(2008, 9 - details.born.month, 14) else never
+  }
+
+  if chosen.has(:number) {
+    details.number = if details.number == "01000009" { "01000001" } else { "01000009" }
+  }
 }
