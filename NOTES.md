@@ -2,7 +2,6 @@
 
 ## Open questions
 TICKET.md answers these, and each goes once the program does as it says.
-- **Should a new name, number or date of birth end a record's codes?** Here the codes go on, and show the new details with no flag. That suits a typo, but an officer can also make a code vouch for another person. The alternative is to withdraw or flag them.
 - **Should a candidate be warned when a withdrawal, an expiry or a regrade leaves a mark given away?** Here the warning only comes before sharing. So someone who shares three marks and their total, and then withdraws one mark's code, isn't told that the other codes still give that mark, and each regrade of it. Nor are they if a regrade takes a total to the top of the scale. The alternative is a notice in the withdrawal's dialog and under My codes.
 
 ## Rules that must always hold
@@ -32,6 +31,8 @@ Codes:
 Corrections:
 
 12. No detail of a record changes without a lasting entry that says who changed it, when and from what. An entry is the same whether or not the record has codes.
+13. A code keeps working when a name, number or date of birth is corrected, with the current details. If one that it shows has been corrected since it was made, the recipient is told which, and not the old value, the time or the officer.
+14. Correcting a detail that a code doesn't show can't be noticed through it. A new address withdraws the code, so rule 8 covers that.
 
 ## Other rules that a user would notice
 - An officer puts an email address on a record, and whoever has confirmed that address holds it. So officers are trusted to enter the right one.
@@ -42,6 +43,7 @@ Corrections:
 - A total needs at least two subjects. A threshold may be for one, and is from 0.01 to 10 points a subject.
 - The name, date of birth and candidate number are each the candidate's choice. A recipient is told if a code has none of them.
 - Besides its answer, a code shows its subjects, its threshold, the day it was made and its last day. Whom it's for comes last, marked as the candidate's own words.
+- A corrected detail stays flagged if its value is put back, and My codes marks it on each active code. That's separate from the regrade's flag, and either or both may show. Corrections from before the app kept them aren't listed or flagged.
 - A code may have a last day, and works until that ends in Vietnam (UTC+7).
 - An account can make 200 codes for its record.
 - Changing a record's email address withdraws its codes, and so does disabling its holder's account. A code is shown only to the account that made it, and only while that holds the record.

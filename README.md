@@ -4,7 +4,7 @@ A results office for Vietnam's high school graduation exam.
 
 - **Officers** enter marks, one candidate at a time or from a spreadsheet, and regrade them. They also correct a candidate's details. The candidate sees each regrade and correction, and who made it.
 - **Candidates** make a code for a college or an employer. It shows chosen marks, a total, or only whether a total reaches a threshold. They see a preview first, are warned if their codes together would give a mark away, and can withdraw a code at any time.
-- **Recipients** enter the code with no account, and see the current answer, flagged if a regrade changed it.
+- **Recipients** enter the code with no account, and see the current answer, flagged if a regrade changed it. They're also told if a detail that it shows has been corrected.
 
 NOTES.md has the rules.
 
@@ -24,9 +24,9 @@ Open http://127.0.0.1:8081, sign in as that admin, and add a candidate. Then cre
 The proofs take Stet's libraries on trust, including its store and its sign-in. They cover the server's replies and this release's changes, and not the page, a call that panics, or what an earlier release saved.
 
 - Totals are exact in hundredths, and one that equals the threshold reaches it. A mark that wasn't chosen makes no difference to an answer (share/question.stet).
-- Making a code saves just the terms that were sent, and starts from the marks that are current. Below the limit of 200, valid terms aren't refused once their warning is accepted (src/codes.stet). Which totals and thresholds are valid is only tested.
-- An active code is answered from its own candidate's current marks, with just the personal details that were chosen. It's flagged exactly when its answer has changed since it was made. After its last day, it gets the same reply as one that never existed (src/visitors.stet, src/access.stet, src/statement.stet).
-- A code's maker can withdraw it while they hold the record. It then gets the same reply as one that never existed, whatever has been regraded. A regrade that leaves a code's answer alone changes nothing that the code says (src/codes.stet, src/privacy.stet).
+- Making a code saves just the terms that were sent, and starts from the marks and details that are current. Below the limit of 200, valid terms aren't refused once their warning is accepted (src/codes.stet). Which totals and thresholds are valid is only tested.
+- An active code is answered from its own candidate's current marks, with just the personal details that were chosen. It's flagged exactly when its answer has changed since it was made. It names a detail as corrected exactly when it shows that detail, and a correction has changed it since. After its last day, it gets the same reply as one that never existed (src/visitors.stet, src/access.stet, src/statement.stet).
+- A code's maker can withdraw it while they hold the record. It then gets the same reply as one that never existed, whatever has been regraded. A regrade that leaves a code's answer alone changes nothing that the code says, and nor does correcting a name, number or date of birth that it doesn't show (src/codes.stet, src/privacy.stet).
 - If a new code would leave a mark as the only one missing from a total, the preview warns of that subject, and the code isn't made unless it's accepted. That counts every code that the record has for that recipient, even one that has ended or that another account made, and whatever has been regraded. It leaves out a mark that one of their codes shows today (src/warning_rule.stet). Which spellings are the same recipient, and the figure that the warning quotes, are only tested.
 - An account can list, open or withdraw only codes that it made, on the record that it holds. Opening another's gets the same reply as opening one that doesn't exist. A code from the first release has no saved maker, and counts as its holder's until it's withdrawn. The record that an officer opens doesn't depend on any code (src/codes.stet, src/privacy.stet).
 - No mutation lets anyone but an officer change a record, lets anyone change the record that their own account holds, erases earlier marks, adds marks under another officer's name or another time, or changes a record's address without withdrawing its codes. None makes a code for anyone but its candidate, alters a code, lets a candidate withdraw another's, or undoes a withdrawal (src/state.stet).
@@ -41,7 +41,7 @@ The proofs take Stet's libraries on trust, including its store and its sign-in. 
 - Everything that the page shows.
 - The warning's harder deductions, such as from overlapping totals or across regrades. They're compared with a model that tries other marks, and with one of recipients who note every answer. They don't cover a mark that's merely narrowed to a range, even one so narrow that only one hundredth fits. They're exact for up to 22 marks, counting each regraded one again.
 - That a harmless code gets no warning, and that a candidate's list has all of their codes.
-- That no other reply tells an outsider of a hidden regrade, or tells an officer or a record's next holder of a candidate's codes. Those tests don't compare how long a reply takes.
+- That no other reply tells an outsider of a hidden regrade or correction, or tells an officer or a record's next holder of a candidate's codes. Those tests don't compare how long a reply takes.
 - That the marks which are saved are the ones that the officer typed, and when a day ends in Vietnam.
 - That disabling an account withdraws its codes, and that an officer withdraws none except by that or by a new address. The proofs would let an officer's change withdraw any code.
 - That only an admin gives roles.

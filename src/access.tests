@@ -1,14 +1,17 @@
+import calls { Edit }
 import extra/data_table { Query }
 import server/access_test { Customer }
 import server/scenarios { TestClient, anonymous, checkpoint }
 import server/two_worlds
+import ../share/details { Details }
 import ../share/marks { Subject }
 import ../share/question { Question, at_least, marks_in, sciences, total_in }
+import ../share/terms { Detail, Terms }
 import ./account { joined, mailed_code, signed_in }
 import ./codes { Cast, codes_of, share, terms_for }
 import ./main { play }
 import ./people { invited }
-import ./register { adding, regrading }
+import ./register { adding, details_of, regrading }
 import ./visitors
 import ./imports
 import ./reset
@@ -85,6 +88,35 @@ test "a regrade that stays on its side of the threshold can't be noticed" with s
 test "no regrade can be noticed through a withdrawn code" with scenarios {
   set_time_limit(5m)
   expect_unseen_regrade(total_in(sciences), "math 1", is_withdrawn: true)
+}
+
+// The same for a correction of her name and date of birth.
+fn expect_unseen_correction(shown: Set<Detail>, is_withdrawn: Bool = false) {
+  two_worlds.run(play, worlds => {
+    (Cast { office, an, record }, visitor, chi) = (Cast(), anonymous(), joined("chi"))
+    _ = office.send(adding("Chi", "01000002"))
+    terms = Terms { ..terms_for(total_in(sciences)), details: shown }
+    code = share(an, terms)
+    if is_withdrawn { an.send(Server.codes.withdraw(code.id)) }
+    was = details_of("Lê Văn An", "01000001")
+    now = Details { ..was, name: "Lê Văn Ân", born: was.born.plus_days(1) else never }
+    call = Server.register.correct(record, Edit.of(was, now))
+    _ = worlds.secretly(owner: office, outsiders: [visitor, chi], () => office.post_call(call))
+    expect (visitor.send(Server.visitors.look_up(code.text)) is none) == is_withdrawn
+    _ = chi.send(Server.codes.preview(terms))
+    _ = share(chi, terms)
+    import_and_reset([visitor, chi])
+  })
+}
+
+test "a correction of details that a code doesn't show can't be noticed" with scenarios {
+  set_time_limit(5m)
+  expect_unseen_correction(Set.of([:number]))
+}
+
+test "no correction can be noticed through a withdrawn code" with scenarios {
+  set_time_limit(5m)
+  expect_unseen_correction(Set.of(Detail.all), is_withdrawn: true)
 }
 
 test "an officer can't tell that a candidate has made a code" with scenarios {

@@ -66,7 +66,13 @@ fn shown(db: State, candidate: Candidate, code: Code, now: Moment) -> OwnCode {
     id,
     text: code_text.in_groups(code.text),
     status: status_of(db.withdrawals.has(id), code.terms.has_expired(office_time.today(now))),
-    statement: statement.of(candidate, code.terms, code.first_grading, code.first_correction, code.made_on()),
+    statement: statement.of(
+      candidate,
+      code.terms,
+      code.first_grading,
+      code.first_correction,
+      code.made_on(),
+    ),
   }
 }
 
@@ -101,7 +107,13 @@ export query preview(user: User, db: State, now: Now, terms: Terms) -> Preview {
   candidate = own_record(db, user)
   check_terms(candidate, terms, now)
   Preview {
-    statement: statement.of(candidate, terms, candidate.gradings.size - 1, candidate.corrections.size, office_time.today(now)),
+    statement: statement.of(
+      candidate,
+      terms,
+      candidate.gradings.size - 1,
+      candidate.corrections.size,
+      office_time.today(now),
+    ),
     exposures: db.exposures(candidate, access.own_codes(db, user), terms, now),
     at_risk: db.marks_at_risk(user.id, candidate, terms),
   }
@@ -177,6 +189,7 @@ export mutation make(
     made_at: tx.now,
     first_grading: candidate.gradings.size - 1,
     maker_id: tx.user_id,
+    first_correction: candidate.corrections.size,
   }
 
   prove every exposure in exposures { code.accepted.has(exposure.subject) }

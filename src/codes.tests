@@ -309,6 +309,10 @@ test "the preview is what the recipient gets, and a lost reply makes one code"
     cast = Cast()
     cast.regrade("math 1")  // Regrades that came before a code don't flag its preview.
     cast.regrade("math 8.4")
+    for number in ["01000009", "01000001"] {  // Nor do corrections.
+      cast.correct(details => { details.number = number })
+    }
+
     an = cast.an
     tab = begin_code(an, "Viettel", "Yes or no")
     tab.click("Physics")

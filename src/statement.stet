@@ -52,6 +52,7 @@ pub fn of(
   }
 
   history = candidate.gradings[first_grading..].map(grading => grading.marks)
+  corrections = candidate.corrections[first_correction..]
   Statement {
     recipient: terms.recipient,
     name: if terms.details.has(:name) { candidate.details.name } else { none },
@@ -60,8 +61,18 @@ pub fn of(
     question: terms.question,
     answer: question.answer(terms.question, candidate.marks()),
     is_changed: question.has_changed(terms.question, history),
-    corrected: [],
+    corrected: Detail.all.filter(detail => {
+      terms.details.has(detail) and corrections.any(correction => changes(correction, detail))
+    }),
     made_on,
     last_day: terms.last_day,
+  }
+}
+
+fn changes(correction: Correction, detail: Detail) -> Bool {
+  match detail {
+    :name => correction.was.name != correction.now.name
+    :born => correction.was.born != correction.now.born
+    :number => correction.was.number != correction.now.number
   }
 }

@@ -3,7 +3,7 @@ import calls { Edit }
 import random
 import test_tabs { BrowserTab, css, in_row, open_tab }
 import time
-import server/scenarios { becomes_true }
+import server/scenarios { becomes_true, wait }
 import ../share/details { Details }
 import ../share/marks { sheet_of }
 import ../share/question { at_least, marks_in, sciences, total_in }
@@ -104,6 +104,24 @@ test "a new name is flagged on just the codes that showed the old one" with scen
       ["Changed by a regrade", "Active"],
       ["Withdrawn"],
     ]
+  })
+}
+
+test "a page that's left open names each corrected detail, and nothing more of it"
+    with scenarios, test_tabs {
+  play(() => {
+    cast = Cast()
+    code = share(cast.an, Terms { ..terms_for(total_in(sciences)), details: Set.of(Detail.all) })
+    tab = open_link(code)
+    cast.correct(details => flip(edit details, Set.of(Detail.all)))
+    wait(5s)
+    expect tab.texts(css(".statement .alert")) == [
+      "The office has corrected the name, date of birth, and candidate number since the code was made.",
+    ]
+
+    for secret in ["Lê Văn An", "01000001", "2008-05-14", "Admin", "09:0"] {
+      expect not reply_to(code.text).contains(secret)
+    }
   })
 }
 

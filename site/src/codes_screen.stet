@@ -61,6 +61,9 @@ view CodeRow(code: OwnCode) {
 pub view Badges(code: OwnCode) {
   match code.status {
     :active => {
+      for detail in code.statement.corrected {
+        <span class="badge warning">"{wording.detail_title(detail)} corrected"</span>
+      }
       if code.statement.is_changed { <span class="badge warning">"Changed by a regrade"</span> }
       <span class="badge success">"Active"</span>
     }

@@ -11,6 +11,12 @@ pub view StatementCard(statement: Statement) {
   <article class="card stack statement">
     <p class="eyebrow"><Icon name={icons.badge_check}/>"From the results office"</p>
     <Identity statement={statement}/>
+    if not statement.corrected.is_empty() {
+      <p class="alert warning">
+        <Icon name={icons.user_pen}/>
+        "The office has corrected the {wording.detail_list(statement.corrected)} since the code was made."
+      </p>
+    }
     if statement.is_changed {
       <p class="alert warning">
         <Icon name={icons.refresh_cw}/>

@@ -1,7 +1,19 @@
-// Questions and answers, put into words.
+// Details, questions and answers, put into words.
 import locale
 import ../../share/marks { Subject }
 import ../../share/question { Answer, Question }
+import ../../share/terms { Detail }
+
+pub table detail_title(detail: Detail) -> Str {
+  :name   => "Name"
+  :born   => "Date of birth"
+  :number => "Candidate number"
+}
+
+// As in "name and date of birth".
+pub fn detail_list(details: [Detail]) -> Text {
+  locale.list(details.map(detail => detail_title(detail).lower_ascii()))
+}
 
 pub fn subject_list(subjects: [Subject]) -> Text {
   locale.list(subjects.map(subject => Text(subject.title)))
