@@ -24,7 +24,7 @@ Codes:
 6. Only its candidate makes a code, and nobody can change what it shows afterwards.
 7. A code gives the current answer, flagged if a regrade has changed that answer since the code was made. The flag stays if a second regrade puts the answer back. A regrade that leaves the answer alone can't be noticed.
 8. A withdrawn code reveals nothing, not even whether there was a regrade. It looks like a code that never existed, and so does an expired one.
-9. A withdrawn code never works again.
+9. A withdrawn code never works again. An officer withdraws codes only by changing a record's address or disabling its holder's account.
 10. A total is exact in hundredths, and a total equal to the threshold reaches it.
 11. If a total and the marks given to the same recipient would reveal one remaining mark, the code isn't made until the candidate has been warned and has accepted that. A withdrawn or expired code counts, since the recipient may have written its answer down.
 

@@ -31,9 +31,11 @@ The proofs take Stet's libraries on trust, including its store and its sign-in. 
 - An account can list, open or withdraw only codes that it made, on the record that it holds. Opening another's gets the same reply as opening one that doesn't exist. A code from the first release has no saved maker, and counts as its holder's until it's withdrawn. The record that an officer opens doesn't depend on any code (src/codes.stet, src/privacy.stet).
 - No mutation lets anyone but an officer change a record, lets anyone change the record that their own account holds, erases earlier marks, adds marks under another officer's name or another time, or changes a record's address without withdrawing its codes. None makes a code for anyone but its candidate, alters a code, lets a candidate withdraw another's, or undoes a withdrawal (src/state.stet).
 - Each change of a record's details adds one entry, with just the old and new details, the officer and the time. Nothing else adds one, and nothing alters or erases one (src/state.stet). Listing them is only tested.
+- Entering a record, regrading it, or correcting its name, number or date of birth withdraws no code (src/state.stet).
 
 ## What's checked on every save, and not proved
 - A code isn't saved unless all of its warning was accepted, including the harder deductions. This check uses the warning's own code, so it catches a route that forgets to ask, and not a mistake in the deductions.
+- An officer withdraws another's code only by giving its record a new address, or when its holder's account is disabled.
 - No two records have the same number or address.
 - An account's saved address is the one that it signs in with, and only staff set another's name.
 
@@ -43,7 +45,7 @@ The proofs take Stet's libraries on trust, including its store and its sign-in. 
 - That a harmless code gets no warning, and that a candidate's list has all of their codes.
 - That no other reply tells an outsider of a hidden regrade or correction, or tells an officer or a record's next holder of a candidate's codes. Those tests don't compare how long a reply takes.
 - That the marks which are saved are the ones that the officer typed, and when a day ends in Vietnam.
-- That disabling an account withdraws its codes, and that an officer withdraws none except by that or by a new address. The proofs would let an officer's change withdraw any code.
+- That disabling an account withdraws its codes.
 - That only an admin gives roles.
 - That a code can't be guessed, and which typed texts count as the same code.
 - Imports, lost replies, people acting at once, crashes and restarts.

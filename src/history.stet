@@ -12,7 +12,13 @@ pub data Regrade { at: Moment, officer: Text, reason: Text, changes: List<MarkCh
 pub data DetailsChange { at: Moment, officer: Text, was: Details, now: Details }
 
 // The newest regrade is first, and so is the newest correction.
-pub data Transcript { details: Details, marks: Marks, entered_at: Moment, regrades: List<Regrade>, corrections: List<DetailsChange> }
+pub data Transcript {
+  details: Details,
+  marks: Marks,
+  entered_at: Moment,
+  regrades: List<Regrade>,
+  corrections: List<DetailsChange>,
+}
 
 pub fn transcript(db: State, candidate: Candidate) -> Transcript {
   gradings = candidate.gradings

@@ -36,9 +36,12 @@ export mutation save(officer: Staff, edit db: State, edit tx: Tx, text: Text) ->
     invariant tx.now == (old tx).now
     invariant every id: Text {
       identical(db.candidates.row(id), (old db).candidates.row(id))
-        or (db.saved_record(id) is some(added) and added.corrections.is_empty() and every grading in added.gradings {
-          grading.officer_id == tx.user_id and grading.at == tx.now
-        })
+        or ((old db).candidates.row(id) is none
+          and db.saved_record(id) is some(added)
+          and added.corrections.is_empty()
+          and every grading in added.gradings {
+            grading.officer_id == tx.user_id and grading.at == tx.now
+          })
     }
 
     _ = register.enter(edit db, edit tx, row.details, row.marks)

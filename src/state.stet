@@ -3,6 +3,7 @@
 part earlier_codes
 
 import codec
+import email { Email }
 import sha256
 import time
 import server/members
@@ -136,6 +137,13 @@ pub fn State.code_ids_of(self, record_id: Str) -> List<Text> {
   }
 
   @codes.all_with_key(it => it.owner, record_id).keys()
+}
+
+// The address on the record that this code is for.
+fn State.address_behind(self, id: Str) -> Email? {
+  owner = (try @codes.get(id)).owner
+  stored = try @candidates.get(owner)
+  (try stored.read(private_rows.read_as(owner))).details.email
 }
 
 pub fn State.withdraw(edit self, id: Str, now: Moment) {
@@ -305,6 +313,27 @@ pub State is saved_state.Stored {
     kept_withdrawers =
       tx.keeps_rule("no candidate withdraws another's code", is_officer or may_withdraw)
     proved require kept_withdrawers
+
+    are_readdressed = withdrawals.all_changes(before.withdrawals, (id, _, _) => {
+      before.address_behind(id) != after.address_behind(id)
+    })
+
+    kept_working = tx.keeps_rule(
+      "no edit of a record but a new address withdraws a code",
+      is_unchanged or are_readdressed,
+    )
+    proved require kept_working
+
+    // A proof can't tell that an account is disabled, so this is only guarded.
+    are_disabled = withdrawals.all_changes(before.withdrawals, (id, _, _) => {
+      after.address_behind(id) is some(address)
+        and tx.members.by_name("{address}")?.disabled == true
+    })
+
+    tx.guard_rule(
+      "an officer withdraws a code only by a new address or by disabling its holder",
+      may_withdraw or are_readdressed or are_disabled,
+    )
 
     leaves_none_working = candidates.all_changes(before.candidates, (id, old_row, new_row) => {
       earlier = (old_row else return true).read(private_rows.read_as(id)) else return true

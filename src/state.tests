@@ -181,6 +181,24 @@ test "no candidate withdraws another's code" {
   expect not is_allowed("an", maker_id: "chi", db => db.withdraw("active", Moment.epoch()))
 }
 
+test "an officer can't withdraw a code by itself, or with any edit but a new address" {
+  (ans, details) = (record("an", "01000001"), details_of("an", "01000001"))
+  saved = each(
+    ans,
+    record("an", "01000001", ["math 8 physics 7", "math 9"]),
+    corrected(ans, Details { ..details, name: "Lê An" }),
+    corrected(ans, Details { ..details, number: "01000009" }),
+    corrected(ans, Details { ..details, born: details.born.plus_days(1) else never }),
+    record("chi", "01000003"),
+  )
+
+  withdraws = each(true, false)
+  expect withdraws != is_allowed("binh", officer, db => {
+    db.candidates.put(saved.owner, saved)
+    if withdraws { db.withdraw("active", Moment.epoch()) }
+  })
+}
+
 test "a new address withdraws a record's codes" {
   moved = corrected(record("an", "01000001"), details_of("chi", "01000001"))
   withdraws = each(true, false)

@@ -42,8 +42,8 @@ pub fn of(
   }
 
   claim every detail: Detail {
-    result.corrected.has(detail) == (terms.details.has(detail)
-      and any i in first_correction..candidate.corrections.size {
+    result.corrected.has(detail)
+      == (terms.details.has(detail) and any i in first_correction..candidate.corrections.size {
         Correction { was, now, .. } = candidate.corrections[i]
         (detail is :name and was.name != now.name)
           or (detail is :born and was.born != now.born)

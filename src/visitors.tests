@@ -107,6 +107,24 @@ test "a new name is flagged on just the codes that showed the old one" with scen
   })
 }
 
+test "a code outlasts a new number, and says nothing of a date of birth that it doesn't show"
+    with scenarios, test_tabs {
+  play(() => {
+    (cast, shown) = (Cast(), Set.of([Detail.name, :number]))
+    code = share(cast.an, Terms { ..terms_for(marks_in([:math])), details: shown })
+    cast.correct(details => { details.number = "01000009" })
+    expect cast.an.send(Server.codes.one(code.id)).status is :active
+    expect open_link(code).texts(css(".identity > *")) == ["Lê Văn An", "Candidate no. 01000009"]
+    expect flags_on(code)
+      == ["The office has corrected the candidate number since the code was made."]
+
+    earlier_reply = reply_to(code.text)
+    cast.correct(details => { details.born = time.Date.of(2008, 4, 5) else never })
+    expect cast.an.send(Server.codes.one(code.id)).status is :active
+    expect reply_to(code.text) == earlier_reply
+  })
+}
+
 test "a page that's left open names each corrected detail, and nothing more of it"
     with scenarios, test_tabs {
   play(() => {

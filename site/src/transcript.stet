@@ -70,7 +70,9 @@ view CorrectionEntry(change: DetailsChange) {
     if was.born != now.born {
       <p class="change">"Date of birth: {locale.date(was.born)} → {locale.date(now.born)}"</p>
     }
-    if was.email != now.email { <p class="change">"Email address: {was.email} → {now.email}"</p> }
+    if was.email != now.email {
+      <p class="change">"Email address: {was.email} → {now.email}"</p>
+    }
     <small class="muted">"{officer}, {locale.date_time(at)}"</small>
   </div>
 }
