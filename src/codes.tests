@@ -293,6 +293,76 @@ test "a candidate copies a code's link, and later withdraws it" with scenarios, 
   })
 }
 
+// Returns the codes for Chemistry and for the total.
+fn give_marks_and_total(an: TestClient, last_day: time.Date? = none) -> (OwnCode, OwnCode) {
+  _ = share(an, terms_for(marks_in([:math, :physics]), "Viettel"))
+  chemistry = share(an, Terms { ..terms_for(marks_in([:chemistry]), "Viettel"), last_day })
+  (chemistry, share(an, terms_for(total_in(sciences), "Viettel")))
+}
+
+// Each recipient's name, followed by any notice.
+fn notices(tab: BrowserTab) -> List<Text> { tab.texts(css("section > h2, section > .given-away")) }
+
+const chemistry_notice =
+  "They can work out your mark in Chemistry from their active codes, though none of those shows it."
+
+const chemistry_left = "They could still work out your mark in Chemistry from their other codes."
+
+test "a candidate is told of a mark that a withdrawal leaves given away" with scenarios, test_tabs {
+  play(() => {
+    an = Cast().an
+    (chemistry, total) = give_marks_and_total(an)
+    tab = an.open_tab("/codes")
+    expect notices(tab) == ["Viettel"]
+    tab.click("Withdraw {total.text}")
+    expect tab.is_visible("Withdraw it") and not tab.has_text(css("dialog"), "work out")
+    tab.click("Cancel")
+
+    if each(false, true) { tab.click(chemistry.text) }  // The code's own page asks in the same way.
+    tab.click("Withdraw {chemistry.text}")
+    expect tab.has_text(css("dialog"), chemistry_left)
+    tab.click("Withdraw it")
+    expect look_up(chemistry) is none
+    tab.click("My codes")
+    expect notices(tab) == ["Viettel", chemistry_notice]
+
+    tab.click("Withdraw {total.text}")
+    tab.click("Withdraw it")
+    expect notices(tab) == ["Viettel"]
+  })
+}
+
+test "an expiry brings a notice, whatever another recipient is shown" with scenarios, test_tabs {
+  play(() => {
+    an = Cast().an
+    _ = give_marks_and_total(an, last_day: march(1))
+    _ = share(an, terms_for(marks_in([:chemistry]), "FPT"))
+    wait(7h + 58m)
+    tab = an.open_tab("/codes")
+    expect notices(tab) == ["FPT", "Viettel"]
+    wait(2m + 5s)
+    expect notices(tab) == ["FPT", "Viettel", chemistry_notice]
+  })
+}
+
+test "a regrade brings a notice, and a narrow range doesn't" with scenarios, test_tabs {
+  play(() => {
+    cast = Cast()
+    _ = share(cast.an, terms_for(total_in([:math, :physics]), "Viettel"))
+    _ = share(cast.an, terms_for(at_least(7.75, [:chemistry]), "FPT"))
+    _ = share(cast.an, terms_for(at_least(7.77, [:chemistry]), "FPT"))
+    tab = cast.an.open_tab("/codes")
+    expect notices(tab) == ["FPT", "Viettel"]
+    cast.regrade("math 10 physics 10")
+    wait(5s)
+    expect notices(tab) == [
+      "FPT",
+      "Viettel",
+      "They can work out your marks in Mathematics and Physics from their active codes, though none of those shows them.",
+    ]
+  })
+}
+
 // Opens the form, and chooses the group A00.
 pub fn begin_code(candidate: TestClient, recipient: Str, kind: Str) -> BrowserTab {
   tab = candidate.open_tab("/")
