@@ -17,10 +17,19 @@ const max_codes = 200
 
 pub type Status = active | expired | withdrawn
 
-pub data OwnCode { key id: Text, text: Text, status: Status, statement: Statement }
+pub data OwnCode {
+  key id: Text,
+  text: Text,
+  status: Status,
+  statement: Statement,
+  left_if_withdrawn: List<Subject> = [],  // what withdrawing it would add to `given_away`
+}
 
-// `name` is as it was typed for their newest code.
-pub data RecipientCodes { key name: Text, codes: List<OwnCode> = [] }
+pub data RecipientCodes {
+  key name: Text,  // as it was typed for their newest code
+  codes: List<OwnCode> = [],
+  given_away: List<Subject> = [],  // the marks that their active codes give away, and don't show
+}
 
 // Gives the newest first, among recipients and among each one's codes.
 export query by_recipient(user: User, db: State, now: Now) -> List<RecipientCodes> {

@@ -31,7 +31,8 @@ data Model {
   notes: List<Set<Sum>> = [Set(), Set()],  // by recipient
 }
 
-test "answers, flags and warnings agree with a model of the recipients" (seed: u16) with scenarios {
+test "answers, flags, warnings and notices agree with a model of the recipients" (seed: u16)
+    with scenarios {
   set_time_limit(5m)
   play(() => {
     cast = Cast()
@@ -47,6 +48,7 @@ test "answers, flags and warnings agree with a model of the recipients" (seed: u
       }
 
       model.look_at_every_code()
+      model.read_the_notices(cast)
     }
   })
 }
@@ -119,6 +121,32 @@ fn Model.look_at_every_code(edit self) {
     expect reply?.answer == answer and reply?.is_changed == @codes[i].is_changed
     for sum in @sums_told(code.question) { @notes[code.recipient].add(sum) }
   }
+}
+
+fn Model.read_the_notices(self, cast: Cast) {
+  groups = cast.an.send(Server.codes.by_recipient())
+  for code in @codes {
+    group = groups.first_where(it => it.codes.any(listed => listed.id == code.real.id)) else never
+    notice = @notice(code.recipient)
+    expect group.given_away == notice
+
+    added = @notice(code.recipient, without: code.real.id).filter(it => not notice.has(it))
+    expect group.codes.first_where(it => it.id == code.real.id)?.left_if_withdrawn == added
+    expect cast.an.send(Server.codes.one(code.real.id)).left_if_withdrawn == added
+  }
+}
+
+// The marks that follow from what a recipient can look up today, and that they aren't shown.
+fn Model.notice(self, recipient: Int, without: Str = "") -> List<Subject> {
+  told = @codes
+    .filter(code => code.recipient == recipient and code.is_active and code.real.id != without)
+    .flat_map(code => @sums_told(code.question))
+
+  subjects.filter(subject => {
+    @marks.get(subject) is some(mark)
+      and follows((subject, mark), told)
+      and not told.has(List.filled(1, (subject, mark)))
+  })
 }
 
 fn Model.answer(self, question: Question) -> Answer {
