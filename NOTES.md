@@ -1,9 +1,5 @@
 # Notes
 
-## Open questions
-TICKET.md answers these, and each goes once the program does as it says.
-- **Should a candidate be warned when a withdrawal, an expiry or a regrade leaves a mark given away?** Here the warning only comes before sharing. So someone who shares three marks and their total, and then withdraws one mark's code, isn't told that the other codes still give that mark, and each regrade of it. Nor are they if a regrade takes a total to the top of the scale. The alternative is a notice in the withdrawal's dialog and under My codes.
-
 ## Rules that must always hold
 
 Who may see and do what:
@@ -34,6 +30,11 @@ Corrections:
 13. A code keeps working when a name, number or date of birth is corrected, with the current details. If one that it shows has been corrected since it was made, the recipient is told which, and not the old value, the time or the officer.
 14. Correcting a detail that a code doesn't show can't be noticed through it. A new address withdraws the code, so rule 8 covers that.
 
+Marks that are given away:
+
+15. Under each recipient, My codes names every mark that their active codes' current answers give away, by the warning's deductions, though none of those codes shows it.
+16. Only the candidate sees that notice, and it never depends on another account's codes.
+
 ## Other rules that a user would notice
 - An officer puts an email address on a record, and whoever has confirmed that address holds it. So officers are trusted to enter the right one.
 - Marks may be typed with a decimal comma. A third decimal is refused, and never rounded.
@@ -51,9 +52,11 @@ Corrections:
 - Names are sorted by the given name, which comes last.
 - Recipients have no accounts, so "the same recipient" goes by the name that the candidate types, ignoring case, accents, spaces and punctuation. "HUST" and "Bách khoa Hà Nội" count as two, so the form offers the names that were used before.
 - The warning never forbids sharing. The candidate may go on, once they've accepted it.
-- A mark that's only narrowed to a range gets no warning, as with "reaches 7.75" and "doesn't reach 7.77".
+- A mark that's only narrowed to a range gets no warning or notice, as with "reaches 7.75" and "doesn't reach 7.77".
 - The warning also covers marks that follow from any mix of totals, thresholds that are exactly reached or missed by a hundredth, and the ends of the scale. It leaves out a subject whose mark an active code shows that recipient today.
 - The warning counts the answers that codes gave before a regrade, so it may name a mark that has since been changed or removed. It also treats every earlier answer as if it were up to date, so after a regrade it may warn when it needn't.
 - Rule 11 counts an earlier holder's codes, but naming a mark would reveal them. So once a new address has taken a record from an account, each total, and each choice of marks that leaves a subject out, gets a general warning to accept, whether or not there are such codes. That includes a candidate who has only moved to a new address.
+- The withdrawal's dialog names any mark that withdrawing would add to the notice, and never stands in the way.
+- A code that gives no answer, since one of its marks was removed, counts for nothing in the notice.
 - While a preview is catching up with its form, it's dimmed, and the code can't be made or the rows imported.
 - An import adds up to 2,000 candidates, all or none, and never changes a record. It reads 04/05/2008 as the 4th of May.

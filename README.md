@@ -3,10 +3,12 @@
 A results office for Vietnam's high school graduation exam.
 
 - **Officers** enter marks, one candidate at a time or from a spreadsheet, and regrade them. They also correct a candidate's details. The candidate sees each regrade and correction, and who made it.
-- **Candidates** make a code for a college or an employer. It shows chosen marks, a total, or only whether a total reaches a threshold. They see a preview first, are warned if their codes together would give a mark away, and can withdraw a code at any time.
+- **Candidates** make a code for a college or an employer. It shows chosen marks, a total, or only whether a total reaches a threshold. They see a preview first, are warned if their codes together would give a mark away, and can withdraw a code at any time. My codes has a notice of any mark that a recipient's active codes give away today.
 - **Recipients** enter the code with no account, and see the current answer, flagged if a regrade changed it. They're also told if a detail that it shows has been corrected.
 
 NOTES.md has the rules.
+
+The notice doesn't count ended codes or earlier answers, so a recipient who wrote those down may know more than it says. The warning before sharing does count them. Neither covers a mark that's only narrowed to a range.
 
 The app can't recognize an officer's second account. So an officer can hand a record to one and make codes in the candidate's name, which leaves corrections for the candidate to see. They can also regrade their own marks, if another of their accounts holds the record.
 
@@ -28,6 +30,7 @@ The proofs take Stet's libraries on trust, including its store and its sign-in. 
 - An active code is answered from its own candidate's current marks, with just the personal details that were chosen. It's flagged exactly when its answer has changed since it was made. It names a detail as corrected exactly when it shows that detail, and a correction has changed it since. After its last day, it gets the same reply as one that never existed (src/visitors.stet, src/access.stet, src/statement.stet).
 - A code's maker can withdraw it while they hold the record. It then gets the same reply as one that never existed, whatever has been regraded. A regrade that leaves a code's answer alone changes nothing that the code says, and nor does correcting a name, number or date of birth that it doesn't show (src/codes.stet, src/privacy.stet).
 - If a new code would leave a mark as the only one missing from a total, the preview warns of that subject, and the code isn't made unless it's accepted. That counts every code that the record has for that recipient, even one that has ended or that another account made, and whatever has been regraded. It leaves out a mark that one of their codes shows today (src/warning_rule.stet). Which spellings are the same recipient, and the figure that the warning quotes, are only tested.
+- A recipient's notice is worked out from nothing but the current marks and the account's own active codes that are listed under it. It names any mark that's the only one missing from one of their totals, and none that one of them shows (src/notice.stet, src/codes.stet). That each code is listed under the right recipient, with the right status, is only tested.
 - An account can list, open or withdraw only codes that it made, on the record that it holds. Opening another's gets the same reply as opening one that doesn't exist. A code from the first release has no saved maker, and counts as its holder's until it's withdrawn. The record that an officer opens doesn't depend on any code (src/codes.stet, src/privacy.stet).
 - No mutation lets anyone but an officer change a record, lets anyone change the record that their own account holds, erases earlier marks, adds marks under another officer's name or another time, or changes a record's address without withdrawing its codes. None makes a code for anyone but its candidate, alters a code, lets a candidate withdraw another's, or undoes a withdrawal (src/state.stet).
 - Each change of a record's details adds one entry, with just the old and new details, the officer and the time. Nothing else adds one, and nothing alters or erases one (src/state.stet). Listing them is only tested.
@@ -42,6 +45,7 @@ The proofs take Stet's libraries on trust, including its store and its sign-in. 
 ## What's only tested
 - Everything that the page shows.
 - The warning's harder deductions, such as from overlapping totals or across regrades. They're compared with a model that tries other marks, and with one of recipients who note every answer. They don't cover a mark that's merely narrowed to a range, even one so narrow that only one hundredth fits. They're exact for up to 22 marks, counting each regraded one again.
+- The same deductions in the notice, that it names no mark which isn't given away, and what the withdrawal's dialog names. They're compared with both models.
 - That a harmless code gets no warning, and that a candidate's list has all of their codes.
 - That no other reply tells an outsider of a hidden regrade or correction, or tells an officer or a record's next holder of a candidate's codes. Those tests don't compare how long a reply takes.
 - That the marks which are saved are the ones that the officer typed, and when a day ends in Vietnam.
@@ -51,7 +55,7 @@ The proofs take Stet's libraries on trust, including its store and its sign-in. 
 - Imports, lost replies, people acting at once, crashes and restarts.
 
 ## Finding your way
-Start at share/question.stet, which says what a code means. src/state.stet has the saved data and its rules, and src/access.stet says who may read what. src/warning_rule.stet says when a candidate has to be warned, and src/warning.stet works that out. The screens are in site/src/.
+Start at share/question.stet, which says what a code means. src/state.stet has the saved data and its rules, and src/access.stet says who may read what. src/warning_rule.stet says when a candidate has to be warned, and src/warning.stet works that out. src/notice.stet finds what active codes give away. The screens are in site/src/.
 
 The page uses Stet's look, data_table, dialog, toasts, menus, combobox, uploads, avatar and icons. It leaves out data_table's grid, since a regrade needs a reason and is saved as a whole, and MultiSelect, since a candidate's few subjects are quicker to tick beside their marks.
 

@@ -47,6 +47,9 @@ dialog.roomy { width: 42rem }
 .code-row .summary { font-weight: 600 }
 .code-row .action { min-width: 5.5rem; text-align: end }
 .code-row.muted .code { color: inherit; text-decoration: line-through }
+.withdrawal { text-align: start }
+.withdrawal h2 { margin-block-end: .5rem }
+.withdrawal .alert { margin-block-start: .75rem }
 .exposure .stack { --gap: .5rem }
 .ticket {
   padding: 2rem .75rem; border: 2px dashed var(--primary); border-radius: var(--radius);

@@ -3,10 +3,12 @@ import calls
 import server/backend { Now, Tx, User }
 import server/private_rows { Private }
 import ../share/code_text
-import ../share/marks { Subject }
+import ../share/marks { Marks, Subject }
 import ../share/office_time
+import ../share/question { Question }
 import ../share/terms { Statement, Terms, recipient_key }
 import ./access
+import ./notice
 import ./state { Candidate, Code, State }
 import ./statement
 import ./warning { Exposure }
@@ -41,6 +43,13 @@ export query by_recipient(user: User, db: State, now: Now) -> List<RecipientCode
 
   claim if succeeds and every id: Text { not db.is_code_of(user.id, id) } { result.is_empty() }
 
+  // A notice goes by nothing but those codes and the current marks.
+  claim if succeeds and access.own_record(db, user) is some(record) {
+    every group in result {
+      group.given_away == notice.given_away(active_questions(group.codes), record.marks())
+    }
+  }
+
   candidate = access.own_record(db, user) else return []
   var groups = Map<Text, RecipientCodes>()
   made = access.own_codes(db, user)
@@ -54,7 +63,32 @@ export query by_recipient(user: User, db: State, now: Now) -> List<RecipientCode
     group.codes.push(shown(db, candidate, code, now))
   }
 
-  groups.values()
+  groups.values().map(group => with_notice(group, candidate.marks()))
+}
+
+fn with_notice(group: RecipientCodes, current: Marks) -> RecipientCodes {
+  claim result.given_away == notice.given_away(active_questions(result.codes), current)
+  claim result.codes.size == group.codes.size and every i in 0..group.codes.size {
+    identical(result.codes[i].statement, group.codes[i].statement)
+  }
+
+  active = active_questions(group.codes)
+  codes = group.codes.map(code => with_withdrawal(code, active, current))
+  given_away = notice.given_away(active_questions(codes), current)
+  RecipientCodes { name: group.name, codes, given_away }
+}
+
+// `active` has the questions of its recipient's active codes.
+fn with_withdrawal(code: OwnCode, active: [Question], current: Marks) -> OwnCode {
+  if code.status is not :active { return code }
+  OwnCode {
+    ..code,
+    left_if_withdrawn: notice.left_if_withdrawn(code.statement.question, active, current),
+  }
+}
+
+fn active_questions(codes: [OwnCode]) -> List<Question> {
+  codes.filter(code => code.status is :active).map(code => code.statement.question)
 }
 
 spec fn is_among(listed: OwnCode, made: [Code]) -> Bool {
@@ -66,7 +100,10 @@ spec fn is_among(listed: OwnCode, made: [Code]) -> Bool {
 
 export query one(user: User, db: State, now: Now, id: Text) -> OwnCode {
   code = access.own_code(db, user, id) else fail no_such_code()
-  shown(db, own_record(db, user), code, now)
+  (candidate, key) = (own_record(db, user), recipient_key(code.terms.recipient))
+  theirs = access.own_codes(db, user).filter(other => recipient_key(other.terms.recipient) == key)
+  active = active_questions(theirs.map(other => shown(db, candidate, other, now)))
+  with_withdrawal(shown(db, candidate, code, now), active, candidate.marks())
 }
 
 fn shown(db: State, candidate: Candidate, code: Code, now: Moment) -> OwnCode {

@@ -363,6 +363,35 @@ test "a regrade brings a notice, and a narrow range doesn't" with scenarios, tes
   })
 }
 
+test "an accepted warning brings a notice, which nobody else gets" with scenarios {
+  play(() => {
+    (cast, chi, listing) = (Cast(), joined("chi"), Server.codes.by_recipient())
+    _ = share(cast.an, terms_for(marks_in([:math, :physics])))
+    total = Server.codes.make(terms_for(total_in(sciences)), sciences)
+    _ = cast.an.send(total)
+    expect cast.an.send(listing).map(it => it.given_away) == [[:chemistry]]
+    expect cast.office.send(listing) == [] and chi.send(listing) == []
+
+    cast.hand_to("chi")
+    _ = chi.send(total)
+    expect chi.send(listing).map(it => it.given_away) == [[]] and cast.an.send(listing) == []
+  })
+}
+
+test "an open dialog follows a regrade that changes what a withdrawal would leave"
+    with scenarios, test_tabs {
+  play(() => {
+    cast = Cast()
+    code = share(cast.an, terms_for(marks_in([:chemistry])))
+    _ = share(cast.an, terms_for(at_least(10, [:chemistry])))
+    tab = cast.an.open_tab("/codes")
+    tab.click("Withdraw {code.text}")
+    expect not tab.is_visible(chemistry_left)
+    cast.regrade("chemistry 10")
+    expect becomes_true(5s, () => tab.is_visible(chemistry_left))
+  })
+}
+
 // Opens the form, and chooses the group A00.
 pub fn begin_code(candidate: TestClient, recipient: Str, kind: Str) -> BrowserTab {
   tab = candidate.open_tab("/")

@@ -91,10 +91,10 @@ test "where the numbers would overflow, a total at the top of the scale still co
 
 // ## Against a model that tries other marks
 
-const four: List<Subject> = [:math, :literature, :physics, :chemistry]
+pub const four: List<Subject> = [:math, :literature, :physics, :chemistry]
 
 // Each bit of `choice` picks a subject.
-fn picked(choice: Int, among: [Subject]) -> List<Subject> {
+pub fn picked(choice: Int, among: [Subject]) -> List<Subject> {
   among.filter(subject => (choice >> (among.find(subject) else never)) & 1 == 1)
 }
 
@@ -103,7 +103,7 @@ type Nudge = Int where -2 <= it <= 2
 
 // The marks that can't be moved without changing an answer. Among four subjects, marks that sums
 // leave free can always be moved by two hundredths or less.
-fn fixed_marks(questions: [Question], marks: Marks) -> List<Subject> {
+pub fn fixed_marks(questions: [Question], marks: Marks) -> List<Subject> {
   answers = questions.map(asked => answer(asked, marks))
   var fixed = copy four
   for attempt in 0..625 {

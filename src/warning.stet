@@ -189,7 +189,7 @@ fn total_that_leaves(subject: Subject, new: Question, given: [Question]) -> Ques
   })
 }
 
-fn leaves(total: Question, subject: Subject, new: Question, given: [Question]) -> Bool {
+pub fn leaves(total: Question, subject: Subject, new: Question, given: [Question]) -> Bool {
   claim result == leaves_only(subject, total, new, given)
 
   total.extent is :total
@@ -201,7 +201,7 @@ fn is_shown(subject: Subject, new: Question, others: [Question]) -> Bool {
   shows(new, subject) or others.any(asked => shows(asked, subject))
 }
 
-fn shows(asked: Question, subject: Subject) -> Bool {
+pub fn shows(asked: Question, subject: Subject) -> Bool {
   asked.extent is :marks and asked.subjects.has(subject)
 }
 

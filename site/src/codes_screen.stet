@@ -3,6 +3,7 @@ import icons { Icon }
 import locale
 import widgets/dialog
 import widgets/toasts
+import ../../share/marks { Subject }
 import ../../src/codes { OwnCode }
 import ./layout { Layout }
 import ./wording
@@ -27,11 +28,21 @@ view CodesScreen() at "/codes" in Layout {
   for recipient in @recipients {
     <section>
       <h2>{recipient.name}</h2>
+      if not recipient.given_away.is_empty() { <Notice subjects={recipient.given_away}/> }
       <ul class="list">
         for code in recipient.codes { <CodeRow code={code}/> }
       </ul>
     </section>
   }
+}
+
+view Notice(subjects: List<Subject>) {
+  them = if subjects.size == 1 { "it" } else { "them" }
+
+  <p class="alert warning given-away">
+    <Icon name={icons.triangle_alert}/>
+    "They can work out {wording.your_marks(subjects)} from their active codes, though none of those shows {them}."
+  </p>
 }
 
 view CodeRow(code: OwnCode) {
@@ -73,22 +84,43 @@ pub view Badges(code: OwnCode) {
 }
 
 pub view WithdrawButton(code: OwnCode) {
+  var is_asking = false
+
   action withdraw() {
     skip if running
 
-    is_sure = await dialog.confirm(
-      "Withdraw this code from {code.statement.recipient}?",
-      detail: "It will show nothing from now on, and can't be brought back. They may remember what they've already seen.",
-      accept: "Withdraw it",
-      is_destructive: true,
-    )
-
-    if not is_sure { return }
+    @is_asking = false
     await Server.codes.withdraw(code.id)
     toasts.show("The code is withdrawn.", kind: :success)
   }
 
   if code.status is :active {
-    <button aria-label="Withdraw {code.text}" on.click={withdraw()}>"Withdraw"</button>
+    <button aria-label="Withdraw {code.text}" on.click={@is_asking = true}>"Withdraw"</button>
+    if @is_asking {
+      <WithdrawDialog code={code} on.accept={withdraw()} on.close={@is_asking = false}/>
+    }
   }
+}
+
+// This isn't `dialog.confirm`, since a regrade or an expiry can change what it says while it's
+// open.
+view WithdrawDialog(code: OwnCode, on.accept, on.close) {
+  live question = "Withdraw this code from {code.statement.recipient}?"
+
+  <dialog.AlertDialog class="withdrawal" aria-label={@question} on.close={on.close()}>
+    <h2>{@question}</h2>
+    <p class="muted">
+      "It will show nothing from now on, and can't be brought back. They may remember what they've already seen."
+    </p>
+    if not code.left_if_withdrawn.is_empty() {
+      <p class="alert warning" role="alert">
+        <Icon name={icons.triangle_alert}/>
+        "They could still work out {wording.your_marks(code.left_if_withdrawn)} from their other codes."
+      </p>
+    }
+    <footer>
+      <button type="button" on.click={on.close()}>"Cancel"</button>
+      <button type="button" class="danger" on.click={on.accept()}>"Withdraw it"</button>
+    </footer>
+  </dialog.AlertDialog>
 }

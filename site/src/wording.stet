@@ -19,6 +19,11 @@ pub fn subject_list(subjects: [Subject]) -> Text {
   locale.list(subjects.map(subject => Text(subject.title)))
 }
 
+// As in "your marks in Mathematics and Physics".
+pub fn your_marks(subjects: [Subject]) -> Text {
+  "your {if subjects.size == 1 { "mark" } else { "marks" }} in {subject_list(subjects)}"
+}
+
 // As in "Mathematics + Physics".
 pub fn sum_of(subjects: [Subject]) -> Text {
   subjects.map(subject => Text(subject.title)).join(" + ")
