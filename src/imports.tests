@@ -1,8 +1,10 @@
 import test_tabs { css }
 import server/scenarios { wait }
+import ../share/marks { marks_of }
 import ./account { joined, signed_in }
 import ./main { play }
 import ./register { adding }
+import ./results
 
 const two_rows = """
   Name,Number,Born,Email,Math,History
@@ -22,6 +24,18 @@ test "one bad row stops them all" with scenarios {
     expect office.send(Server.imports.save("{two_rows}\n{third}")) fails e
       and e.message.contains(refusal)
     expect office.send(Server.register.count()) == 0
+  })
+}
+
+fn binhs_sheet(born: Str) -> Text {
+  "Họ và tên,SBD,Ngày sinh,Email,Vật lý,Địa lý\nTrần Thị Bình,01000002,{born},binh@example.com,7.25,8"
+}
+
+test "the headings Vật lý and Địa lý are Physics and Geography" with scenarios {
+  play(() => {
+    expect signed_in("admin").send(Server.imports.save(binhs_sheet("1/1/1900"))) == 1
+    expect joined("binh").send(Server.results.mine()).transcript?.marks
+      == marks_of("physics 7.25 geography 8")
   })
 }
 
