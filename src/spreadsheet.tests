@@ -1,3 +1,4 @@
+import unicode
 import ../share/marks { marks_of }
 
 fn problems_in(text: Str) -> List<Text> { read(text).problems.map(it => "{it.line}: {it.message}") }
@@ -12,6 +13,16 @@ test "cells are read under English or Vietnamese headings, whatever separates th
   Details { name, number, born, email } = row.details
   expect "{name} {number} {born} {email}" == "Lê An 01000001 2008-05-04 an@example.com"
   expect row.marks == marks_of("math 8.25 physics 7")
+}
+
+test "each subject is one column, whether its heading ends in i or y, in any case" {
+  subject = each(Subject.all)
+  spelled = subject.vietnamese.replace("í", each("í", "ý", "y", "y\u{301}"))
+  heading = each(spelled, unicode.upper(spelled))
+  (header, row) = ("Name,Number,Born,Email,{heading}", "An,01000001,2008-05-04,an@example.com,8")
+  expect read("{header}\n{row}").rows.map(it => it.marks) == [marks_of("{subject.name} 8")]
+  expect problems_in("{header},{subject.vietnamese}")
+    == ["1: “{subject.vietnamese}” repeats another column."]
 }
 
 test "each bad row is reported with its line" {
