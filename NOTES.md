@@ -59,4 +59,4 @@ Marks that are given away:
 - The withdrawal's dialog names any mark that withdrawing would add to the notice, and never stands in the way.
 - A code that gives no answer, since one of its marks was removed, counts for nothing in the notice.
 - While a preview is catching up with its form, it's dimmed, and the code can't be made or the rows imported.
-- An import adds up to 2,000 candidates, all or none, and never changes a record. It reads 04/05/2008 as the 4th of May.
+- An import adds up to 2,000 candidates, all or none, and never changes a record. It reads 04/05/2008 as the 4th of May, and takes "Vật lý" and "Địa lý" as it does "Vật lí" and "Địa lí".

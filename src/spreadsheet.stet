@@ -79,6 +79,8 @@ fn column_for(heading: Str) -> Column? {
     "number" | "so bao danh" | "sbd" => :number
     "born" | "ngay sinh" => :born
     "email" => :email
+    "vat ly" => :mark(:physics)
+    "dia ly" => :mark(:geography)
     else => :mark(try Subject.all.first_where(subject => {
       [subject.title, subject.short_title, subject.vietnamese].any(
         it => text_search.fold(it) == plain
