@@ -39,6 +39,15 @@ test "the headings Vật lý and Địa lý are Physics and Geography" with scen
   })
 }
 
+test "a date of birth before 1900 stops an import" with scenarios {
+  play(() => {
+    (office, sheet) = (signed_in("admin"), binhs_sheet(each("31/12/1899", "4/5/0008")))
+    expect office.send(Server.imports.save(sheet)) fails e
+      and e.message == "Nothing was imported. Line 2: A date of birth can't be before 1900."
+    expect office.send(Server.register.count()) == 0
+  })
+}
+
 test "a candidate can't import, or use the preview to look for others" with scenarios {
   play(() => {
     an = joined("an")

@@ -166,6 +166,29 @@ test "an officer enters a record, and is told of each mistake" with scenarios, t
   })
 }
 
+test "a date of birth before 1900 can't be entered, or be a correction" with scenarios, test_tabs {
+  play(() => {
+    (office, too_early) = (signed_in("admin"), each("1899-12-31", "0008-05-04"))
+    refusal = "A date of birth can't be before 1900."
+    tab = office.open_tab("/candidates/new")
+    fill_in_details(tab, "01000001")
+    tab.type("Mathematics", "8")
+    tab.type("Date of birth", too_early)
+    tab.click("Save the record")
+    expect tab.texts(css(".field-error")) == [refusal]
+    tab.type("Date of birth", "1900-01-01")
+    tab.click("Save the record")
+
+    tab.click("Correct details")
+    tab.type("Date of birth", too_early)
+    tab.click("Save the details")
+    expect tab.texts(css(".field-error")) == [refusal]
+    tab.click("Cancel")
+    expect tab.is_visible("No. 01000001 · Born Jan 1, 1900 · an@example.com")
+    expect tab.count(css(".correction")) == 0
+  })
+}
+
 test "a regrade changes, adds and removes marks, once, though its reply is lost"
     with scenarios, test_tabs {
   play(() => {
