@@ -256,6 +256,15 @@ pub State is saved_state.Stored {
     kept_traces = tx.keeps_rule("each change of details leaves one lasting entry", are_traced)
     proved require kept_traces
 
+    // An earlier release took any date in the past, and a record may keep the one that it has.
+    are_plausible = candidates.all_changes(before.candidates, (id, old_row, new_row) => {
+      born = new_row?.read(private_rows.read_as(id))?.details.born else return true
+      born.year >= 1900 or old_row?.read(private_rows.read_as(id))?.details.born == born
+    })
+
+    kept_births = tx.keeps_rule("no record is given a date of birth before 1900", are_plausible)
+    proved require kept_births
+
     is_own = codes.all_changes(before.codes, (_, _, new_row) => {
       stored = new_row else return false
       held == stored.owner

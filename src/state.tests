@@ -123,6 +123,29 @@ test "each change of details leaves one lasting entry" {
     == is_allowed("binh", officer, ans_record: first, db => db.candidates.put(saved.owner, saved))
 }
 
+fn born_on(stored: Private<Candidate>, day: Str) -> Private<Candidate> {
+  altered(stored, it => { it.details.born = time.Date.parse(day) else never })
+}
+
+test "no record is given a date of birth before 1900" {
+  day = each("0008-05-04", "1899-12-31", "1900-01-01")
+  details = Details { ..details_of("an", "01000001"), born: time.Date.parse(day) else never }
+  saved =
+    each(corrected(record("an", "01000001"), details), born_on(record("chi", "01000003"), day))
+  expect is_allowed("binh", officer, db => db.candidates.put(saved.owner, saved))
+    == (day == "1900-01-01")
+}
+
+test "a record that has such a date can be regraded, or given the right one" {
+  ans = born_on(record("an", "01000001"), "0008-05-04")
+  saved = each(
+    born_on(record("an", "01000001", ["math 8 physics 7", "math 9"]), "0008-05-04"),
+    corrected(ans, details_of("an", "01000001")),
+  )
+
+  expect is_allowed("binh", officer, ans_record: ans, db => db.candidates.put(saved.owner, saved))
+}
+
 test "an account's address is the one that it signs in with" {
   expect not is_allowed("binh", each(0, officer), db => db.addresses.put("binh", "an@example.com"))
 }
