@@ -38,6 +38,7 @@ Marks that are given away:
 ## Other rules that a user would notice
 - An officer puts an email address on a record, and whoever has confirmed that address holds it. So officers are trusted to enter the right one.
 - Marks may be typed with a decimal comma. A third decimal is refused, and never rounded.
+- A date of birth is in the past, and not before 1900. A record that already has an earlier one still opens and can be regraded, but any correction of it has to put that date right too.
 - A regrade needs a reason, which the candidate sees. It may also add a subject or remove one. A code that covers a removed mark gives no answer, and is flagged.
 - One officer may correct a name, number, date of birth or address. My results and the officer's view list each correction, newest first, with the old and new values, the officer and the time. Details that are saved together are one entry, and saving them unchanged adds none. Whoever holds the record sees them all, including an earlier holder's address.
 - Records and codes are never deleted.

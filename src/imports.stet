@@ -32,13 +32,14 @@ export mutation save(officer: Staff, edit db: State, edit tx: Tx, text: Text) ->
       identical(db.candidates.row(own), (old db).candidates.row(own))
     }
 
-    // Each record that's been added has their id on it, the time, and no corrections.
+    // Each record that's been added is new and was checked, and has their id on it, and the time.
     invariant tx.now == (old tx).now
     invariant every id: Text {
       identical(db.candidates.row(id), (old db).candidates.row(id))
         or ((old db).candidates.row(id) is none
           and db.saved_record(id) is some(added)
           and added.corrections.is_empty()
+          and added.details.born.year >= 1900
           and every grading in added.gradings {
             grading.officer_id == tx.user_id and grading.at == tx.now
           })

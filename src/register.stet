@@ -135,6 +135,10 @@ pub fn check_details(db: State, now: Moment, details: Details, id: Str? = none) 
     fail calls.invalid("Another candidate has that email address.", field: "email")
   }
 
+  if details.born.year < 1900 {
+    fail calls.invalid("A date of birth can't be before 1900.", field: "born")
+  }
+
   if details.born >= office_time.today(now) {
     fail calls.invalid("A date of birth has to be in the past.", field: "born")
   }

@@ -97,6 +97,22 @@ test "a number or an address can't be used twice, and nobody is born tomorrow" w
   })
 }
 
+test "the server refuses a date of birth before 1900, whatever a form lets by" with scenarios {
+  play(() => {
+    (office, was) = (signed_in("admin"), details_of("An", "01000001"))
+    details = Details { ..was, born: time.Date.parse(each("1899-12-31", "0008-05-04")) else never }
+    refusal = "A date of birth can't be before 1900."
+    expect office.send(Server.register.add(NewRecord {
+      details,
+      sheet: sheet_of("math 5"),
+    })) fails e and e.message == refusal
+
+    id = office.send(adding("An", "01000001"))
+    expect office.send(Server.register.correct(id, Edit.of(was, details))) fails e
+      and e.message == refusal
+  })
+}
+
 test "the register is closed to candidates and visitors" with scenarios {
   play(() => {
     (office, an) = (signed_in("admin"), joined("an"))
@@ -168,9 +184,13 @@ test "an officer enters a record, and is told of each mistake" with scenarios, t
 
 test "a date of birth before 1900 can't be entered, or be a correction" with scenarios, test_tabs {
   play(() => {
-    (office, too_early) = (signed_in("admin"), each("1899-12-31", "0008-05-04"))
-    refusal = "A date of birth can't be before 1900."
-    tab = office.open_tab("/candidates/new")
+    // Stet's date field catches the second by itself.
+    (too_early, refusal) = each(
+      ("1899-12-31", "A date of birth can't be before 1900."),
+      ("0008-05-04", "Enter the year in full."),
+    )
+
+    tab = signed_in("admin").open_tab("/candidates/new")
     fill_in_details(tab, "01000001")
     tab.type("Mathematics", "8")
     tab.type("Date of birth", too_early)
