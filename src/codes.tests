@@ -506,3 +506,25 @@ test "however slow the preview, the recipient gets what it showed at the press"
     expect recipient.texts(css(".statement")) == preview
   })
 }
+
+// Whether the page, or a dialog or a list over it, has text that's cut off or has to be scrolled
+// to.
+pub fn runs_off(tab: BrowserTab) -> Bool {
+  tab.overflows_horizontally(css("html, main, dialog, h1, h2, p, [role=listbox], [role=option]"))
+}
+
+test "a long unbroken recipient's name can be read on a phone" with scenarios, test_tabs {
+  play(() => {
+    (an, name) = (Cast().an, "TruongDaiHocKhoaHocXaHoiVaNhanVanDaiHocQuocGiaThanhPhoHoChiMinh")
+    code = share(an, terms_for(total_in(sciences), name))
+    tab = an.open_tab("/codes")
+    tab.resize(390, 800)
+    expect tab.has_text(css("section > h2"), name) and not runs_off(tab)
+    tab.click(code.text)
+    expect tab.has_text(css("h1"), name) and not runs_off(tab)
+    tab.click("Withdraw {code.text}")
+    expect tab.has_text(css("dialog"), name) and not runs_off(tab)
+    tab.visit("/check#{code.text}")
+    expect tab.has_text(css(".statement"), name) and not runs_off(tab)
+  })
+}
