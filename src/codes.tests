@@ -5,6 +5,7 @@ import server/scenarios { TestClient, anonymous, becomes_true, kill, start, wait
 import ../share/details { Details }
 import ../share/marks { sheet_of }
 import ../share/question { Question, at_least, marks_in, sciences, total_in }
+import ../share/terms { Detail }
 import ./account { joined, signed_in }
 import ./main { play }
 import ./people { invited }
@@ -509,7 +510,7 @@ test "however slow the preview, the recipient gets what it showed at the press"
 
 // Whether the page, or a dialog or a list over it, has text that's cut off or has to be scrolled
 // to.
-pub fn runs_off(tab: BrowserTab) -> Bool {
+fn runs_off(tab: BrowserTab) -> Bool {
   tab.overflows_horizontally(css("html, main, dialog, h1, h2, p, [role=listbox], [role=option]"))
 }
 
@@ -526,5 +527,37 @@ test "a long unbroken recipient's name can be read on a phone" with scenarios, t
     expect tab.has_text(css("dialog"), name) and not runs_off(tab)
     tab.visit("/check#{code.text}")
     expect tab.has_text(css(".statement"), name) and not runs_off(tab)
+  })
+}
+
+test "nothing that anyone can type runs off a candidate's or a recipient's phone"
+    with scenarios, test_tabs {
+  set_time_limit(5m)
+  play(() => {
+    (cast, recipient, officer) = (Cast(), "W".repeat(120), invited("w".repeat(60), :officer).0)
+    change = Edit.of(sheet_of(usual_marks), sheet_of("math 9 physics 7"))
+    _ = officer.send(Server.register.regrade(cast.record, change, "W".repeat(300)))
+    for name in ["w".repeat(64), "an"] { Cast { ..cast, office: officer }.hand_to(name) }
+    code = share(cast.an, Terms {
+      ..terms_for(at_least(5, [:math]), recipient),
+      details: Set.of(Detail.all),
+    })
+
+    cast.correct(details => { details.name = "W".repeat(100) })
+    tab = cast.an.open_tab("/")
+    tab.resize(390, 800)
+    var too_wide = List<Text>()
+    for address in ["/", "/check#{code.text}", "/codes", "/codes/{code.id}"] {
+      tab.visit(address)
+      if runs_off(tab) { too_wide.push(tab.title().first_bytes(10)) }
+    }
+
+    tab.click("Withdraw {code.text}")
+    if runs_off(tab) { too_wide.push("the dialog") }
+    tab.visit("/codes/new")
+    tab.type("Who is it for?", "W")
+    expect tab.texts(css("[role=option]")) == [recipient]
+    if runs_off(tab) { too_wide.push("the earlier recipients") }
+    expect too_wide == []
   })
 }
