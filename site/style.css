@@ -5,6 +5,10 @@
 
 :root { --font-heading: "Noto Serif", "Times New Roman", serif; --font-size: 15px }
 
+/* These may hold whatever someone has typed, which needn't have a space to break at. */
+h1, h2, p, .regrade, .correction, [role=option] { overflow-wrap: anywhere }
+[role=option] { white-space: normal }
+
 .account { --gap: .5rem; color: inherit; text-decoration: none }
 .slim { max-width: 28rem }
 .broad { max-width: 42rem }
@@ -48,8 +52,9 @@ dialog.roomy { width: 42rem }
 .code-row .action { min-width: 5.5rem; text-align: end }
 .code-row.muted .code { color: inherit; text-decoration: line-through }
 .withdrawal { text-align: start }
-.withdrawal h2 { margin-block-end: .5rem }
-.withdrawal .alert { margin-block-start: .75rem }
+.withdrawal h2 { margin: 0 }
+.withdrawal p { margin-block: .75rem 0 }
+.badges { flex-wrap: wrap }
 .exposure .stack { --gap: .5rem }
 .ticket {
   padding: 2rem .75rem; border: 2px dashed var(--primary); border-radius: var(--radius);

@@ -543,7 +543,17 @@ test "nothing that anyone can type runs off a candidate's or a recipient's phone
       details: Set.of(Detail.all),
     })
 
-    cast.correct(details => { details.name = "W".repeat(100) })
+    // The code gets every flag too.
+    cast.regrade("math 4")
+    cast.correct(details => {
+      details = Details {
+        ..details,
+        name: "W".repeat(100),
+        number: "01000009",
+        born: time.Date.of(2008, 4, 5) else never,
+      }
+    })
+
     tab = cast.an.open_tab("/")
     tab.resize(390, 800)
     var too_wide = List<Text>()

@@ -45,7 +45,7 @@ view Handover(code: OwnCode) {
         <Icon name={icons.link}/>"Copy a link"
       </button>
     }
-    <span class="row end"><Badges code={code}/></span>
+    <span class="row end badges"><Badges code={code}/></span>
   </div>
   if code.status is :active {
     <p class="muted">

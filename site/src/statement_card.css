@@ -1,4 +1,4 @@
-.statement { border-block-start: 4px solid var(--primary); overflow-wrap: anywhere }
+.statement { border-block-start: 4px solid var(--primary) }
 p, h2 { margin: 0 }
 .identity h2 { font-size: 1.5rem }
 .identity p { color: var(--muted-foreground) }
