@@ -1,5 +1,5 @@
 #!/usr/bin/env python3
-"""Runs the built server at full size: ten of the largest imports, and two candidates' 200 codes."""
+"""Runs the built server on ten of the largest imports, three candidates' 200 codes, and 1,000 corrections."""
 import json
 import os
 import random
@@ -86,6 +86,38 @@ def make_totals_between_regrades(office, candidate, record):
         office.call("register/regrade", id=record, sheet=change, reason="Appeal")
 
 
+def make_marks_and_thresholds(candidate):
+    """Each mark has one code, and exact thresholds give it too, so each needs its own deduction."""
+    def make(subjects, extent):
+        question = {"subjects": subjects, "extent": extent}
+        terms = {"recipient": "Viettel", "question": question, "details": ["name"]}
+        return candidate.call("codes/make", terms=terms, accepted=SUBJECTS)
+
+    draw = random.Random(3)
+    ids = [make([subject], "marks") for subject in SUBJECTS]
+    for _ in range(200 - len(ids)):
+        subjects = draw.sample(SUBJECTS, draw.randint(2, 10))
+        make(subjects, {"threshold": round(7.25 * len(subjects) + draw.choice([0, 0.01]), 2)})
+
+    [group] = candidate.call("codes/by_recipient")
+    assert group["given_away"] == []
+    for subject, id in zip(SUBJECTS, ids):
+        assert candidate.call("codes/one", id=id)["left_if_withdrawn"] == [subject]
+        candidate.call("codes/withdraw", id=id)
+    assert candidate.call("codes/by_recipient")[0]["given_away"] == SUBJECTS
+
+
+def correct_often(office, candidate, record):
+    """There's no limit on corrections, and this is far more than a record should ever have."""
+    details = office.call("register/record", id=record)["details"]
+    for count in range(1_000):
+        change = {"was": details, "now": details | {"name": f"Nhung {count}"}}
+        details = office.call("register/correct", id=record, change=change)
+    assert len(candidate.call("results/mine")["transcript"]["corrections"]) == 1_000
+    [group] = candidate.call("codes/by_recipient")
+    assert Client().call("visitors/look_up", code=group["codes"][0]["text"])["corrected"] == ["name"]
+
+
 def invite(office, email, log_path):
     def invitations():  # With SMTP=log, the server prints them.
         return re.findall(r"/reset#([\w.-]+)", open(log_path).read())
@@ -105,6 +137,10 @@ def exercise(log_path):
     make_codes(invite(office, "c7@example.com", log_path))
     [row] = office.call("register/list", query={"search": "c8@example.com"})["rows"]
     make_totals_between_regrades(office, invite(office, row["email"], log_path), row["id"])
+    [row] = office.call("register/list", query={"search": "c9@example.com"})["rows"]
+    candidate = invite(office, row["email"], log_path)
+    make_marks_and_thresholds(candidate)
+    correct_often(office, candidate, row["id"])
 
 
 with tempfile.TemporaryDirectory() as folder, open(f"{folder}/log", "w") as log:
