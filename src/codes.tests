@@ -8,7 +8,7 @@ import ../share/question { Question, at_least, marks_in, sciences, total_in }
 import ../share/terms { Detail }
 import ./account { joined, signed_in }
 import ./main { play }
-import ./people { invited }
+import ./people { id_of, invited }
 import ./register { adding, details_of, regrading, usual_marks }
 import ./visitors
 
@@ -201,6 +201,17 @@ test "disabling an account withdraws its codes for good, and nobody else's" with
       cast.office.send(Server.people.set_disabled(chi_id, is_disabled))
       expect look_up(chis) is none and look_up(ans) is not none
     }
+  })
+}
+
+test "disabling withdraws the codes of someone who joined, or of the first admin" with scenarios {
+  play(() => {
+    (name, (hoa, _)) = (each("an", "admin"), invited("hoa", :admin))
+    _ = hoa.send(adding(name, "01000001"))
+    holder = if name == "an" { joined(name) } else { signed_in(name) }
+    code = share(holder, terms_for(total_in(sciences)))
+    hoa.send(Server.people.set_disabled(id_of(hoa, name), true))
+    expect look_up(code) is none
   })
 }
 
