@@ -34,7 +34,7 @@ The proofs take Stet's libraries on trust, including its store and its sign-in. 
 - An account can list, open or withdraw only codes that it made, on the record that it holds. Opening another's gets the same reply as opening one that doesn't exist. A code from the first release has no saved maker, and counts as its holder's until it's withdrawn. The record that an officer opens doesn't depend on any code (src/codes.stet, src/privacy.stet).
 - No mutation lets anyone but an officer change a record, lets anyone change the record that their own account holds, erases earlier marks, adds marks under another officer's name or another time, or changes a record's address without withdrawing its codes. None makes a code for anyone but its candidate, alters a code, lets a candidate withdraw another's, or undoes a withdrawal (src/state.stet).
 - Each change of a record's details adds one entry, with just the old and new details, the officer and the time. Nothing else adds one, and nothing alters or erases one (src/state.stet). Listing them is only tested.
-- Entering a record, regrading it, or correcting its name, number or date of birth withdraws no code (src/state.stet).
+- Entering a record, regrading it, or correcting anything but its address withdraws no code (src/state.stet).
 - No record is given a date of birth before 1900 (src/state.stet).
 
 ## What's checked on every save, and not proved

@@ -88,6 +88,13 @@ fn with_withdrawal(code: OwnCode, active: [Question], current: Marks) -> OwnCode
 }
 
 fn active_questions(codes: [OwnCode]) -> List<Question> {
+  // The code and its claim both call this, so only this claim would notice a mistake in it.
+  claim every asked: Question {
+    (any listed in result { identical(listed, asked) }) == any code in codes {
+      code.status is :active and identical(code.statement.question, asked)
+    }
+  }
+
   codes.filter(code => code.status is :active).map(code => code.statement.question)
 }
 

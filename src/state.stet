@@ -37,7 +37,7 @@ pub data Candidate {
   details: Details,
   gradings: List<Grading>,
   has_changed_hands: Bool = false,     // whether a new address has ever taken it from an account
-  corrections: List<Correction> = [],  // oldest first; the first two releases saved none
+  corrections: List<Correction> = [],  // oldest first; earlier releases saved none
 } where gradings.size > 0
 
 pub fn Candidate.marks(self) -> Marks { @gradings[@gradings.size - 1].marks }
