@@ -3,7 +3,7 @@
 ## Rules that must always hold
 
 Who may see and do what:
-- A **visitor** can enter a code and see its answer, and sees nothing else about any candidate.
+- A **visitor** can enter a code, or a list of them, and see the answers, and sees nothing else about any candidate.
 - A **candidate** sees their own marks, regrades, corrections and codes, and nobody else's. An earlier holder's codes aren't theirs. They make codes and withdraw them.
 - An **officer** sees every candidate's details and marks, enters them, corrects them and regrades them. Officers can't see a candidate's codes, or tell that there are any.
 - An **admin** is an officer who also gives out roles.
@@ -35,6 +35,12 @@ Marks that are given away:
 15. Under each recipient, My codes names every mark that their active codes' current answers give away, by the warning's deductions, though none of those codes shows it.
 16. Only the candidate sees that notice, and it never depends on another account's codes.
 
+Checking a list:
+
+17. Meets and Below are never wrong about the current marks, and a score equal to the cut-off meets it. Can't tell is never given when a code that covers the subjects settles it.
+18. A list tells nothing that entering its codes one by one wouldn't, whatever sheets, subjects and cut-offs are tried. A withdrawn or expired code's row is that of one that never existed.
+19. Checking a list changes nothing, and no candidate or officer can tell that it happened. Its codes stay out of addresses and logs.
+
 ## Other rules that a user would notice
 - An officer puts an email address on a record, and whoever has confirmed that address holds it. So officers are trusted to enter the right one.
 - Marks may be typed with a decimal comma. A third decimal is refused, and never rounded.
@@ -61,3 +67,23 @@ Marks that are given away:
 - A code that gives no answer, since one of its marks was removed, counts for nothing in the notice.
 - While a preview is catching up with its form, it's dimmed, and the code can't be made or the rows imported.
 - An import adds up to 2,000 candidates, all or none, and never changes a record. It reads 04/05/2008 as the 4th of May, and takes "Vật lý" and "Địa lý" as it does "Vật lí" and "Địa lí".
+
+Checking a list:
+- A sheet has up to 2,000 rows, not counting blank ones. It needs the heading Code (or Mã), and may have Number (or SBD) and Bonus (or Điểm ưu tiên), in any case and with or without accents. Any other column is the college's own, even Số báo danh, so the results say which ones were read.
+- A bonus is written like a mark, so it's from 0 to 10, and a blank one is 0. A Number is blank, or has eight digits, or seven if it has lost its leading zero.
+- Each chosen subject counts once or twice, and a score is their sum plus the bonus. The cut-off is from 0.01 to the most that the subjects can add up to without a bonus.
+- The whole list is refused for too many rows, no Code heading, one of the three columns twice, no subject or a bad cut-off. So is one with a quotation mark that leaves it unclear where a row ends.
+- Each row is judged from its own code alone, and gets the first verdict that applies:
+  1. **Unreadable**, with the reason: the wrong count of cells, a bad bonus or a bad Number.
+  2. **Shows nothing**: the code is blank, mistyped, withdrawn or expired.
+  3. **Wrong person**: the code shows a candidate number other than the row's.
+  4. **Can't tell**: the code leaves out one of the subjects, or gives no answer.
+  5. **Meets**: all marks that would give the code's answer make a score of at least the cut-off.
+  6. **Below**: none of them does.
+  7. Otherwise, **Can't tell**.
+- A row that meets or is below shows its score if only one is possible. A row with a Number says "confirmed" if its code shows that number, and "not confirmed" if its working code shows none. Rows with the same code are all marked as repeated, unless it's blank.
+- Rows stay in the sheet's order, and can be filtered by verdict. Each has all that Check a code shows for the cell under Code, even if it's Unreadable or the wrong person.
+- All rows are answered as of one moment, which is given in Vietnam's time. Results stay until the next check or until the page is left. After any edit of the sheet, subjects or cut-off they can't be downloaded, even if the edit is undone.
+- The download is a comma-separated file of every row, whatever the filter. It has the sheet's own columns, then Verdict, and then columns whose headings begin with "Check:". A cell that could run as a formula gets a ' in front.
+- When that file is checked again, the new results replace those columns, and a row whose verdict differs is marked with what it was. A column headed Verdict is the college's own unless a "Check:" column follows it, or it holds nothing but verdicts.
+- A row with the wrong count of cells is also copied whole into "Check: row to mend", and stays Unreadable until the college clears that cell. Otherwise the download would square it up, and a bonus of 0,25 that was split in two would next be read as 0.
