@@ -24,6 +24,7 @@ test "each route keeps users apart" with scenarios {
     :shared("/_calls/account/join"),
     :shared("/_calls/reset/*"),
     :shared_input("/_calls/visitors/look_up", "code"),  // A code works for whoever has it.
+    :shared_input("/_calls/visitors/look_up_all", "codes"),
   ])
 }
 
@@ -64,6 +65,7 @@ fn expect_unseen_regrade(question: Question, regrade: Str, is_withdrawn: Bool = 
     call = regrading(office, record, regrade)
     _ = worlds.secretly(owner: office, outsiders: [visitor, chi], () => office.post_call(call))
     expect (visitor.send(Server.visitors.look_up(code.text)) is none) == is_withdrawn
+    _ = visitor.send(Server.visitors.look_up_all([code.text]))
     _ = chi.send(Server.codes.preview(terms_for(question)))
     _ = share(chi, terms_for(question))
     import_and_reset([visitor, chi])
@@ -103,6 +105,7 @@ fn expect_unseen_correction(shown: Set<Detail>, is_withdrawn: Bool = false) {
     call = Server.register.correct(record, Edit.of(was, now))
     _ = worlds.secretly(owner: office, outsiders: [visitor, chi], () => office.post_call(call))
     expect (visitor.send(Server.visitors.look_up(code.text)) is none) == is_withdrawn
+    _ = visitor.send(Server.visitors.look_up_all([code.text]))
     _ = chi.send(Server.codes.preview(terms))
     _ = share(chi, terms)
     import_and_reset([visitor, chi])
@@ -154,6 +157,27 @@ test "nor can an officer who hands the record to a second account" with scenario
   })
 }
 
+test "no candidate or officer can tell that a list was checked" with scenarios {
+  set_time_limit(5m)
+  two_worlds.run(play, worlds => {
+    (cast, college) = (Cast(), anonymous())
+    terms = terms_for(total_in(sciences))
+    (code, outsiders) = (share(cast.an, terms), [copy cast.an, copy cast.office])
+    var listed = List<Text>()
+    _ = worlds.secretly(owner: college, outsiders: outsiders, () => {
+      listed.push(code.text)
+      college.post_call(Server.visitors.look_up_all(listed))
+    })
+
+    // `two_worlds` has to see the owner read the secret, so the college checks its list again.
+    _ = college.send(Server.visitors.look_up_all(listed))
+    _ = cast.an.send(Server.codes.preview(terms))
+    _ = share(cast.an, terms)
+    cast.regrade("math 9")
+    import_and_reset(outsiders)
+  })
+}
+
 // List what a lower role may use after `except`, so that a route that's added later is refused too.
 const only_for_admins = """
   /_calls/people/* except /_calls/people/list /_calls/people/invite /_calls/people/withdraw
@@ -182,5 +206,7 @@ fn give_record_and_code(office: TestClient, candidate: TestClient, name: Str) {
   _ = office.send(adding(name, office.send(Server.register.count()).zero_pad(8)))
   terms = terms_for(total_in(sciences), "The college of {name}")
   _ = candidate.send(Server.codes.preview(terms))
-  _ = candidate.send(Server.visitors.look_up(share(candidate, terms).text))
+  code = share(candidate, terms)
+  _ = candidate.send(Server.visitors.look_up(code.text))
+  _ = candidate.send(Server.visitors.look_up_all([code.text]))
 }

@@ -1,9 +1,10 @@
-// The screen where a recipient enters a code.
+// The screen where a recipient enters a code, and the answers to a list of them.
 import calls { Edit }
 import random
+import tasks
 import test_tabs { BrowserTab, css, in_row, open_tab }
 import time
-import server/scenarios { becomes_true, wait }
+import server/scenarios { anonymous, becomes_true, checkpoint, stored_rows, wait }
 import ../share/details { Details }
 import ../share/marks { sheet_of }
 import ../share/question { at_least, marks_in, sciences, total_in }
@@ -225,4 +226,56 @@ fn flip(edit details: Details, chosen: Set<Detail>) {
   if chosen.has(:number) {
     details.number = if details.number == "01000009" { "01000001" } else { "01000009" }
   }
+}
+
+// ## Many codes at once
+
+fn look_up_each(codes: Codes) -> List<Statement?> {
+  copy anonymous().send(Server.visitors.look_up_all(codes)).statements
+}
+
+test "a list's codes get the answers that they would one by one, in order" with scenarios {
+  play(() => {
+    cast = Cast()
+    questions = [total_in(sciences), marks_in([:literature]), at_least(24, sciences)]
+    [total, mark, withdrawn] = questions.map(it => share(cast.an, terms_for(it))) else never
+    cast.an.send(Server.codes.withdraw(withdrawn.id))
+    cast.regrade("math 8.39")
+    codes: List<Text> = [mark.text, "", withdrawn.text, total.text.lower_ascii(), "abc", mark.text]
+    expect look_up_each(codes) == codes.map(code => anonymous().send(Server.visitors.look_up(code)))
+    expect look_up_each(codes).map(it => it?.answer)
+      == [:marks([6.75]), none, none, :total(23.99), none, :marks([6.75])]
+  })
+}
+
+test "answering a list saves nothing, and logs no code" with scenarios {
+  play(() => {
+    code = share(Cast().an, terms_for(total_in(sciences)))
+    (rows, since) = (stored_rows(), checkpoint())
+    expect look_up_each([code.text])[0] is not none
+    expect stored_rows() == rows and since.places_reached(code.text) == []
+  })
+}
+
+test "the server answers 2,000 codes, and refuses one more" with scenarios {
+  play(() => {
+    expect look_up_each(List.filled(2_000, "abc")).size == 2_000
+    too_many = List.filled(2_001, Text(`"abc"`)).join(",")
+    reply = anonymous().post("/_calls/visitors/look_up_all", "\{\"codes\":[{too_many}]}")
+    expect reply.status() == 400 and reply.contains("up to 2,000 codes")
+  })
+}
+
+test "a regrade that arrives with a list is in all of its answers or in none" with scenarios {
+  play(() => {
+    simulate(only: [], () => {
+      cast = Cast()
+      codes = List.filled(20, share(cast.an, terms_for(total_in(sciences))).text)
+      _ = tasks.map_index(3, i => {
+        if i == 1 { cast.regrade("math 9") }
+        found = look_up_each(codes)
+        expect found[0] is not none and found.all(statement => statement == found[0])
+      })
+    })
+  })
 }
