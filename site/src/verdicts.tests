@@ -1,0 +1,126 @@
+import time
+import ../../share/marks { Subject, marks_of }
+import ../../share/question { Question, at_least, marks_in, sciences, total_in }
+import ./cut_off { criteria_at }
+
+const ans_marks = "math 8.4 literature 6.75 physics 7.85 chemistry 7.75"
+
+fn statement_of(asked: Question, written: Str = ans_marks) -> Statement {
+  Statement {
+    recipient: "Đại học Huế",
+    name: "Lê Văn An",
+    born: none,
+    number: none,
+    question: asked,
+    answer: question.answer(asked, marks_of(written)),
+    is_changed: false,
+    corrected: [],
+    made_on: time.Date.of(2027, 3, 1) else never,
+    last_day: none,
+  }
+}
+
+// Stands in for the server, with An's codes from the ticket, which are called a to h.
+fn look_up(code: Str) -> Statement? {
+  match code {
+    "A" => statement_of(marks_in(sciences))
+    "B" => statement_of(total_in(sciences))
+    "C" => statement_of(at_least(23.5, sciences))
+    "D" => statement_of(at_least(25, sciences))
+    "E" => statement_of(marks_in([:math, :physics]))
+    "F" => statement_of(total_in([:math, :literature, :physics, :chemistry]))
+    "G" => Statement { ..statement_of(total_in(sciences)), number: "01000001" }
+    "H" => statement_of(at_least(24, sciences))
+    else => none
+  }
+}
+
+pub fn results_of(sheet: Str, cut_off: Str = "24", doubled: [Subject] = []) -> Results {
+  listed = applicants.read(sheet)
+  statements = listed.rows.map(row => look_up(row.code))
+  at = time.parse("2027-03-01T17:30:00Z") else never
+  judge_all(criteria_at(cut_off, doubled), listed, Answers { at, statements })
+}
+
+fn in_words(judgment: Judgment) -> Text {
+  "{judgment.verdict.title}{judgment.score.map(score => " {score}") else ""}"
+}
+
+fn verdicts(sheet: Str, cut_off: Str = "24", doubled: [Subject] = []) -> List<Text> {
+  results_of(sheet, cut_off, doubled).outcomes.map(outcome => in_words(outcome.judgment))
+}
+
+test "each kind of code settles a cut-off exactly as far as it can" {
+  (code, cut_off, expected) = each(
+    ("a", "24.00", "Meets 24.00"),
+    ("a", "24.01", "Below 24.00"),
+    ("b", "24.00", "Meets 24.00"),
+    ("b", "24.01", "Below 24.00"),
+    ("c", "23.50", "Meets"),
+    ("c", "23.51", "Can't tell"),
+    ("d", "24.99", "Can't tell"),
+    ("d", "25.00", "Below"),
+    ("e", "10.00", "Can't tell"),
+    ("f", "20.75", "Meets"),
+    ("f", "20.76", "Can't tell"),
+    ("f", "30.00", "Can't tell"),
+  )
+  expect verdicts("Code\n{code}", cut_off) == [expected]
+}
+
+test "a subject that counts twice leaves a total's score open" {
+  (code, cut_off, expected) = each(
+    ("a", "32.40", "Meets 32.40"),
+    ("a", "32.41", "Below 32.40"),
+    ("b", "28.00", "Meets"),
+    ("b", "28.01", "Can't tell"),
+    ("b", "34.00", "Can't tell"),
+    ("b", "34.01", "Below"),
+  )
+  expect verdicts("Code\n{code}", cut_off, [:math]) == [expected]
+  expect verdicts("Code\nb", "48", sciences) == ["Meets 48.00"]
+}
+
+test "a bonus is added once, and doesn't settle a code that leaves out a subject" {
+  expect verdicts("Code;Bonus\na;0,25\nb;0.24\nc;0.75\nd;0.255\nh;", "24.25")
+    == ["Meets 24.25", "Below 24.24", "Meets", "Unreadable", "Can't tell"]
+  expect verdicts("Code,Bonus\na,1\ne,10", "10", [:math]) == ["Meets 33.40", "Can't tell"]
+}
+
+test "a threshold at an end of the scale leaves one score" {
+  [applicant] = applicants.read("Code\nabc").rows else never
+  (asked, written, expected) = each(
+    (at_least(30, sciences), "math 10 physics 10 chemistry 10", "Meets 30.00"),
+    (at_least(0.01, sciences), "math 0 physics 0 chemistry 0", "Below 0.00"),
+  )
+  expect in_words(judge(criteria_at("24"), applicant, statement_of(asked, written))) == expected
+}
+
+test "a row gets the first verdict that applies" {
+  sheet = "Code,Number,Bonus\nabc,1,\ng,01000002,x\nabc,01000002,\n,,0\ng,01000002,\ng,,"
+  expect verdicts(sheet)
+    == ["Unreadable", "Unreadable", "Shows nothing", "Shows nothing", "Wrong person", "Meets 24.00"]
+
+  [applicant] = applicants.read("Code,Number\nabc,01000002").rows else never
+  no_answer = statement_of(total_in(sciences), "math 9")
+  expect judge(criteria_at("24"), applicant, no_answer).verdict is :cant_tell
+  expect judge(criteria_at("24"), applicant, Statement { ..no_answer, number: "01000001" }).verdict
+    is :wrong_person
+}
+
+test "a Number is confirmed, or not, only by a working code" {
+  sheet = "Code,Number\ng,1000001\ng,01000002\ng,\nb,01000001\nb,\nabc,01000001"
+  expect results_of(sheet).outcomes.map(it => it.confirmation)
+    == [:confirmed, none, none, :not_confirmed, none, none]
+}
+
+test "rows with the same code are all repeated, whether or not it works, unless it's blank" {
+  sheet = "Code,Bonus\na,0\nb,0\nA,x\nabc,0\na-b-c,0\nabd,0\n,0\n,0"
+  expect results_of(sheet).outcomes.map(it => it.is_repeated)
+    == [true, false, true, true, true, false, false, false]
+}
+
+test "only what may be a code is sent to the server" {
+  expect codes_to_send(applicants.read("Code,Name\n7kq2-m9xd-4htb-c8wn,An\nAsked on 1 May,Chi"))
+    == ["7KQ2M9XD4HTBC8WN", ""]
+}
