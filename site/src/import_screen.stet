@@ -1,7 +1,5 @@
 // Where an officer pastes or drops a spreadsheet's rows, and checks them before they're saved.
-import calls
 import router
-import uploads
 import extra/data_table
 import widgets/toasts
 import ../../share/marks { Subject }
@@ -11,6 +9,7 @@ import ../../src/spreadsheet { Problem }
 import ./layout { Layout }
 import ./previewed { Previewed }
 import ./register_screen { MarkStrip }
+import ./sheet_field { SheetField }
 import ./wording
 
 const example = """
@@ -24,13 +23,6 @@ view ImportScreen() at "/candidates/import" in Layout {
   live registered = await Server.register.count()
   var text = ""
 
-  action open(file: File) {
-    restart if running
-
-    @text = await Files.read_text(file)
-      else fail calls.invalid("Save that file as CSV UTF-8, and try again.")
-  }
-
   <title>"Import candidates"</title>
   <hgroup>
     <h1>"Import candidates"</h1>
@@ -38,28 +30,9 @@ view ImportScreen() at "/candidates/import" in Layout {
       "The register has {@registered.with_noun("candidate", "candidates")} so far. An import only adds new ones."
     </p>
   </hgroup>
-  <uploads.DropZone class="card stack" on.files={if value.first() is some(file) { open(file) }}>
-    <label>
-      "Rows, with their headings"
-      <textarea
-        class="code pasted"
-        value={edit @text}
-        placeholder={example}
-        data-never-store=""
-        spellcheck="false"
-      ></textarea>
-    </label>
-    <p class="muted">
-      "Paste cells from a spreadsheet, or drop a CSV file here. It needs Name, Number, Born and Email. The subjects are {wording.subject_list(Subject.all)}, and Vietnamese headings work too."
-    </p>
-    <uploads.FileButton
-      accept=".csv,.tsv,.txt"
-      multiple={false}
-      on.files={if value.first() is some(file) { open(file) }}
-    >
-      "Choose a file"
-    </uploads.FileButton>
-  </uploads.DropZone>
+  <SheetField text={edit @text} example={example}>
+    "It needs Name, Number, Born and Email. The subjects are {wording.subject_list(Subject.all)}, and Vietnamese headings work too."
+  </SheetField>
   if not @text.is_blank() { <Review text={@text}/> }
 }
 
