@@ -9,6 +9,13 @@
 h1, h2, p, .regrade, .correction, [role=option] { overflow-wrap: anywhere }
 [role=option] { white-space: normal }
 
+/* On a tablet, the top bar's links may need a second line. */
+@media (width > 48rem) {
+  .shell > header { height: auto; min-height: 3.25rem }
+  .shell > header > nav { flex-wrap: wrap; padding-block: .25rem }
+  .shell > header > :not(nav) { flex-shrink: 0; max-width: 45% }
+}
+
 .account { --gap: .5rem; color: inherit; text-decoration: none }
 .slim { max-width: 28rem }
 .broad { max-width: 42rem }

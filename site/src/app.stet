@@ -9,6 +9,7 @@ import ./code_screen
 import ./codes_screen
 import ./home_screen
 import ./import_screen
+import ./list_screen
 import ./new_code_screen
 import ./people_screen
 import ./record_screens

@@ -44,6 +44,7 @@ view TopBar(me: Me?) {
         <NavLink section="people"><Icon name={icons.users}/>"People"</NavLink>
       }
       <NavLink section="check"><Icon name={icons.scan_search}/>"Check a code"</NavLink>
+      <NavLink section="check-list"><Icon name={icons.list_checks}/>"Check a list"</NavLink>
     </nav>
     if me is some(Me { name, .. }) {
       <div class="row">

@@ -7,8 +7,8 @@ import ../../share/terms { Statement }
 import ./transcript { SubjectName }
 import ./wording
 
-pub view StatementCard(statement: Statement) {
-  <article class="card stack statement">
+pub view StatementCard(statement: Statement, is_compact: Bool = false) {
+  <article class="stack statement" class.card={not is_compact} class.compact={is_compact}>
     <p class="eyebrow"><Icon name={icons.badge_check}/>"From the results office"</p>
     <Identity statement={statement}/>
     if not statement.corrected.is_empty() {

@@ -3,6 +3,7 @@ import locale
 import ../../share/marks { Subject }
 import ../../share/question { Answer, Question }
 import ../../share/terms { Detail }
+import ./cut_off { Criteria }
 
 pub table detail_title(detail: Detail) -> Str {
   :name   => "Name"
@@ -47,4 +48,10 @@ pub fn topic(question: Question) -> Text {
     :total => "Total of {sum_of(question.subjects)}"
     :threshold(least) => "Whether {sum_of(question.subjects)} reaches {least}"
   }
+}
+
+// As in "2 × Mathematics + Physics, with a cut-off of 24.00".
+pub fn criteria(asked: Criteria) -> Text {
+  parts = asked.subjects.map(it => "{if asked.weight(it) == 2 { "2 × " } else { "" }}{it.title}")
+  "{parts.join(" + ")}, with a cut-off of {asked.cut_off}"
 }

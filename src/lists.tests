@@ -1,0 +1,209 @@
+// The screen where a college checks a list of applicants.
+import test_tabs { BrowserTab, css, open_blank_tab, open_tab }
+import time
+import server/scenarios { checkpoint, stored_rows, wait }
+import ../share/marks { Subject }
+import ../share/question { Question, at_least, marks_in, sciences, total_in }
+import ../share/terms { Detail, Terms }
+import ./codes { Cast, OwnCode, terms_for }
+import ./main { play }
+import ./people { id_of }
+
+fn Cast.code(self, terms: Terms) -> OwnCode {
+  @an.send(Server.codes.one(@an.send(Server.codes.make(terms, Subject.all))))
+}
+
+// An's codes, as the ticket names them.
+fn terms_of(letter: Str) -> Terms {
+  match letter {
+    "A" => terms_for(marks_in(sciences))
+    "B" => terms_for(total_in(sciences))
+    "C" => terms_for(at_least(23.5, sciences))
+    "D" => terms_for(at_least(25, sciences))
+    "E" => terms_for(marks_in([:math, :physics]))
+    "F" => terms_for(total_in([:math, :literature, :physics, :chemistry]))
+    "G" => Terms { ..terms_for(total_in(sciences)), details: Set.of([:name, :number]) }
+    else => terms_for(at_least(24, sciences))
+  }
+}
+
+fn Cast.codes(self, letters: Str) -> List<Text> {
+  letters.words().list().map(letter => copy @code(terms_of(letter)).text)
+}
+
+const sheet_field = "Rows, with their headings"
+
+fn replace_sheet(tab: BrowserTab, sheet: Str) {
+  tab.type(sheet_field, "")
+  tab.paste(sheet_field, sheet)
+}
+
+// Fills in the form, with the three sciences, for a college that isn't in Vietnam.
+fn open_list(sheet: Str) -> BrowserTab {
+  tab = open_blank_tab(browser: "college")
+  tab.set_time_zone("America/Chicago")
+  tab.visit("/check-list")
+  tab.paste(sheet_field, sheet)
+  for subject in sciences { tab.click(subject.title) }
+  tab
+}
+
+// Gives each row's verdict, with its score and its marks.
+fn check_at(tab: BrowserTab, cut_off: Str) -> List<Text> {
+  tab.type("Cut-off", cut_off)
+  tab.click("Check the list")
+  tab.texts(css(".judgment"))
+}
+
+const unknown = "Can't tell"
+
+test "a visitor gets each row's verdict and the counts, and can filter by verdict"
+    with scenarios, test_tabs {
+  play(() => {
+    tab = open_list("Code\n{Cast().codes("A B C D E F").join("\n")}")
+    expect check_at(tab, "24.01")
+      == ["Below 24.00", "Below 24.00", unknown, unknown, unknown, unknown]
+    expect check_at(tab, "23.50")[2] == "Meets"
+    expect check_at(tab, "24.99")[3] == unknown and check_at(tab, "25.00")[3] == "Below"
+    expect check_at(tab, "20.75")[5] == "Meets" and check_at(tab, "20.76")[5] == unknown
+    expect check_at(tab, "10.00")[4] == unknown
+    expect check_at(tab, "24.00")
+      == ["Meets 24.00", "Meets 24.00", unknown, unknown, unknown, unknown]
+    expect tab.texts(css(".stats > div"))
+      == ["Meets 2", "Below 0", "Can't tell 4", "Wrong person 0", "Shows nothing 0", "Unreadable 0"]
+
+    tab.click("Filter by Verdict")
+    tab.click(css("label", text: "Can't tell 4"))
+    expect tab.texts(css(".line")) == ["Line 4", "Line 5", "Line 6", "Line 7"]
+  })
+}
+
+test "a subject counts twice, and the cut-off may go as high as that allows"
+    with scenarios, test_tabs {
+  play(() => {
+    tab = open_list("Code\n{Cast().codes("A B").join("\n")}")
+    tab.click("Count Mathematics twice")
+    expect check_at(tab, "32.40") == ["Meets 32.40", unknown]
+    expect tab.is_visible(
+      "2 × Mathematics + Physics + Chemistry, with a cut-off of 32.40. Read from Code."
+    )
+    expect check_at(tab, "28.00")[1] == "Meets"
+    expect check_at(tab, "40.00") == ["Below 32.40", "Below"]
+    expect check_at(tab, each("40.01", "0", "24.005")) == []
+    expect tab.is_visible("Enter a cut-off from 0.01 to 40.00, with at most two decimals.")
+  })
+}
+
+test "a Number is checked against the one that the code shows" with scenarios, test_tabs {
+  play(() => {
+    [g, b] = Cast().codes("G B") else never
+    loose = g.lower_ascii().replace("-", "")
+    tab = open_list(
+      "Code,Number\n{g},01000001\n{loose},1000001\n{g},01000002\n{b},01000001\n{b},01000002"
+    )
+    expect check_at(tab, "24.00") == [
+      "Meets 24.00 Number confirmed Repeated code",
+      "Meets 24.00 Number confirmed Repeated code",
+      "Wrong person Repeated code",
+      "Meets 24.00 Number not confirmed Repeated code",
+      "Meets 24.00 Number not confirmed Repeated code",
+    ]
+
+    expect tab.texts(css(".statement"))[3] == tab.texts(css(".statement"))[4]
+  })
+}
+
+test "a row has all that Check a code shows, even if it's unreadable" with scenarios, test_tabs {
+  play(() => {
+    (cast, last_day) = (Cast(), time.Date.of(2027, 4, 30))
+    code = cast.code(Terms { ..terms_of("A"), details: Set.of(Detail.all), last_day }).text
+    cast.regrade("math 9")
+    cast.correct(details => { details.name = "Lê Văn Ân" })
+    tab = open_list("Code,Bonus\n{code},x")
+    expect check_at(tab, "24") == ["Unreadable A bonus is from 0 to 10, with at most two decimals."]
+    parts = css(".identity > *, .alert, .answer .figure, .provenance, .recipient")
+    expect tab.texts(parts) == open_tab("/check#{code}").texts(parts)
+    expect tab.count(css(".statement .alert")) == 2
+  })
+}
+
+test "results give their moment in Vietnam, and stay until the next check"
+    with scenarios, test_tabs {
+  play(() => {
+    cast = Cast()
+    tab = open_list("Code\n{cast.codes("B")[0]}")
+    expect check_at(tab, "24") == ["Meets 24.00"]
+    expect tab.has_text(css(".results [role=status]"), "As of 2027-03-01 16:00:")
+
+    before = tab.texts(css(".results"))
+    cast.regrade("math 8.39")
+    tab.hide()
+    wait(9h)
+    tab.show()
+    tab.type("Cut-off", "30")
+    wait(1m)
+    expect tab.texts(css(".results")) == before
+    expect check_at(tab, "24") == ["Below 23.99"]
+    expect tab.has_text(css(".results [role=status]"), "As of 2027-03-02 01:01:")
+  })
+}
+
+test "a list's codes stay out of the address, the log, the store and the browser's storage"
+    with scenarios, test_tabs {
+  play(() => {
+    [code] = Cast().codes("B") else never
+    wait(1m)  // so that the sign-in has saved when An was last seen
+    (rows, since) = (stored_rows(), checkpoint())
+    tab = open_list("Code\n{code}")
+    expect check_at(tab, "24") == ["Meets 24.00"]
+    wait(1m)
+    expect tab.address() == "/check-list" and stored_rows() == rows
+    expect since.places_reached(code) == [] and since.places_reached(code.replace("-", "")) == []
+    for area in test_tabs.TabStorageArea.all {
+      expect not tab.stored_keys(area).any(key => tab.stored(area, key)?.contains(code) == true)
+    }
+  })
+}
+
+test "a sheet that's refused says why, and has no results" with scenarios, test_tabs {
+  play(() => {
+    tab = open_list("Code\nabc")
+    expect check_at(tab, "24") == ["Shows nothing"]
+    (sheet, reason) = each(
+      ("Code\n" + "abc\n".repeat(2_001), "Check up to 2,000 rows at a time."),
+      ("Name\nAn", "The headings have to include Code (or Mã)."),
+      ("Code,Mã\na,b", "“Mã” repeats the column “Code”."),
+    )
+    replace_sheet(tab, sheet)
+    expect check_at(tab, "24") == [] and tab.is_visible(reason)
+  })
+}
+
+test "on a phone, each verdict can be read without scrolling sideways" with scenarios, test_tabs {
+  play(() => {
+    cast = Cast()
+    cast.correct(details => { details.name = "W".repeat(100) })
+    long = cast.code(terms_for(marks_in(sciences), "W".repeat(120))).text
+    tab = open_list("Code,Number,Note\n{long},01000001,{"W".repeat(300)}\nabc,1,\nabc,,")
+    tab.resize(390, 800)
+    expect check_at(tab, "24").size == 3
+    expect not tab.overflows_horizontally(css("html, main, nav, .results *:has(> table), td"))
+    expect tab.bounding_boxes(css(".judgment"))
+      .all(box => box.x >= 0.0 and box.x + box.width <= 390.0)
+  })
+}
+
+test "the link to it fits beside all the others, on a phone and on a tablet"
+    with scenarios, test_tabs {
+  play(() => {
+    cast = Cast()
+    _ = cast.office.send(Server.people.set_role(id_of(cast.office, "an"), :officer))
+    tab = cast.an.open_tab("/")
+    tab.click("Check a list")
+    expect tab.address() == "/check-list" and tab.count(css(".shell > header nav a")) == 6
+    for width in [390, 800] {
+      tab.resize(width, 800)
+      expect not tab.overflows_horizontally(css("html, nav"))
+    }
+  })
+}
