@@ -1,13 +1,16 @@
 // The screen where a college checks a list of applicants.
+import csv
 import test_tabs { BrowserTab, css, open_blank_tab, open_tab }
 import time
 import server/scenarios { checkpoint, stored_rows, wait }
 import ../share/marks { Subject }
 import ../share/question { Question, at_least, marks_in, sciences, total_in }
 import ../share/terms { Detail, Terms }
+import ./account { joined }
 import ./codes { Cast, OwnCode, terms_for }
 import ./main { play }
 import ./people { id_of }
+import ./register { adding }
 
 fn Cast.code(self, terms: Terms) -> OwnCode {
   @an.send(Server.codes.one(@an.send(Server.codes.make(terms, Subject.all))))
@@ -135,14 +138,14 @@ test "results give their moment in Vietnam, and stay until the next check"
     expect check_at(tab, "24") == ["Meets 24.00"]
     expect tab.has_text(css(".results [role=status]"), "As of 2027-03-01 16:00:")
 
-    before = tab.texts(css(".results"))
+    before = tab.texts(css(".results :is(hgroup, .stats, table)"))
     cast.regrade("math 8.39")
     tab.hide()
     wait(9h)
     tab.show()
     tab.type("Cut-off", "30")
     wait(1m)
-    expect tab.texts(css(".results")) == before
+    expect tab.texts(css(".results :is(hgroup, .stats, table)")) == before
     expect check_at(tab, "24") == ["Below 23.99"]
     expect tab.has_text(css(".results [role=status]"), "As of 2027-03-02 01:01:")
   })
@@ -205,5 +208,129 @@ test "the link to it fits beside all the others, on a phone and on a tablet"
       tab.resize(width, 800)
       expect not tab.overflows_horizontally(css("html, nav"))
     }
+  })
+}
+
+// ## The download
+
+fn download(tab: BrowserTab) -> Text {
+  tab.click("Download")
+  (tab.downloads().last() else never).body.utf8() else never
+}
+
+fn column(file: Str, heading: Str) -> List<Text> {
+  rows = csv.rows(file, ',')
+  at = rows[0].find(heading) else panic("there's no column {heading}")
+  rows[1..].map(row => copy row[at])
+}
+
+test "bonuses count, and the download has the sheet's own columns and then the results"
+    with scenarios, test_tabs {
+  play(() => {
+    [a, b, c, d, h] = Cast().codes("A B C D H") else never
+    tab = open_list(
+      "Hồ sơ;Mã;Điểm ưu tiên\n001;{a};0,25\n002;{b};0.24\n003;{c};0.75\n004;{d};0.255\nHuế 5;{h};"
+    )
+    bad_bonus = "Unreadable A bonus is from 0 to 10, with at most two decimals."
+    expect check_at(tab, "24.25") == ["Meets 24.25", "Below 24.24", "Meets", bad_bonus, unknown]
+
+    file = download(tab)
+    expect file.starts_with("\u{feff}Hồ sơ,Mã,Điểm ưu tiên,Verdict,")
+    expect column(file, "Hồ sơ") == ["001", "002", "003", "004", "Huế 5"]
+    expect column(file, "Verdict") == ["Meets", "Below", "Meets", "Unreadable", unknown]
+    expect column(file, "Check: score") == ["24.25", "24.24", "", "", ""]
+  })
+}
+
+test "withdrawn, expired and unknown codes have the same row, on the page and in the download"
+    with scenarios, test_tabs {
+  play(() => {
+    cast = Cast()
+    withdrawn = cast.code(terms_of("B"))
+    expired = cast.code(Terms { ..terms_of("G"), last_day: time.Date.of(2027, 3, 1) })
+    cast.an.send(Server.codes.withdraw(withdrawn.id))
+    wait(8h)
+    cast.regrade("math 8.5")
+    cast.correct(details => { details.name = "Lê Văn Ân" })
+    codes: List<Text> = [withdrawn.text, expired.text, "0000-0000-0000-0000", "abc"]
+    tab = open_list("Code,Number\n{codes.map(code => "{code},01000001").join("\n")}")
+    expect check_at(tab, "24.00") == List.filled(4, Text("Shows nothing"))
+    expect Set.of(tab.texts(css("td:last-child"))).size == 1
+
+    file = download(tab)
+    for heading in csv.rows(file, ',')[0] {
+      expect (Set.of(column(file, heading)).size > 1)
+        == (heading == "Code" or heading == "Check: line")
+    }
+  })
+}
+
+test "two candidates with the same answer have the same results, and no cell is a formula"
+    with scenarios, test_tabs {
+  play(() => {
+    cast = Cast()
+    record =
+      cast.office.send(adding("Trần Thị Bình", "01000002", "math 10 physics 10 chemistry 10"))
+    binh = Cast { ..cast, an: joined("binh"), record }
+    terms = Terms { ..terms_for(at_least(23.5, sciences), "=1+1"), details: Set() }
+    perfect = binh.code(terms_for(at_least(30, sciences)))
+    tab = open_list("Code\n{cast.code(terms).text}\n{binh.code(terms).text}\n{perfect.text}")
+    for cut_off in ["0.01", "23.50", "23.51", "24.01", "30.00"] {
+      found = check_at(tab, cut_off)
+      expect found[0] == found[1] and Set.of(tab.texts(css(".statement"))[..2]).size == 1
+    }
+
+    expect check_at(tab, "24.00") == [unknown, unknown, "Meets 30.00"]
+    expect column(download(tab), "Check: who it's for (the candidate's own words)")
+      == ["'=1+1", "'=1+1", "Đại học Huế"]
+  })
+}
+
+test "results can't be downloaded after an edit, even one that's undone" with scenarios, test_tabs {
+  play(() => {
+    tab = open_list("Code\nabc")
+    _ = check_at(tab, "24")
+    expect tab.is_enabled("Download")
+    match each(0..4) {
+      0 => for sheet in ["Code\nabd", "Code\nabc"] { replace_sheet(tab, sheet) }
+      1 => for _ in 0..2 { tab.click("History") }
+      2 => tab.click("Count Physics twice")
+      else => tab.type("Cut-off", "25")
+    }
+
+    expect tab.is_disabled("Download") and tab.count(css(".edited")) == 1
+    tab.click("Check the list")
+    expect tab.is_enabled("Download") and tab.count(css(".edited")) == 0
+  })
+}
+
+test "nor after an edit that's made while they're on their way" with scenarios, test_tabs {
+  play(() => {
+    tab = open_list("Code\n{Cast().codes("B")[0]}")
+    tab.set_network(:late_reply(3s), only: "/_calls/visitors/look_up_all")
+    expect check_at(tab, "24") == []
+    tab.type("Cut-off", "25")
+    wait(5s)
+    expect tab.texts(css(".judgment")) == ["Meets 24.00"] and tab.is_disabled("Download")
+  })
+}
+
+test "the download has all of 2,000 rows in order, even while a filter is on"
+    with scenarios, test_tabs {
+  set_time_limit(5m)
+  play(() => {
+    var codes = List.filled_by(2_000, n => n.zero_pad(16))
+    codes[1_500] = Cast().codes("B")[0]
+    tab = open_list("Code\n{codes.join("\n")}")
+    _ = check_at(tab, "24")
+    tab.click("Filter by Verdict")
+    tab.click(css("label", text: "Meets 1"))
+    tab.press("escape")
+    expect tab.texts(css(".line")) == ["Line 1502"]
+
+    file = download(tab)
+    expect column(file, "Code") == codes
+    expect column(file, "Verdict")
+      == List.filled_by(2_000, n => Text(if n == 1_500 { "Meets" } else { "Shows nothing" }))
   })
 }

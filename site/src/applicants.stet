@@ -16,6 +16,7 @@ pub data Applicant {
   code: Text,         // normalized
   number: CandidateNumber?,
   reading: Reading,
+  to_mend: Text?,  // all of the row as it was given, if it has the wrong count of cells
 }
 
 pub type Reading = readable(bonus: Mark) | unreadable(reason: Text)
@@ -109,7 +110,8 @@ fn read_row(line: Line, width: Size, columns: Map<Column, Int>) -> Applicant {
   }
 
   code = code_text.normalize(cell(cells, columns, :code))
-  Applicant { line: line.number, cells, code, number, reading }
+  to_mend = if line.cells.size != width { some(line.cells.join(" | ")) } else { none }
+  Applicant { line: line.number, cells, code, number, reading, to_mend }
 }
 
 // A column that's left out is like one that's blank.

@@ -1,9 +1,11 @@
 // The results of checking a list, in the sheet's order.
 import fields
+import icons { Icon }
 import locale
 import extra/data_table { FilterOption }
 import ../../share/office_time
 import ./applicants
+import ./list_file
 import ./statement_card { StatementCard }
 import ./verdicts { Outcome, Results, Verdict }
 import ./wording
@@ -12,7 +14,7 @@ import ./wording
 data Listed { position: Int, verdict: Verdict }
 Listed is fields.Fields
 
-pub view ListResults(results: Results) {
+pub view ListResults(results: Results, is_edited: Bool) {
   live rows = List.filled_by(results.outcomes.size, position => Listed {
     position,
     verdict: results.outcomes[position].judgment.verdict,
@@ -29,6 +31,11 @@ pub view ListResults(results: Results) {
   live headings_read =
     results.headings.filter(heading => applicants.column_for(heading) is not none)
 
+  fn download() {
+    name = "verdicts-{office_time.today(results.at)}.csv"
+    Files.download(Files.from_bytes(name, "text/csv", list_file.write(results)))
+  }
+
   <section class="stack results">
     <header>
       <hgroup>
@@ -36,7 +43,15 @@ pub view ListResults(results: Results) {
         <p role="status">"As of {office_time.in_words(results.at)}"</p>
         <p>"{wording.criteria(results.criteria)}. Read from {locale.list(@headings_read)}."</p>
       </hgroup>
+      <button disabled={is_edited} on.click={download()}>
+        <Icon name={icons.download}/>"Download"
+      </button>
     </header>
+    if is_edited {
+      <p class="alert warning edited">
+        "The sheet, subjects or cut-off have been edited since these results. Check the list again to download them."
+      </p>
+    }
     <dl class="stats">
       for verdict in Verdict.all {
         <div>

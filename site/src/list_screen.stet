@@ -24,10 +24,16 @@ data Request {
 view ListScreen() at "/check-list" in Layout {
   var request = Request {}
   var results: Results? = none
+  var is_edited = false  // since the last check began
+
+  task notice_edits {
+    restart on @request
+    @is_edited = true
+  }
 
   // The query is awaited here, and isn't live, so that the results stay as they are.
   fn check() {
-    @results = none
+    (@results, @is_edited) = (none, false)
     (listed, criteria) = {
       (
         applicants.read(@request.sheet),
@@ -56,7 +62,7 @@ view ListScreen() at "/check-list" in Layout {
       <button class="primary">"Check the list"</button>
     </div>
   </form>
-  if @results is some(shown) { <ListResults results={shown}/> }
+  if @results is some(shown) { <ListResults results={shown} is_edited={@is_edited}/> }
 }
 
 view CountedSubjects(edit chosen: Set<Subject>, edit doubled: Set<Subject>) {

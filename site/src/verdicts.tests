@@ -5,7 +5,7 @@ import ./cut_off { criteria_at }
 
 const ans_marks = "math 8.4 literature 6.75 physics 7.85 chemistry 7.75"
 
-fn statement_of(asked: Question, written: Str = ans_marks) -> Statement {
+pub fn statement_of(asked: Question, written: Str = ans_marks) -> Statement {
   Statement {
     recipient: "Đại học Huế",
     name: "Lê Văn An",
