@@ -334,3 +334,34 @@ test "the download has all of 2,000 rows in order, even while a filter is on"
       == List.filled_by(2_000, n => Text(if n == 1_500 { "Meets" } else { "Shows nothing" }))
   })
 }
+
+test "a download is checked again after the appeals, and changed verdicts are marked"
+    with scenarios, test_tabs {
+  play(() => {
+    cast = Cast()
+    codes = ["A", "B", "C", "H"].map(letter => cast.code(terms_of(letter)))
+    tab = open_list("Code\n{codes.map(code => copy code.text).join("\n")}")
+    expect check_at(tab, "24.00") == ["Meets 24.00", "Meets 24.00", unknown, "Meets"]
+    first = download(tab)
+
+    cast.regrade("math 8.39")
+    cast.an.send(Server.codes.withdraw(codes[0].id))
+    tab.add_file("verdicts.csv", "text/csv", first)
+    tab.drop_files(css(".drop-zone"), ["verdicts.csv"])
+    expect tab.is_disabled("Download")
+    expect check_at(tab, "24.00")
+      == ["Shows nothing Was Meets", "Below 23.99 Was Meets", unknown, "Below Was Meets"]
+    expect tab.texts(css("tr:has(.alert) .line")) == ["Line 3", "Line 5"]
+    tab.click("Only changed verdicts (3)")
+    expect tab.texts(css(".line")) == ["Line 2", "Line 3", "Line 5"]
+
+    second = download(tab)
+    expect second.lines()[0] == first.lines()[0]
+    expect column(second, "Check: was") == ["Meets", "Meets", "", "Meets"]
+
+    cast.remove_mark(:chemistry)
+    expect check_at(tab, "24.00")[1] == "Can't tell Was Meets"
+    expect tab.texts(css("tr:has(.alert) .line")).has("Line 3")
+    expect column(download(tab), "Check: regrade")[1] == "changed by a regrade"
+  })
+}

@@ -7,7 +7,10 @@ import ../../share/code_text
 import ../../share/details { CandidateNumber }
 import ../../share/marks { Mark }
 import ./cut_off { Refusal }
+import ./result_columns { ResultColumn }
+import ./verdicts { Verdict }
 
+// If the sheet is an earlier download, these leave out the columns that it added.
 pub data Applicants { headings: List<Text>, rows: List<Applicant> }
 
 pub data Applicant {
@@ -16,7 +19,8 @@ pub data Applicant {
   code: Text,         // normalized
   number: CandidateNumber?,
   reading: Reading,
-  to_mend: Text?,  // all of the row as it was given, if it has the wrong count of cells
+  to_mend: Text?,     // all of the row as it was given, if it has the wrong count of cells
+  earlier: Verdict?,  // in that download
 }
 
 pub type Reading = readable(bonus: Mark) | unreadable(reason: Text)
@@ -41,7 +45,12 @@ pub fn read(text: Str) -> Applicants {
     fail Refusal { message: "Check up to {max_rows.with_commas()} rows at a time." }
   }
 
-  Applicants { headings, rows: lines[1..].map(line => read_row(line, headings.size, columns)) }
+  old_results = result_columns.find(headings, lines[1..].map(line => copy line.cells))
+  layout = Layout { width: headings.size, columns, old_results }
+  Applicants {
+    headings: layout.own_cells(headings),
+    rows: lines[1..].map(line => read_row(line, layout)),
+  }
 }
 
 data Line { number: Int, cells: List<Text> }
@@ -94,13 +103,57 @@ fn find_columns(headings: [Text]) -> Map<Column, Int> {
   columns
 }
 
-fn read_row(line: Line, width: Size, columns: Map<Column, Int>) -> Applicant {
-  cells = List.filled_by(width, at => Text(line.cells.get(at) else ""))
-  (typed_number, typed_bonus) = (cell(cells, columns, :number), cell(cells, columns, :bonus))
+data Layout { width: Size, columns: Map<Column, Int>, old_results: Map<Int, ResultColumn> }
+
+// It's blank if the row stops short. A download marks what could run as a formula, which is undone.
+fn Layout.cell_at(self, row: [Text], at: Int) -> Text {
+  cell = row.get(at) else return ""
+  if @old_results.size > 0 { csv.unescape_formula(cell) } else { cell }
+}
+
+fn Layout.own_cells(self, row: [Text]) -> List<Text> {
+  var cells = List<Text>()
+  for at in 0..@width {
+    if not @old_results.has(at) { cells.push(@cell_at(row, at)) }
+  }
+
+  cells
+}
+
+// A column that's left out is like one that's blank.
+fn Layout.cell(self, row: [Text], column: Column) -> Text {
+  at = @columns.get(column) else return ""
+  unicode.trim(@cell_at(row, at))
+}
+
+fn Layout.old_result(self, row: [Text], wanted: ResultColumn) -> Text? {
+  for at, column in @old_results {
+    cell = @cell_at(row, at)
+    if column == wanted and not cell.is_blank() { return cell }
+  }
+
+  none
+}
+
+fn read_row(line: Line, layout: Layout) -> Applicant {
+  row = line.cells
+  (typed_number, typed_bonus) = (layout.cell(row, :number), layout.cell(row, :bonus))
   number = CandidateNumber.of(if typed_number.size == 7 { "0{typed_number}" } else { typed_number })
   bonus: Mark? = if typed_bonus.is_empty() { 0 } else { marks.read_mark(typed_bonus) }
-  reading: Reading = if line.cells.size != width {
-    :unreadable("This has {line.cells.size.with_noun("cell", "cells")}, and should have {width}.")
+
+  // A download squares a row up, which doesn't put its cells in the right places.
+  to_mend = if row.size != layout.width {
+    some(row.join(" | "))
+  } else {
+    layout.old_result(row, :to_mend)
+  }
+
+  reading: Reading = if row.size != layout.width {
+    :unreadable("This has {row.size.with_noun("cell", "cells")}, and should have {layout.width}.")
+  } else if to_mend is not none {
+    :unreadable(
+      "This had the wrong count of cells. Mend it, and clear “{ResultColumn.to_mend.heading}”."
+    )
   } else if bonus is none {
     :unreadable("A bonus is from 0 to 10, with at most two decimals.")
   } else if number is none and not typed_number.is_empty() {
@@ -109,13 +162,13 @@ fn read_row(line: Line, width: Size, columns: Map<Column, Int>) -> Applicant {
     :readable(bonus else never)
   }
 
-  code = code_text.normalize(cell(cells, columns, :code))
-  to_mend = if line.cells.size != width { some(line.cells.join(" | ")) } else { none }
-  Applicant { line: line.number, cells, code, number, reading, to_mend }
-}
-
-// A column that's left out is like one that's blank.
-fn cell(cells: [Text], columns: Map<Column, Int>, column: Column) -> Text {
-  at = columns.get(column) else return ""
-  unicode.trim(cells[at])
+  Applicant {
+    line: line.number,
+    cells: layout.own_cells(row),
+    code: code_text.normalize(layout.cell(row, :code)),
+    number,
+    reading,
+    to_mend,
+    earlier: if layout.old_result(row, :verdict) is some(cell) { Verdict.read(cell) } else { none },
+  }
 }

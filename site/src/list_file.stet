@@ -28,6 +28,7 @@ fn cell(column: ResultColumn, outcome: Outcome, results: Results) -> Text? {
   Outcome { applicant, statement, judgment, confirmation, is_repeated } = outcome
   match column {
     :verdict => judgment.verdict.title
+    :was => (try outcome.was()).title
     :score => "{try judgment.score}"
     :reason => if applicant.reading is :unreadable(reason) { reason } else { none }
     :confirmation => (try confirmation).title

@@ -2,7 +2,7 @@ import messages
 import time
 import ../../share/question { at_least, sciences }
 import ../../share/terms { Statement }
-import ./verdicts { results_of, statement_of }
+import ./verdicts { Verdict, results_of, statement_of }
 
 with Intl = messages.English {}
 
@@ -22,6 +22,7 @@ test "a row has all that its code shows, with both flags" {
     "Code = h",
     "Number = 1000001",
     "Verdict = Meets",
+    "Check: was = ",
     "Check: score = ",
     "Check: reason = ",
     "Check: confirmation = not confirmed",
@@ -54,4 +55,75 @@ test "no heading or cell of the college's runs as a formula" {
   rows = csv.rows(write(results_of("Code,{formula}\n{formula},{formula}\n{formula}")), ',')
   expect rows.flat_map(row => row.filter(cell => cell.contains(formula)))
     == List.filled(5, "'{formula}")
+}
+
+// ## Checking a download again
+
+fn marks_of_change(results: Results) -> List<Verdict?> { results.outcomes.map(it => it.was()) }
+
+fn quoted(cell: Str) -> Text { "\"{cell.replace("\"", "\"\"")}\"" }
+
+fn expect_same_again(sheet: Str) {
+  first = results_of(sheet)
+  again = results_of(write(first))
+  expect again.headings == first.headings
+  expect again.outcomes.map(it => (copy it.applicant.cells, it.judgment, it.confirmation))
+    == first.outcomes.map(it => (copy it.applicant.cells, it.judgment, it.confirmation))
+  expect again.outcomes.map(it => it.applicant.earlier)
+    == first.outcomes.map(it => some(it.judgment.verdict))
+  expect marks_of_change(again).all(was => was is none)
+}
+
+test "a download that's checked again has the same cells and verdicts" {
+  odd = quoted(
+    each("=1+1", "'=1+1", "'007", "a;=b", "-", "x\ny", "\"", "\tHuế", "Score", "Verdict")
+  )
+  expect_same_again(
+    "{odd};Mã;SBD;Bonus\n{odd};g;1000001;0,25\n;g;01000002;\n;c;;\n;d;{odd};\n;a;;{odd}\n;{odd};;\n1;b\n1;b;;0;25"
+  )
+}
+
+test "so it does whatever the cells are" (rows: List<(Text, Text)>) {
+  lines = rows.map(((own, other)) => "a,{quoted(own)},{quoted(other)}")
+  expect_same_again("Code,Note,Number\n{lines.join("\n")}")
+}
+
+test "a changed verdict is marked once, and a row that's been added isn't" {
+  second = results_of(write(results_of("Code\na\nc\nabc")), "24.01")
+  expect marks_of_change(second) == [:meets, none, none]
+  expect csv.rows(write(second), ',')[1][..3] == ["a", "Below", "Meets"]
+
+  added = "b{",".repeat(ResultColumn.all.size)}"
+  third = results_of(write(second) + added, "24.01")
+  expect marks_of_change(third) == [none, none, none, none]
+  expect third.outcomes[3].judgment.verdict is :below
+}
+
+test "a row whose cells didn't fit stays unreadable until it's mended" {
+  file = write(results_of(write(results_of("Code,Bonus\na,0,25", "24.25")), "24.25"))
+  [stuck] = results_of(file, "24.25").outcomes else never
+  expect stuck.applicant.reading
+    == :unreadable("This had the wrong count of cells. Mend it, and clear “Check: row to mend”.")
+
+  var rows = csv.rows(file, ',')
+  expect rows[1][..2] == ["a", "0"] and rows[1].pop() == "a | 0 | 25"
+  rows[1][1] = "0,25"
+  rows[1].push("")
+  mended = rows.map(cells => cells.map(cell => quoted(cell)).join(";")).join("\n")
+  [row] = results_of(mended, "24.25").outcomes else never
+  expect row.judgment.verdict is :meets and row.was() == :unreadable
+}
+
+test "the college's own columns are kept, even a Verdict, or one that's added after the results" {
+  file = write(results_of("Code,Name,Score,Verdict\na,An,9,Admit"))
+  wider = file.lines().map(line => "{line},Verdict").join("\n")
+  again = results_of(wider, "25")
+  expect again.headings == ["Code", "Name", "Score", "Verdict", "Verdict"]
+  expect again.outcomes[0].applicant.cells == ["a", "An", "9", "Admit", "Verdict"]
+  expect marks_of_change(again) == [:meets]
+}
+
+test "a download that's been cut down to its verdicts is still compared" {
+  again = results_of("Verdict,Code\nBelow,a\nMeets,b\n,c")
+  expect again.headings == ["Code"] and marks_of_change(again) == [:below, none, none]
 }

@@ -1,4 +1,5 @@
 p { margin: 0 }
+.filters label { width: auto }
 .own { overflow-wrap: anywhere }
 .judgment { display: grid; gap: .25rem }
 

@@ -11,13 +11,15 @@ import ./verdicts { Outcome, Results, Verdict }
 import ./wording
 
 // What the table filters by. `position` finds the rest in the results.
-data Listed { position: Int, verdict: Verdict }
+data Listed { position: Int, verdict: Verdict, has_changed: Bool }
 Listed is fields.Fields
 
 pub view ListResults(results: Results, is_edited: Bool) {
+  var only_changed = false
   live rows = List.filled_by(results.outcomes.size, position => Listed {
     position,
     verdict: results.outcomes[position].judgment.verdict,
+    has_changed: results.outcomes[position].was() is not none,
   })
 
   live options =
@@ -27,7 +29,8 @@ pub view ListResults(results: Results, is_edited: Bool) {
     data_table.column("verdict", "Verdict", sortable: false, options: @options, cell_class: "wrap"),
     data_table.column("shown", "Code shows", cell_class: "wrap", has_data: false),
   ]
-  live table = data_table.table(@rows, row => "{row.position}", @columns)
+  live wanted = @rows.filter(row => row.has_changed or not @only_changed)
+  live table = data_table.table(@wanted, row => "{row.position}", @columns)
   live headings_read =
     results.headings.filter(heading => applicants.column_for(heading) is not none)
 
@@ -60,8 +63,16 @@ pub view ListResults(results: Results, is_edited: Bool) {
         </div>
       }
     </dl>
-    <div class="row"><data_table.Filter table={@table} field="verdict"/></div>
-    <data_table.Table table={@table} label="Results" empty="The sheet has no rows.">
+    <div class="row filters">
+      <data_table.Filter table={@table} field="verdict"/>
+      if results.outcomes.any(outcome => outcome.applicant.earlier is not none) {
+        <label>
+          <input type="checkbox" checked={edit @only_changed}/>
+          "Only changed verdicts ({@rows.count(row => row.has_changed).with_commas()})"
+        </label>
+      }
+    </div>
+    <data_table.Table table={@table} label="Results" empty="There are no rows to show.">
       view cell(row, field) {
         outcome = results.outcomes.get(row.position) else return
         match field {
@@ -96,6 +107,7 @@ view VerdictCell(outcome: Outcome) {
       <span class="badge {tone_of(judgment.verdict)}">{judgment.verdict.title}</span>
       if judgment.score is some(score) { <strong class="figure">"{score}"</strong> }
     </p>
+    if outcome.was() is some(earlier) { <p><strong>"Was {earlier.title}"</strong></p> }
     if applicant.reading is :unreadable(reason) { <p>{reason}</p> }
     if confirmation is some(it) { <p class="muted">"Number {it.title}"</p> }
     if is_repeated { <p class="warning">"Repeated code"</p> }

@@ -1,8 +1,11 @@
 // The columns that a download adds after the sheet's own. "Check:" keeps them apart from a college's
 // own Name or Score, and from the Number that it gave.
+import unicode
+import ./verdicts { Verdict }
 
 pub table ResultColumn | heading: Str {
   verdict      | "Verdict"
+  was | "Check: was"
   score        | "Check: score"
   reason       | "Check: reason"
   confirmation | "Check: confirmation"
@@ -20,4 +23,23 @@ pub table ResultColumn | heading: Str {
   criteria     | "Check: against"
   moment       | "Check: as of"
   to_mend      | "Check: row to mend"
+}
+
+// Finds the columns that an earlier download added, by their positions. A college may have a Verdict
+// of its own, so one only counts if our columns follow it, or it has nothing but our verdicts.
+pub fn find(headings: [Text], rows: [List<Text>]) -> Map<Int, ResultColumn> {
+  var found = Map<Int, ResultColumn>(), verdicts_at = List<Int>()
+  for at, heading in headings {
+    column = ResultColumn.all.first_where(it => it.heading == unicode.trim(heading)) else continue
+    if column is :verdict { verdicts_at.push(at) } else { found[at] = column }
+  }
+
+  ours = verdicts_at.last_where(at => found.has(at + 1))
+    else verdicts_at.last_where(at => has_only_verdicts(rows, at))
+  if ours is some(at) { found[at] = :verdict }
+  found
+}
+
+fn has_only_verdicts(rows: [List<Text>], at: Int) -> Bool {
+  rows.all(row => if row.get(at) is some(cell) { cell.is_blank() or Verdict.read(cell) is not none } else { true })
 }

@@ -1,4 +1,5 @@
 // Judges each applicant by what their code says. This sees only what Check a code would show.
+import unicode
 import ../../share/code_list { Answers, Codes }
 import ../../share/code_text
 import ../../share/marks { Points }
@@ -13,6 +14,10 @@ pub table Verdict | title: Str {
   wrong_person    | "Wrong person"
   shows_nothing   | "Shows nothing"
   unreadable      | "Unreadable"
+}
+
+pub fn Verdict.read(cell: Str) -> Verdict? {
+  Verdict.all.first_where(verdict => verdict.title == unicode.trim(cell))
 }
 
 pub data Judgment { verdict: Verdict, score: Points? = none }
@@ -50,6 +55,11 @@ pub data Outcome {
   judgment: Judgment,
   confirmation: Confirmation?,
   is_repeated: Bool,
+}
+
+// The verdict that the row came with, if it now has another.
+pub fn Outcome.was(self) -> Verdict? {
+  if @applicant.earlier == @judgment.verdict { none } else { @applicant.earlier }
 }
 
 pub data Results { at: Moment, criteria: Criteria, headings: List<Text>, outcomes: List<Outcome> }
