@@ -1,6 +1,7 @@
 // What a college asks of its applicants, and which scores a code's answer leaves possible.
-import ../../share/marks { Points, Subject, top_mark }
+import ../../share/marks { Marks, Points, Subject, top_mark }
 import ../../share/question { Answer, Question, Subjects }
+import ./verdict_rule
 
 // A subject counts twice if it's also in `doubled`.
 pub data Criteria { subjects: Subjects, doubled: Set<Subject>, cut_off: Points }
@@ -32,7 +33,7 @@ pub fn Criteria.scores(self, question: Question, answer: Answer) -> Scores? {
   if not @subjects.all(subject => covered.has(subject)) { return none }
   match (answer, question.extent) {
     (:marks(shown), _) => {
-      score = List.filled_by(covered.size, i => shown[i] * @weight(covered[i])).sum()
+      score = @score_of(covered, shown)
       Scores { lowest: score, highest: score }
     }
     (:total(total), _) => @between(covered, total, total)
@@ -40,6 +41,26 @@ pub fn Criteria.scores(self, question: Question, answer: Answer) -> Scores? {
     (:reaches(false), :threshold(least)) => @between(covered, 0, least - 0.01)
     else => none
   }
+}
+
+fn Criteria.score_of(self, covered: Subjects, shown: [Points]) -> Points {
+  require shown.size == covered.size and shown.all(mark => 0 <= mark <= top_mark)
+  claim never panics
+  claim every marks: Marks {
+    verdict_rule.is_score_of(result, self, covered, shown, marks)
+  }
+
+  var score: Points = 0
+  for i, subject in covered {
+    invariant 0 <= score <= 2 * top_mark * i
+    invariant every marks: Marks {
+      verdict_rule.is_score_of(score, self, covered[..i], shown, marks)
+    }
+
+    score += shown[i] * @weight(subject)
+  }
+
+  score
 }
 
 // The score is the sum of the marks that count, plus the sum of those that count again. Each sum is
@@ -54,4 +75,6 @@ fn Criteria.between(self, covered: [Subject], least_total: Points, most_total: P
   }
 }
 
-fn left_over(total: Points, full_marks: Int) -> Points { max(0, total - top_mark * full_marks) }
+fn left_over(total: Points, full_marks: Int) -> Points {
+  max(total, top_mark * full_marks) - top_mark * full_marks
+}

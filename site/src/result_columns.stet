@@ -1,32 +1,33 @@
-// The columns that a download adds after the sheet's own. "Check:" keeps them apart from a college's
-// own Name or Score, and from the Number that it gave.
+// The columns that a download adds after the sheet's own. "Check:" keeps them apart from a
+// college's own Name or Score, and from the Number that it gave.
 import unicode
 import ./verdicts { Verdict }
 
 pub table ResultColumn | heading: Str {
-  verdict      | "Verdict"
-  was | "Check: was"
-  score        | "Check: score"
-  reason       | "Check: reason"
-  confirmation | "Check: confirmation"
-  repeated     | "Check: repeated"
-  name         | "Check: name"
-  born         | "Check: date of birth"
-  number       | "Check: candidate number"
-  corrected    | "Check: corrected details"
-  answer       | "Check: answer"
-  regrade      | "Check: regrade"
-  made_on      | "Check: code made on"
-  last_day     | "Check: code's last day"
-  recipient    | "Check: who it's for (the candidate's own words)"
-  line         | "Check: line"
-  criteria     | "Check: against"
-  moment       | "Check: as of"
-  to_mend      | "Check: row to mend"
+  verdict              | "Verdict"
+  was                  | "Check: was"
+  score                | "Check: score"
+  reason               | "Check: reason"
+  confirmation         | "Check: confirmation"
+  repeated             | "Check: repeated"
+  name                 | "Check: name"
+  born                 | "Check: date of birth"
+  number               | "Check: candidate number"
+  corrected            | "Check: corrected details"
+  answer               | "Check: answer"
+  regrade              | "Check: regrade"
+  made_on              | "Check: code made on"
+  last_day             | "Check: code's last day"
+  recipient            | "Check: who it's for (the candidate's own words)"
+  line                 | "Check: line"
+  criteria             | "Check: against"
+  moment               | "Check: as of"
+  to_mend              | "Check: row to mend"
 }
 
-// Finds the columns that an earlier download added, by their positions. A college may have a Verdict
-// of its own, so one only counts if our columns follow it, or it has nothing but our verdicts.
+// Finds the columns that an earlier download added, by their positions. A college may have a
+// Verdict of its own, so one only counts if our columns follow it, or it has nothing but our
+// verdicts.
 pub fn find(headings: [Text], rows: [List<Text>]) -> Map<Int, ResultColumn> {
   var found = Map<Int, ResultColumn>(), verdicts_at = List<Int>()
   for at, heading in headings {
@@ -41,5 +42,9 @@ pub fn find(headings: [Text], rows: [List<Text>]) -> Map<Int, ResultColumn> {
 }
 
 fn has_only_verdicts(rows: [List<Text>], at: Int) -> Bool {
-  rows.all(row => if row.get(at) is some(cell) { cell.is_blank() or Verdict.read(cell) is not none } else { true })
+  rows.all(row => if row.get(at) is some(cell) {
+    cell.is_blank() or Verdict.read(cell) is not none
+  } else {
+    true
+  })
 }

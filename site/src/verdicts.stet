@@ -22,7 +22,24 @@ pub fn Verdict.read(cell: Str) -> Verdict? {
 
 pub data Judgment { verdict: Verdict, score: Points? = none }
 
+// verdict_rule.stet proves when it's Meets, Below or Can't tell.
 pub fn judge(criteria: Criteria, applicant: Applicant, statement: Statement?) -> Judgment {
+  spec is_readable = applicant.reading is :readable(_)
+  claim (result.verdict is :unreadable) == not is_readable
+  claim (result.verdict is :shows_nothing) == (is_readable and statement is none)
+  claim (result.verdict is :wrong_person)
+    == (is_readable
+      and applicant.number is some(own)
+      and statement?.number is some(other)
+      and own != other)
+  claim if result.verdict is :meets | :below {
+    statement is some(it)
+      and it.answer is not :incomplete
+      and every subject in criteria.subjects { it.question.subjects.has(subject) }
+  } else {
+    result.score is none
+  }
+
   :readable(bonus) = applicant.reading else return Judgment { verdict: :unreadable }
   shown = statement else return Judgment { verdict: :shows_nothing }
   if applicant.number is some(given) and shown.number is some(actual) and given != actual {
@@ -66,11 +83,23 @@ pub data Results { at: Moment, criteria: Criteria, headings: List<Text>, outcome
 
 // One for each row. A cell that can't be a code may be anything of the college's, so it isn't sent.
 pub fn codes_to_send(applicants: Applicants) -> Codes {
+  claim result.size == applicants.rows.size
+  claim every i, row in applicants.rows {
+    if row.code.size == 16 { result[i] == row.code } else { result[i] == "" }
+  }
+
   applicants.rows.map(row => if row.code.size == code_text.length { copy row.code } else { "" })
 }
 
 pub fn judge_all(criteria: Criteria, applicants: Applicants, answers: Answers) -> Results {
   require answers.statements.size == applicants.rows.size
+  claim result.at == answers.at and result.outcomes.size == applicants.rows.size
+  claim every i in 0..applicants.rows.size {
+    (outcome, row) = (result.outcomes[i], applicants.rows[i])
+    outcome.applicant == row
+      and outcome.statement == answers.statements[i]
+      and outcome.judgment == judge(criteria, row, answers.statements[i])
+  }
 
   var uses = Map<Text, Int>()
   for row in applicants.rows { uses.get_or_insert(row.code, 0) += 1 }
