@@ -1,5 +1,6 @@
 #!/usr/bin/env python3
-"""Runs the built server on ten of the largest imports, three candidates' 200 codes, and 1,000 corrections."""
+"""Runs the built server on ten of the largest imports, three candidates' 200 codes, 1,000 corrections,
+and the largest lists."""
 import json
 import os
 import random
@@ -118,6 +119,29 @@ def correct_often(office, candidate, record):
     assert Client().call("visitors/look_up", code=group["codes"][0]["text"])["corrected"] == ["name"]
 
 
+def check_lists(office, corrected, log_path):
+    """One list has 2,000 different codes. The other repeats one whose record has 1,000 corrections."""
+    codes = []
+    for number in range(100, 110):
+        candidate = invite(office, f"c{number}@example.com", log_path)
+        for college in range(200):
+            question = {"subjects": SUBJECTS, "extent": "marks"}
+            terms = {"recipient": f"College {college}", "question": question, "details": ["name", "born", "number"]}
+            id = candidate.call("codes/make", terms=terms, accepted=SUBJECTS)
+            codes.append(candidate.call("codes/one", id=id)["text"])
+    found = Client().call("visitors/look_up_all", codes=codes)["statements"]
+    assert [(int(it["number"]), it["recipient"]) for it in found] == [
+        (number, f"College {college}") for number in range(100, 110) for college in range(200)
+    ]
+
+    [group] = corrected.call("codes/by_recipient")
+    found = Client().call("visitors/look_up_all", codes=[group["codes"][0]["text"]] * 2_000)["statements"]
+    assert [it["corrected"] for it in found] == [["name"]] * 2_000
+
+    log = open(log_path).read().replace("-", "")
+    assert not any(code.replace("-", "") in log for code in codes)
+
+
 def invite(office, email, log_path):
     def invitations():  # With SMTP=log, the server prints them.
         return re.findall(r"/reset#([\w.-]+)", open(log_path).read())
@@ -141,6 +165,7 @@ def exercise(log_path):
     candidate = invite(office, row["email"], log_path)
     make_marks_and_thresholds(candidate)
     correct_often(office, candidate, row["id"])
+    check_lists(office, candidate, log_path)
 
 
 with tempfile.TemporaryDirectory() as folder, open(f"{folder}/log", "w") as log:
