@@ -5,6 +5,7 @@ A results office for Vietnam's high school graduation exam.
 - **Officers** enter marks, one candidate at a time or from a spreadsheet, and regrade them. They also correct a candidate's details. The candidate sees each regrade and correction, and who made it.
 - **Candidates** make a code for a college or an employer. It shows chosen marks, a total, or only whether a total reaches a threshold. They see a preview first, are warned if their codes together would give a mark away, and can withdraw a code at any time. My codes has a notice of any mark that a recipient's active codes give away today.
 - **Recipients** enter the code with no account, and see the current answer, flagged if a regrade changed it. They're also told if a detail that it shows has been corrected.
+- **Colleges** can also check a list of up to 2,000 codes against a cut-off, with no account. They download the verdicts, and check that file again after the appeals to see which have changed. The sheet is read and judged in the browser, and only its codes are sent.
 
 NOTES.md has the rules.
 
@@ -23,7 +24,7 @@ Open http://127.0.0.1:8081, sign in as that admin, and add a candidate. Then cre
     stet test --thorough --scripts
 
 ## What's proved
-The proofs take Stet's libraries on trust, including its store and its sign-in. They cover the server's replies and this release's changes, and not the page, a call that panics, or what an earlier release saved.
+The proofs take Stet's libraries on trust, including its store and its sign-in. They cover the server's replies, this release's changes and how a list's rows are judged. They don't cover the rest of the page, a call that panics, or what an earlier release saved.
 
 - Totals are exact in hundredths, and one that equals the threshold reaches it. A mark that wasn't chosen makes no difference to an answer (share/question.stet).
 - Making a code saves just the terms that were sent, and starts from the marks and details that are current. Below the limit of 200, valid terms aren't refused once their warning is accepted (src/codes.stet). Which totals and thresholds are valid is only tested.
@@ -32,6 +33,8 @@ The proofs take Stet's libraries on trust, including its store and its sign-in. 
 - If a new code would leave a mark as the only one missing from a total, the preview warns of that subject, and the code isn't made unless it's accepted. That counts every code that the record has for that recipient, even one that has ended or that another account made, and whatever has been regraded. It leaves out a mark that one of their codes shows today (src/warning_rule.stet). Which spellings are the same recipient, and the figure that the warning quotes, are only tested.
 - A recipient's notice is worked out from nothing but the current marks and the account's own active codes that are listed under it. It names any mark that's the only one missing from one of their totals, and none that one of them shows (src/notice.stet, src/codes.stet). That each code is listed under the right recipient, with the right status, is only tested.
 - An account can list, open or withdraw only codes that it made, on the record that it holds. Opening another's gets the same reply as opening one that doesn't exist. A code from the first release has no saved maker, and counts as its holder's until it's withdrawn. The record that an officer opens doesn't depend on any code (src/codes.stet, src/privacy.stet).
+- The server answers each of a list's codes just as it would that code alone, all at one moment, in a query that can't change the saved data (src/visitors.stet).
+- Each row is judged from its own answer. Meets, Below and a score are true of any marks that would give that answer, and a score equal to the cut-off meets it. If a code covers the subjects and has an answer, Can't tell is only given when marks on both sides of the cut-off would give it. A row that meets or is below has no score only if two are possible. Unreadable, Shows nothing and Wrong person come first, in that order (site/src/verdicts.stet, site/src/verdict_rule.stet). Reading the sheet's cells, the subjects and the cut-off is only tested.
 - No mutation lets anyone but an officer change a record, lets anyone change the record that their own account holds, erases earlier marks, adds marks under another officer's name or another time, or changes a record's address without withdrawing its codes. None makes a code for anyone but its candidate, alters a code, lets a candidate withdraw another's, or undoes a withdrawal (src/state.stet).
 - Each change of a record's details adds one entry, with just the old and new details, the officer and the time. Nothing else adds one, and nothing alters or erases one (src/state.stet). Listing them is only tested.
 - Entering a record, regrading it, or correcting anything but its address withdraws no code (src/state.stet).
@@ -53,12 +56,14 @@ The proofs take Stet's libraries on trust, including its store and its sign-in. 
 - That disabling an account withdraws its codes.
 - That only an admin gives roles.
 - That a code can't be guessed, and which typed texts count as the same code.
+- A list's counts, filters and download, its marks for confirmed, repeated and changed rows, and checking a download again. The download is read back as CSV, and hasn't been opened in a spreadsheet.
+- That checking a list leaves nothing for a candidate or an officer to see, and no code in an address, a log or the browser's storage. Whoever runs the server can tell that some list was checked.
 - Imports, lost replies, people acting at once, crashes and restarts.
 
 ## Finding your way
-Start at share/question.stet, which says what a code means. src/state.stet has the saved data and its rules, and src/access.stet says who may read what. src/warning_rule.stet says when a candidate has to be warned, and src/warning.stet works that out. src/notice.stet finds what active codes give away. The screens are in site/src/.
+Start at share/question.stet, which says what a code means. src/state.stet has the saved data and its rules, and src/access.stet says who may read what. src/warning_rule.stet says when a candidate has to be warned, and src/warning.stet works that out. src/notice.stet finds what active codes give away. The screens are in site/src/. For a list, start at site/src/verdicts.stet, and site/src/verdict_rule.stet says what a verdict promises.
 
-The page uses Stet's look, data_table, dialog, toasts, menus, combobox, uploads, avatar and icons. It leaves out data_table's grid, since a regrade needs a reason and is saved as a whole, and MultiSelect, since a candidate's few subjects are quicker to tick beside their marks.
+The page uses Stet's look, data_table, dialog, toasts, menus, combobox, uploads, avatar and icons. It leaves out data_table's grid, since a regrade needs a reason and is saved as a whole, and MultiSelect, since a candidate's few subjects are quicker to tick beside their marks, and a college's each need a box for counting twice.
 
 ## Putting it online
 Stet's pages are experimental. The data folder has marks and codes unencrypted, so guard it and its backups.
