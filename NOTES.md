@@ -1,10 +1,13 @@
 # Notes
 
+## Open question
+- Is a code that's made for a recipient's old name, after a rename, for that recipient? The ticket doesn't say, and the name may have been a misspelling or another college's. So My codes lists it apart, under the name that was typed, but the warning counts both recipients' codes, to keep rule 11 either way.
+
 ## Rules that must always hold
 
 Who may see and do what:
 - A **visitor** can enter a code, or a list of them, and see the answers, and sees nothing else about any candidate.
-- A **candidate** sees their own marks, regrades, corrections and codes, and nobody else's. An earlier holder's codes aren't theirs. They make codes and withdraw them.
+- A **candidate** sees their own marks, regrades, corrections and codes, and nobody else's. An earlier holder's codes aren't theirs. They make codes, withdraw them and rename their recipients.
 - An **officer** sees every candidate's details and marks, enters them, corrects them and regrades them. Officers can't see a candidate's codes, or tell that there are any.
 - An **admin** is an officer who also gives out roles.
 
@@ -41,6 +44,12 @@ Checking a list:
 18. A list tells nothing that entering its codes one by one wouldn't, whatever sheets, subjects and cut-offs are tried. A withdrawn or expired code's row is that of one that never existed.
 19. Checking a list changes nothing, and no candidate or officer can tell that it happened. Its codes stay out of addresses and logs.
 
+Renaming a recipient:
+
+20. A rename changes nothing that any visitor sees, and neither ends a code nor brings one back.
+21. Only the account that made the codes can rename their recipient, and nobody else can tell that it did.
+22. Each of an account's codes is listed exactly once.
+
 ## Other rules that a user would notice
 - An officer puts an email address on a record, and whoever has confirmed that address holds it. So officers are trusted to enter the right one.
 - Marks may be typed with a decimal comma. A third decimal is refused, and never rounded.
@@ -57,7 +66,7 @@ Checking a list:
 - Changing a record's email address withdraws its codes, and so does disabling its holder's account. A code is shown only to the account that made it, and only while that holds the record.
 - The first release didn't save who made a code. Once such a code is withdrawn, it's shown to nobody, and its record gets the general warning of one that has changed hands.
 - Names are sorted by the given name, which comes last.
-- Recipients have no accounts, so "the same recipient" goes by the name that the candidate types, ignoring case, accents, spaces and punctuation. "HUST" and "Bách khoa Hà Nội" count as two, so the form offers the names that were used before.
+- Recipients have no accounts, so "the same recipient" goes by the name that the candidate types, ignoring case, accents, spaces and punctuation. "HUST" and "Bách khoa Hà Nội" count as two, until a rename joins them, so the form offers the names that My codes has now.
 - The warning never forbids sharing. The candidate may go on, once they've accepted it.
 - A mark that's only narrowed to a range gets no warning or notice, as with "reaches 7.75" and "doesn't reach 7.77".
 - The warning also covers marks that follow from any mix of totals, thresholds that are exactly reached or missed by a hundredth, and the ends of the scale. It leaves out a subject whose mark an active code shows that recipient today.
@@ -68,8 +77,16 @@ Checking a list:
 - While a preview is catching up with its form, it's dimmed, and the code can't be made or the rows imported.
 - An import adds up to 2,000 candidates, all or none, and never changes a record. It reads 04/05/2008 as the 4th of May, and takes "Vật lý" and "Địa lý" as it does "Vật lí" and "Địa lí".
 
+Renaming a recipient:
+- A new name has the limits of a new code's, and loses the spaces at its ends as that does. All of the recipient's codes, active or ended, are listed under it.
+- That heading stays as it was typed until the next rename, however a later code spells it. Each of its codes' own pages and withdrawal dialogs use it too. A recipient that was never renamed is headed as its newest code was typed.
+- If it's the same name as another recipient's in the list, the two are joined under the typed name, newest code first. That can't be undone, so the page asks first and names both, and the server refuses a join that wasn't agreed to.
+- A visitor sees whom a code is for as it was typed when the code was made.
+- The notice and the withdrawal's dialog go by the codes that are listed together, so a join can bring a notice.
+- A renamed code links the name that it was made for with the one that it's listed under now. The warning counts the codes of all linked names, but only a code that's listed with the new one can excuse a mark by showing it. A name that a recipient only had between two renames isn't kept.
+
 Checking a list:
-- A sheet has up to 2,000 rows, not counting blank ones. It needs the heading Code (or Mã), and may have Number (or SBD) and Bonus (or Điểm ưu tiên), in any case and with or without accents. Any other column is the college's own, even Số báo danh, so the results say which ones were read.
+- A sheet has up to 2,000 rows, not counting blank ones. It needs the heading Code (or Mã), and may have Number (or SBD, or Số báo danh) and Bonus (or Điểm ưu tiên), in any case and with or without accents. Any other column is the college's own, so the results say which ones were read.
 - A bonus is written like a mark, so it's from 0 to 10, and a blank one is 0. A Number is blank, or has eight digits, or seven if it has lost its leading zero.
 - Each chosen subject counts once or twice, and a score is their sum plus the bonus. The cut-off is from 0.01 to the most that the subjects can add up to without a bonus.
 - The whole list is refused for too many rows, no Code heading, one of the three columns twice, no subject or a bad cut-off. So is one with a quotation mark that leaves it unclear where a row ends.
