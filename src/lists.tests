@@ -116,6 +116,21 @@ test "a Number is checked against the one that the code shows" with scenarios, t
   })
 }
 
+test "Số báo danh is read as Number, so it can't be given beside SBD" with scenarios, test_tabs {
+  play(() => {
+    terms = Terms { ..terms_for(marks_in([:math])), details: Set.of([:name, :number]) }
+    code = Cast().code(terms).text
+    tab = open_list("Mã,Số báo danh\n{code},01000001\n{code},01000002")
+    for subject in ["Physics", "Chemistry"] { tab.click(subject) }
+    expect check_at(tab, "8.00")
+      == ["Meets 8.40 Number confirmed Repeated code", "Wrong person Repeated code"]
+
+    replace_sheet(tab, "Mã,SBD,Số báo danh\n{code},01000001,01000001")
+    expect check_at(tab, "8.00") == []
+    expect tab.is_visible("“Số báo danh” repeats the column “SBD”.")
+  })
+}
+
 test "a row has all that Check a code shows, even if it's unreadable" with scenarios, test_tabs {
   play(() => {
     (cast, last_day) = (Cast(), time.Date.of(2027, 4, 30))

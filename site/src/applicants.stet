@@ -31,7 +31,7 @@ pub type Column = code | number | bonus
 pub fn column_for(heading: Str) -> Column? {
   match text_search.fold(unicode.trim(heading)) {
     "code" | "ma" => :code
-    "number" | "sbd" => :number
+    "number" | "so bao danh" | "sbd" => :number
     "bonus" | "diem uu tien" => :bonus
     else => none
   }

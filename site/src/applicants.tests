@@ -7,6 +7,7 @@ test "cells are read under English or Vietnamese headings, whatever separates th
   text = each(
     "File,Code,Number,Bonus\nHS1,7KQ2-M9XD-4HTB-C8W0,01000001,0.25\n",
     "\u{feff}Hồ sơ;Điểm ưu tiên;SBD;Mã\r\nHS1;0,25;1000001;7kq2m9xd4htbc8wo\r\n;;;\r\n",
+    "File,Mã,Số báo danh,Bonus\nHS1,7KQ2-M9XD-4HTB-C8W0,01000001,0.25",
     "file\t ma\u{303} \tsbd\tDIEM UU TIEN\nHS1\t7KQ2 M9XD 4HTB C8W0\t\u{a0}01000001 \t0,25",
   )
   [row] = read(text).rows else never
@@ -64,6 +65,7 @@ test "a missing Code heading is refused, and so is one of the three twice" {
     == "The headings have to include Code (or Mã)."
   expect refusal_of("Code,Mã\na,b") == "“Mã” repeats the column “Code”."
   expect refusal_of("Code,SBD,Number") == "“Number” repeats the column “SBD”."
+  expect refusal_of("Code,Number,SO BAO DANH") == "“SO BAO DANH” repeats the column “Number”."
   expect refusal_of("Code,Bonus,bonus") == "“bonus” repeats the column “Bonus”."
   expect refusal_of("Code,Note,Note,,") is none
 }

@@ -54,7 +54,7 @@ view ListScreen() at "/check-list" in Layout {
   </hgroup>
   <form class="halves" data-never-store="" on.submit={await check()}>
     <SheetField text={edit @request.sheet} example={example}>
-      "It needs Code (or Mã), and may have Number (or SBD), Bonus (or Điểm ưu tiên) and columns of your own. A download from here can be checked again as it is."
+      "It needs Code (or Mã), and may have Number (or SBD, or Số báo danh), Bonus (or Điểm ưu tiên) and columns of your own. A download from here can be checked again as it is."
     </SheetField>
     <div class="stack">
       <CountedSubjects chosen={edit @request.chosen} doubled={edit @request.doubled}/>
