@@ -8,7 +8,7 @@ import ../share/marks { Subject }
 import ../share/question { Question, at_least, marks_in, sciences, total_in }
 import ../share/terms { Detail, Terms }
 import ./account { joined, mailed_code, signed_in }
-import ./codes { Cast, codes_of, share, terms_for }
+import ./codes { Cast, codes_of, renaming, share, terms_for }
 import ./main { play }
 import ./people { invited }
 import ./register { adding, details_of, regrading }
@@ -207,6 +207,10 @@ fn give_record_and_code(office: TestClient, candidate: TestClient, name: Str) {
   terms = terms_for(total_in(sciences), "The college of {name}")
   _ = candidate.send(Server.codes.preview(terms))
   code = share(candidate, terms)
+  (short_name, new_name) = ("{name}'s college", "The university of {name}")
+  _ = share(candidate, Terms { ..terms, recipient: short_name })
+  _ = candidate.send(renaming(candidate, terms.recipient, new_name))
+  _ = candidate.send(renaming(candidate, short_name, new_name, joining: new_name))
   _ = candidate.send(Server.visitors.look_up(code.text))
   _ = candidate.send(Server.visitors.look_up_all([code.text]))
 }

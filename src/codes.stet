@@ -1,12 +1,12 @@
 // A candidate's own codes.
-import calls
+import calls { Edit }
 import server/backend { Now, Tx, User }
 import server/private_rows { Private }
 import ../share/code_text
 import ../share/marks { Marks, Subject }
 import ../share/office_time
 import ../share/question { Question }
-import ../share/terms { Statement, Terms, recipient_key }
+import ../share/terms { Recipient, Statement, Terms, recipient_key }
 import ./access
 import ./notice
 import ./state { Candidate, Code, State }
@@ -23,14 +23,16 @@ pub data OwnCode {
   key id: Text,
   text: Text,
   status: Status,
+  recipient: Text,  // their new name if they have one, which the statement never does
   statement: Statement,
   left_if_withdrawn: List<Subject> = [],  // what withdrawing it would add to `given_away`
 }
 
 pub data RecipientCodes {
-  key name: Text,  // as it was typed for their newest code
-  codes: List<OwnCode> = [],
-  given_away: List<Subject> = [],  // the marks that their active codes give away, and don't show
+  key id: Text,  // their oldest code's
+  name: Text,  // as it was typed for the last rename, or else for their newest code
+  codes: List<OwnCode>,
+  given_away: List<Subject>,  // the marks that their active codes give away, and don't show
 }
 
 // Gives the newest first, among recipients and among each one's codes.
@@ -51,31 +53,48 @@ export query by_recipient(user: User, db: State, now: Now) -> List<RecipientCode
   }
 
   candidate = access.own_record(db, user) else return []
-  var groups = Map<Text, RecipientCodes>()
+  var groups = Map<Text, List<Code>>()
   made = access.own_codes(db, user)
   for code in made.reversed() {
-    invariant every _, kept in groups {
-      every listed in kept.codes { is_among(listed, made) }
-    }
-
-    name = code.terms.recipient
-    edit group = groups.get_or_insert(recipient_key(name), RecipientCodes { name })
-    group.codes.push(shown(db, candidate, code, now))
+    groups.get_or_insert(listed_key(db, user, code), []).push(code)
   }
 
-  groups.values().map(group => with_notice(group, candidate.marks()))
+  groups.values().map(theirs => {
+    new_name = new_name_among(db, user, theirs)
+    with_notice(theirs.map(code => shown(db, candidate, code, new_name, now)), candidate.marks())
+  })
 }
 
-fn with_notice(group: RecipientCodes, current: Marks) -> RecipientCodes {
-  claim result.given_away == notice.given_away(active_questions(result.codes), current)
-  claim result.codes.size == group.codes.size and every i in 0..group.codes.size {
-    identical(result.codes[i].statement, group.codes[i].statement)
+// Codes are listed together if they have the same key.
+fn listed_key(db: State, user: User, code: Code) -> Text {
+  recipient_key(db.new_name_of(user.id, code) else code.terms.recipient)
+}
+
+// Gives the oldest first.
+fn listed_under(db: State, user: User, key: Str) -> List<Code> {
+  access.own_codes(db, user).filter(code => listed_key(db, user, code) == key)
+}
+
+// A rename gives all of a recipient's codes the same name, and later ones have none of their own.
+fn new_name_among(db: State, user: User, theirs: [Code]) -> Text? {
+  for code in theirs {
+    if db.new_name_of(user.id, code) is some(name) { return name }
   }
 
-  active = active_questions(group.codes)
-  codes = group.codes.map(code => with_withdrawal(code, active, current))
+  none
+}
+
+// `theirs` has one recipient's codes, newest first.
+fn with_notice(theirs: [OwnCode], current: Marks) -> RecipientCodes {
+  claim result.given_away == notice.given_away(active_questions(result.codes), current)
+  claim result.codes.size == theirs.size and every i in 0..theirs.size {
+    identical(result.codes[i].statement, theirs[i].statement)
+  }
+
+  active = active_questions(theirs)
+  codes = theirs.map(code => with_withdrawal(code, active, current))
   given_away = notice.given_away(active_questions(codes), current)
-  RecipientCodes { name: group.name, codes, given_away }
+  RecipientCodes { id: theirs[theirs.size - 1].id, name: theirs[0].recipient, codes, given_away }
 }
 
 // `active` has the questions of its recipient's active codes.
@@ -107,18 +126,19 @@ spec fn is_among(listed: OwnCode, made: [Code]) -> Bool {
 
 export query one(user: User, db: State, now: Now, id: Text) -> OwnCode {
   code = access.own_code(db, user, id) else fail no_such_code()
-  (candidate, key) = (own_record(db, user), recipient_key(code.terms.recipient))
-  theirs = access.own_codes(db, user).filter(other => recipient_key(other.terms.recipient) == key)
-  active = active_questions(theirs.map(other => shown(db, candidate, other, now)))
-  with_withdrawal(shown(db, candidate, code, now), active, candidate.marks())
+  (candidate, theirs) = (own_record(db, user), listed_under(db, user, listed_key(db, user, code)))
+  new_name = new_name_among(db, user, theirs)
+  active = active_questions(theirs.map(other => shown(db, candidate, other, new_name, now)))
+  with_withdrawal(shown(db, candidate, code, new_name, now), active, candidate.marks())
 }
 
-fn shown(db: State, candidate: Candidate, code: Code, now: Moment) -> OwnCode {
+fn shown(db: State, candidate: Candidate, code: Code, new_name: Text?, now: Moment) -> OwnCode {
   id = state.code_id(code.text)
   OwnCode {
     id,
     text: code_text.in_groups(code.text),
     status: status_of(db.withdrawals.has(id), code.terms.has_expired(office_time.today(now))),
+    recipient: new_name else code.terms.recipient,
     statement: statement.of(
       candidate,
       code.terms,
@@ -270,6 +290,42 @@ export mutation withdraw(_user: User, edit db: State, edit tx: Tx, id: Text) {
 
   if not db.is_code_of(tx.user_id, id) { fail no_such_code() }
   db.withdraw(id, tx.now)
+}
+
+// Renames the recipient that this code is listed under. `joining` is the id of the other recipient
+// that has the new name, if there is one, and says that the candidate has agreed to join the two.
+export mutation rename(
+  user: User,
+  edit db: State,
+  edit tx: Tx,
+  id: Text,
+  joining: Text?,
+  change: Edit<Text>,
+) -> Text {
+  require user.id == tx.user_id
+
+  code = access.own_code(db, user, id) else fail no_such_code()
+  old_key = listed_key(db, user, code)
+  theirs = listed_under(db, user, old_key)
+  heading = new_name_among(db, user, theirs) else theirs[theirs.size - 1].terms.recipient
+  name = Recipient.of(change.over(heading).trim())
+    else fail calls.invalid("Say who it's for, in up to 120 characters.")
+
+  new_key = recipient_key(name)
+  others = if new_key == old_key { List<Code>() } else { listed_under(db, user, new_key) }
+  if joining != others.first().map(oldest => state.code_id(oldest.text)) {
+    fail calls.invalid("Your other recipients have just changed. Check the name, and try again.")
+  }
+
+  owner = db.record_held_by(user.id) else fail no_marks()
+  renamed = db.code_ids_of(owner).filter(other_id => {
+    other = access.own_code(db, user, other_id) else return false
+    key = listed_key(db, user, other)
+    key == old_key or key == new_key
+  })
+
+  for renamed_id in renamed { db.new_names.put(renamed_id, Private(owner, name)) }
+  name
 }
 
 fn check_terms(candidate: Candidate, terms: Terms, now: Moment) {

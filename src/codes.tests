@@ -1,4 +1,4 @@
-import calls { Edit }
+import calls { Edit, ExportCall }
 import test_tabs { BrowserTab, css }
 import time
 import server/scenarios { TestClient, anonymous, becomes_true, kill, start, wait }
@@ -54,6 +54,21 @@ pub fn share(candidate: TestClient, terms: Terms) -> OwnCode {
 
 pub fn codes_of(candidate: TestClient) -> List<OwnCode> {
   candidate.send(Server.codes.by_recipient()).flat_map(recipient => copy recipient.codes)
+}
+
+pub fn recipient_named(candidate: TestClient, name: Str) -> RecipientCodes {
+  candidate.send(Server.codes.by_recipient()).first_where(it => it.name == name) else never
+}
+
+// `joining` is the heading of the recipient that the candidate agrees to join it with.
+pub fn renaming(
+  candidate: TestClient,
+  name: Str,
+  new_name: Str,
+  joining: Str? = none,
+) -> ExportCall<Text> {
+  other_id = joining.map(other => copy recipient_named(candidate, other).id)
+  Server.codes.rename(recipient_named(candidate, name).id, other_id, Edit.of(name, new_name))
 }
 
 pub fn look_up(code: OwnCode) -> Statement? { anonymous().send(Server.visitors.look_up(code.text)) }

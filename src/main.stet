@@ -25,6 +25,7 @@ claim never uses private_rows.read_as except [
   access.statement_for_visitor,
   access.record_for_office,
   state.State.is_code_of,
+  state.State.new_name_of,
   state.State.rules,
 ]
 

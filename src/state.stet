@@ -14,7 +14,7 @@ import ../share/code_text
 import ../share/details { Details }
 import ../share/marks { Marks, Subject }
 import ../share/office_time
-import ../share/terms { Terms }
+import ../share/terms { Recipient, Terms }
 import ./roles { Role }
 import ./warning { Earlier, Exposure }
 import ./warning_rule
@@ -81,6 +81,10 @@ pub type State {
     store.Table(),
   pub codes: store.Table<Text, Private<Code>, store.InMemory, CodeIndexes> = store.Table(),
   pub withdrawals: store.Table<Text, Moment> = store.Table(),  // by the code's id
+
+  // The name that each code's recipient was last given, by the code's id. It's kept apart from the
+  // code, which never changes and is what a visitor is answered from.
+  pub new_names: store.Table<Text, Private<Recipient>> = store.Table(),
 }
 
 pub State is store.Tables
@@ -92,6 +96,10 @@ pub spec fn State.saved_record(self, record_id: Str) -> Candidate? {
 
 pub spec fn State.saved_code(self, record_id: Str, id: Str) -> Code? {
   (try @codes.row(id)).read(private_rows.read_as(record_id))
+}
+
+pub spec fn State.saved_new_name(self, record_id: Str, id: Str) -> Recipient? {
+  (try @new_names.row(id)).read(private_rows.read_as(record_id))
 }
 
 pub fn State.put_account(edit self, user_id: Str, name: UserName, address: Str) {
@@ -128,6 +136,18 @@ pub fn State.is_code_of(self, user_id: Str, id: Str) -> Bool {
   // A record's codes are withdrawn when it changes hands, so one that isn't is its holder's.
   maker_id = code.maker_id else return not @withdrawals.has(id)
   maker_id == user_id
+}
+
+// For one of this user's codes. It's none unless its recipient has been renamed since it was made.
+pub fn State.new_name_of(self, user_id: Str, code: Code) -> Recipient? {
+  claim if @record_held_by(user_id) is some(held) {
+    identical(result, @saved_new_name(held, code_id(code.text)))
+  } else {
+    result is none
+  }
+
+  stored = try @new_names.get(code_id(code.text))
+  stored.read(private_rows.read_as(try @record_held_by(user_id)))
 }
 
 pub fn State.code_ids_of(self, record_id: Str) -> List<Text> {
@@ -194,7 +214,7 @@ pub State is saved_state.Stored {
   // This runs after every change, whichever mutation, job or sign-up made it. If a rule is broken,
   // nothing is saved.
   fn rules(before: State, after: State, edit tx: saved_state.Tx) {
-    State { names, addresses, candidates, codes, withdrawals } = after
+    State { names, addresses, candidates, codes, withdrawals, new_names } = after
     is_officer = tx.role >= Role.officer.rank()
 
     // The guard on warnings, below, shares its code with `make`. This doesn't.
@@ -357,5 +377,20 @@ pub State is saved_state.Stored {
     is_final = withdrawals.all_old_rows(before.withdrawals, _ => false)
     kept_withdrawals = tx.keeps_rule("a withdrawn code never works again", is_final)
     proved require kept_withdrawals
+
+    may_rename = new_names.all_changes(before.new_names, (id, _, new_row) => {
+      before.is_code_of(tx.user_id, id) and new_row?.owner == held
+    })
+
+    kept_renamers = tx.keeps_rule("only a code's maker renames its recipient", may_rename)
+    proved require kept_renamers
+
+    is_harmless = new_names.all_changes(before.new_names, (_, _, _) => false)
+      or (is_unchanged
+        and codes.all_changes(before.codes, (_, _, _) => false)
+        and withdrawals.all_changes(before.withdrawals, (_, _, _) => false))
+
+    kept_answers = tx.keeps_rule("a rename changes no record, code or withdrawal", is_harmless)
+    proved require kept_answers
   }
 }

@@ -235,6 +235,26 @@ test "a withdrawn code never works again" {
   expect not is_allowed("an", each(0, officer), db => db.withdrawals.remove("withdrawn"))
 }
 
+test "only a code's maker renames its recipient" {
+  (id, name) = (each("active", "withdrawn"), Private("an's record", Recipient("FTU")))
+  expect is_allowed("an", db => db.new_names.put(id, name))
+  expect not is_allowed("binh", each(0, officer), db => db.new_names.put(id, name))
+  expect not is_allowed("an", maker_id: "chi", db => db.new_names.put(id, name))
+  expect not is_allowed("an", db => db.new_names.put(id, Private("chi's record", "FTU")))
+}
+
+test "a rename changes no record, code or withdrawal" {
+  (renames, step, chis) = (each(true, false), each(0..3), record("chi", "01000003"))
+  expect renames != is_allowed("an", officer, db => {
+    if renames { db.new_names.put("active", Private("an's record", "FTU")) }
+    match step {
+      0 => db.candidates.put(chis.owner, altered(chis, it => { it.gradings[0].officer_id = "an" }))
+      1 => db.codes.put(code_id("NEW"), ans_code())
+      else => db.withdraw("active", Moment.epoch())
+    }
+  })
+}
+
 test "no code gives a mark away without a warning" {
   total = total_in([:math, :physics])
   expect is_allowed("an", db => db.codes.put(code_id("NEW"), ans_code(total, [:physics])))
