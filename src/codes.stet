@@ -187,7 +187,7 @@ export query preview(user: User, db: State, now: Now, terms: Terms) -> Preview {
       candidate.corrections.size,
       office_time.today(now),
     ),
-    exposures: db.exposures(candidate, access.own_codes(db, user), terms, now),
+    exposures: db.exposures(user.id, candidate, access.own_codes(db, user), terms, now),
     at_risk: db.marks_at_risk(user.id, candidate, terms),
   }
 }

@@ -4,6 +4,7 @@ part of state
 // What a candidate who has made these codes has to be warned of, before one with these terms.
 pub fn State.exposures(
   self,
+  user_id: Str,
   candidate: Candidate,
   made: [Code],
   terms: Terms,
@@ -11,7 +12,8 @@ pub fn State.exposures(
 ) -> List<Exposure> {
   claim every record_id: Text {
     every subject: Subject {
-      if identical(@saved_record(record_id), some(candidate))
+      if @record_held_by(user_id) == record_id
+          and identical(@saved_record(record_id), some(candidate))
           and warning_rule.are_all_codes(self, record_id, made)
           and warning_rule.gives_away(self, record_id, terms, now, subject) {
         any exposure in result { exposure.subject == subject }
@@ -19,14 +21,15 @@ pub fn State.exposures(
     }
   }
 
-  earlier = @as_earlier(candidate, made, now)
+  earlier = @as_earlier(user_id, candidate, made, now)
   history = candidate.gradings.map(grading => grading.marks)
   found = warning.exposures(terms, earlier, history)
   spec asked = warning.questions_given(terms, earlier)
   spec answered = warning.questions_answered(terms, earlier, history[history.size - 1])
   prove every record_id: Text {
     every subject: Subject {
-      if identical(@saved_record(record_id), some(candidate))
+      if @record_held_by(user_id) == record_id
+          and identical(@saved_record(record_id), some(candidate))
           and warning_rule.are_all_codes(self, record_id, made)
           and warning_rule.gives_away(self, record_id, terms, now, subject) {
         warning.needs_warning(subject, terms.question, asked, answered)
@@ -39,10 +42,19 @@ pub fn State.exposures(
   found
 }
 
-fn State.as_earlier(self, candidate: Candidate, made: [Code], now: Moment) -> List<Earlier> {
+fn State.as_earlier(
+  self,
+  user_id: Str,
+  candidate: Candidate,
+  made: [Code],
+  now: Moment,
+) -> List<Earlier> {
   claim result.size == made.size and every i in 0..made.size {
     identical(result[i].terms, made[i].terms)
       and result[i].is_active == warning_rule.is_active(self, made[i], now)
+      and if @record_held_by(user_id) is some(held) {
+        identical(result[i].new_name, warning_rule.new_name(self, held, made[i]))
+      }
   }
 
   made.map(code => {
@@ -51,6 +63,7 @@ fn State.as_earlier(self, candidate: Candidate, made: [Code], now: Moment) -> Li
       terms: code.terms,
       is_active: withdrawn_at is none and not code.terms.has_expired(office_time.today(now)),
       history: candidate.marks_during(code, withdrawn_at),
+      new_name: @new_name_of(user_id, code),
     }
   })
 }

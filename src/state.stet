@@ -331,7 +331,8 @@ pub State is saved_state.Stored {
         some(copy (try other.read(reader)))
       })
 
-      before.exposures(candidate, made, code.terms, tx.now).all(it => code.accepted.has(it.subject))
+      before.exposures(tx.user_id, candidate, made, code.terms, tx.now)
+          .all(it => code.accepted.has(it.subject))
         and before.marks_at_risk(tx.user_id, candidate, code.terms).all(it => code.accepted.has(it))
     })
 

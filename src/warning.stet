@@ -7,7 +7,7 @@ import ./deduction { Sighting }
 
 // One of the candidate's earlier codes. It counts even if it no longer works, since its recipient
 // may have written the answer down. `history` has the marks as they stood while it worked.
-pub data Earlier { terms: Terms, is_active: Bool, history: List<Marks> }
+pub data Earlier { terms: Terms, is_active: Bool, history: List<Marks>, new_name: Text? = none }
 
 // `total` has the subjects of the total that leaves this mark once the others are subtracted. It's
 // none if working the mark out takes more than that.
@@ -32,11 +32,13 @@ pub fn exposures(new: Terms, codes: [Earlier], history: [Marks]) -> List<Exposur
   }
 
   (current, latest) = (history[history.size - 1], latest_marks(history))
-  theirs = for_same_recipient(new, codes)
+  holdings = [listed_with(new, codes), linked_to(new, codes)]
   (given, answering) = (questions_given(new, codes), questions_answered(new, codes, current))
   answer = Sighting { question: new.question, marks: current }
-  from_notes = newly_known(answer, notes_taken(theirs, current))
-  deduced = from_notes + newly_known(answer, notes_as_if_fresh(theirs, [current, latest]))
+  from_notes = newly_known(answer, holdings.flat_map(theirs => notes_taken(theirs, current)))
+  versions = [copy current, copy latest]
+  as_if_fresh = holdings.flat_map(theirs => notes_as_if_fresh(theirs, versions))
+  deduced = from_notes + newly_known(answer, as_if_fresh)
   exposed(new.question, given, answering, deduced.map(it => it.subject)).map(subject => {
     found = from_notes.filter(it => it.subject == subject).map(it => it.mark)
     mark = if found.is_empty() or found.has(latest[subject]) { latest[subject] } else { found[0] }
@@ -49,39 +51,52 @@ pub fn exposures(new: Terms, codes: [Earlier], history: [Marks]) -> List<Exposur
   })
 }
 
-fn for_same_recipient(new: Terms, codes: [Earlier]) -> List<Earlier> {
-  claim identical(result, codes.filter(code => have_same_recipient(code.terms, new)))
-
+// The codes that My codes would list the new one with.
+fn listed_with(new: Terms, codes: [Earlier]) -> List<Earlier> {
   key = recipient_key(new.recipient)
-  var theirs = List<Earlier>()
-  for code in codes {
-    if recipient_key(code.terms.recipient) == key { theirs.push(code) }
+  codes.filter(code => recipient_key(code.new_name else code.terms.recipient) == key)
+}
+
+// Those, and any others that its recipient may hold. A code's old name may have been theirs or
+// someone else's, so it's linked to the new one, and the links are followed both ways.
+fn linked_to(new: Terms, codes: [Earlier]) -> List<Earlier> {
+  links = codes.map(code => {
+    (recipient_key(code.terms.recipient), recipient_key(code.new_name else code.terms.recipient))
+  })
+
+  var keys = Set<Text>()
+  keys.add(recipient_key(new.recipient))
+  while links.find_where(link => keys.has(link.0) != keys.has(link.1)) is some(at) {
+    keys.add(links[at].0)
+    keys.add(links[at].1)
   }
 
-  theirs
+  codes.filter(code => keys.has(recipient_key(code.terms.recipient)))
 }
 
 pub fn questions_given(new: Terms, codes: [Earlier]) -> List<Question> {
   claim every code in codes {
-    if have_same_recipient(code.terms, new) {
+    if any link in codes {
+      may_be_for(new, link.terms, link.new_name, code.terms, code.new_name)
+    } {
       any asked in result { identical(asked, code.terms.question) }
     }
   }
 
-  for_same_recipient(new, codes).map(code => code.terms.question)
+  linked_to(new, codes).map(code => code.terms.question)
 }
 
 pub fn questions_answered(new: Terms, codes: [Earlier], current: Marks) -> List<Question> {
   claim every asked in result {
     any code in codes {
       identical(code.terms.question, asked)
-        and have_same_recipient(code.terms, new)
+        and is_listed_with(new, code.terms, code.new_name)
         and code.is_active
         and every chosen in asked.subjects { current.has(chosen) }
     }
   }
 
-  for_same_recipient(new, codes)
+  listed_with(new, codes)
     .filter(code => code.is_active and code.terms.question.subjects.all(it => current.has(it)))
     .map(code => code.terms.question)
 }
@@ -208,10 +223,32 @@ pub fn shows(asked: Question, subject: Subject) -> Bool {
 // ## What the claims mean
 // These are kept apart from the code above, so that one slip can't change both.
 
-pub spec fn have_same_recipient(one: Terms, other: Terms) -> Bool {
-  recipient_key(one.recipient) returns _
-    and recipient_key(other.recipient) returns _
-    and recipient_key(one.recipient) == recipient_key(other.recipient)
+spec fn are_same(one: Str, other: Str) -> Bool {
+  recipient_key(one) returns _
+    and recipient_key(other) returns _
+    and recipient_key(one) == recipient_key(other)
+}
+
+pub spec fn is_listed_with(new: Terms, terms: Terms, new_name: Text?) -> Bool {
+  are_same(new.recipient, new_name else terms.recipient)
+}
+
+// Whether a code was made for this name, or has it now.
+spec fn goes_by(name: Str, terms: Terms, new_name: Text?) -> Bool {
+  are_same(name, terms.recipient) or are_same(name, new_name else terms.recipient)
+}
+
+// Whether a code shares a name with `link`, which goes by the new code's. It may be `link` itself.
+pub spec fn may_be_for(
+  new: Terms,
+  link: Terms,
+  link_name: Text?,
+  terms: Terms,
+  new_name: Text?,
+) -> Bool {
+  goes_by(new.recipient, link, link_name)
+    and (goes_by(link.recipient, terms, new_name)
+      or goes_by(link_name else link.recipient, terms, new_name))
 }
 
 pub spec fn needs_warning(

@@ -1,11 +1,11 @@
 import tasks
 import test_tabs { css, role }
 import time
-import server/scenarios { wait }
+import server/scenarios { TestClient, wait }
 import ../share/marks { marks_of }
 import ../share/question { at_least, marks_in, sciences, total_in }
 import ./account { joined }
-import ./codes { Cast, begin_code, codes_of, share, terms_for }
+import ./codes { Cast, begin_code, codes_of, renaming, share, terms_for }
 import ./main { play }
 import ./register { adding }
 
@@ -209,6 +209,72 @@ test "a total gives away only the marks that stood while it worked" with scenari
     wait(1s)
     cast.regrade("chemistry 5")
     expect warning_for(cast, two_marks) == ["chemistry was 7.75"]
+  })
+}
+
+// ## After a rename
+
+// This also checks that the warning holds the code back.
+fn warned_for(an: TestClient, question: Question, recipient: Str) -> List<Subject> {
+  terms = terms_for(question, recipient)
+  found = an.send(Server.codes.preview(terms)).exposures.map(exposure => exposure.subject)
+  if not found.is_empty() {
+    expect share(an, terms) fails e and e.message.contains("Accept the warning")
+  }
+
+  found
+}
+
+test "a renamed recipient's codes count for its new name, and for its old one" with scenarios {
+  play(() => {
+    an = Cast().an
+    code = share(an, terms_for(each(two_marks, total_in([:math, :physics])), "Vietel"))
+    if each(true, false) { an.send(Server.codes.withdraw(code.id)) }
+    _ = an.send(renaming(an, "Vietel", "Viettel"))
+    for name in ["viettel", "vietel"] { expect warned_for(an, their_total, name) == [:chemistry] }
+    expect warned_for(an, their_total, "FPT") == []
+  })
+}
+
+test "joined recipients' codes count together, for any of their names" with scenarios {
+  play(() => {
+    an = Cast().an
+    _ = share(an, terms_for(marks_in([:math]), "FTU"))
+    _ = share(an, terms_for(marks_in([:physics]), "Ngoại thương"))
+    expect warned_for(an, their_total, "FTU") == []
+    _ = an.send(renaming(an, "FTU", "ngoai thuong", joining: "Ngoại thương"))
+    _ = an.send(renaming(an, "ngoai thuong", "ĐHNT"))
+    for name in ["FTU", "Ngoại thương", "ĐHNT"] {
+      expect warned_for(an, their_total, name) == [:chemistry]
+    }
+  })
+}
+
+test "a code that's made for the old name counts for the new one, even once it's renamed too"
+    with scenarios {
+  play(() => {
+    an = Cast().an
+    for (subject, new_name) in [(Subject.math, "Viettel"), (:physics, "VT")] {
+      _ = share(an, terms_for(marks_in([subject]), "Vietel"))
+      expect warned_for(an, their_total, "Viettel").has(:chemistry) == (subject is :physics)
+      _ = an.send(renaming(an, "Vietel", new_name))
+    }
+
+    for name in ["Vietel", "Viettel", "VT"] {
+      expect warned_for(an, their_total, name) == [:chemistry]
+    }
+  })
+}
+
+// She typed FPT for codes that went to FTU, and now shares with FPT itself.
+test "a code that has been renamed away excuses no mark for its old name" with scenarios {
+  play(() => {
+    an = Cast().an
+    _ = share(an, terms_for(marks_in([:chemistry]), "FPT"))
+    _ = an.send(renaming(an, "FPT", "FTU"))
+    _ = share(an, terms_for(each(two_marks, total_in([:math, :physics])), "FPT"))
+    expect warned_for(an, their_total, "FPT") == [:chemistry]
+    expect not warned_for(an, their_total, "FTU").has(:chemistry)
   })
 }
 

@@ -68,7 +68,7 @@ spec fn is_on_show(db: State, record_id: Str, new: Terms, now: Moment, subject: 
   lists(new.question, subject) or any id: Text {
     given(db, record_id, new, id) is some(code)
       and lists(code.terms.question, subject)
-      and answers(db, record_id, code, now)
+      and answers(db, record_id, new, code, now)
   }
 }
 
@@ -78,18 +78,36 @@ pub spec fn is_active(db: State, code: Code, now: Moment) -> Bool {
     and not (code.terms.last_day is some(last) and last < office_time.today(now))
 }
 
-spec fn answers(db: State, record_id: Str, code: Code, now: Moment) -> Bool {
+// A code that's listed under another name may be someone else's, so they may not be able to read
+// it.
+spec fn answers(db: State, record_id: Str, new: Terms, code: Code, now: Moment) -> Bool {
   is_active(db, code, now)
+    and warning.is_listed_with(new, code.terms, new_name(db, record_id, code))
     and db.saved_record(record_id) is some(record)
     and every chosen in code.terms.question.subjects {
       record.gradings[record.gradings.size - 1].marks.has(chosen)
     }
 }
 
-// The code with this id, if it's this record's and was made for the same recipient.
+// The code with this id, if it's this record's and may have gone to the same recipient.
 spec fn given(db: State, record_id: Str, new: Terms, id: Str) -> Code? {
   code = try db.saved_code(record_id, id)
-  if warning.have_same_recipient(code.terms, new) { code } else { none }
+  is_theirs = any link_id: Text {
+    db.saved_code(record_id, link_id) is some(link)
+      and warning.may_be_for(
+        new,
+        link.terms,
+        new_name(db, record_id, link),
+        code.terms,
+        new_name(db, record_id, code),
+      )
+  }
+
+  if is_theirs { code } else { none }
+}
+
+pub spec fn new_name(db: State, record_id: Str, code: Code) -> Text? {
+  db.saved_new_name(record_id, state.code_id(code.text))
 }
 
 spec fn lists(question: Question, subject: Subject) -> Bool {
@@ -135,7 +153,7 @@ pub proof fn follows_from_lists(
     any id: Text {
       given(db, record_id, new, id) is some(code)
         and identical(code.terms.question, question)
-        and answers(db, record_id, code, now)
+        and answers(db, record_id, new, code, now)
     }
   }
 
