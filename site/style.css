@@ -53,6 +53,8 @@ dialog.roomy { width: 42rem }
 .code-form { display: grid; grid-template-columns: 1fr auto; gap: .5rem; align-items: start }
 .code-form :is(input, button) { height: 2.75rem; font-size: 1.05rem }
 .code-form input { width: 100%; text-transform: uppercase }
+.recipient-codes { display: grid; grid-template-columns: minmax(0, 1fr) auto; align-items: center; column-gap: 1rem }
+.recipient-codes > :not(h2, button) { grid-column: 1 / -1 }
 .code-row { flex-wrap: wrap; align-items: center }
 .code-row > div { flex: 1 1 20rem }
 .code-row .summary { font-weight: 600 }

@@ -30,7 +30,7 @@ pub data OwnCode {
 
 pub data RecipientCodes {
   key id: Text,  // their oldest code's
-  name: Text,  // as it was typed for the last rename, or else for their newest code
+  name: Text,    // as it was typed for the last rename, or else for their newest code
   codes: List<OwnCode>,
   given_away: List<Subject>,  // the marks that their active codes give away, and don't show
 }
@@ -87,9 +87,8 @@ fn new_name_among(db: State, user: User, theirs: [Code]) -> Text? {
 // `theirs` has one recipient's codes, newest first.
 fn with_notice(theirs: [OwnCode], current: Marks) -> RecipientCodes {
   claim result.given_away == notice.given_away(active_questions(result.codes), current)
-  claim result.codes.size == theirs.size and every i in 0..theirs.size {
-    identical(result.codes[i].statement, theirs[i].statement)
-  }
+  claim result.codes.size == theirs.size
+    and every i in 0..theirs.size { identical(result.codes[i].statement, theirs[i].statement) }
 
   active = active_questions(theirs)
   codes = theirs.map(code => with_withdrawal(code, active, current))

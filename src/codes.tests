@@ -536,7 +536,7 @@ test "however slow the preview, the recipient gets what it showed at the press"
 
 // Whether the page, or a dialog or a list over it, has text that's cut off or has to be scrolled
 // to.
-fn runs_off(tab: BrowserTab) -> Bool {
+pub fn runs_off(tab: BrowserTab) -> Bool {
   tab.overflows_horizontally(css("html, main, dialog, h1, h2, p, [role=listbox], [role=option]"))
 }
 

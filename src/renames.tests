@@ -1,11 +1,14 @@
 // Renaming a recipient in My codes.
 import calls { Edit }
 import tasks
+import test_tabs { BrowserTab, css, role }
 import server/scenarios { TestClient, anonymous, kill, start, wait }
-import ../share/question { Question, at_least, marks_in, sciences }
+import ../share/question { Question, at_least, marks_in, sciences, total_in }
 import ../share/terms { Terms }
 import ./account { joined }
-import ./codes { Cast, OwnCode, look_up, recipient_named, renaming, reply_to, share, terms_for }
+import ./codes {
+  Cast, OwnCode, look_up, recipient_named, renaming, reply_to, runs_off, share, terms_for,
+}
 import ./main { play }
 import ./register { adding }
 import ./visitors
@@ -184,5 +187,158 @@ test "a join is saved whole, even if the server crashes or its disk fails" with 
     expect [copy first_listing, copy joined_up].has(scene.listing())
     _ = same_call.send(joining)
     expect scene.listing() == joined_up
+  })
+}
+
+// ## Through the page
+
+fn rename_in(tab: BrowserTab, name: Str, new_name: Str) {
+  tab.click("Rename {name}")
+  tab.type("New name", new_name)
+  tab.click("Save the name")
+}
+
+// Each heading, followed by its codes.
+fn listed_in(tab: BrowserTab) -> List<Text> { tab.texts(css("section > h2, section .code")) }
+
+// What the page should list, given as in "FTU: DA".
+fn Scene.spelled_out(self, listing: [Text]) -> List<Text> {
+  listing.flat_map(line => {
+    (name, some(letters)) = line.cut_text(": ") else never
+    List.filled(1, Text(name)) + letters.bytes.map(letter => copy @code(letter).text)
+  })
+}
+
+test "a candidate mends a name, and the form offers the names that she has now"
+    with scenarios, test_tabs {
+  play(() => {
+    scene = Scene()
+    tab = scene.cast.an.open_tab("/codes")
+    rename_in(tab, "Vietel", "Viettel")
+    expect tab.count(css("dialog")) == 0 and tab.is_focused("Rename Viettel")
+    expect listed_in(tab) == scene.spelled_out(["FTU: DA", "Viettel: C", "{ftu_in_full}: B"])
+
+    tab.click("New code")
+    tab.press_in("Who is it for?", "arrowdown")
+    expect tab.texts(role(:option)) == ["FTU", "Viettel", ftu_in_full]
+  })
+}
+
+test "the page asks before a join, and cancelling changes nothing" with scenarios, test_tabs {
+  play(() => {
+    scene = Scene()
+    tab = scene.cast.an.open_tab("/codes")
+    rename_in(tab, "FTU", ftu_in_capitals)
+    expect tab.is_visible("Join “FTU” with “{ftu_in_full}”?")
+    tab.click("Cancel")
+    expect scene.listing() == first_listing
+    tab.click("Cancel")
+    expect listed_in(tab) == scene.spelled_out(first_listing)
+
+    rename_in(tab, "FTU", ftu_in_capitals)
+    tab.click("Join them")
+    expect listed_in(tab) == scene.spelled_out(["{ftu_in_capitals}: DBA", "Vietel: C"])
+    expect tab.texts(css("li .badge")) == ["Withdrawn", "Active", "Active", "Active"]
+    expect tab.count(css("dialog")) == 0 and tab.is_visible("The new name is saved.")
+  })
+}
+
+test "a code's page and its withdrawal use the new name, but not what they see"
+    with scenarios, test_tabs {
+  play(() => {
+    var scene = Scene()
+    scene.rename("Vietel", "Viettel")
+    scene.make("viettel", marks_in([:literature]))
+    (code, typed) = each((scene.code('C').text, "Vietel"), (scene.code('E').text, "viettel"))
+    tab = scene.cast.an.open_tab("/codes")
+    tab.click("Withdraw {code}")
+    expect tab.is_visible("Withdraw this code from Viettel?")
+    tab.click("Cancel")
+    tab.click(code)
+    expect tab.texts(css("h1")) == ["Code for Viettel"] and tab.title() == "Code for Viettel"
+    expect tab.has_text(css(".statement .recipient"), typed)
+    expect tab.texts(css(".statement"))
+      == anonymous().open_tab("/check#{code}").texts(css(".statement"))
+    tab.click("Withdraw {code}")
+    expect tab.is_visible("Withdraw this code from Viettel?")
+  })
+}
+
+test "a new case, or an earlier name, isn't taken for a join" with scenarios, test_tabs {
+  play(() => {
+    (scene, names) = (Scene(), ["Vietel", "VIETEL", "Tập đoàn Viettel", "Vietel"])
+    tab = scene.cast.an.open_tab("/codes")
+    for i in 1..names.size {
+      rename_in(tab, names[i - 1], names[i])
+      expect tab.count(css("dialog")) == 0
+      expect listed_in(tab) == scene.spelled_out(["FTU: DA", "{names[i]}: C", "{ftu_in_full}: B"])
+    }
+  })
+}
+
+test "a blank or overlong name is refused, and the longest fits on a phone"
+    with scenarios, test_tabs {
+  set_time_limit(5m)
+  play(() => {
+    (scene, longest) = (Scene(), "W".repeat(120))
+    tab = scene.cast.an.open_tab("/codes")
+    tab.resize(390, 800)
+    for name in ["", " ", "{longest}W"] {
+      rename_in(tab, "Vietel", name)
+      expect tab.is_visible("Say who it's for, in up to 120 characters.")
+      tab.click("Cancel")
+      expect scene.listing() == first_listing
+    }
+
+    rename_in(tab, "Vietel", longest)
+    expect tab.texts(css("section > h2"))[1] == longest and not runs_off(tab)
+    expect tab.bounding_boxes(css("section > h2, section > button"))
+      .all(box => box.x >= 0.0 and box.x + box.width <= 390.0)
+
+    rename_in(tab, longest, "FTU")
+    expect tab.is_visible("Join them") and not runs_off(tab)
+  })
+}
+
+test "a join brings the notice of what both lots of codes give away" with scenarios, test_tabs {
+  play(() => {
+    var scene = Scene()
+    scene.make("FPT", total_in([:math, :physics]))
+    tab = scene.cast.an.open_tab("/codes")
+    expect tab.count(css(".given-away")) == 0
+    rename_in(tab, "FPT", "Vietel")
+    tab.click("Join them")
+    expect tab.texts(css(".given-away")) == [
+      "They can work out your mark in Physics from their active codes, though none of those shows it.",
+    ]
+    expect tab.count(css("dialog")) == 0
+  })
+}
+
+test "a page that's out of date asks about a join in place of making it" with scenarios, test_tabs {
+  play(() => {
+    var scene = Scene()
+    tab = scene.cast.an.open_tab("/codes")
+    tab.set_network(:late_request(2s), only: "/_calls/codes/rename")
+    rename_in(tab, "Vietel", "Viettel")
+    scene.make("viettel", marks_in([:literature]))
+    wait(10s)
+    expect scene.listing().size == 4
+    expect tab.is_visible("Your other recipients have just changed. Check the name, and try again.")
+    tab.click("Save the name")
+    expect tab.is_visible("Join “Vietel” with “viettel”?")
+  })
+}
+
+test "a join whose reply is lost is made once, with no error" with scenarios, test_tabs {
+  play(() => {
+    scene = Scene()
+    tab = scene.cast.an.open_tab("/codes")
+    rename_in(tab, "Vietel", "ftu")
+    tab.set_network(:lost_reply(1), only: "/_calls/codes/rename")
+    tab.click("Join them")
+    wait(45s)
+    expect listed_in(tab) == scene.spelled_out(["ftu: DCA", "{ftu_in_full}: B"])
+    expect tab.count(css("dialog, [role=alert]:not(:empty)")) == 0
   })
 }

@@ -13,9 +13,9 @@ view CodeScreen(id: Text) at "/codes/{id}" in Layout {
 
   task live { await Server.follow_changes() }
 
-  <title>"Code for {@code.statement.recipient}"</title>
+  <title>"Code for {@code.recipient}"</title>
   <header>
-    <h1>"Code for {@code.statement.recipient}"</h1>
+    <h1>"Code for {@code.recipient}"</h1>
     <WithdrawButton code={@code}/>
   </header>
   <div class="halves">

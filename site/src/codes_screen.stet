@@ -6,10 +6,12 @@ import widgets/toasts
 import ../../share/marks { Subject }
 import ../../src/codes { OwnCode }
 import ./layout { Layout }
+import ./rename_dialog { RenameDialog }
 import ./wording
 
 view CodesScreen() at "/codes" in Layout {
   live recipients = await Server.codes.by_recipient()
+  var renaming: Text? = none  // the recipient's id
 
   task live { await Server.follow_changes() }
 
@@ -26,13 +28,19 @@ view CodesScreen() at "/codes" in Layout {
     </div>
   }
   for recipient in @recipients {
-    <section>
+    <section class="recipient-codes">
       <h2>{recipient.name}</h2>
+      <button class="ghost small" aria-label="Rename {recipient.name}" on.click={@renaming = recipient.id}>
+        <Icon name={icons.pencil}/>"Rename"
+      </button>
       if not recipient.given_away.is_empty() { <Notice subjects={recipient.given_away}/> }
       <ul class="list">
         for code in recipient.codes { <CodeRow code={code}/> }
       </ul>
     </section>
+  }
+  if @recipients.first_where(it => it.id == @renaming) is some(recipient) {
+    <RenameDialog recipient={recipient} all={@recipients} on.close={@renaming = none}/>
   }
 }
 
@@ -105,7 +113,7 @@ pub view WithdrawButton(code: OwnCode) {
 // This isn't `dialog.confirm`, since a regrade or an expiry can change what it says while it's
 // open.
 view WithdrawDialog(code: OwnCode, on.accept, on.close) {
-  live question = "Withdraw this code from {code.statement.recipient}?"
+  live question = "Withdraw this code from {code.recipient}?"
 
   <dialog.AlertDialog class="withdrawal" aria-label={@question} on.close={on.close()}>
     <h2>{@question}</h2>
