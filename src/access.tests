@@ -157,6 +157,35 @@ test "nor can an officer who hands the record to a second account" with scenario
   })
 }
 
+test "no visitor, officer, other candidate or next holder can tell of a rename" with scenarios {
+  set_time_limit(5m)
+  two_worlds.run(play, worlds => {
+    (cast, visitor, chi, next) = (Cast(), anonymous(), joined("chi"), joined("next"))
+    _ = cast.office.send(adding("Chi", "01000002"))
+    terms = terms_for(marks_in([:math, :physics]), "FTU")
+    code = share(cast.an, terms)
+    _ = share(chi, terms)
+    outsiders = [copy visitor, copy chi, copy cast.office, copy next]
+    call = renaming(cast.an, "FTU", "Ngoại thương")
+    _ = worlds.secretly(owner: cast.an, outsiders: outsiders, () => cast.an.post_call(call))
+    _ = codes_of(cast.an)
+    expect visitor.send(Server.visitors.look_up(code.text)) is not none
+    _ = visitor.send(Server.visitors.look_up_all([code.text]))
+    _ = cast.office.send(Server.register.record(cast.record))
+
+    // If An's new name changed a warning or a join, they could guess their way to it.
+    cast.hand_to("next")
+    probe = terms_for(total_in(sciences), "Ngoại thương")
+    for other in [copy chi, copy next] {
+      _ = other.send(Server.codes.preview(probe))
+      _ = other.send(Server.codes.make(terms_for(at_least(20, sciences), "FPT"), []))
+      _ = other.send(renaming(other, "FPT", probe.recipient))
+    }
+
+    import_and_reset(outsiders)
+  })
+}
+
 test "no candidate or officer can tell that a list was checked" with scenarios {
   set_time_limit(5m)
   two_worlds.run(play, worlds => {

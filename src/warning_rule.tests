@@ -4,20 +4,21 @@ import random
 import server/scenarios { wait }
 import ../share/marks { Points }
 import ../share/question { Answer, Extent }
-import ./codes { Cast, OwnCode, look_up, terms_for }
+import ./codes { Cast, OwnCode, look_up, renaming, terms_for }
 import ./main { play }
 
 const subjects: List<Subject> = [:math, :literature, :physics, :chemistry]
 
-// The ways in which each recipient's name is typed.
-const names: List<List<Text>> = [["Đại học Huế", "dai hoc hue"], ["FPT", "F.P.T."]]
+// The ways in which each recipient's name is typed. The last is only used in a rename.
+const names: List<List<Text>> = [["Đại học Huế", "dai hoc hue"], ["FPT", "F.P.T."], ["HU", "hu"]]
 
 // Some marks, of which a recipient knows the sum.
 type Sum = List<(Subject, Int)>
 
 data ModelCode {
   real: OwnCode,
-  recipient: Int,
+  made_for: Int,
+  recipient: Int,  // the one that it's listed under
   question: Question,
   first_answer: Answer,
   ends_today: Bool,
@@ -28,12 +29,23 @@ data ModelCode {
 data Model {
   marks: Map<Subject, Int>,
   codes: List<ModelCode> = [],
-  notes: List<Set<Sum>> = [Set(), Set()],  // by recipient
+  notes: List<Set<Sum>> = [Set(), Set(), Set()],  // by recipient
+  new_names: Map<Int, Text> = Map(),              // by recipient
 }
 
 test "answers, flags, warnings and notices agree with a model of the recipients" (seed: u16)
     with scenarios {
   set_time_limit(5m)
+  play_history(seed, renames: false)
+}
+
+test "they still do when recipients are renamed and joined, and so does the list" (seed: u16)
+    with scenarios {
+  set_time_limit(5m)
+  play_history(seed, renames: true)
+}
+
+fn play_history(seed: u16, renames: Bool = false) {
   play(() => {
     cast = Cast()
     cast.regrade("math 5 literature 5 physics 5 chemistry 5")
@@ -48,6 +60,8 @@ test "answers, flags, warnings and notices agree with a model of the recipients"
       }
 
       model.look_at_every_code()
+      if renames and draw.below(3) == 0 { model.rename(cast, edit draw) }
+      model.read_the_list(cast)
       model.read_the_notices(cast)
     }
   })
@@ -78,9 +92,19 @@ fn Model.share(edit self, cast: Cast, edit draw: random.Rng) {
 
   warned = cast.an.send(Server.codes.preview(terms)).exposures.map(exposure => exposure.subject)
   expect @given_away(recipient, question).filter(subject => not warned.has(subject)) == []
-  if not @codes.any(code => code.recipient == recipient) { expect warned == [] }
+  if not @codes.any(code => code.recipient == recipient or code.made_for == recipient) {
+    expect warned == []
+  }
+
   real = cast.an.send(Server.codes.one(cast.an.send(Server.codes.make(terms, warned))))
-  @codes.push(ModelCode { real, recipient, question, first_answer: @answer(question), ends_today })
+  @codes.push(ModelCode {
+    real,
+    made_for: recipient,
+    recipient,
+    question,
+    first_answer: @answer(question),
+    ends_today,
+  })
 }
 
 // Giving a subject the mark that it has already removes it.
@@ -101,6 +125,42 @@ fn Model.withdraw(edit self, cast: Cast, edit draw: random.Rng) {
   code.is_active = false
 }
 
+// The old name is then free, for a recipient who has been told nothing.
+fn Model.rename(edit self, cast: Cast, edit draw: random.Rng) {
+  if @codes.is_empty() { return }
+  (from, to) = (@codes[draw.below(@codes.size)].recipient, draw.below(3))
+  name = names[to][draw.below(2)]
+  joining = if to == from { none } else { @heading(to) }
+  _ = cast.an.send(renaming(cast.an, @heading(from) else never, name, joining))
+
+  for edit code in @codes {
+    if code.recipient == from { code.recipient = to }
+  }
+
+  for sum in replace(edit @notes[from], Set()) { @notes[to].add(sum) }
+  _ = @new_names.swap_remove(from)
+  @new_names[to] = name
+}
+
+fn Model.heading(self, recipient: Int) -> Text? {
+  newest = try @codes.last_where(code => code.recipient == recipient)
+  @new_names.get(recipient) else newest.real.statement.recipient
+}
+
+fn Model.read_the_list(self, cast: Cast) {
+  var expected = Map<Text, List<(Text, Text)>>()
+  for code in @codes.reversed() {
+    name = @new_names.get(code.recipient) else code.real.statement.recipient
+    expected.get_or_insert(@heading(code.recipient) else never, []).push((code.real.id, name))
+    expect cast.an.send(Server.codes.one(code.real.id)).recipient == name
+  }
+
+  groups = cast.an.send(Server.codes.by_recipient())
+  expect groups.map(group => copy group.name) == expected.keys()
+  expect groups.map(group => group.codes.map(code => (copy code.id, copy code.recipient)))
+    == expected.values()
+}
+
 fn Model.pass_a_day(edit self) {
   wait(24h)
   for edit code in @codes {
@@ -116,6 +176,7 @@ fn Model.look_at_every_code(edit self) {
       continue
     }
 
+    expect reply?.recipient == code.real.statement.recipient
     answer = @answer(code.question)
     if answer != code.first_answer { @codes[i].is_changed = true }
     expect reply?.answer == answer and reply?.is_changed == @codes[i].is_changed
