@@ -45,6 +45,14 @@ export query by_recipient(user: User, db: State, now: Now) -> List<RecipientCode
 
   claim if succeeds and every id: Text { not db.is_code_of(user.id, id) } { result.is_empty() }
 
+  // Grouping them neither drops a code nor repeats one.
+  claim if succeeds and access.own_record(db, user) is not none {
+    every id: Text {
+      result.sum(group => group.codes.count(listed => listed.id == id))
+        == access.own_codes(db, user).count(code => state.code_id(code.text) == id)
+    }
+  }
+
   // A notice goes by nothing but those codes and the current marks.
   claim if succeeds and access.own_record(db, user) is some(record) {
     every group in result {
@@ -55,14 +63,41 @@ export query by_recipient(user: User, db: State, now: Now) -> List<RecipientCode
   candidate = access.own_record(db, user) else return []
   var groups = Map<Text, List<Code>>()
   made = access.own_codes(db, user)
-  for code in made.reversed() {
+  for done, code in made.reversed() {
+    invariant every _, kept in groups {
+      every listed in kept {
+        any own in made { identical(own, listed) }
+      }
+    }
+
+    invariant every id: Text {
+      groups.values().sum(kept => kept.count(it => state.code_id(it.text) == id))
+        == made.reversed()[..done].count(it => state.code_id(it.text) == id)
+    }
+
     groups.get_or_insert(listed_key(db, user, code), []).push(code)
   }
 
-  groups.values().map(theirs => {
-    new_name = new_name_among(db, user, theirs)
-    with_notice(theirs.map(code => shown(db, candidate, code, new_name, now)), candidate.marks())
-  })
+  groups.values().map(theirs => listing(db, user, candidate, theirs, now))
+}
+
+// `theirs` has one recipient's codes, newest first.
+fn listing(
+  db: State,
+  user: User,
+  candidate: Candidate,
+  theirs: [Code],
+  now: Moment,
+) -> RecipientCodes {
+  claim result.given_away == notice.given_away(active_questions(result.codes), candidate.marks())
+  claim every listed in result.codes { is_among(listed, theirs) }
+  claim every id: Text {
+    result.codes.count(listed => listed.id == id)
+      == theirs.count(code => state.code_id(code.text) == id)
+  }
+
+  new_name = new_name_among(db, user, theirs)
+  with_notice(theirs.map(code => shown(db, candidate, code, new_name, now)), candidate.marks())
 }
 
 // Codes are listed together if they have the same key.
@@ -84,11 +119,11 @@ fn new_name_among(db: State, user: User, theirs: [Code]) -> Text? {
   none
 }
 
-// `theirs` has one recipient's codes, newest first.
 fn with_notice(theirs: [OwnCode], current: Marks) -> RecipientCodes {
   claim result.given_away == notice.given_away(active_questions(result.codes), current)
-  claim result.codes.size == theirs.size
-    and every i in 0..theirs.size { identical(result.codes[i].statement, theirs[i].statement) }
+  claim result.codes.size == theirs.size and every i in 0..theirs.size {
+    identical(result.codes[i].statement, theirs[i].statement) and result.codes[i].id == theirs[i].id
+  }
 
   active = active_questions(theirs)
   codes = theirs.map(code => with_withdrawal(code, active, current))
@@ -303,6 +338,29 @@ export mutation rename(
 ) -> Text {
   require user.id == tx.user_id
 
+  // It names all the codes of that recipient and of any that it joins, and no others.
+  claim if succeeds {
+    (old db).record_held_by(user.id) is some(record_id)
+      and access.own_code(old db, user, id) is some(chosen)
+      and every other_id: Text {
+        if access.own_code(old db, user, other_id) is some(other)
+            and (listed_key(old db, user, other) == listed_key(old db, user, chosen)
+              or listed_key(old db, user, other) == recipient_key(result)) {
+          db.saved_new_name(record_id, other_id) == result
+        } else {
+          identical(db.new_names.row(other_id), (old db).new_names.row(other_id))
+        }
+      }
+  }
+
+  // The harm is a join that the candidate didn't agree to, since it can't be undone.
+  claim if succeeds and joining is none and access.own_code(old db, user, id) is some(chosen) {
+    every other in access.own_codes(old db, user) {
+      listed_key(old db, user, other) == listed_key(old db, user, chosen)
+        or listed_key(old db, user, other) != recipient_key(result)
+    }
+  }
+
   code = access.own_code(db, user, id) else fail no_such_code()
   old_key = listed_key(db, user, code)
   theirs = listed_under(db, user, old_key)
@@ -323,7 +381,13 @@ export mutation rename(
     key == old_key or key == new_key
   })
 
-  for renamed_id in renamed { db.new_names.put(renamed_id, Private(owner, name)) }
+  prove every other_id: Text {
+    renamed.has(other_id)
+      == (access.own_code(db, user, other_id) is some(other)
+        and (listed_key(db, user, other) == old_key or listed_key(db, user, other) == new_key))
+  }
+
+  db.put_new_name(owner, renamed, name)
   name
 }
 

@@ -36,6 +36,10 @@ pub fn State.exposures(
       }
     }
   } by {
+    warning_rule.given_are_linked(self, record_id, terms, made, earlier)
+    warning_rule.answering_are_saved(
+      self, record_id, terms, now, made, earlier, candidate, answered,
+    )
     warning_rule.follows_from_lists(self, record_id, terms, now, subject, asked, answered)
   }
 

@@ -5,7 +5,7 @@ import time
 import server/backend { Now, Staff, User }
 import server/private_rows { Private }
 import ../share/question
-import ../share/terms { Statement, Terms }
+import ../share/terms { Recipient, Statement, Terms }
 import ./codes
 import ./register
 import ./state { Candidate, Code, Correction, Grading, State }
@@ -115,6 +115,26 @@ pub fn record_reveals_no_code(
   if withdrawn_at is some(moment) { db.withdraw(id, moment) }
   after = outcome(() => register.record(officer, db, record_id))
   proof_only(identical(before, after))
+}
+
+// Nor does a rename, and it makes no difference to what any code gives a visitor.
+pub fn rename_is_unseen(
+  edit db: State,
+  now: Now,
+  code: Text,
+  officer: Staff,
+  record_id: Text,
+  id: Text,
+  new_name: Private<Recipient>,
+) -> ProofOnly<Bool> fails nothing {
+  claim result
+
+  answer = outcome(() => visitors.look_up(db, now, code))
+  record = outcome(() => register.record(officer, db, record_id))
+  db.new_names.put(id, new_name)
+  later_answer = outcome(() => visitors.look_up(db, now, code))
+  later_record = outcome(() => register.record(officer, db, record_id))
+  proof_only(identical(answer, later_answer) and identical(record, later_record))
 }
 
 type Outcome<T, E> = replied(T) | refused(E)

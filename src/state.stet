@@ -194,6 +194,28 @@ spec fn State.only_adds_withdrawals(self, before: State, record_id: Str) -> Bool
   }
 }
 
+pub fn State.put_new_name(edit self, record_id: Str, ids: [Text], name: Recipient) {
+  claim every id in ids {
+    @new_names.row(id)?.owner == record_id and @saved_new_name(record_id, id) == name
+  }
+
+  claim every id: Text {
+    ids.has(id) or identical(@new_names.row(id), (old self).new_names.row(id))
+  }
+
+  for done, id in ids {
+    invariant every i in 0..done {
+      @new_names.row(ids[i])?.owner == record_id and @saved_new_name(record_id, ids[i]) == name
+    }
+
+    invariant every other: Text {
+      ids.has(other) or identical(@new_names.row(other), (old self).new_names.row(other))
+    }
+
+    @new_names.put(id, Private(record_id, name))
+  }
+}
+
 pub const database = saved_state.Database<State>.new()
 
 // Users sign in with an email address that they've shown is theirs. Their session is in a cookie.

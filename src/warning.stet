@@ -53,25 +53,63 @@ pub fn exposures(new: Terms, codes: [Earlier], history: [Marks]) -> List<Exposur
 
 // The codes that My codes would list the new one with.
 fn listed_with(new: Terms, codes: [Earlier]) -> List<Earlier> {
+  claim identical(result, codes.filter(code => is_listed_with(new, code.terms, code.new_name)))
+
   key = recipient_key(new.recipient)
-  codes.filter(code => recipient_key(code.new_name else code.terms.recipient) == key)
+  var theirs = List<Earlier>()
+  for code in codes {
+    if recipient_key(code.new_name else code.terms.recipient) == key { theirs.push(code) }
+  }
+
+  theirs
 }
 
 // Those, and any others that its recipient may hold. A code's old name may have been theirs or
 // someone else's, so it's linked to the new one, and the links are followed both ways.
 fn linked_to(new: Terms, codes: [Earlier]) -> List<Earlier> {
+  claim every code in codes {
+    if any link in codes {
+      may_be_for(new, link.terms, link.new_name, code.terms, code.new_name)
+    } {
+      any kept in result { identical(kept, code) }
+    }
+  }
+
   links = codes.map(code => {
     (recipient_key(code.terms.recipient), recipient_key(code.new_name else code.terms.recipient))
   })
 
-  var keys = Set<Text>()
-  keys.add(recipient_key(new.recipient))
-  while links.find_where(link => keys.has(link.0) != keys.has(link.1)) is some(at) {
-    keys.add(links[at].0)
-    keys.add(links[at].1)
+  keys = reached_from(recipient_key(new.recipient), links)
+  prove every code in codes {
+    keys.has(recipient_key(code.terms.recipient))
+      == keys.has(recipient_key(code.new_name else code.terms.recipient))
+  }
+
+  prove every code in codes {
+    if any link in codes {
+      may_be_for(new, link.terms, link.new_name, code.terms, code.new_name)
+    } {
+      keys.has(recipient_key(code.terms.recipient))
+    }
   }
 
   codes.filter(code => keys.has(recipient_key(code.terms.recipient)))
+}
+
+fn reached_from(first: Str, links: [(Text, Text)]) -> Set<Text> {
+  claim result.has(first)
+  claim every link in links { result.has(link.0) == result.has(link.1) }
+
+  var reached = Set<Text>()
+  reached.add(first)
+  while links.find_where(link => reached.has(link.0) != reached.has(link.1)) is some(at) {
+    invariant reached.has(first)
+
+    reached.add(links[at].0)
+    reached.add(links[at].1)
+  }
+
+  reached
 }
 
 pub fn questions_given(new: Terms, codes: [Earlier]) -> List<Question> {

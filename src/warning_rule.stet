@@ -6,7 +6,7 @@ import ../share/office_time
 import ../share/question { Question }
 import ../share/terms { Terms }
 import ./state { Candidate, Code, State }
-import ./warning
+import ./warning { Earlier }
 
 // Whether each code that a change adds lists every mark that it gives away as accepted.
 pub spec fn is_kept(before: State, after: State, now: Moment) -> Bool {
@@ -66,7 +66,7 @@ spec fn is_told(db: State, record_id: Str, new: Terms, subject: Subject) -> Bool
 // A mark needs no warning if the recipient can simply read it today.
 spec fn is_on_show(db: State, record_id: Str, new: Terms, now: Moment, subject: Subject) -> Bool {
   lists(new.question, subject) or any id: Text {
-    given(db, record_id, new, id) is some(code)
+    db.saved_code(record_id, id) is some(code)
       and lists(code.terms.question, subject)
       and answers(db, record_id, new, code, now)
   }
@@ -133,6 +133,74 @@ pub spec fn are_all_codes(db: State, record_id: Str, made: [Code]) -> Bool {
     }
 }
 
+spec fn are_as_saved(db: State, record_id: Str, made: [Code], earlier: [Earlier]) -> Bool {
+  are_all_codes(db, record_id, made) and earlier.size == made.size and every i in 0..made.size {
+    identical(earlier[i].terms, made[i].terms)
+      and identical(earlier[i].new_name, new_name(db, record_id, made[i]))
+  }
+}
+
+pub proof fn given_are_linked(
+  db: State,
+  record_id: Str,
+  new: Terms,
+  made: [Code],
+  earlier: [Earlier],
+) {
+  require are_as_saved(db, record_id, made, earlier)
+  claim every id: Text {
+    if given(db, record_id, new, id) is some(saved) {
+      any code in earlier {
+        identical(code.terms, saved.terms) and any link in earlier {
+          warning.may_be_for(new, link.terms, link.new_name, code.terms, code.new_name)
+        }
+      }
+    }
+  }
+
+  prove every id: Text {
+    if db.saved_code(record_id, id) is some(saved) {
+      any code in earlier {
+        identical(code.terms, saved.terms)
+          and identical(code.new_name, new_name(db, record_id, saved))
+      }
+    }
+  }
+}
+
+pub proof fn answering_are_saved(
+  db: State,
+  record_id: Str,
+  new: Terms,
+  now: Moment,
+  made: [Code],
+  earlier: [Earlier],
+  record: Candidate,
+  answered: [Question],
+) {
+  require are_as_saved(db, record_id, made, earlier)
+  require identical(db.saved_record(record_id), some(record))
+  require every i in 0..made.size { earlier[i].is_active == is_active(db, made[i], now) }
+  require every asked in answered {
+    any code in earlier {
+      identical(code.terms.question, asked)
+        and warning.is_listed_with(new, code.terms, code.new_name)
+        and code.is_active
+        and every chosen in asked.subjects {
+          record.gradings[record.gradings.size - 1].marks.has(chosen)
+        }
+    }
+  }
+
+  claim every question in answered {
+    any id: Text {
+      db.saved_code(record_id, id) is some(code)
+        and identical(code.terms.question, question)
+        and answers(db, record_id, new, code, now)
+    }
+  }
+}
+
 // It's enough to go by lists of questions, if `asked` leaves none out and `answered` adds none.
 pub proof fn follows_from_lists(
   db: State,
@@ -151,7 +219,7 @@ pub proof fn follows_from_lists(
 
   require every question in answered {
     any id: Text {
-      given(db, record_id, new, id) is some(code)
+      db.saved_code(record_id, id) is some(code)
         and identical(code.terms.question, question)
         and answers(db, record_id, new, code, now)
     }

@@ -30,7 +30,11 @@ view CodesScreen() at "/codes" in Layout {
   for recipient in @recipients {
     <section class="recipient-codes">
       <h2>{recipient.name}</h2>
-      <button class="ghost small" aria-label="Rename {recipient.name}" on.click={@renaming = recipient.id}>
+      <button
+        class="ghost small"
+        aria-label="Rename {recipient.name}"
+        on.click={@renaming = recipient.id}
+      >
         <Icon name={icons.pencil}/>"Rename"
       </button>
       if not recipient.given_away.is_empty() { <Notice subjects={recipient.given_away}/> }

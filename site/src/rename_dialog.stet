@@ -34,7 +34,9 @@ pub view RenameDialog(recipient: RecipientCodes, all: List<RecipientCodes>, on.c
       }
     >
       <Field label="New name" value={edit @draft} autocomplete="off"/>
-      <p class="muted">"This only changes your list. Each code still shows the name that it was made for."</p>
+      <p class="muted">
+        "This only changes your list. Each code still shows the name that it was made for."
+      </p>
       <footer>
         <button type="button" on.click={on.close()}>"Cancel"</button>
         <button class="primary">"Save the name"</button>
