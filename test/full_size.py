@@ -1,6 +1,6 @@
 #!/usr/bin/env python3
 """Runs the built server on ten of the largest imports, three candidates' 200 codes, 1,000 corrections,
-and the largest lists."""
+the largest renames and the largest lists."""
 import json
 import os
 import random
@@ -108,6 +108,33 @@ def make_marks_and_thresholds(candidate):
     assert candidate.call("codes/by_recipient")[0]["given_away"] == SUBJECTS
 
 
+def rename_and_join(candidate):
+    """Each code takes the next one's name, so all 200 are linked. Then they're joined, one by one."""
+    def name(number):
+        return f"{number:03}".rjust(120, "ế")
+
+    def rename(id, was, now, joining=None):
+        candidate.call("codes/rename", id=id, joining=joining, change={"was": was, "now": now})
+
+    draw, ids = random.Random(4), []
+    for number in range(200):
+        subjects = draw.sample(SUBJECTS, draw.randint(2, 10))
+        threshold = round(7.25 * len(subjects) + draw.choice([0, 0.01]), 2)
+        question = {"subjects": subjects, "extent": {"threshold": threshold}}
+        terms = {"recipient": name(number), "question": question, "details": []}
+        ids.append(candidate.call("codes/make", terms=terms, accepted=SUBJECTS))
+    for number in reversed(range(200)):
+        rename(ids[number], name(number), name(number + 1))
+    assert len(candidate.call("codes/by_recipient")) == 200
+
+    for number in range(1, 200):
+        candidate.call("codes/preview", terms=terms | {"recipient": name(1)})
+        rename(ids[number], name(number + 1), name(1), joining=ids[0])
+    [group] = candidate.call("codes/by_recipient")
+    assert group["name"] == name(1) and sorted(code["id"] for code in group["codes"]) == sorted(ids)
+    assert candidate.call("codes/one", id=ids[-1])["recipient"] == name(1)
+
+
 def correct_often(office, candidate, record):
     """There's no limit on corrections, and this is far more than a record should ever have."""
     details = office.call("register/record", id=record)["details"]
@@ -166,6 +193,7 @@ def exercise(log_path):
     make_marks_and_thresholds(candidate)
     correct_often(office, candidate, row["id"])
     check_lists(office, candidate, log_path)
+    rename_and_join(invite(office, "c10@example.com", log_path))
 
 
 with tempfile.TemporaryDirectory() as folder, open(f"{folder}/log", "w") as log:
