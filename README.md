@@ -3,7 +3,7 @@
 A results office for Vietnam's high school graduation exam.
 
 - **Officers** enter marks, one candidate at a time or from a spreadsheet, and regrade them. They also correct a candidate's details. The candidate sees each regrade and correction, and who made it.
-- **Candidates** make a code for a college or an employer. It shows chosen marks, a total, or only whether a total reaches a threshold. They see a preview first, are warned if their codes together would give a mark away, and can withdraw a code at any time. My codes has a notice of any mark that a recipient's active codes give away today.
+- **Candidates** make a code for a college or an employer. It shows chosen marks, a total, or only whether a total reaches a threshold. They see a preview first, are warned if their codes together would give a mark away, and can withdraw a code at any time. My codes has a notice of any mark that a recipient's active codes give away today. They can rename a recipient there, or join two, which no visitor sees.
 - **Recipients** enter the code with no account, and see the current answer, flagged if a regrade changed it. They're also told if a detail that it shows has been corrected.
 - **Colleges** can also check a list of up to 2,000 codes against a cut-off, with no account. They download the verdicts, and check that file again after the appeals to see which have changed. The sheet is read and judged in the browser, and only its codes are sent.
 
@@ -30,8 +30,11 @@ The proofs take Stet's libraries on trust, including its store and its sign-in. 
 - Making a code saves just the terms that were sent, and starts from the marks and details that are current. Below the limit of 200, valid terms aren't refused once their warning is accepted (src/codes.stet). Which totals and thresholds are valid is only tested.
 - An active code is answered from its own candidate's current marks, with just the personal details that were chosen. It's flagged exactly when its answer has changed since it was made. It names a detail as corrected exactly when it shows that detail, and a correction has changed it since. After its last day, it gets the same reply as one that never existed (src/visitors.stet, src/access.stet, src/statement.stet).
 - A code's maker can withdraw it while they hold the record. It then gets the same reply as one that never existed, whatever has been regraded. A regrade that leaves a code's answer alone changes nothing that the code says, and nor does correcting a name, number or date of birth that it doesn't show (src/codes.stet, src/privacy.stet).
-- If a new code would leave a mark as the only one missing from a total, the preview warns of that subject, and the code isn't made unless it's accepted. That counts every code that the record has for that recipient, even one that has ended or that another account made, and whatever has been regraded. It leaves out a mark that one of their codes shows today (src/warning_rule.stet). Which spellings are the same recipient, and the figure that the warning quotes, are only tested.
+- If a new code would leave a mark as the only one missing from a total, the preview warns of that subject, and the code isn't made unless it's accepted. That counts every code that the record has for that recipient, even one that has ended or that another account made, and whatever has been regraded. After a rename, it counts the codes that were made for that name or have it now, and any that share an old or new name with one of those. It leaves out a mark that a code which is listed under that name shows today (src/warning_rule.stet). Which spellings are the same recipient, longer chains of renames, and the figure that the warning quotes, are only tested.
 - A recipient's notice is worked out from nothing but the current marks and the account's own active codes that are listed under it. It names any mark that's the only one missing from one of their totals, and none that one of them shows (src/notice.stet, src/codes.stet). That each code is listed under the right recipient, with the right status, is only tested.
+- My codes has every one of the account's codes, and grouping them by recipient repeats none (src/codes.stet, src/access.stet). That finding them repeats none is only tested.
+- A rename gives one new name to all the codes of that recipient and of any that has that name, and to no others. It joins two recipients only if the call says that a join was agreed to (src/codes.stet). That the name is the one that was typed, that the join is the one that was agreed to, that a valid rename isn't refused, and the headings that follow are only tested.
+- Only a code's maker can rename its recipient, and a rename changes no record, code or withdrawal. A new name makes no difference to what a visitor is sent for a code, or to the record that an officer opens (src/state.stet, src/privacy.stet).
 - An account can list, open or withdraw only codes that it made, on the record that it holds. Opening another's gets the same reply as opening one that doesn't exist. A code from the first release has no saved maker, and counts as its holder's until it's withdrawn. The record that an officer opens doesn't depend on any code (src/codes.stet, src/privacy.stet).
 - The server answers each of a list's codes just as it would that code alone, all at one moment, in a query that can't change the saved data (src/visitors.stet).
 - Each row is judged from its own answer. Meets, Below and a score are true of any marks that would give that answer, and a score equal to the cut-off meets it. If a code covers the subjects and has an answer, Can't tell is only given when marks on both sides of the cut-off would give it. A row that meets or is below has no score only if two are possible. Unreadable, Shows nothing and Wrong person come first, in that order (site/src/verdicts.stet, site/src/verdict_rule.stet). Reading the sheet's cells, the subjects and the cut-off is only tested.
@@ -50,8 +53,8 @@ The proofs take Stet's libraries on trust, including its store and its sign-in. 
 - Everything that the page shows.
 - The warning's harder deductions, such as from overlapping totals or across regrades. They're compared with a model that tries other marks, and with one of recipients who note every answer. They don't cover a mark that's merely narrowed to a range, even one so narrow that only one hundredth fits. They're exact for up to 22 marks, counting each regraded one again.
 - The same deductions in the notice, that it names no mark which isn't given away, and what the withdrawal's dialog names. They're compared with both models.
-- That a harmless code gets no warning, and that a candidate's list has all of their codes.
-- That no other reply tells an outsider of a hidden regrade or correction, or tells an officer or a record's next holder of a candidate's codes. Those tests don't compare how long a reply takes.
+- That a harmless code gets no warning. One may get a needless warning if a rename has linked its recipient's name with another's.
+- That no other reply tells an outsider of a rename or a hidden regrade or correction, or tells an officer or a record's next holder of a candidate's codes. Those tests don't compare how long a reply takes.
 - That the marks which are saved are the ones that the officer typed, and when a day ends in Vietnam.
 - That disabling an account withdraws its codes.
 - That only an admin gives roles.
