@@ -129,6 +129,7 @@ test "an officer can't tell that a candidate has made a code" with scenarios {
     _ = worlds.secretly(owner: cast.an, outsiders: [cast.office], () => cast.an.post_call(making))
     cast.regrade("math 9")
     _ = cast.office.send(Server.register.list(Query {}))
+    _ = cast.office.post_call(Server.codes.rename("a guess", none, Edit.of("Đại học Huế", "FPT")))
     import_and_reset([cast.office])
 
     // After the scene, the officer tries every word that An is sent. A code is meant to work for
@@ -153,6 +154,8 @@ test "nor can an officer who hands the record to a second account" with scenario
     _ = second.post_call(Server.codes.make(probe, []))
     _ = second.post_call(Server.codes.make(probe, [:math, :physics]))
     _ = second.send(Server.codes.make(probe, Subject.all))
+    _ = second.send(renaming(second, probe.recipient, "FPT"))
+    _ = second.send(renaming(second, "FPT", probe.recipient))
     import_and_reset(outsiders)
   })
 }
