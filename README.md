@@ -7,9 +7,9 @@ A results office for Vietnam's high school graduation exam.
 - **Recipients** enter the code with no account, and see the current answer, flagged if a regrade changed it. They're also told if a detail that it shows has been corrected.
 - **Colleges** can also check a list of up to 2,000 codes against a cut-off, with no account. They download the verdicts, and check that file again after the appeals to see which have changed. The sheet is read and judged in the browser, and only its codes are sent.
 
-NOTES.md has the rules.
+NOTES.md has the rules, and REVIEWS.md has what reviews have found.
 
-The notice doesn't count ended codes or earlier answers, so a recipient who wrote those down may know more than it says. The warning before sharing does count them. Neither covers a mark that's only narrowed to a range.
+The notice doesn't count ended codes or earlier answers, so a recipient who wrote those down may know more than it says. The warning before sharing does count them. Neither covers a mark that's only narrowed to a range, or counts a name that a recipient only had between two renames. Joining two recipients brings no warning, though it may bring a notice.
 
 The app can't recognize an officer's second account. So an officer can hand a record to one and make codes in the candidate's name, which leaves corrections for the candidate to see. They can also regrade their own marks, if another of their accounts holds the record.
 
@@ -24,24 +24,51 @@ Open http://127.0.0.1:8081, sign in as that admin, and add a candidate. Then cre
     stet test --thorough --scripts
 
 ## What's proved
-The proofs take Stet's libraries on trust, including its store and its sign-in. They cover the server's replies, this release's changes and how a list's rows are judged. They don't cover the rest of the page, a call that panics, or what an earlier release saved.
+The proofs are about the server, and about how the page judges a list's rows. They take Stet's libraries on trust, including its store and its sign-in. They don't cover the rest of the page, a call that panics, or what an earlier release saved.
 
-- Totals are exact in hundredths, and one that equals the threshold reaches it. A mark that wasn't chosen makes no difference to an answer (share/question.stet).
-- Making a code saves just the terms that were sent, and starts from the marks and details that are current. Below the limit of 200, valid terms aren't refused once their warning is accepted (src/codes.stet). Which totals and thresholds are valid is only tested.
-- An active code is answered from its own candidate's current marks, with just the personal details that were chosen. It's flagged exactly when its answer has changed since it was made. It names a detail as corrected exactly when it shows that detail, and a correction has changed it since. After its last day, it gets the same reply as one that never existed (src/visitors.stet, src/access.stet, src/statement.stet).
-- A code's maker can withdraw it while they hold the record. It then gets the same reply as one that never existed, whatever has been regraded. A regrade that leaves a code's answer alone changes nothing that the code says, and nor does correcting a name, number or date of birth that it doesn't show (src/codes.stet, src/privacy.stet).
-- If a new code would leave a mark as the only one missing from a total, the preview warns of that subject, and the code isn't made unless it's accepted. That counts every code that the record has for that recipient, even one that has ended or that another account made, and whatever has been regraded. After a rename, it counts the codes that were made for that name or have it now, and any that share an old or new name with one of those. It leaves out a mark that a code which is listed under that name shows today (src/warning_rule.stet). Which spellings are the same recipient, longer chains of renames, and the figure that the warning quotes, are only tested.
-- A recipient's notice is worked out from nothing but the current marks and the account's own active codes that are listed under it. It names any mark that's the only one missing from one of their totals, and none that one of them shows (src/notice.stet, src/codes.stet). That each code is listed under the right recipient, with the right status, is only tested.
-- My codes has every one of the account's codes, and grouping them by recipient repeats none (src/codes.stet, src/access.stet). That finding them repeats none is only tested.
-- A rename gives one new name to all the codes of that recipient and of any that has that name, and to no others. It joins two recipients only if the call says that a join was agreed to (src/codes.stet). That the name is the one that was typed, that the join is the one that was agreed to, that a valid rename isn't refused, and the headings that follow are only tested.
-- Only a code's maker can rename its recipient, and a rename changes no record, code or withdrawal. A new name makes no difference to what a visitor is sent for a code, or to the record that an officer opens (src/state.stet, src/privacy.stet).
-- An account can list, open or withdraw only codes that it made, on the record that it holds. Opening another's gets the same reply as opening one that doesn't exist. A code from the first release has no saved maker, and counts as its holder's until it's withdrawn. The record that an officer opens doesn't depend on any code (src/codes.stet, src/privacy.stet).
-- The server answers each of a list's codes just as it would that code alone, all at one moment, in a query that can't change the saved data (src/visitors.stet).
-- Each row is judged from its own answer. Meets, Below and a score are true of any marks that would give that answer, and a score equal to the cut-off meets it. If a code covers the subjects and has an answer, Can't tell is only given when marks on both sides of the cut-off would give it. A row that meets or is below has no score only if two are possible. Unreadable, Shows nothing and Wrong person come first, in that order (site/src/verdicts.stet, site/src/verdict_rule.stet). Reading the sheet's cells, the subjects and the cut-off is only tested.
-- No mutation lets anyone but an officer change a record, lets anyone change the record that their own account holds, erases earlier marks, adds marks under another officer's name or another time, or changes a record's address without withdrawing its codes. None makes a code for anyone but its candidate, alters a code, lets a candidate withdraw another's, or undoes a withdrawal (src/state.stet).
-- Each change of a record's details adds one entry, with just the old and new details, the officer and the time. Nothing else adds one, and nothing alters or erases one (src/state.stet). Listing them is only tested.
-- Entering a record, regrading it, or correcting anything but its address withdraws no code (src/state.stet).
-- No record is given a date of birth before 1900 (src/state.stet).
+Many of the rules rest on two jobs that are only tested:
+- **Finding an account's record.** An account *holds* the record that has its email address. It's proved that it never gets another, but not that its own is always found.
+- **Telling which codes are for the same recipient,** from how the names are spelled and renamed.
+
+Answers (share/question.stet, src/statement.stet, src/access.stet, src/visitors.stet, src/privacy.stet):
+- Totals are exact in hundredths, and one that equals the threshold reaches it. A mark that wasn't chosen makes no difference to an answer.
+- An active code is answered from its own candidate's current marks, with just the personal details that were chosen.
+- It's flagged exactly when a regrade has changed its answer since it was made. It names a detail as corrected exactly when it shows that detail, and a correction has changed it since.
+- A regrade that leaves its answer alone changes nothing that it says. Nor does correcting a name, number or date of birth that it doesn't show.
+- A withdrawn or expired code gets the same reply as one that never existed, whatever has been regraded.
+
+A candidate's codes (src/codes.stet, src/state.stet, src/privacy.stet):
+- Only its candidate makes a code. It's saved with just the choices that were sent, and starts from the current marks and details. Nobody can alter it, or undo its withdrawal.
+- Below the limit of 200, a valid code isn't refused once its warning is accepted. Which totals and thresholds are valid is only tested.
+- A candidate can list, open and withdraw only the codes that they made, and only while they hold that record. They can withdraw any of those. Opening another's gets the same reply as opening one that doesn't exist. The first release didn't save who made a code, so those count as the holder's until they're withdrawn.
+- My codes leaves none of those codes out. That each appears just once, with the right status, is only tested.
+- The record that an officer opens doesn't depend on any code.
+
+Marks that are given away (src/warning_rule.stet, src/notice.stet, src/codes.stet):
+- If a new code would leave one mark as the only one missing from a total, the preview warns, and the code isn't made until that's accepted. The exception is a mark that a code under the same heading in My codes shows today. That the warning names the mark, and quotes the right figure, is only tested.
+- That counts the recipient's ended codes too, whatever has been regraded. It also counts an earlier holder's, though they bring only a general warning.
+- After a rename, it counts the codes that were made for the name or are listed under it now, and any others that share an old or new name with those. Longer chains of names are only tested.
+- A recipient's notice goes by nothing but the current marks and the active codes that are listed under it. It names any mark that's the only one missing from one of their totals, and none that one of them shows.
+
+Renaming a recipient (src/codes.stet, src/state.stet, src/privacy.stet):
+- Only a code's maker can rename its recipient.
+- A rename gives one name to all the codes of that recipient and of any that it joins, and to no others. That it's the name that was typed, and that a valid one isn't refused, are only tested.
+- The server joins two recipients only if the page says that a join was agreed to. That the candidate was asked about those two is only tested.
+- A rename changes no record, code or withdrawal, nothing that a visitor is sent for a code, and nothing in the record that an officer opens.
+
+Checking a list (src/visitors.stet, site/src/verdicts.stet, site/src/verdict_rule.stet):
+- The server answers each code just as it would alone, all at one moment, and saves nothing.
+- Each row is judged from its own code's answer. Splitting the sheet into rows, and reading its cells, the subjects and the cut-off, are only tested.
+- Meets, Below and a score are true of any marks that would give that answer, and a score equal to the cut-off meets it. Meets or Below comes with a score unless more than one is possible.
+- If a code covers the subjects and has an answer, Can't tell means that marks on both sides of the cut-off would give it.
+- Unreadable, Shows nothing and Wrong person come before the other verdicts, in that order.
+
+Records (src/state.stet):
+- Only an officer changes a record, and never the one that their own account holds.
+- Earlier marks are never erased, and new ones are saved with the officer who entered them, and the time.
+- Each change of details adds one entry, with the old and new details, the officer and the time. Nothing else adds one, and nothing alters or erases one. Listing them is only tested.
+- A new email address withdraws all of a record's codes. No other change to a record withdraws any.
+- No record is given a date of birth before 1900.
 
 ## What's checked on every save, and not proved
 - A code isn't saved unless all of its warning was accepted, including the harder deductions. This check uses the warning's own code, so it catches a route that forgets to ask, and not a mistake in the deductions.
@@ -54,10 +81,10 @@ The proofs take Stet's libraries on trust, including its store and its sign-in. 
 - The warning's harder deductions, such as from overlapping totals or across regrades. They're compared with a model that tries other marks, and with one of recipients who note every answer. They don't cover a mark that's merely narrowed to a range, even one so narrow that only one hundredth fits. They're exact for up to 22 marks, counting each regraded one again.
 - The same deductions in the notice, that it names no mark which isn't given away, and what the withdrawal's dialog names. They're compared with both models.
 - That a harmless code gets no warning. One may get a needless warning if a rename has linked its recipient's name with another's.
-- That no other reply tells an outsider of a rename or a hidden regrade or correction, or tells an officer or a record's next holder of a candidate's codes. Those tests don't compare how long a reply takes.
+- That no other reply tells an outsider of a rename or a hidden regrade or correction, or tells an officer or a record's next holder of a candidate's codes. Those tests don't compare how long a reply takes. Whoever runs the server can see in its log which account made a code or renamed a recipient.
 - That the marks which are saved are the ones that the officer typed, and when a day ends in Vietnam.
 - That disabling an account withdraws its codes.
-- That only an admin gives roles.
+- That only an admin gives roles, only officers read the register, and My results has just the candidate's own record.
 - That a code can't be guessed, and which typed texts count as the same code.
 - A list's counts, filters and download, its marks for confirmed, repeated and changed rows, and checking a download again. The download is read back as CSV, and hasn't been opened in a spreadsheet.
 - That checking a list leaves nothing for a candidate or an officer to see, and no code in an address, a log or the browser's storage. Whoever runs the server can tell that some list was checked.
