@@ -1,5 +1,43 @@
 # Reviews
 
+## 2027-01-08, second review, at 5d1db64
+This looked where the review below didn't: the officers' side, accounts and mail, upgrades, and a register of national size. One new bug was found. No code has changed since that review, so its two bugs are still open.
+
+### Bug
+
+**1. With 620,000 candidates, officers can't open the register.**
+- Input: on the built server with its default settings, import 310 sheets of 2,000 rows like this one, each row with its own number and address. Then sign in as an officer, or press Candidates.
+
+      Name,Number,Born,Email,Math,Lit,Phys,Chem
+      Lê Văn An,00000007,14/05/2008,c7@example.com,8.4,6.75,7.85,7.75
+
+- Right answer: the first 25 candidates, with the search box, Import and Add a candidate. README.md says that this is an office for Vietnam's graduation exam, which about a million people sit each year. No page limits the register's size, and every import was accepted.
+- What it did: the screen has only "Something went wrong." and "Go to the first page", which leads back to it. `register/list` answers 507, "this needs more than a request's memory limit", also after a restart. It still answers at 600,000.
+- So no link leads to a record, and nobody can regrade, correct, add or import without typing an address by hand, such as `/candidates?search=00000007`. Records can't be deleted, so the office can't get back under that size.
+
+### For the owner to decide
+No rule forbids these. Each was tried, and could hurt someone.
+- **An import's preview leaves out the date of birth.** A sheet that puts the month first has 5/4/2008 for the 4th of May. That's "Ready to import", and is saved as the 5th of April, with nothing on the screen to show it.
+- **Any officer can end all of a candidate's codes, and she isn't told.** Disabling her account and enabling it again adds nothing to her record. My codes says Withdrawn, as if she had done it, and the codes never work again.
+- **A regrade names its officer only by name.** Two officers who are both Nguyễn Thị Hoa can't be told apart in a record's history.
+- **A mistyped code leaves the last applicant's answer on the screen.** In Check a code, enter a good code and then one that's a character short. The first card stays under the error, and it needn't have a name on it.
+- **Searching for a full name finds other people.** "Lê Văn An" also finds Lê Văn Bình and Lê Văn Dũng, since "an" is in "Văn". In quotation marks, it finds nobody.
+- **An expired invitation locks a candidate out.** After eight days she can't create an account or get a password link, until an officer acts. Had she never been invited, she could have joined.
+- **Withdrawing a first-release code weakens the warning.** The code leaves My codes, and a new code that gives a mark away with it gets only the general warning, which harmless ones get too. A new email address does the same to a candidate's own codes.
+
+### Tried, with nothing found
+All of it was on the built server, and in Chromium where there's a page. The expired invitation above was simulated.
+- Data from each of the three earlier saved formats, upgraded directly and in turn, after a kill. Answers, flags, withdrawals and histories were kept. An older build refuses the newer data.
+- A data file that's cut short or missing, and a second server on the same folder. Each refuses to start, so no withdrawn code came back.
+- 1,470 codes made while their account was being disabled or its record handed on. None stayed active.
+- Joining and invitations through a mail relay that refuses some addresses, puts off others, or is down across a restart. Officers acting on an admin, a demoted officer's open pages, and People with 100,000 accounts.
+- Imports with odd addresses, marks, dates and separators, and one of 30,000 rows, which is refused.
+- Regrades and corrections that were cancelled, reloaded or overtaken by another officer, half-typed dates, and a name typed through an input method.
+- A withdrawn code entered again on a slow or dead network, or left in a hidden tab, and dates in other time zones.
+- A list with quotation marks, line breaks and formulas in its own cells and its recipients' names, downloaded and checked again twice. Each verdict's filter.
+
+Not tried: opening a download in a spreadsheet, and restoring a backup.
+
 ## 2027-01-08, at 8d62ccf
 Two bugs were found. In the cases, An has Mathematics 8.40, Physics 7.85 and Chemistry 7.75.
 
