@@ -7,7 +7,7 @@ import ../share/marks { Subject }
 import ../share/question { Question, at_least, marks_in, sciences, total_in }
 import ../share/terms { Detail, Terms }
 import ./account { joined }
-import ./codes { Cast, OwnCode, terms_for }
+import ./codes { Cast, OwnCode, share, terms_for }
 import ./main { play }
 import ./people { id_of }
 import ./register { adding }
@@ -56,6 +56,27 @@ fn check_at(tab: BrowserTab, cut_off: Str) -> List<Text> {
   tab.type("Cut-off", cut_off)
   tab.click("Check the list")
   tab.texts(css(".judgment"))
+}
+
+// Codes for a name, a number and a Mathematics mark: An's 8.40, Bình's 5.00 and Chi's 9.00.
+fn Cast.math_codes(self, chis_recipient: Str = "Đại học Huế") -> List<Text> {
+  _ = @office.send(adding("Trần Thị Bình", "01000002", "math 5"))
+  _ = @office.send(adding("Vũ Chi", "01000003", "math 9"))
+  [
+    share(@an, math_terms()).text,
+    share(joined("binh"), math_terms()).text,
+    share(joined("chi"), Terms { ..math_terms(), recipient: chis_recipient }).text,
+  ]
+}
+
+fn math_terms() -> Terms {
+  Terms { ..terms_for(marks_in([:math])), details: Set.of([:name, :number]) }
+}
+
+fn open_math_list(sheet: Str) -> BrowserTab {
+  tab = open_list(sheet)
+  for subject in ["Physics", "Chemistry"] { tab.click(subject) }
+  tab
 }
 
 const unknown = "Can't tell"
@@ -194,6 +215,15 @@ test "a sheet that's refused says why, and has no results" with scenarios, test_
     )
     replace_sheet(tab, sheet)
     expect check_at(tab, "24") == [] and tab.is_visible(reason)
+  })
+}
+
+test "ditto marks refuse the list, and give nobody another's verdict" with scenarios, test_tabs {
+  play(() => {
+    [a, b, c] = Cast().math_codes() else never
+    tab = open_math_list("Họ tên\tNgành\tMã\nAn\tKinh tế\t{a}\nBình\t\"\t{b}\nChi\t\"\t{c}")
+    expect check_at(tab, "8.00") == []
+    expect tab.is_visible("Line 3 can't be split into cells. Check its quotation marks.")
   })
 }
 

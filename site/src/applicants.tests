@@ -60,6 +60,20 @@ test "a quotation mark in a cell is kept, and one that's left open refuses the l
     == "Line 3 can't be split into cells. Check its quotation marks."
 }
 
+test "quotation marks that join two applicants' lines refuse the list" {
+  sheet = each(
+    "Họ tên|Ngành|Mã\nAn|Kinh tế|a\nBình|\"|b\nChi|\"|c",
+    "Họ tên|Mã|Ngành\nAn|a|Kinh tế\nBình|b|\"\nChi|c|\"",
+    "Họ tên|Ngành|Mã\nAn|Kinh tế|a\nBình|\"|\nChi|\"|c",
+    "Họ tên|Ngành|Mã\nAn|Kinh tế|a\nBình|\"|b\n\nChi|\"|c",
+    "Họ tên|Ngành|Mã\nAn|Kinh tế|a\nBình|\"Luật|b\nChi|Luật\"|c",
+    "Mã\na\n\"\nb\n\"",
+  )
+  expect refusal_of(
+    sheet.replace("|", each("\t", ",", ";")).replace("\n", each("\n", "\r\n", "\r"))
+  ) == "Line 3 can't be split into cells. Check its quotation marks."
+}
+
 test "a missing Code heading is refused, and so is one of the three twice" {
   expect refusal_of(each("", "Name,Number\nAn,01000001", "7KQ2-M9XD-4HTB-C8WN"))
     == "The headings have to include Code (or Mã)."
