@@ -48,6 +48,22 @@ test "each bad row is reported with its line" {
   ]
 }
 
+test "whatever quotation marks the names have, each line is a candidate, or there's a problem" {
+  names = List.filled_by(2, _ => each("An", `"`, `""`, `"An`, `An"`))
+  (separator, name_at) = (each("\t", ","), each(0..6))
+  var table: List<List<Text>> = [["Number", "Born", "Email", "Math", "Lit"]]
+  for i in 0..2 {
+    table.push(["0100000{i}", "2008-05-04", "c{i}@example.com", "8", "7"])
+  }
+
+  for i in 0..3 {
+    table[i].insert(name_at, if i == 0 { "Name" } else { names[i - 1] })
+  }
+
+  reading = read(table.map(cells => cells.join(separator)).join("\n"))
+  expect reading.problems.size > 0 or reading.rows.map(row => row.line) == [2, 3]
+}
+
 test "headings that are unknown, repeated or missing are refused" {
   expect problems_in("Name,Number,Born,Email,Maths") == ["1: “Maths” isn't a known heading."]
   expect problems_in("Name,Number,Born,Email,Math,Toán") == ["1: “Toán” repeats another column."]

@@ -74,6 +74,32 @@ test "quotation marks that join two applicants' lines refuse the list" {
   ) == "Line 3 can't be split into cells. Check its quotation marks."
 }
 
+// What a college may write in a column of its own, with no thought of how CSV is quoted.
+table OwnCell | text: Str {
+  word        | "Luật"
+  blank       | ""
+  ditto       | `"`
+  doubled     | `""`
+  opening     | `"Luật`
+  closing     | `Luật"`
+}
+
+test "unless a list is refused, each line has a row, which is judged by no other line's code" (
+  drawn: List<(OwnCell, OwnCell)>,
+) {
+  (separator, code_at) = (each("\t", ",", ";"), each(0..3))
+  var lines = List<Text>()
+  for i, (first, second) in [(OwnCell.word, OwnCell.word)] + drawn[..min(drawn.size, 4)] {
+    var cells: List<Text> = [first.text, second.text]
+    cells.insert(code_at, if i == 0 { "Code" } else { "{i + 1}" })
+    lines.push(cells.join(separator))
+  }
+
+  rows = read(lines.join("\n")).rows catch _ { return }
+  expect rows.map(row => row.line) == List.filled_by(lines.size - 1, i => i + 2)
+  expect rows.all(row => row.reading is :unreadable(_) or row.code == "{row.line}")
+}
+
 test "a missing Code heading is refused, and so is one of the three twice" {
   expect refusal_of(each("", "Name,Number\nAn,01000001", "7KQ2-M9XD-4HTB-C8WN"))
     == "The headings have to include Code (or Mã)."
