@@ -50,6 +50,10 @@ Renaming a recipient:
 21. Only the account that made the codes can rename their recipient, and nobody else can tell that it did.
 22. Each of an account's codes is listed exactly once.
 
+Reading what's pasted:
+
+23. A list never gives an applicant a verdict from another row's code, within the limits that README.md gives, and its own download can always be checked again.
+
 ## Other rules that a user would notice
 - An officer puts an email address on a record, and whoever has confirmed that address holds it. So officers are trusted to enter the right one.
 - Marks may be typed with a decimal comma. A third decimal is refused, and never rounded.
@@ -75,7 +79,7 @@ Renaming a recipient:
 - The withdrawal's dialog names any mark that withdrawing would add to the notice, and never stands in the way.
 - A code that gives no answer, since one of its marks was removed, counts for nothing in the notice.
 - While a preview is catching up with its form, it's dimmed, and the code can't be made or the rows imported.
-- An import adds up to 2,000 candidates, all or none, and never changes a record. It reads 04/05/2008 as the 4th of May, and takes "Vật lý" and "Địa lý" as it does "Vật lí" and "Địa lí".
+- An import adds up to 2,000 candidates, all or none, and never changes a record. It reads 04/05/2008 as the 4th of May, and takes "Vật lý" and "Địa lý" as it does "Vật lí" and "Địa lí". It's refused if quotation marks join two rows, as a list is.
 
 Renaming a recipient:
 - A new name has the limits of a new code's, and loses the spaces at its ends as that does. All of the recipient's codes, active or ended, are listed under it.

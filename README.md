@@ -11,6 +11,11 @@ NOTES.md has the rules, and REVIEWS.md has what reviews have found.
 
 The notice doesn't count ended codes or earlier answers, so a recipient who wrote those down may know more than it says. The warning before sharing does count them. Neither covers a mark that's only narrowed to a range, or counts a name that a recipient only had between two renames. Joining two recipients brings no warning, though it may bring a notice.
 
+Two ditto marks (") make one quoted cell of everything between them. So a list is refused if quotation marks join lines into one row, and two of those lines each have enough separators for a whole row. The refusal names the line where that row starts. The rule has limits:
+- It misses lines that are short of separators, as when empty cells at the end are left off. If at most one of the joined lines is whole, they're read as one row, which may get another line's verdict.
+- It also refuses a real cell whose lines have that many separators, and so any cell with a line break in a sheet of one column.
+- It leaves alone a row that has a download's shape, so an unedited download is never refused for it. Ditto marks that are put in a download are still caught, unless they join a line that was added by hand with one that was downloaded. Cells that are copied out of a download are held to the rule like any others.
+
 The app can't recognize an officer's second account. So an officer can hand a record to one and make codes in the candidate's name, which leaves corrections for the candidate to see. They can also regrade their own marks, if another of their accounts holds the record.
 
 ## Starting it

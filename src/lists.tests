@@ -410,3 +410,17 @@ test "a download is checked again after the appeals, and changed verdicts are ma
     expect column(download(tab), "Check: regrade")[1] == "changed by a regrade"
   })
 }
+
+test "quoted line breaks and ditto marks are read, and so is their download"
+    with scenarios, test_tabs {
+  play(() => {
+    [a, b, c] = Cast().math_codes("{",".repeat(40)}\n{",".repeat(40)}") else never
+    tab = open_math_list(
+      "Họ tên,Ngành,Mã\nAn,\"Kinh tế\nđối ngoại\",{a}\nBình,\"\"\"\",{b}\nChi,\"\"\"\",{c}"
+    )
+    for _ in 0..2 {
+      expect check_at(tab, "8.00") == ["Meets 8.40", "Below 5.00", "Meets 9.00"]
+      replace_sheet(tab, download(tab))
+    }
+  })
+}

@@ -5,6 +5,7 @@ import text_search
 import time
 import ../share/details { CandidateNumber, Details, FullName }
 import ../share/marks { Marks, Subject }
+import ../share/sheet_text
 
 const max_rows = 2_000
 
@@ -18,21 +19,27 @@ pub fn read(text: Str) -> Reading {
   read_rows(text) catch failure {
     problem = match failure {
       Problem(found) => found
-      csv.ParseError(found) => Problem {
-        line: found.line,
-        message: "This line can't be split into cells. Check its quotation marks.",
-      }
+      csv.ParseError(found) => unclear_quotes(found.line)
     }
 
     Reading { problems: [problem] }
   }
 }
 
+fn unclear_quotes(line: Int) -> Problem {
+  Problem { line, message: "This line can't be split into cells. Check its quotation marks." }
+}
+
 fn read_rows(text: Str) -> Reading {
-  var reader = csv.reader(text, csv.guess_separator(text)), reading = Reading {}
+  separator = csv.guess_separator(text)
+  var reader = csv.reader(text, separator), reading = Reading {}
   if not reader.next() { return reading }
   columns = read_header(reader.line, reader.row)
   while reader.next() {
+    if sheet_text.joins_rows(reader.row, separator, columns.size) {
+      fail unclear_quotes(reader.line)
+    }
+
     if reader.row.all(cell => cell.is_blank()) { continue }
     if reading.rows.size + reading.problems.size == max_rows {
       fail Problem {

@@ -6,6 +6,7 @@ import ../../share/code_list { max_rows }
 import ../../share/code_text
 import ../../share/details { CandidateNumber }
 import ../../share/marks { Mark }
+import ../../share/sheet_text
 import ./cut_off { Refusal }
 import ./result_columns { ResultColumn }
 import ./verdicts { Verdict }
@@ -60,18 +61,23 @@ fn split(text: Str, separator: csv.Separator, most: Int) -> List<Line> {
   repaired = csv.repair(text, separator, csv.Leniency { quotes: :allow_stray })
   var reader = csv.reader(repaired, separator), lines = List<Line>()
   while lines.size < most {
-    has_row = reader.next() catch problem {
-      fail Refusal {
-        message: "Line {problem.line} can't be split into cells. Check its quotation marks.",
-      }
+    has_row = reader.next() catch problem { fail unclear_quotes(problem.line) }
+    if not has_row { break }
+    headings = lines.first()?.cells else reader.row
+    if sheet_text.joins_rows(reader.row, separator, headings.size)
+        and not result_columns.is_as_downloaded(reader.row, separator, headings) {
+      fail unclear_quotes(reader.line)
     }
 
-    if not has_row { break }
     if reader.row.all(cell => unicode.trim(cell).is_empty()) { continue }
     lines.push(Line { number: reader.line, cells: reader.row })
   }
 
   lines
+}
+
+fn unclear_quotes(line: Int) -> Refusal {
+  Refusal { message: "Line {line} can't be split into cells. Check its quotation marks." }
 }
 
 // Rows with the wrong count of cells can mislead the guess, so the headings have the last word.

@@ -74,6 +74,18 @@ test "quotation marks that join two applicants' lines refuse the list" {
   ) == "Line 3 can't be split into cells. Check its quotation marks."
 }
 
+test "a cell may have line breaks, so long as only one of its lines could be a whole row" {
+  address = each("Huế\n\nViệt Nam", "1, Huế\nViệt Nam", "1, Lê Lợi\r\nHuế, Việt Nam\r\n")
+  rows = read("Address,Code,Name\n\"{address}\",a,An\n,b,Bình").rows
+  expect rows.map(row => (copy row.cells[0], copy row.code)) == [(address, "A"), ("", "B")]
+  expect refusal_of("Address,Code,Name\n\"1, Lê Lợi, Huế\nViệt Nam\",a,An") is not none
+}
+
+test "nor can the headings swallow a row" {
+  expect refusal_of("Code,\"Note\na,\"\nb,")
+    == "Line 1 can't be split into cells. Check its quotation marks."
+}
+
 // What a college may write in a column of its own, with no thought of how CSV is quoted.
 table OwnCell | text: Str {
   word        | "Luật"

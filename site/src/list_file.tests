@@ -84,8 +84,41 @@ test "a download that's checked again has the same cells and verdicts" {
 }
 
 test "so it does whatever the cells are" (rows: List<(Text, Text)>) {
-  lines = rows.map(((own, other)) => "a,{quoted(own)},{quoted(other)}")
-  expect_same_again("Code,Note,Number\n{lines.join("\n")}")
+  // The blank columns make a row too wide for its cells' later lines to pass for whole ones.
+  blanks =
+    ",".repeat(rows.map(((own, other)) => (own + other).bytes.count(it => it == ',')).max() else 0)
+  lines = rows.map(((own, other)) => "a,{blanks}{quoted(own)},{quoted(other)}")
+  expect_same_again("Code,{blanks}Note,Number\n{lines.join("\n")}")
+}
+
+test "a download isn't refused for its line breaks, whichever cell has them" {
+  commas = "{",".repeat(40)}{each("\n", "\r\n", "\r")}{",".repeat(40)}"
+  cell = quoted(commas)
+  expect_same_again("Code\t{cell}\tNote\na\t{cell}\t\nb\t{cell}")
+
+  var results = results_of("Code\na")
+  results.outcomes[0].statement = Statement {
+    ..statement_of(at_least(24, sciences)),
+    name: commas,
+    recipient: commas,
+  }
+
+  expect results_of(write(results)).outcomes.map(it => it.applicant.earlier) == [:meets]
+}
+
+test "ditto marks that are added to a download refuse it" {
+  file = write(results_of("Note,Code\nx,a\nx,b"))
+  (rows, padding) = (csv.rows(file, ','), ",".repeat(ResultColumn.all.size))
+  pasted = rows.map(cells => cells.join("\t")).join("\n")
+  unquoted = pasted.replace(",", "").replace("\t", ",")
+  (edited, line) = each(
+    (file.replace("\n\"x\",", "\n\","), 2),
+    (unquoted.replace("\nx,", "\n\","), 2),
+    (pasted.replace("\nx\t", "\n\"\t"), 2),
+    ("{file}\",c{padding}\n\",d{padding}", 4),
+  )
+  expect results_of(edited) fails refusal
+    and refusal.message == "Line {line} can't be split into cells. Check its quotation marks."
 }
 
 test "a changed verdict is marked once, and a row that's been added isn't" {

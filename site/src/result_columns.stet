@@ -1,5 +1,6 @@
 // The columns that a download adds after the sheet's own. "Check:" keeps them apart from a
 // college's own Name or Score, and from the Number that it gave.
+import csv
 import unicode
 import ./verdicts { Verdict }
 
@@ -47,4 +48,16 @@ fn has_only_verdicts(rows: [List<Text>], at: Int) -> Bool {
   } else {
     true
   })
+}
+
+// Whether a row, which may be the headings, has the shape that a download gives it. Its line breaks
+// are then its cells' own. Each such row's moment has a comma, and so quotation marks of its own,
+// which a ditto mark can't run past.
+pub fn is_as_downloaded(row: [Text], separator: csv.Separator, headings: [Text]) -> Bool {
+  ours = ResultColumn.all.map(column => Text(column.heading))
+  first = headings.size - ours.size
+  if separator != ',' or first < 0 or headings[first..] != ours { return false }
+  if row.size != headings.size { return false }
+  moment = row[first + Int(ResultColumn.moment)]
+  row == headings or (moment.has(',') and not moment.has('\n') and not moment.has('\r'))
 }
