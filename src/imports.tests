@@ -39,6 +39,14 @@ test "the headings Vật lý and Địa lý are Physics and Geography" with scen
   })
 }
 
+test "a wrapped heading is imported" with scenarios {
+  play(() => {
+    sheet = binhs_sheet("4/5/2008").replace("Ngày sinh", "\"Ngày\nsinh\"")
+    expect signed_in("admin").send(Server.imports.save(sheet)) == 1
+    expect joined("binh").send(Server.results.mine()).transcript?.details.born.month == 5
+  })
+}
+
 test "a date of birth before 1900 stops an import" with scenarios {
   play(() => {
     (office, sheet) = (signed_in("admin"), binhs_sheet(each("31/12/1899", "4/5/0008")))

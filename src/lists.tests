@@ -424,3 +424,17 @@ test "quoted line breaks and ditto marks are read, and so is their download"
     }
   })
 }
+
+test "wrapped headings are read, in a download too" with scenarios, test_tabs {
+  play(() => {
+    (code, gap) = (Cast().code(math_terms()).text, each("\n", "  "))
+    tab = open_math_list(
+      "Mã\t\"Số báo{gap}danh\"\t\"Điểm{gap}ưu tiên\"\n{code}\t01000001\t0,25\n{code}\t01000002\t0,25"
+    )
+    for _ in 0..2 {
+      expect check_at(tab, "8.50")
+        == ["Meets 8.65 Number confirmed Repeated code", "Wrong person Repeated code"]
+      replace_sheet(tab, download(tab))
+    }
+  })
+}

@@ -119,6 +119,7 @@ test "a missing Code heading is refused, and so is one of the three twice" {
   expect refusal_of("Code,SBD,Number") == "“Number” repeats the column “SBD”."
   expect refusal_of("Code,Number,SO BAO DANH") == "“SO BAO DANH” repeats the column “Number”."
   expect refusal_of("Code,Bonus,bonus") == "“bonus” repeats the column “Bonus”."
+  expect refusal_of("Code,Bonus,Điểm  ưu tiên") == "“Điểm  ưu tiên” repeats the column “Bonus”."
   expect refusal_of("Code,Note,Note,,") is none
 }
 
