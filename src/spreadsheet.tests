@@ -1,5 +1,6 @@
 import unicode
 import ../share/marks { marks_of }
+import ../share/sheet_text { Gap, respaced }
 
 fn problems_in(text: Str) -> List<Text> { read(text).problems.map(it => "{it.line}: {it.message}") }
 
@@ -23,6 +24,23 @@ test "each subject is one column, whether its heading ends in i or y, in any cas
   expect read("{header}\n{row}").rows.map(it => it.marks) == [marks_of("{subject.name} 8")]
   expect problems_in("{header},{subject.vietnamese}")
     == ["1: “{subject.vietnamese}” repeats another column."]
+}
+
+test "how its headings are spaced makes no difference to a sheet" (
+  first: Gap,
+  second: Gap?,
+  is_padded: Bool,
+) {
+  (subject, separator) = (each(Subject.all), each("\t", ",", ";"))
+  headings = ["Họ và tên", "Số báo danh", "Ngày sinh", "Email", subject.vietnamese].map(
+    heading => respaced(heading, first, second, is_padded)
+  )
+  cells = ["Lê An", "01000001", "4/5/2008", "an@example.com", "8"]
+  Reading { rows: [row], problems: [] } =
+    read("{headings.join(separator)}\n{cells.join(separator)}") else panic("it has one good row")
+  Details { name, number, born, email } = row.details
+  expect "{name} {number} {born} {email}" == "Lê An 01000001 2008-05-04 an@example.com"
+  expect row.marks == marks_of("{subject.name} 8")
 }
 
 test "each bad row is reported with its line" {

@@ -1,7 +1,9 @@
 import messages
 import time
 import ../../share/question { at_least, sciences }
+import ../../share/sheet_text { Gap, respaced }
 import ../../share/terms { Statement }
+import ./applicants { Applicant }
 import ./verdicts { Verdict, results_of, statement_of }
 
 with Intl = messages.English {}
@@ -119,6 +121,26 @@ test "ditto marks that are added to a download refuse it" {
   )
   expect results_of(edited) fails refusal
     and refusal.message == "Line {line} can't be split into cells. Check its quotation marks."
+}
+
+test "how its headings are spaced makes no difference to a sheet, or to its download" (
+  first: Gap,
+  second: Gap?,
+  is_padded: Bool,
+) {
+  plain = "Mã,Số báo danh,Điểm ưu tiên\ng,01000001,0.25\ng,01000002,\ng,,0,25"
+  for sheet in [Text(plain), write(results_of(plain))] {
+    (_, some(rows)) = sheet.cut('\n') else never
+    headings = csv.rows(sheet, ',')[0].map(it => respaced(it, first, second, is_padded))
+    wrapped = "{headings.join(",")}\n{rows}"
+    expect as_read(wrapped) == as_read(sheet)
+    expect_same_again(wrapped)
+  }
+}
+
+// Its rows, without the lines that they're on.
+fn as_read(sheet: Str) -> List<Applicant> {
+  results_of(sheet).outcomes.map(outcome => Applicant { ..outcome.applicant, line: 0 })
 }
 
 test "a changed verdict is marked once, and a row that's been added isn't" {
