@@ -91,6 +91,7 @@ Renaming a recipient:
 
 Checking a list:
 - A sheet has up to 2,000 rows, not counting blank ones. It needs the heading Code (or Mã), and may have Number (or SBD, or Số báo danh) and Bonus (or Điểm ưu tiên), in any case and with or without accents. Any other column is the college's own, so the results say which ones were read.
+- In a heading, any run of spaces and line breaks counts as one space, in an import too.
 - A bonus is written like a mark, so it's from 0 to 10, and a blank one is 0. A Number is blank, or has eight digits, or seven if it has lost its leading zero.
 - Each chosen subject counts once or twice, and a score is their sum plus the bonus. The cut-off is from 0.01 to the most that the subjects can add up to without a bonus.
 - The whole list is refused for too many rows, no Code heading, one of the three columns twice, no subject or a bad cut-off. So is one with a quotation mark that leaves it unclear where a row ends.

@@ -80,7 +80,7 @@ fn read_header(line: Int, headings: [Text]) -> List<Column> {
 }
 
 fn column_for(heading: Str) -> Column? {
-  plain = text_search.fold(heading.trim())
+  plain = text_search.fold(sheet_text.unwrapped(heading))
   match plain {
     "name" | "ho va ten" | "ho ten" => :name
     "number" | "so bao danh" | "sbd" => :number

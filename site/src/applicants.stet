@@ -30,7 +30,7 @@ pub type Column = code | number | bonus
 
 // Any other column is the college's own.
 pub fn column_for(heading: Str) -> Column? {
-  match text_search.fold(unicode.trim(heading)) {
+  match text_search.fold(sheet_text.unwrapped(heading)) {
     "code" | "ma" => :code
     "number" | "so bao danh" | "sbd" => :number
     "bonus" | "diem uu tien" => :bonus
@@ -41,16 +41,17 @@ pub fn column_for(heading: Str) -> Column? {
 pub fn read(text: Str) -> Applicants {
   lines = split(text, separator_of(text), max_rows + 2)
   headings = if lines.is_empty() { List<Text>() } else { copy lines[0].cells }
-  columns = find_columns(headings)
-  if lines.size - 1 > max_rows {
+  rows = lines[min(1, lines.size)..]
+  old_results = result_columns.find(headings, rows.map(line => copy line.cells))
+  columns = find_columns(headings.map(heading => as_given(heading, old_results)))
+  if rows.size > max_rows {
     fail Refusal { message: "Check up to {max_rows.with_commas()} rows at a time." }
   }
 
-  old_results = result_columns.find(headings, lines[1..].map(line => copy line.cells))
   layout = Layout { width: headings.size, columns, old_results }
   Applicants {
     headings: layout.own_cells(headings),
-    rows: lines[1..].map(line => read_row(line, layout)),
+    rows: rows.map(line => read_row(line, layout)),
   }
 }
 
@@ -85,7 +86,8 @@ fn separator_of(text: Str) -> csv.Separator {
   guess = csv.guess_separator(text)
   for separator in [guess, '\t', ';', ','] {
     top = split(text, separator, 1) catch _ { continue }
-    if top.any(line => line.cells.any(heading => column_for(heading) == :code)) { return separator }
+    headings = top.first()?.cells else continue
+    if headings.any(it => column_for(csv.unescape_formula(it)) == :code) { return separator }
   }
 
   guess
@@ -111,10 +113,14 @@ fn find_columns(headings: [Text]) -> Map<Column, Int> {
 
 data Layout { width: Size, columns: Map<Column, Int>, old_results: Map<Int, ResultColumn> }
 
-// It's blank if the row stops short. A download marks what could run as a formula, which is undone.
+// A download marks what could run as a formula, even a heading that begins with a line break.
+fn as_given(cell: Str, old_results: Map<Int, ResultColumn>) -> Text {
+  if old_results.size > 0 { csv.unescape_formula(cell) } else { cell }
+}
+
+// It's blank if the row stops short.
 fn Layout.cell_at(self, row: [Text], at: Int) -> Text {
-  cell = row.get(at) else return ""
-  if @old_results.size > 0 { csv.unescape_formula(cell) } else { cell }
+  as_given(row.get(at) else "", @old_results)
 }
 
 fn Layout.own_cells(self, row: [Text]) -> List<Text> {

@@ -1,7 +1,7 @@
 // The columns that a download adds after the sheet's own. "Check:" keeps them apart from a
 // college's own Name or Score, and from the Number that it gave.
 import csv
-import unicode
+import ../../share/sheet_text
 import ./verdicts { Verdict }
 
 pub table ResultColumn | heading: Str {
@@ -32,7 +32,7 @@ pub table ResultColumn | heading: Str {
 pub fn find(headings: [Text], rows: [List<Text>]) -> Map<Int, ResultColumn> {
   var found = Map<Int, ResultColumn>(), verdicts_at = List<Int>()
   for at, heading in headings {
-    column = ResultColumn.all.first_where(it => it.heading == unicode.trim(heading)) else continue
+    column = ResultColumn.all.first_where(it => it.heading == sheet_text.unwrapped(heading)) else continue
     if column is :verdict { verdicts_at.push(at) } else { found[at] = column }
   }
 
