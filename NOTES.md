@@ -90,7 +90,7 @@ Renaming a recipient:
 - A renamed code links the name that it was made for with the one that it's listed under now. The warning counts the codes of all linked names, but only a code that's listed with the new one can excuse a mark by showing it. A name that a recipient only had between two renames isn't kept.
 
 Checking a list:
-- A sheet has up to 2,000 rows, not counting blank ones. It needs the heading Code (or Mã), and may have Number (or SBD, or Số báo danh) and Bonus (or Điểm ưu tiên), in any case and with or without accents. Any other column is the college's own, so the results say which ones were read.
+- A sheet has up to 2,000 rows, not counting blank ones. It needs the heading Code (or Mã), and may have Number (or SBD, or Số báo danh) and Bonus (or Điểm ưu tiên), in any case and with or without accents. Any other column is the college's own, so the results say which ones were read, and that no bonus was added if there's no Bonus column.
 - In a heading, any run of spaces and line breaks counts as one space, in an import too.
 - A bonus is written like a mark, so it's from 0 to 10, and a blank one is 0. A Number is blank, or has eight digits, or seven if it has lost its leading zero.
 - Each chosen subject counts once or twice, and a score is their sum plus the bonus. The cut-off is from 0.01 to the most that the subjects can add up to without a bonus.

@@ -80,6 +80,7 @@ fn open_math_list(sheet: Str) -> BrowserTab {
 }
 
 const unknown = "Can't tell"
+const no_bonus = "The sheet has no Bonus column, so no bonus was added."
 
 test "a visitor gets each row's verdict and the counts, and can filter by verdict"
     with scenarios, test_tabs {
@@ -420,6 +421,7 @@ test "quoted line breaks and ditto marks are read, and so is their download"
     )
     for _ in 0..2 {
       expect check_at(tab, "8.00") == ["Meets 8.40", "Below 5.00", "Meets 9.00"]
+      expect tab.is_visible(no_bonus)
       replace_sheet(tab, download(tab))
     }
   })
@@ -434,6 +436,7 @@ test "wrapped headings are read, in a download too" with scenarios, test_tabs {
     for _ in 0..2 {
       expect check_at(tab, "8.50")
         == ["Meets 8.65 Number confirmed Repeated code", "Wrong person Repeated code"]
+      expect not tab.is_visible(no_bonus)
       replace_sheet(tab, download(tab))
     }
   })

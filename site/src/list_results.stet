@@ -45,6 +45,9 @@ pub view ListResults(results: Results, is_edited: Bool) {
         <h2>"Results"</h2>
         <p role="status">"As of {office_time.in_words(results.at)}"</p>
         <p>"{wording.criteria(results.criteria)}. Read from {locale.list(@headings_read)}."</p>
+        if not results.headings.any(heading => applicants.column_for(heading) == :bonus) {
+          <p>"The sheet has no Bonus column, so no bonus was added."</p>
+        }
       </hgroup>
       <button disabled={is_edited} on.click={download()}>
         <Icon name={icons.download}/>"Download"
