@@ -441,3 +441,25 @@ test "wrapped headings are read, in a download too" with scenarios, test_tabs {
     }
   })
 }
+
+test "a link is judged as its code is, and is downloaded as it was given"
+    with scenarios, test_tabs {
+  play(() => {
+    (cast, link) = (Cast(), "https://results.example.com/check#")
+    code = cast.code(math_terms())
+    cells: List<Text> = ["{link}{code.text}", code.text, link]
+    tab = open_math_list("Mã\n{cells.join("\n")}")
+    for _ in 0..2 {
+      expect check_at(tab, "8.00")
+        == ["Meets 8.40 Repeated code", "Meets 8.40 Repeated code", "Shows nothing"]
+      file = download(tab)
+      expect column(file, "Mã") == cells
+      replace_sheet(tab, file)
+    }
+
+    cast.an.send(Server.codes.withdraw(code.id))
+    replace_sheet(tab, "Mã\n{link}{code.text}\n{link}0000-0000-0000-0000")
+    expect check_at(tab, "8.00") == ["Shows nothing", "Shows nothing"]
+    expect Set.of(tab.texts(css("td:last-child"))).size == 1
+  })
+}

@@ -45,6 +45,31 @@ test "a visitor types a code loosely, and sees just the chosen marks" with scena
   })
 }
 
+test "a visitor pastes what Copy a link gave, and gets just what its code does"
+    with scenarios, test_tabs {
+  play(() => {
+    (an, screen) = (Cast().an, each("/", "/check"))
+    code = share(an, terms_for(marks_in([:math])))
+    own = an.open_tab("/codes/{code.id}")
+    own.click("Copy a link")
+    link = own.copied() else never
+    expect entered(screen, " {link} ").texts(css(".answer .figure")) == ["8.40"]
+
+    an.send(Server.codes.withdraw(code.id))
+    withdrawn = entered(screen, link)
+    unknown = entered(screen, link.replace(code.text, "0000-0000-0000-0000"))
+    expect withdrawn.is_visible("This code shows nothing")
+    expect withdrawn.texts(css("main")) == unknown.texts(css("main"))
+  })
+}
+
+fn entered(screen: Str, text: Str) -> BrowserTab {
+  tab = open_tab(screen, browser: "college")
+  tab.paste("Share code", text)
+  tab.click("Check")
+  tab
+}
+
 test "a total comes with the details that were chosen" with scenarios, test_tabs {
   play(() => {
     (an, terms) = (Cast().an, terms_for(total_in(sciences)))

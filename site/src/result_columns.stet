@@ -32,7 +32,8 @@ pub table ResultColumn | heading: Str {
 pub fn find(headings: [Text], rows: [List<Text>]) -> Map<Int, ResultColumn> {
   var found = Map<Int, ResultColumn>(), verdicts_at = List<Int>()
   for at, heading in headings {
-    column = ResultColumn.all.first_where(it => it.heading == sheet_text.unwrapped(heading)) else continue
+    column =
+      ResultColumn.all.first_where(it => it.heading == sheet_text.unwrapped(heading)) else continue
     if column is :verdict { verdicts_at.push(at) } else { found[at] = column }
   }
 
