@@ -5,6 +5,7 @@ import tasks
 import test_tabs { BrowserTab, css, in_row, open_tab }
 import time
 import server/scenarios { anonymous, becomes_true, checkpoint, stored_rows, wait }
+import ../share/code_text
 import ../share/details { Details }
 import ../share/marks { sheet_of }
 import ../share/question { at_least, marks_in, sciences, total_in }
@@ -270,6 +271,25 @@ test "a list's codes get the answers that they would one by one, in order" with 
     expect look_up_each(codes) == codes.map(code => anonymous().send(Server.visitors.look_up(code)))
     expect look_up_each(codes).map(it => it?.answer)
       == [:marks([6.75]), none, none, :total(23.99), none, :marks([6.75])]
+  })
+}
+
+// Check a code and a list both read what's entered with `normalize`, as the server does.
+test "a link to any site counts as the text after its #, whether or not that's a code" (
+  site: Text,
+  other: Text,
+) with scenarios {
+  play(() => {
+    code = share(Cast().an, terms_for(total_in(sciences))).text
+    typed: List<Text> = [code, code.lower_ascii(), "{code}7", code[1..], "", other.replace("#", "")]
+    for before in [site.replace("#", ""), "https://{code}.example"] {
+      links = typed.map(text => "{before}/check#{text}")
+      expect links.map(it => code_text.normalize(it)) == typed.map(it => code_text.normalize(it))
+      expect look_up_each(links) == look_up_each(typed)
+    }
+
+    // As with two codes, there's no telling which of two links is meant.
+    expect look_up_each(["/check#{code} /check#{code}"]) == [none]
   })
 }
 
