@@ -53,6 +53,7 @@ Renaming a recipient:
 Reading what's pasted:
 
 23. A list never gives an applicant a verdict from another row's code, within the limits that README.md gives, and its own download can always be checked again.
+24. A link tells exactly what its code does, and no more.
 
 ## Other rules that a user would notice
 - An officer puts an email address on a record, and whoever has confirmed that address holds it. So officers are trusted to enter the right one.
@@ -65,6 +66,7 @@ Reading what's pasted:
 - The name, date of birth and candidate number are each the candidate's choice. A recipient is told if a code has none of them.
 - Besides its answer, a code shows its subjects, its threshold, the day it was made and its last day. Whom it's for comes last, marked as the candidate's own words.
 - A corrected detail stays flagged if its value is put back, and My codes marks it on each active code. That's separate from the regrade's flag, and either or both may show. Corrections from before the app kept them aren't listed or flagged.
+- Wherever a code is entered, text that has `/check#`, in any case, counts as all that follows the first of those. The link is never opened, and the site that it names doesn't matter. A download keeps the cell as it was given.
 - A code may have a last day, and works until that ends in Vietnam (UTC+7).
 - An account can make 200 codes for its record.
 - Changing a record's email address withdraws its codes, and so does disabling its holder's account. A code is shown only to the account that made it, and only while that holds the record.

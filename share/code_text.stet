@@ -12,9 +12,11 @@ pub fn random() -> Text {
 }
 
 // Forgives case, spaces and hyphens, and a letter that was typed for the digit that it looks like.
+// A link counts as the code that it ends in, whatever site it names.
 pub fn normalize(typed: Str) -> Text {
+  capitals = typed.upper_ascii()
   var code = ""
-  for byte in typed.upper_ascii().bytes {
+  for byte in (capitals.cut_text("/CHECK#").1 else capitals).bytes {
     match byte {
       'O' => code.push('0')
       'I' | 'L' => code.push('1')
