@@ -1,50 +1,13 @@
 #!/usr/bin/env python3
 """Runs the built server on ten of the largest imports, three candidates' 200 codes, 1,000 corrections,
 the largest renames and the largest lists."""
-import json
-import os
 import random
 import re
-import subprocess
 import tempfile
-import time
-import urllib.request
-import uuid
 
-URL = os.environ["URL"].rstrip("/")
-PASSWORD = "a-long-test-password"
+from built_server import PASSWORD, SUBJECTS, Client, print_times, serving, wait_for
+
 HEADINGS = "Name,Number,Born,Email,Math,Lit,Lang,Phys,Chem,Bio,Hist,Geo,Econ,Info,Tech"
-SUBJECTS = """math literature foreign_language physics chemistry biology history geography
-economics informatics technology""".split()
-slowest = {}
-
-
-class Client:
-    cookie = ""
-
-    def call(self, export, **arguments):
-        headers = {
-            "Content-Type": "application/json",
-            "Idempotency-Key": str(uuid.uuid4()),
-            "Origin": URL,
-            "Cookie": self.cookie,
-        }
-        request = urllib.request.Request(f"{URL}/_calls/{export}", json.dumps(arguments).encode(), headers)
-        began = time.monotonic()
-        with urllib.request.urlopen(request, timeout=60) as reply:
-            self.cookie = reply.headers.get("Set-Cookie", self.cookie).split(";")[0]
-            body = reply.read()
-        slowest[export] = max(slowest.get(export, 0), time.monotonic() - began)
-        return json.loads(body or "null")
-
-
-def wait_for(attempt):
-    for _ in range(300):
-        try:
-            return attempt()
-        except (OSError, IndexError):
-            time.sleep(0.1)
-    return attempt()
 
 
 def fill_register(office):
@@ -180,10 +143,7 @@ def invite(office, email, log_path):
     return candidate
 
 
-def exercise(log_path):
-    office = Client()
-    wait_for(lambda: urllib.request.urlopen(f"{URL}/healthz"))
-    office.call("account/sign_in", email="admin@example.com", password=PASSWORD)
+def exercise(office, log_path):
     fill_register(office)
     make_codes(invite(office, "c7@example.com", log_path))
     [row] = office.call("register/list", query={"search": "c8@example.com"})["rows"]
@@ -196,19 +156,6 @@ def exercise(log_path):
     rename_and_join(invite(office, "c10@example.com", log_path))
 
 
-with tempfile.TemporaryDirectory() as folder, open(f"{folder}/log", "w") as log:
-    settings = {
-        "DATA": f"{folder}/data",
-        "SMTP": "log",
-        "ADMIN_EMAIL": "admin@example.com",
-        "ADMIN_PASSWORD": PASSWORD,
-    }
-    server = subprocess.Popen([os.environ["PROGRAM"]], env=os.environ | settings, stdout=log, stderr=log)
-    try:
-        exercise(log.name)
-    finally:
-        server.terminate()
-        server.wait()
-
-for export, seconds in slowest.items():
-    print(f"{export}: {seconds * 1000:.0f} ms at worst")
+with tempfile.TemporaryDirectory() as folder, serving(folder) as office:
+    exercise(office, f"{folder}/log")
+print_times()
