@@ -29,11 +29,13 @@ claim never uses private_rows.read_as except [
   state.State.rules,
 ]
 
-fn main() {
+fn main() { serve(routes.config()) }
+
+fn serve(http_config: http.Config) {
   system.private_file_modes()  // so that this machine's other users can't read what it saves
   host = settings.host("HOST") else "127.0.0.1"
   port = settings.port("PORT") else 8080
-  routes.config().validate(host)  // so that a bad setting stops it before it upgrades the data
+  http_config.validate(host)  // so that a bad setting stops it before it upgrades the data
   var page = built_page.load()
   with saved_state.Store = database.open(state.store_options) {
     // After a deploy, a returning visitor then downloads only what has changed in the scripts.
@@ -46,7 +48,7 @@ fn main() {
       http.serve(
         host,
         port,
-        routes.config(),
+        http_config,
         routes.identify,
         backend.error_response,
         store: database.upkeep(),

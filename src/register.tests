@@ -1,12 +1,14 @@
 import calls { ExportCall }
 import email { Email }
+import random
 import tasks
 import test_tabs { BrowserTab, css }
 import time
 import server/scenarios { TestClient, anonymous, wait }
 import ../share/marks { marks_of, sheet_of }
 import ./account { joined, signed_in }
-import ./main { play }
+import ./imports
+import ./main { play, play_with_memory }
 
 // The address is made from the given name, so "Lê Văn An" belongs to `joined("an")`.
 pub fn details_of(name: Str, number: Str) -> Details {
@@ -125,6 +127,85 @@ test "the register is closed to candidates and visitors" with scenarios {
     expect an.send(Server.register.correct(id, renaming)) fails e and e.kind is :forbidden
     expect anonymous().send(Server.register.list(Query {})) fails e and e.kind is :signed_out
   })
+}
+
+// ## Searching, sorting and paging
+
+const sorts: List<Text> = ["", "number", "-number", "name", "-name", "-marks"]
+
+// A request normally has 256 MiB, which is 224 bytes for each of 1,200,000 candidates. This gives
+// it far less for each, so nothing that keeps even an id for every one of them can pass.
+test "no search, order or page needs memory for the whole register" with scenarios {
+  set_time_limit(5m)
+  play_with_memory(256 << 10, () => {
+    (office, size) = (signed_in("admin"), 8_000)
+    for first in 0..size by 50 {
+      rows = List.filled_by(
+        50,
+        i => "Lê An,{(first + i).zero_pad(8)},4/5/2008,c{first + i}@example.com,8",
+      )
+      _ = office.send(Server.imports.save("Name,Number,Born,Email,Math\n{rows.join("\n")}"))
+    }
+
+    for sort in sorts {
+      for (search, page) in [("", 1), ("", size / 25), ("le", 1), ("an example", size)] {
+        found = office.send(Server.register.list(Query { search, sort, page }))
+        expect (found.total, found.rows.size) == (size, 25)
+      }
+    }
+  })
+}
+
+// Each name, with its given name and all of it as they're searched and sorted.
+const plain_names: List<(Text, Text, Text)> = [
+  ("Lê Văn An", "an", "le van an"),
+  ("LE VAN ÂN ", "an", "le van an"),
+  ("Bùi An", "an", "bui an"),
+  ("Anh", "anh", "anh"),
+  ("An Đức", "duc", "an duc"),
+  ("Vũ Yến", "yen", "vu yen"),
+]
+
+data PlainRow { id: Text, number: Text, given: Text, name: Text, email: Text }
+
+test "the register agrees with a plain list, as names and numbers are corrected" (seed: u16)
+    with scenarios {
+  play(() => {
+    office = signed_in("admin")
+    var draw = random.new(seed), plain = List<PlainRow>()
+    for step in 0..12 {
+      (typed, given, name) = plain_names[draw.below(plain_names.size)]
+      (number, email) = ((draw.below(9) * 100 + step).zero_pad(8), "c{step}@example.com")
+      details = Details { ..details_of(typed, number), email: Email.read(email) else never }
+      id = if plain.is_empty() or draw.below(4) > 0 {
+        office.send(Server.register.add(NewRecord { details, sheet: sheet_of("math 5") }))
+      } else {
+        corrected = plain.remove(draw.below(plain.size)).id
+        was = copy office.send(Server.register.record(corrected)).details
+        _ = office.send(Server.register.correct(corrected, Edit.of(was, details)))
+        corrected
+      }
+
+      plain.push(PlainRow { id, number, given, name, email })
+      for sort in sorts {
+        search = ["", "", "AN", "Đức", "văn  lê", "c1 an", "0001", "an0", "nobody"][draw.below(9)]
+        query = Query { search, sort, page: draw.below(7) - 1, page_size: draw.below(5) }
+        (found, expected) = (office.send(Server.register.list(query)), plain_page(plain, query))
+        expect found.rows.map(row => copy row.id) == expected.rows
+        expect (found.total, found.query) == (expected.total, expected.query)
+      }
+    }
+  })
+}
+
+fn plain_page(plain: [PlainRow], query: Query) -> ServerPage<Text> {
+  var found = plain.sorted_by(row => copy row.number).filter(row => {
+    query.search_words().all(word => [row.name, row.number, row.email].any(it => it.contains(word)))
+  })
+
+  if query.sort.ends_with("name") { found.sort_by(row => (copy row.given, copy row.name)) }
+  if query.sort.starts_with("-") { found.reverse() }
+  query.page_of(found.map(row => copy row.id))
 }
 
 // ## Through the page
