@@ -1,7 +1,6 @@
 // The office's register of candidates. Only officers can call these.
 import calls { Edit }
 import fields
-import text_search
 import extra/data_table { Query, ServerPage }
 import server/backend { Staff, Tx }
 import server/private_rows { Private }
@@ -24,33 +23,40 @@ pub data Listed {
 pub Listed is fields.Fields
 
 export query list(officer: Staff, db: State, query: Query) -> ServerPage<Listed> {
-  words = query.search_words()
-  var found = List<Listed>()
-  for id in db.candidates.all_by(it => it.number).keys() {
-    candidate = access.record_for_office(db, officer, id)
-    entry = Listed(id, candidate.details, candidate.marks(), candidate.gradings.size - 1)
-    if words.all(word => entry.mentions(word)) { found.push(entry) }
+  order = query.order("number")
+  var walk = db.candidates.all_by(it => it.by_number)
+  if order.field == "name" { walk = db.candidates.all_by(it => it.by_name) }
+  if order.is_descending { walk = walk.reversed() }
+
+  // The whole register wouldn't fit in a request's memory, so this holds one page at a time. If it
+  // ends before the one that's wanted, that leaves the last.
+  (words, start, size) = (query.search_words(), query.offset(), query.limit())
+  var ids = List<Text>(), total = 0
+  for row in take walk {
+    if not words.is_empty() {
+      (_, _, _, searched) = row.walk_key()
+      if not words.all(word => searched.contains(word)) { continue }
+    }
+
+    if total < start + size {
+      if ids.size == size { ids.clear() }
+      ids.push(row.key())
+    }
+
+    total += 1
   }
 
-  order = query.order("number")
-  if order.field == "name" { found.sort_by(entry => name_order(entry.name)) }
-  if order.is_descending { found.reverse() }
-  query.page_of(found)
+  rows = ids.map(id => {
+    candidate = access.record_for_office(db, officer, id)
+    Listed(id, candidate.details, candidate.marks(), candidate.gradings.size - 1)
+  })
+
+  ServerPage { rows, total, query }
 }
 
 pub fn Listed.new(id: Str, details: Details, current: Marks, regrades: Int = 0) -> Listed {
   Details { name, number, email, .. } = details
   Listed { id, name, number, email: "{email}", marks: marks.listed(current), regrades }
-}
-
-fn Listed.mentions(self, word: Str) -> Bool {
-  text_search.contains("{@name} {@number} {@email}", word)
-}
-
-// Vietnamese lists go by the given name, which is written last.
-fn name_order(name: Str) -> (Text, Text) {
-  plain = text_search.fold(name.trim())
-  (Text(plain.cut_last(' ').1 else plain), plain)
 }
 
 export query count(_officer: Staff, db: State) -> Int { db.candidates.size() }

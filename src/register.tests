@@ -12,7 +12,7 @@ import ./main { play, play_with_memory }
 
 // The address is made from the given name, so "Lê Văn An" belongs to `joined("an")`.
 pub fn details_of(name: Str, number: Str) -> Details {
-  email = Email.read("{name_order(name).0}@example.com") else never
+  email = Email.read("{state.name_order(name).0}@example.com") else never
   Details { name, number, born: time.Date.of(2008, 5, 14) else never, email }
 }
 
@@ -139,9 +139,9 @@ test "no search, order or page needs memory for the whole register" with scenari
   set_time_limit(5m)
   play_with_memory(256 << 10, () => {
     (office, size) = (signed_in("admin"), 8_000)
-    for first in 0..size by 50 {
+    for first in 0..size by 20 {
       rows = List.filled_by(
-        50,
+        20,
         i => "Lê An,{(first + i).zero_pad(8)},4/5/2008,c{first + i}@example.com,8",
       )
       _ = office.send(Server.imports.save("Name,Number,Born,Email,Math\n{rows.join("\n")}"))

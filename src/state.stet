@@ -5,6 +5,7 @@ part earlier_codes
 import codec
 import email { Email }
 import sha256
+import text_search
 import time
 import server/members
 import server/private_rows { Private }
@@ -42,14 +43,33 @@ pub data Candidate {
 
 pub fn Candidate.marks(self) -> Marks { @gradings[@gradings.size - 1].marks }
 
-pub data CandidateIndexes { number: store.Index<Text>, email: store.Index<Text> }
+// A record's place in one of the register's orders: its given name and whole name, or blanks, and
+// its number. Last is the text that a search looks in, so that it needn't read any record.
+type Place = (Text, Text, Text, Text)
+
+pub data CandidateIndexes {
+  number: store.Index<Text>,
+  email: store.Index<Text>,
+  by_number: store.Index<Place>,
+  by_name: store.Index<Place>,
+}
 
 pub CandidateIndexes is store.Indexes<Text, Private<Candidate>> {
   fn add_keys(edit self, _id: Text, stored: Private<Candidate>) {
     details = copy stored.read_for_index(@number).details
     @number.add_unique(details.number)
     @email.add_unique("{details.email}")
+    searched = text_search.fold("{details.name} {details.number} {details.email}")
+    (given, whole) = name_order(details.name)
+    @by_number.add(("", "", details.number, searched))
+    @by_name.add((given, whole, details.number, searched))
   }
+}
+
+// Vietnamese lists go by the given name, which is written last.
+pub fn name_order(name: Str) -> (Text, Text) {
+  plain = text_search.fold(name.trim())
+  (Text(plain.cut_last(' ').1 else plain), plain)
 }
 
 pub data Code {
