@@ -278,6 +278,28 @@ test "a code that has been renamed away excuses no mark for its old name" with s
   })
 }
 
+test "a mark that's shown under another heading doesn't excuse what a renamed total gives away"
+    with scenarios {
+  play(() => {
+    (an, pair) = (Cast().an, total_in([:math, :physics]))
+    _ = share(an, terms_for(their_total, "ĐHQG"))
+    _ = an.send(renaming(an, "ĐHQG", "ĐHQG Hà Nội"))
+    chemistry = share(an, terms_for(marks_in([:chemistry]), "ĐHQG"))
+    _ = an.send(renaming(an, "ĐHQG", "ĐHQG HCM"))
+    for name in ["ĐHQG", "ĐHQG Hà Nội"] { expect warned_for(an, pair, name) == [:chemistry] }
+    expect warned_for(an, pair, "ĐHQG HCM") == []
+
+    if each(true, false) {
+      an.send(Server.codes.withdraw(chemistry.id))
+      expect warned_for(an, pair, "ĐHQG HCM") == [:chemistry]
+    } else {
+      _ = an.send(Server.codes.make(terms_for(pair, "ĐHQG"), [:chemistry]))
+      expect an.send(Server.codes.by_recipient()).map(it => copy it.name)
+        == ["ĐHQG", "ĐHQG HCM", "ĐHQG Hà Nội"]
+    }
+  })
+}
+
 // ## Once the record has changed hands
 
 test "a new holder accepts whatever the last one's codes could give away" with scenarios {
