@@ -1,11 +1,13 @@
+import random
 import tasks
 import test_tabs { css, role }
 import time
 import server/scenarios { TestClient, wait }
-import ../share/marks { marks_of }
+import ../share/marks { Points, marks_of }
 import ../share/question { at_least, marks_in, sciences, total_in }
 import ./account { joined }
 import ./codes { Cast, begin_code, codes_of, renaming, share, terms_for }
+import ./deduction { fixed_marks, four, picked }
 import ./main { play }
 import ./register { adding }
 
@@ -298,6 +300,54 @@ test "a mark that's shown under another heading doesn't excuse what a renamed to
         == ["ĐHQG", "ĐHQG HCM", "ĐHQG Hà Nội"]
     }
   })
+}
+
+// Each threshold is just reached or just missed, since others give nothing away.
+fn drawn_question(edit draw: random.Rng, marks: Marks, has_thresholds: Bool) -> Question {
+  subjects = picked(draw.below(15) + 1, four)
+  least = Points.units(subjects.sum(subject => marks[subject].units) + draw.below(2))
+  match draw.below(if has_thresholds { 6 } else { 3 }) {
+    0 => marks_in(
+      [subjects[0], subjects[subjects.size - 1]][..min(subjects.size, 1 + draw.below(2))]
+    )
+    1 | 2 => if subjects.size == 1 { marks_in(subjects) } else { total_in(subjects) }
+    else => at_least(least, subjects)
+  }
+}
+
+// The harm is that any of the recipients who once had this name learns a mark that they aren't
+// shown. Some may be the same college, so this tries every choice of their codes, on a model that
+// shares nothing with the deductions.
+test "whichever of the renamed codes its recipient holds, each mark that they'd learn is warned of" (
+  seed: u16,
+) {
+  set_time_limit(5m)
+  var draw = random.new(seed)
+  marks = marks_of("math 8 literature {[0, 5, 5, 10][draw.below(4)]} physics 7 chemistry 6")
+  has_thresholds = draw.below(2) == 0
+  [new, listed, a, b, c] =
+    List.filled_by(5, _ => drawn_question(edit draw, marks, has_thresholds)) else never
+  (own, renamed) = ([listed][..draw.below(2)], [a, b, c])
+  var codes =
+    own.map(asked => Earlier { terms: terms_for(asked), is_active: true, history: [marks] })
+  for asked in renamed {
+    codes.push(Earlier {
+      terms: terms_for(asked),
+      is_active: draw.below(4) > 0,
+      history: [marks],
+      new_name: "Campus {draw.below(3)}",
+    })
+  }
+
+  found = exposures(terms_for(new), codes, [marks]).map(exposure => exposure.subject)
+  for choice in 0..8 {
+    held = own + [0, 1, 2].filter(i => (choice >> i) & 1 == 1).map(i => copy renamed[i])
+    known = fixed_marks(held, marks)
+    for subject in fixed_marks(held + [copy new], marks) {
+      is_on_show = (own + [copy new]).any(it => it.extent is :marks and it.subjects.has(subject))
+      expect known.has(subject) or is_on_show or found.has(subject)
+    }
+  }
 }
 
 // ## Once the record has changed hands
