@@ -1,7 +1,7 @@
 # Notes
 
-## Open question
-- Is a code that's made for a recipient's old name, after a rename, for that recipient? The ticket doesn't say, and the name may have been a misspelling or another college's. So My codes lists it apart, under the name that was typed, but the warning counts both recipients' codes, to keep rule 11 either way.
+## Open questions
+None.
 
 ## Rules that must always hold
 
@@ -49,11 +49,12 @@ Renaming a recipient:
 20. A rename changes nothing that any visitor sees, and neither ends a code nor brings one back.
 21. Only the account that made the codes can rename their recipient, and nobody else can tell that it did.
 22. Each of an account's codes is listed exactly once.
+23. A mark that's shown only under another heading in My codes never excuses a warning.
 
 Reading what's pasted:
 
-23. A list never gives an applicant a verdict from another row's code, within the limits that README.md gives, and its own download can always be checked again.
-24. A link tells exactly what its code does, and no more.
+24. A list never gives an applicant a verdict from another row's code, within the limits that README.md gives, and its own download can always be checked again.
+25. A link tells exactly what its code does, and no more.
 
 ## Other rules that a user would notice
 - An officer puts an email address on a record, and whoever has confirmed that address holds it. So officers are trusted to enter the right one.
@@ -89,7 +90,8 @@ Renaming a recipient:
 - If it's the same name as another recipient's in the list, the two are joined under the typed name, newest code first. That can't be undone, so the page asks first and names both, and the server refuses a join that wasn't agreed to.
 - A visitor sees whom a code is for as it was typed when the code was made.
 - The notice and the withdrawal's dialog go by the codes that are listed together, so a join can bring a notice.
-- A renamed code links the name that it was made for with the one that it's listed under now. The warning counts the codes of all linked names, but only a code that's listed with the new one can excuse a mark by showing it. A name that a recipient only had between two renames isn't kept.
+- A code that's made for a recipient's old name is listed apart, as it was typed.
+- A renamed code links the name that it was made for with the one that it's listed under now. The warning counts the codes of all linked names, and allows for a recipient who holds any choice of those under other headings. So only the codes that are listed with the new one can excuse a mark, by showing it or by having given it away. A name that a recipient only had between two renames isn't kept.
 
 Checking a list:
 - A sheet has up to 2,000 rows, not counting blank ones. It needs the heading Code (or Mã), and may have Number (or SBD, or Số báo danh) and Bonus (or Điểm ưu tiên), in any case and with or without accents. Any other column is the college's own, so the results say which ones were read, and that no bonus was added if there's no Bonus column.

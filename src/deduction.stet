@@ -23,25 +23,79 @@ type Facts = Map<List<Int>, Range>
 // Returns the marks that follow exactly from these answers. A subject has an unknown for each mark
 // that it has had, so this allows for a recipient who knows which subjects were regraded.
 pub fn marks_given_away(sightings: [Sighting]) -> List<SubjectMark> {
-  var unknowns = List<SubjectMark>(), facts: Facts = Map()
-  for sighting in sightings { learn(edit facts, edit unknowns, sighting) }
-  for at in 0..unknowns.size {
-    add_fact(edit facts, [at], Range { low: 0, high: top_mark.units })
+  var unknowns = List<SubjectMark>()
+  facts = facts_from(edit unknowns, sightings)
+  Clues { exact_sums, touched } = clues_in(on_the_scale(facts, unknowns.size), unknowns)
+  pinned = bounds.pinned(touched, exact_sums, unknowns.size)
+  equations.solvable(exact_sums + pinned, unknowns.size).map(at => unknowns[at])
+}
+
+// The marks that `new` would be news of, to someone who holds `held`, and who may hold any of
+// `doubtful`. So what those give away doesn't count as known.
+pub fn newly_given_away(
+  new: Sighting,
+  held: [Sighting],
+  doubtful: [Sighting],
+) -> List<SubjectMark> {
+  known = marks_given_away(held)
+  found = marks_given_away(held + doubtful + [copy new]).filter(it => not known.has(it))
+  if doubtful.is_empty() or found.is_empty() { return found }
+  helped = helped_by(new, held, doubtful)
+  found.filter(it => helped.has(it))
+}
+
+// The marks in which `new` may play a part. A bound can't pin anything by itself. If there are
+// more, this errs toward warning, and takes each to be as good as an exact sum.
+fn helped_by(new: Sighting, held: [Sighting], doubtful: [Sighting]) -> List<SubjectMark> {
+  var unknowns = List<SubjectMark>(), separate = List<Clues>()
+  for sighting in doubtful {
+    separate.push(clues_in(facts_from(edit unknowns, [sighting]), unknowns))
   }
 
-  // A sum that's inside its range could be a little more or less, so it pins nothing down.
-  var exact_sums = List<List<Int>>(), touched = List<Bound>()
+  added = clues_in(facts_from(edit unknowns, [new]), unknowns)
+  certain = clues_in(on_the_scale(facts_from(edit unknowns, held), unknowns.size), unknowns)
+
+  touched = certain.touched + separate.flat_map(it => copy it.touched)
+  var new_sums = added.exact_sums, doubtful_sums = separate.flat_map(it => copy it.exact_sums)
+  if Set.of(touched + added.touched).size > 1 {
+    new_sums.append(added.touched.map(bound => copy bound.sum))
+    doubtful_sums.append(touched.map(bound => copy bound.sum))
+  }
+
+  equations.helped_by(new_sums, certain.exact_sums, doubtful_sums, unknowns.size)
+    .map(at => unknowns[at])
+}
+
+fn facts_from(edit unknowns: List<SubjectMark>, sightings: [Sighting]) -> Facts {
+  var facts: Facts = Map()
+  for sighting in sightings { learn(edit facts, edit unknowns, sighting) }
+  facts
+}
+
+fn on_the_scale(take facts: Facts, unknown_count: Size) -> Facts {
+  var all = facts
+  for at in 0..unknown_count {
+    add_fact(edit all, [at], Range { low: 0, high: top_mark.units })
+  }
+
+  all
+}
+
+data Clues { exact_sums: List<List<Int>> = [], touched: List<Bound> = [] }
+
+// A sum that's inside its range could be a little more or less, so it pins nothing down.
+fn clues_in(facts: Facts, unknowns: [SubjectMark]) -> Clues {
+  var clues = Clues {}
   for sum, range in facts {
     value = sum.sum(at => unknowns[at].mark.units)
     if range.is_exact() {
-      exact_sums.push(sum)
+      clues.exact_sums.push(sum)
     } else if value == range.low or value == range.high {
-      touched.push(Bound { sum, is_lowest: value == range.low })
+      clues.touched.push(Bound { sum, is_lowest: value == range.low })
     }
   }
 
-  exact_sums.append(bounds.pinned(touched, exact_sums, unknowns.size))
-  equations.solvable(exact_sums, unknowns.size).map(at => unknowns[at])
+  clues
 }
 
 fn learn(edit facts: Facts, edit unknowns: List<SubjectMark>, sighting: Sighting) {

@@ -149,6 +149,33 @@ test "from any mix of answers, it finds just the marks that are fixed" (seed: u1
   }
 }
 
+test "from sums that they may or may not hold, it finds just the marks that could be news" (
+  seed: u16,
+) {
+  var draw = random.new(seed)
+  sums = List.filled_by(7, _ => total_in(picked(draw.below(15) + 1, four)))
+  (new, held, doubtful) = (sums[0], sums[1..1 + draw.below(3)], sums[3..3 + draw.below(5)])
+  var expected = Set<Subject>()
+  for choice in 0..1 << doubtful.size {
+    var chosen = List<Question>()
+    for i, asked in doubtful {
+      if (choice >> i) & 1 == 1 { chosen.push(asked) }
+    }
+
+    known = known_marks(held + chosen, middling())
+    for subject in known_marks(held + chosen + [copy new], middling()) {
+      if not known.has(subject) { expected.add(subject) }
+    }
+  }
+
+  found = newly_given_away(sighted([new])[0], sighted(held), sighted(doubtful))
+  expect Set.of(found.map(it => it.subject)) == expected
+}
+
+fn sighted(questions: [Question]) -> List<Sighting> {
+  questions.map(question => Sighting { question, marks: middling() })
+}
+
 test "with thresholds and extreme marks, each mark that it finds is fixed" (
   drawn: List<(Choice, Nudge?)>,
 ) {

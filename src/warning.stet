@@ -32,13 +32,14 @@ pub fn exposures(new: Terms, codes: [Earlier], history: [Marks]) -> List<Exposur
   }
 
   (current, latest) = (history[history.size - 1], latest_marks(history))
-  holdings = [listed_with(new, codes), linked_to(new, codes)]
+  listed = listed_with(new, codes)
+  others = linked_to(new, codes).filter(code => not listed.has(code))
   (given, answering) = (questions_given(new, codes), questions_answered(new, codes, current))
   answer = Sighting { question: new.question, marks: current }
-  from_notes = newly_known(answer, holdings.flat_map(theirs => notes_taken(theirs, current)))
+  from_notes = newly_known(answer, notes_taken(listed, current), notes_taken(others, current))
   versions = [copy current, copy latest]
-  as_if_fresh = holdings.flat_map(theirs => notes_as_if_fresh(theirs, versions))
-  deduced = from_notes + newly_known(answer, as_if_fresh)
+  deduced = from_notes
+    + newly_known(answer, notes_as_if_fresh(listed, versions), notes_as_if_fresh(others, versions))
   exposed(new.question, given, answering, deduced.map(it => it.subject)).map(subject => {
     found = from_notes.filter(it => it.subject == subject).map(it => it.mark)
     mark = if found.is_empty() or found.has(latest[subject]) { latest[subject] } else { found[0] }
@@ -196,12 +197,14 @@ fn latest_marks(history: [Marks]) -> Marks {
 
 type Notes = List<Sighting>
 
-fn newly_known(new: Sighting, possible: [Notes]) -> List<SubjectMark> {
+// Each set of notes is in two parts: from the codes that are listed with the new one, and from
+// those under other headings, of which its recipient may hold any or none.
+fn newly_known(new: Sighting, listed: [Notes], others: [Notes]) -> List<SubjectMark> {
+  possible = List.filled_by(listed.size, i => (copy listed[i], copy others[i]))
   var found = List<SubjectMark>()
   for i, notes in possible {
     if possible[..i].has(notes) { continue }
-    known = deduction.marks_given_away(notes)
-    found.append(deduction.marks_given_away(notes + [copy new]).filter(it => not known.has(it)))
+    found.append(deduction.newly_given_away(new, notes.0, notes.1))
   }
 
   found

@@ -290,6 +290,9 @@ test "a mark that's shown under another heading doesn't excuse what a renamed to
     _ = an.send(renaming(an, "ĐHQG", "ĐHQG HCM"))
     for name in ["ĐHQG", "ĐHQG Hà Nội"] { expect warned_for(an, pair, name) == [:chemistry] }
     expect warned_for(an, pair, "ĐHQG HCM") == []
+    for harmless in [marks_in([:literature]), at_least(16.25, [:math, :physics])] {
+      expect warned_for(an, harmless, "ĐHQG") == []
+    }
 
     if each(true, false) {
       an.send(Server.codes.withdraw(chemistry.id))

@@ -49,6 +49,11 @@ def make_totals_between_regrades(office, candidate, record):
         change = {"was": sheet(mark), "now": sheet(mark + 1)}
         office.call("register/regrade", id=record, sheet=change, reason="Appeal")
 
+    # Under another heading, a code for the old name may be for someone who holds any choice of them.
+    [group] = candidate.call("codes/by_recipient")
+    candidate.call("codes/rename", id=group["id"], joining=None, change={"was": "Viettel", "now": "VT"})
+    assert len(candidate.call("codes/preview", terms=terms)["exposures"]) == len(SUBJECTS)
+
 
 def make_marks_and_thresholds(candidate):
     """Each mark has one code, and exact thresholds give it too, so each needs its own deduction."""
