@@ -4,7 +4,7 @@ A results office for Vietnam's high school graduation exam.
 
 - **Officers** enter marks, one candidate at a time or from a spreadsheet, and regrade them. They also correct a candidate's details. The candidate sees each regrade and correction, and who made it.
 - **Candidates** make a code for a college or an employer. It shows chosen marks, a total, or only whether a total reaches a threshold. They see a preview first, are warned if their codes together would give a mark away, and can withdraw a code at any time. My codes has a notice of any mark that a recipient's active codes give away today. They can rename a recipient there, or join two, which no visitor sees.
-- **Recipients** enter the code with no account, and see the current answer, flagged if a regrade changed it. They're also told if a detail that it shows has been corrected.
+- **Recipients** enter the code, or paste its link, with no account, and see the current answer, flagged if a regrade changed it. They're also told if a detail that it shows has been corrected.
 - **Colleges** can also check a list of up to 2,000 codes against a cut-off, with no account. They download the verdicts, and check that file again after the appeals to see which have changed. The sheet is read and judged in the browser, and only its codes are sent.
 
 NOTES.md has the rules, and REVIEWS.md has what reviews have found.
@@ -86,13 +86,16 @@ Records (src/state.stet):
 ## What's only tested
 - Everything that the page shows.
 - The warning's harder deductions, such as from overlapping totals or across regrades. They're compared with a model that tries other marks, and with one of recipients who note every answer. They don't cover a mark that's merely narrowed to a range, even one so narrow that only one hundredth fits. They're exact for up to 22 marks, counting each regraded one again.
+- That in those deductions, a mark that's shown or given away only under another heading excuses no warning. That's compared with the first model, for every choice of three renamed codes.
 - The same deductions in the notice, that it names no mark which isn't given away, and what the withdrawal's dialog names. They're compared with both models.
-- That a harmless code gets no warning. One may get a needless warning if a rename has linked its recipient's name with another's.
+- That a harmless code gets no warning. One may get a needless warning if a rename has linked its recipient's name with another's, since the warning allows for any choice of that one's codes. It also errs toward warning there if two or more thresholds or ends of the scale are only just reached or missed.
 - That no other reply tells an outsider of a rename or a hidden regrade or correction, or tells an officer or a record's next holder of a candidate's codes. Those tests don't compare how long a reply takes. Whoever runs the server can see in its log which account made a code or renamed a recipient.
 - That the marks which are saved are the ones that the officer typed, and when a day ends in Vietnam.
 - That disabling an account withdraws its codes.
 - That only an admin gives roles, only officers read the register, and My results has just the candidate's own record.
-- That a code can't be guessed, and which typed texts count as the same code.
+- That a code can't be guessed, and which typed texts count as the same code, including a link.
+- The register's searches, orders and pages, which are compared with a plain list, and that none needs memory for the whole register.
+- How a sheet's headings are read, and that ditto marks give nobody another row's verdict.
 - A list's counts, filters and download, its marks for confirmed, repeated and changed rows, and checking a download again. The download is read back as CSV, and hasn't been opened in a spreadsheet.
 - That checking a list leaves nothing for a candidate or an officer to see, and no code in an address, a log or the browser's storage. Whoever runs the server can tell that some list was checked.
 - Imports, lost replies, people acting at once, crashes and restarts.

@@ -1,4 +1,5 @@
 # Reviews
+The three bugs below have since been fixed, and so have the first review's gaps about a wrapped heading and a link in a list. The other gaps stay as they are.
 
 ## 2027-01-08, second review, at 5d1db64
 This looked where the review below didn't: the officers' side, accounts and mail, upgrades, and a register of national size. One new bug was found. No code has changed since that review, so its two bugs are still open.
