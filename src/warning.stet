@@ -200,11 +200,12 @@ type Notes = List<Sighting>
 // Each set of notes is in two parts: from the codes that are listed with the new one, and from
 // those under other headings, of which its recipient may hold any or none.
 fn newly_known(new: Sighting, listed: [Notes], others: [Notes]) -> List<SubjectMark> {
-  possible = List.filled_by(listed.size, i => (copy listed[i], copy others[i]))
   var found = List<SubjectMark>()
-  for i, notes in possible {
-    if possible[..i].has(notes) { continue }
-    found.append(deduction.newly_given_away(new, notes.0, notes.1))
+  for i, notes in listed {
+    is_repeat = List.filled_by(i, at => listed[at] == notes and others[at] == others[i]).has(true)
+    if not is_repeat {
+      found.append(deduction.newly_given_away(new, notes, others[i]))
+    }
   }
 
   found
