@@ -7,7 +7,10 @@ pub fn play(scene: fn()) { scenarios.run(main, settings: scene_settings(), scene
 
 // A request may hold only this many bytes, so that a small register can stand for a large one.
 pub fn play_with_memory(memory: Size, scene: fn()) {
-  scenarios.run(() => { serve(http.Config { ..routes.config(), memory }); 0 }, settings: scene_settings(), scene)
+  scenarios.run(() => {
+    serve(http.Config { ..routes.config(), memory })
+    0
+  }, settings: scene_settings(), scene)
 }
 
 // Put any settings that the server needs here, as in "LIMIT=5".
