@@ -28,7 +28,7 @@ Open http://127.0.0.1:8081, sign in as that admin, and add a candidate. Then cre
     stet prove --thorough
     stet test --thorough --scripts
 
-The largest register that was tried has 1,200,000 candidates, with four marks each. On the default settings, it's searched, sorted or paged in under a second, starts in about 4 seconds, and takes about 1.3 GB of memory. slow/national_register.py checks that size, and takes too long for the gate. People still loads every account at once, and has only been tried with 100,000.
+The largest register that was tried has 1,200,000 candidates, with four marks each. On the default settings, it's searched, sorted or paged in about a second at most, starts in about 4 seconds, and takes about 1.3 GB of memory. slow/national_register.py checks that size, and takes too long for the gate. People still loads every account at once, and has only been tried with 100,000.
 
 ## What's proved
 The proofs are about the server, and about how the page judges a list's rows. They take Stet's libraries on trust, including its store and its sign-in. They don't cover the rest of the page, a call that panics, or what an earlier release saved.
