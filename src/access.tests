@@ -8,10 +8,11 @@ import ../share/marks { Subject }
 import ../share/question { Question, at_least, marks_in, sciences, total_in }
 import ../share/terms { Detail, Terms }
 import ./account { joined, mailed_code, signed_in }
-import ./codes { Cast, codes_of, renaming, share, terms_for }
+import ./cast { Cast, adding, codes_of, details_of, regrading, renaming, share, terms_for }
+import ./codes
 import ./main { play }
 import ./people { invited }
-import ./register { adding, details_of, regrading }
+import ./register
 import ./visitors
 import ./imports
 import ./reset

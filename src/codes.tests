@@ -7,75 +7,13 @@ import ../share/marks { sheet_of }
 import ../share/question { Question, at_least, marks_in, sciences, total_in }
 import ../share/terms { Detail }
 import ./account { joined, signed_in }
+import ./cast {
+  Cast, adding, begin_code, codes_of, details_of, look_up, reply_to, runs_off, share, terms_for,
+  usual_marks,
+}
 import ./main { play }
 import ./people { id_of, invited }
-import ./register { adding, details_of, regrading, usual_marks }
-import ./visitors
-
-// An has Mathematics 8.40, Literature 6.75, Physics 7.85 and Chemistry 7.75, so the total of
-// `sciences` is 24.00.
-pub data Cast { office: TestClient, an: TestClient, record: Text }
-
-pub fn Cast.new() -> Cast {
-  office = signed_in("admin")
-  record = office.send(adding("Lê Văn An", "01000001"))
-  Cast { office, an: joined("an"), record }
-}
-
-pub fn Cast.regrade(self, written: Str) { _ = @office.send(regrading(@office, @record, written)) }
-
-pub fn Cast.remove_mark(self, subject: Subject) {
-  current = copy @office.send(Server.register.record(@record)).marks
-  var fewer = copy current
-  _ = fewer.swap_remove(subject)
-  removal = Edit.of(marks.to_sheet(current), marks.to_sheet(fewer))
-  _ = @office.send(Server.register.regrade(@record, removal, "Entered by mistake"))
-}
-
-pub fn Cast.correct(self, alter: fn(edit Details)) {
-  current = copy @office.send(Server.register.record(@record)).details
-  var details = copy current
-  alter(edit details)
-  _ = @office.send(Server.register.correct(@record, Edit.of(current, details)))
-}
-
-// Gives the record the address of `joined(name)`.
-pub fn Cast.hand_to(self, name: Str) {
-  @correct(details => { details.email = details_of(name, details.number).email })
-}
-
-pub fn terms_for(question: Question, recipient: Str = "Đại học Huế") -> Terms {
-  Terms { recipient, question, details: Set.of([:name]), last_day: none }
-}
-
-pub fn share(candidate: TestClient, terms: Terms) -> OwnCode {
-  candidate.send(Server.codes.one(candidate.send(Server.codes.make(terms, []))))
-}
-
-pub fn codes_of(candidate: TestClient) -> List<OwnCode> {
-  candidate.send(Server.codes.by_recipient()).flat_map(recipient => copy recipient.codes)
-}
-
-pub fn recipient_named(candidate: TestClient, name: Str) -> RecipientCodes {
-  candidate.send(Server.codes.by_recipient()).first_where(it => it.name == name) else never
-}
-
-// `joining` is the heading of the recipient that the candidate agrees to join it with.
-pub fn renaming(
-  candidate: TestClient,
-  name: Str,
-  new_name: Str,
-  joining: Str? = none,
-) -> ExportCall<Text> {
-  other_id = joining.map(other => copy recipient_named(candidate, other).id)
-  Server.codes.rename(recipient_named(candidate, name).id, other_id, Edit.of(name, new_name))
-}
-
-pub fn look_up(code: OwnCode) -> Statement? { anonymous().send(Server.visitors.look_up(code.text)) }
-
-pub fn reply_to(code: Str) -> Text {
-  copy anonymous().post_call(Server.visitors.look_up(code)).body
-}
+import ./register
 
 fn march(day: Int) -> time.Date { time.Date.of(2027, 3, day) else never }
 
@@ -419,16 +357,6 @@ test "an open dialog follows a regrade that changes what a withdrawal would leav
   })
 }
 
-// Opens the form, and chooses the group A00.
-pub fn begin_code(candidate: TestClient, recipient: Str, kind: Str) -> BrowserTab {
-  tab = candidate.open_tab("/")
-  tab.click("Share a result")
-  tab.type("Who is it for?", recipient)
-  tab.click(kind)
-  tab.click("A00")
-  tab
-}
-
 test "the preview is what the recipient gets, and a lost reply makes one code"
     with scenarios, test_tabs {
   play(() => {
@@ -532,12 +460,6 @@ test "however slow the preview, the recipient gets what it showed at the press"
     recipient = anonymous().open_tab("/check#{codes_of(an)[0].text}")
     expect recipient.texts(css(".statement")) == preview
   })
-}
-
-// Whether the page, or a dialog or a list over it, has text that's cut off or has to be scrolled
-// to.
-pub fn runs_off(tab: BrowserTab) -> Bool {
-  tab.overflows_horizontally(css("html, main, dialog, h1, h2, p, [role=listbox], [role=option]"))
 }
 
 test "a long unbroken recipient's name can be read on a phone" with scenarios, test_tabs {

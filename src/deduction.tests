@@ -1,6 +1,7 @@
 import random
 import ../share/marks { Mark, Points, Subject, listed, marks_of }
-import ../share/question { Subjects, answer, at_least, marks_in, sciences, total_in }
+import ../share/question { at_least, marks_in, sciences, total_in }
+import ./nudging { fixed_marks, four, picked }
 
 fn middling() -> Marks { marks_of("math 8 literature 5 physics 7 chemistry 6") }
 
@@ -91,35 +92,8 @@ test "where the numbers would overflow, a total at the top of the scale still co
 
 // ## Against a model that tries other marks
 
-pub const four: List<Subject> = [:math, :literature, :physics, :chemistry]
-
-// Each bit of `choice` picks a subject.
-pub fn picked(choice: Int, among: [Subject]) -> List<Subject> {
-  among.filter(subject => (choice >> (among.find(subject) else never)) & 1 == 1)
-}
-
 type Choice = Int where 1 <= it <= 15
 type Nudge = Int where -2 <= it <= 2
-
-// The marks that can't be moved without changing an answer. Among four subjects, marks that sums
-// leave free can always be moved by two hundredths or less.
-pub fn fixed_marks(questions: [Question], marks: Marks) -> List<Subject> {
-  answers = questions.map(asked => answer(asked, marks))
-  var fixed = copy four
-  for attempt in 0..625 {
-    var other = copy marks
-    for i, subject in four {
-      moved = marks[subject] + Points.units(attempt / [1, 5, 25, 125][i] % 5 - 2)
-      if Mark.of(moved) is some(mark) { other[subject] = mark }
-    }
-
-    if questions.map(asked => answer(asked, other)) == answers {
-      fixed.retain(subject => other[subject] == marks[subject])
-    }
-  }
-
-  fixed
-}
 
 test "from sums, it finds just the marks that are fixed" (
   a: Choice,

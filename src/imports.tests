@@ -2,8 +2,9 @@ import test_tabs { css }
 import server/scenarios { wait }
 import ../share/marks { marks_of }
 import ./account { joined, signed_in }
+import ./cast { adding }
 import ./main { play }
-import ./register { adding }
+import ./register
 import ./results
 
 const two_rows = """

@@ -7,10 +7,10 @@ import ../share/marks { Subject }
 import ../share/question { Question, at_least, marks_in, sciences, total_in }
 import ../share/terms { Detail, Terms }
 import ./account { joined }
-import ./codes { Cast, OwnCode, share, terms_for }
+import ./cast { Cast, adding, share, terms_for }
+import ./codes { OwnCode }
 import ./main { play }
 import ./people { id_of }
-import ./register { adding }
 
 fn Cast.code(self, terms: Terms) -> OwnCode {
   @an.send(Server.codes.one(@an.send(Server.codes.make(terms, Subject.all))))

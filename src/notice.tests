@@ -1,7 +1,7 @@
 import random
 import ../share/marks { Mark, Points, marks_of }
 import ../share/question { at_least, marks_in, sciences, total_in }
-import ./deduction { fixed_marks, four, picked }
+import ./nudging { fixed_marks, four, picked }
 
 test "a code that gives no answer neither shows a mark nor helps to give one away" {
   (current, unanswered) = (marks_of("math 8 chemistry 6"), marks_in([:math, :physics]))

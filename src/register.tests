@@ -7,28 +7,9 @@ import time
 import server/scenarios { TestClient, anonymous, wait }
 import ../share/marks { marks_of, sheet_of }
 import ./account { joined, signed_in }
+import ./cast { adding, details_of, regrading }
 import ./imports
 import ./main { play, play_with_memory }
-
-// The address is made from the given name, so "Lê Văn An" belongs to `joined("an")`.
-pub fn details_of(name: Str, number: Str) -> Details {
-  email = Email.read("{state.name_order(name).0}@example.com") else never
-  Details { name, number, born: time.Date.of(2008, 5, 14) else never, email }
-}
-
-pub const usual_marks = "math 8.4 literature 6.75 physics 7.85 chemistry 7.75"
-
-pub fn adding(name: Str, number: Str, written: Str = usual_marks) -> ExportCall<Text> {
-  Server.register.add(NewRecord { details: details_of(name, number), sheet: sheet_of(written) })
-}
-
-// The call that changes the written marks, and leaves the rest as they are now.
-pub fn regrading(office: TestClient, id: Str, written: Str) -> ExportCall<Sheet> {
-  current = copy office.send(Server.register.record(id)).marks
-  var changed = copy current
-  for subject, mark in marks_of(written) { changed[subject] = mark }
-  Server.register.regrade(id, Edit.of(marks.to_sheet(current), marks.to_sheet(changed)), "Appeal")
-}
 
 test "a regrade keeps what each mark was, who changed it and why" with scenarios {
   play(() => {

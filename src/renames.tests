@@ -6,11 +6,12 @@ import server/scenarios { TestClient, anonymous, kill, start, wait }
 import ../share/question { Question, at_least, marks_in, sciences, total_in }
 import ../share/terms { Terms }
 import ./account { joined }
-import ./codes {
-  Cast, OwnCode, look_up, recipient_named, renaming, reply_to, runs_off, share, terms_for,
+import ./cast {
+  Cast, adding, look_up, recipient_named, renaming, reply_to, runs_off, share, terms_for,
 }
+import ./codes { OwnCode }
 import ./main { play }
-import ./register { adding }
+import ./register
 import ./visitors
 
 const ftu_in_full = "Đại học Ngoại thương"

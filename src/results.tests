@@ -2,10 +2,10 @@ import calls { Edit }
 import test_tabs { css }
 import server/scenarios { becomes_true, kill, start, wait }
 import ./account { joined, signed_in }
-import ./codes { Cast }
+import ./cast { Cast, adding, details_of, regrading }
 import ./main { play }
 import ./people { invited }
-import ./register { adding, details_of, regrading }
+import ./register
 
 test "a candidate sees their own marks as they're entered and regraded" with scenarios, test_tabs {
   play(() => {

@@ -2,8 +2,7 @@
 // would notice if a rule were weakened or removed.
 import ../share/marks { marks_of }
 import ../share/question { Question, marks_in, total_in }
-import ./codes { terms_for }
-import ./register { details_of }
+import ./cast { details_of, terms_for }
 
 const officer = Role.officer.rank()
 

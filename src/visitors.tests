@@ -10,9 +10,10 @@ import ../share/details { Details }
 import ../share/marks { sheet_of }
 import ../share/question { at_least, marks_in, sciences, total_in }
 import ../share/terms { Detail, Recipient, Terms }
-import ./codes { Cast, OwnCode, look_up, reply_to, share, terms_for }
+import ./cast { Cast, look_up, reply_to, share, terms_for, usual_marks }
+import ./codes { OwnCode }
 import ./main { play }
-import ./register { usual_marks }
+import ./register
 
 fn open_link(code: OwnCode) -> BrowserTab { open_tab("/check#{code.text}", browser: "college") }
 

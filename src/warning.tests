@@ -6,10 +6,10 @@ import server/scenarios { TestClient, wait }
 import ../share/marks { Points, marks_of }
 import ../share/question { at_least, marks_in, sciences, total_in }
 import ./account { joined }
-import ./codes { Cast, begin_code, codes_of, renaming, share, terms_for }
-import ./deduction { fixed_marks, four, picked }
+import ./cast { Cast, adding, begin_code, codes_of, renaming, share, terms_for }
+import ./codes
+import ./nudging { fixed_marks, four, picked }
 import ./main { play }
-import ./register { adding }
 
 // The subjects that a new code is warned of, if every code is for the same recipient.
 fn warned(new: Question, active: [Question], ended: [Question] = []) -> List<Subject> {

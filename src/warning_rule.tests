@@ -4,7 +4,8 @@ import random
 import server/scenarios { wait }
 import ../share/marks { Points }
 import ../share/question { Answer, Extent }
-import ./codes { Cast, OwnCode, look_up, renaming, terms_for }
+import ./cast { Cast, look_up, renaming, terms_for }
+import ./codes { OwnCode }
 import ./main { play }
 
 const subjects: List<Subject> = [:math, :literature, :physics, :chemistry]
