@@ -1,14 +1,14 @@
-import calls { Edit }
+import calls { Edit, ExportCall }
 import extra/data_table { Query }
 import server/access_test { Customer }
 import server/scenarios { TestClient, anonymous, checkpoint }
 import server/two_worlds
 import ../share/details { Details }
 import ../share/marks { Subject }
-import ../share/question { Question, at_least, marks_in, sciences, total_in }
+import ../share/question { at_least, marks_in, sciences, total_in }
 import ../share/terms { Detail, Terms }
 import ./account { joined, mailed_code, signed_in }
-import ./cast { Cast, adding, codes_of, details_of, regrading, renaming, share, terms_for }
+import ./cast { Cast, adding, codes_of, renaming, share, terms_for }
 import ./codes
 import ./main { play }
 import ./people { invited }
@@ -55,55 +55,20 @@ fn import_and_reset(outsiders: [TestClient]) {
   }
 }
 
-// In one of two worlds An is regraded. Her code's recipient and another candidate mustn't be able
-// to tell which.
-fn expect_unseen_regrade(question: Question, regrade: Str, is_withdrawn: Bool = false) {
+// An has a code with these terms, and in one of two worlds the office sends the call that `change`
+// gives. Her code's recipient and another candidate mustn't be able to tell which.
+fn expect_unseen<T: Copy + Owned>(
+  terms: Terms,
+  is_withdrawn: Bool = false,
+  change: fn(Cast) -> ExportCall<T>,
+) {
   two_worlds.run(play, worlds => {
-    (Cast { office, an, record }, visitor, chi) = (Cast(), anonymous(), joined("chi"))
+    (cast, visitor, chi) = (Cast(), anonymous(), joined("chi"))
+    Cast { office, an, .. } = cast
     _ = office.send(adding("Chi", "01000002"))
-    code = share(an, terms_for(question))
-    if is_withdrawn { an.send(Server.codes.withdraw(code.id)) }
-    call = regrading(office, record, regrade)
-    _ = worlds.secretly(owner: office, outsiders: [visitor, chi], () => office.post_call(call))
-    expect (visitor.send(Server.visitors.look_up(code.text)) is none) == is_withdrawn
-    _ = visitor.send(Server.visitors.look_up_all([code.text]))
-    _ = chi.send(Server.codes.preview(terms_for(question)))
-    _ = share(chi, terms_for(question))
-    import_and_reset([visitor, chi])
-  })
-}
-
-test "a regrade of a mark that wasn't chosen can't be noticed" with scenarios {
-  set_time_limit(5m)
-  expect_unseen_regrade(marks_in([:math, :physics]), "chemistry 2")
-}
-
-test "a regrade that keeps the total can't be noticed" with scenarios {
-  set_time_limit(5m)
-  expect_unseen_regrade(total_in(sciences), "math 7.4 physics 8.85")
-}
-
-test "a regrade that stays on its side of the threshold can't be noticed" with scenarios {
-  set_time_limit(5m)
-  expect_unseen_regrade(at_least(20, sciences), "math 4.4")
-}
-
-test "no regrade can be noticed through a withdrawn code" with scenarios {
-  set_time_limit(5m)
-  expect_unseen_regrade(total_in(sciences), "math 1", is_withdrawn: true)
-}
-
-// The same for a correction of her name and date of birth.
-fn expect_unseen_correction(shown: Set<Detail>, is_withdrawn: Bool = false) {
-  two_worlds.run(play, worlds => {
-    (Cast { office, an, record }, visitor, chi) = (Cast(), anonymous(), joined("chi"))
-    _ = office.send(adding("Chi", "01000002"))
-    terms = Terms { ..terms_for(total_in(sciences)), details: shown }
     code = share(an, terms)
     if is_withdrawn { an.send(Server.codes.withdraw(code.id)) }
-    was = details_of("Lê Văn An", "01000001")
-    now = Details { ..was, name: "Lê Văn Ân", born: was.born.plus_days(1) else never }
-    call = Server.register.correct(record, Edit.of(was, now))
+    call = change(cast)
     _ = worlds.secretly(owner: office, outsiders: [visitor, chi], () => office.post_call(call))
     expect (visitor.send(Server.visitors.look_up(code.text)) is none) == is_withdrawn
     _ = visitor.send(Server.visitors.look_up_all([code.text]))
@@ -113,14 +78,43 @@ fn expect_unseen_correction(shown: Set<Detail>, is_withdrawn: Bool = false) {
   })
 }
 
+test "a regrade of a mark that wasn't chosen can't be noticed" with scenarios {
+  set_time_limit(5m)
+  expect_unseen(terms_for(marks_in([:math, :physics])), cast => cast.regrading("chemistry 2"))
+}
+
+test "a regrade that keeps the total can't be noticed" with scenarios {
+  set_time_limit(5m)
+  expect_unseen(terms_for(total_in(sciences)), cast => cast.regrading("math 7.4 physics 8.85"))
+}
+
+test "a regrade that stays on its side of the threshold can't be noticed" with scenarios {
+  set_time_limit(5m)
+  expect_unseen(terms_for(at_least(20, sciences)), cast => cast.regrading("math 4.4"))
+}
+
+test "no regrade can be noticed through a withdrawn code" with scenarios {
+  set_time_limit(5m)
+  expect_unseen(terms_for(total_in(sciences)), is_withdrawn: true, cast => cast.regrading("math 1"))
+}
+
+fn correcting_name_and_birth(cast: Cast) -> ExportCall<Details> {
+  cast.correcting(details => {
+    details.name = "Lê Văn Ân"
+    details.born = details.born.plus_days(1) else never
+  })
+}
+
 test "a correction of details that a code doesn't show can't be noticed" with scenarios {
   set_time_limit(5m)
-  expect_unseen_correction(Set.of([:number]))
+  terms = Terms { ..terms_for(total_in(sciences)), details: Set.of([:number]) }
+  expect_unseen(terms, cast => correcting_name_and_birth(cast))
 }
 
 test "no correction can be noticed through a withdrawn code" with scenarios {
   set_time_limit(5m)
-  expect_unseen_correction(Set.of(Detail.all), is_withdrawn: true)
+  terms = Terms { ..terms_for(total_in(sciences)), details: Set.of(Detail.all) }
+  expect_unseen(terms, is_withdrawn: true, cast => correcting_name_and_birth(cast))
 }
 
 test "an officer can't tell that a candidate has made a code" with scenarios {

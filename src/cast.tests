@@ -25,7 +25,11 @@ pub fn Cast.new() -> Cast {
   Cast { office, an: joined("an"), record }
 }
 
-pub fn Cast.regrade(self, written: Str) { _ = @office.send(regrading(@office, @record, written)) }
+pub fn Cast.regrading(self, written: Str) -> ExportCall<Sheet> {
+  regrading(@office, @record, written)
+}
+
+pub fn Cast.regrade(self, written: Str) { _ = @office.send(@regrading(written)) }
 
 pub fn Cast.remove_mark(self, subject: Subject) {
   current = copy @office.send(Server.register.record(@record)).marks
@@ -35,12 +39,14 @@ pub fn Cast.remove_mark(self, subject: Subject) {
   _ = @office.send(Server.register.regrade(@record, removal, "Entered by mistake"))
 }
 
-pub fn Cast.correct(self, alter: fn(edit Details)) {
+pub fn Cast.correcting(self, alter: fn(edit Details)) -> ExportCall<Details> {
   current = copy @office.send(Server.register.record(@record)).details
   var details = copy current
   alter(edit details)
-  _ = @office.send(Server.register.correct(@record, Edit.of(current, details)))
+  Server.register.correct(@record, Edit.of(current, details))
 }
+
+pub fn Cast.correct(self, alter: fn(edit Details)) { _ = @office.send(@correcting(alter)) }
 
 // Gives the record the address of `joined(name)`.
 pub fn Cast.hand_to(self, name: Str) {
@@ -71,12 +77,15 @@ pub fn regrading(office: TestClient, id: Str, written: Str) -> ExportCall<Sheet>
 
 // ## Codes
 
-pub fn terms_for(question: Question, recipient: Str = "Đại học Huế") -> Terms {
+pub const usual_recipient = "Đại học Huế"
+
+pub fn terms_for(question: Question, recipient: Str = usual_recipient) -> Terms {
   Terms { recipient, question, details: Set.of([:name]), last_day: none }
 }
 
-pub fn share(candidate: TestClient, terms: Terms) -> OwnCode {
-  candidate.send(Server.codes.one(candidate.send(Server.codes.make(terms, []))))
+// Makes a code. It fails if it would give away a mark that isn't among those in `accepting`.
+pub fn share(candidate: TestClient, terms: Terms, accepting: [Subject] = []) -> OwnCode {
+  candidate.send(Server.codes.one(candidate.send(Server.codes.make(terms, accepting))))
 }
 
 pub fn codes_of(candidate: TestClient) -> List<OwnCode> {

@@ -12,10 +12,6 @@ import ./codes { OwnCode }
 import ./main { play }
 import ./people { id_of }
 
-fn Cast.code(self, terms: Terms) -> OwnCode {
-  @an.send(Server.codes.one(@an.send(Server.codes.make(terms, Subject.all))))
-}
-
 // An's codes, as the ticket names them.
 fn terms_of(letter: Str) -> Terms {
   match letter {
@@ -31,7 +27,9 @@ fn terms_of(letter: Str) -> Terms {
 }
 
 fn Cast.codes(self, letters: Str) -> List<Text> {
-  letters.words().list().map(letter => copy @code(terms_of(letter)).text)
+  letters.words()
+    .list()
+    .map(letter => copy share(@an, terms_of(letter), accepting: Subject.all).text)
 }
 
 const sheet_field = "Rows, with their headings"
@@ -141,7 +139,7 @@ test "a Number is checked against the one that the code shows" with scenarios, t
 test "Số báo danh is read as Number, so it can't be given beside SBD" with scenarios, test_tabs {
   play(() => {
     terms = Terms { ..terms_for(marks_in([:math])), details: Set.of([:name, :number]) }
-    code = Cast().code(terms).text
+    code = share(Cast().an, terms).text
     tab = open_list("Mã,Số báo danh\n{code},01000001\n{code},01000002")
     for subject in ["Physics", "Chemistry"] { tab.click(subject) }
     expect check_at(tab, "8.00")
@@ -156,7 +154,7 @@ test "Số báo danh is read as Number, so it can't be given beside SBD" with sc
 test "a row has all that Check a code shows, even if it's unreadable" with scenarios, test_tabs {
   play(() => {
     (cast, last_day) = (Cast(), time.Date.of(2027, 4, 30))
-    code = cast.code(Terms { ..terms_of("A"), details: Set.of(Detail.all), last_day }).text
+    code = share(cast.an, Terms { ..terms_of("A"), details: Set.of(Detail.all), last_day }).text
     cast.regrade("math 9")
     cast.correct(details => { details.name = "Lê Văn Ân" })
     tab = open_list("Code,Bonus\n{code},x")
@@ -232,7 +230,7 @@ test "on a phone, each verdict can be read without scrolling sideways" with scen
   play(() => {
     cast = Cast()
     cast.correct(details => { details.name = "W".repeat(100) })
-    long = cast.code(terms_for(marks_in(sciences), "W".repeat(120))).text
+    long = share(cast.an, terms_for(marks_in(sciences), "W".repeat(120))).text
     tab = open_list("Code,Number,Note\n{long},01000001,{"W".repeat(300)}\nabc,1,\nabc,,")
     tab.resize(390, 800)
     expect check_at(tab, "24").size == 3
@@ -292,8 +290,8 @@ test "withdrawn, expired and unknown codes have the same row, on the page and in
     with scenarios, test_tabs {
   play(() => {
     cast = Cast()
-    withdrawn = cast.code(terms_of("B"))
-    expired = cast.code(Terms { ..terms_of("G"), last_day: time.Date.of(2027, 3, 1) })
+    withdrawn = share(cast.an, terms_of("B"))
+    expired = share(cast.an, Terms { ..terms_of("G"), last_day: time.Date.of(2027, 3, 1) })
     cast.an.send(Server.codes.withdraw(withdrawn.id))
     wait(8h)
     cast.regrade("math 8.5")
@@ -315,12 +313,11 @@ test "two candidates with the same answer have the same results, and no cell is 
     with scenarios, test_tabs {
   play(() => {
     cast = Cast()
-    record =
-      cast.office.send(adding("Trần Thị Bình", "01000002", "math 10 physics 10 chemistry 10"))
-    binh = Cast { ..cast, an: joined("binh"), record }
+    _ = cast.office.send(adding("Trần Thị Bình", "01000002", "math 10 physics 10 chemistry 10"))
+    binh = joined("binh")
     terms = Terms { ..terms_for(at_least(23.5, sciences), "=1+1"), details: Set() }
-    perfect = binh.code(terms_for(at_least(30, sciences)))
-    tab = open_list("Code\n{cast.code(terms).text}\n{binh.code(terms).text}\n{perfect.text}")
+    perfect = share(binh, terms_for(at_least(30, sciences)), accepting: sciences)
+    tab = open_list("Code\n{share(cast.an, terms).text}\n{share(binh, terms).text}\n{perfect.text}")
     for cut_off in ["0.01", "23.50", "23.51", "24.01", "30.00"] {
       found = check_at(tab, cut_off)
       expect found[0] == found[1] and Set.of(tab.texts(css(".statement"))[..2]).size == 1
@@ -385,7 +382,8 @@ test "a download is checked again after the appeals, and changed verdicts are ma
     with scenarios, test_tabs {
   play(() => {
     cast = Cast()
-    codes = ["A", "B", "C", "H"].map(letter => cast.code(terms_of(letter)))
+    codes =
+      ["A", "B", "C", "H"].map(letter => share(cast.an, terms_of(letter), accepting: Subject.all))
     tab = open_list("Code\n{codes.map(code => copy code.text).join("\n")}")
     expect check_at(tab, "24.00") == ["Meets 24.00", "Meets 24.00", unknown, "Meets"]
     first = download(tab)
@@ -429,7 +427,7 @@ test "quoted line breaks and ditto marks are read, and so is their download"
 
 test "wrapped headings are read, in a download too" with scenarios, test_tabs {
   play(() => {
-    (code, gap) = (Cast().code(math_terms()).text, each("\n", "  "))
+    (code, gap) = (share(Cast().an, math_terms()).text, each("\n", "  "))
     tab = open_math_list(
       "Mã\t\"Số báo{gap}danh\"\t\"Điểm{gap}ưu tiên\"\n{code}\t01000001\t0,25\n{code}\t01000002\t0,25"
     )
@@ -446,7 +444,7 @@ test "a link is judged as its code is, and is downloaded as it was given"
     with scenarios, test_tabs {
   play(() => {
     (cast, link) = (Cast(), "https://results.example.com/check#")
-    code = cast.code(math_terms())
+    code = share(cast.an, math_terms())
     cells: List<Text> = ["{link}{code.text}", code.text, link]
     tab = open_math_list("Mã\n{cells.join("\n")}")
     for _ in 0..2 {

@@ -6,7 +6,7 @@ import server/scenarios { TestClient, wait }
 import ../share/marks { Points, marks_of }
 import ../share/question { at_least, marks_in, sciences, total_in }
 import ./account { joined }
-import ./cast { Cast, adding, begin_code, codes_of, renaming, share, terms_for }
+import ./cast { Cast, adding, begin_code, codes_of, renaming, share, terms_for, usual_recipient }
 import ./codes
 import ./nudging { fixed_marks, four, picked }
 import ./main { play }
@@ -94,16 +94,12 @@ test "a mark needs no warning while a code shows it, and does once that has ende
   })
 }
 
-// Makes the code whatever it gives away, and returns its id.
-fn share_anyway(cast: Cast, question: Question) -> Text {
-  cast.an.send(Server.codes.make(terms_for(question), Subject.all))
-}
-
 // The warning, as in "physics was 7.85". This also checks that it holds the code back.
-fn warning_for(cast: Cast, question: Question) -> List<Text> {
-  found = copy cast.an.send(Server.codes.preview(terms_for(question))).exposures
+fn warning_for(an: TestClient, question: Question, recipient: Str = usual_recipient) -> List<Text> {
+  terms = terms_for(question, recipient)
+  found = copy an.send(Server.codes.preview(terms)).exposures
   if not found.is_empty() {
-    expect share(cast.an, terms_for(question)) fails e and e.message.contains("Accept the warning")
+    expect share(an, terms) fails e and e.message.contains("Accept the warning")
   }
 
   found.map(it => "{it.subject.name} {if it.is_former { "was" } else { "is" }} {it.mark}")
@@ -113,8 +109,8 @@ test "two totals are warned of if only two tens can make up the difference" with
   play(() => {
     cast = Cast()
     cast.regrade("physics 10 chemistry 10")
-    _ = share_anyway(cast, total_in([:math, :literature]))
-    expect warning_for(cast, total_in([:math, :literature, :physics, :chemistry]))
+    _ = share(cast.an, terms_for(total_in([:math, :literature])))
+    expect warning_for(cast.an, total_in([:math, :literature, :physics, :chemistry]))
       == ["physics is 10.00", "chemistry is 10.00"]
   })
 }
@@ -122,10 +118,10 @@ test "two totals are warned of if only two tens can make up the difference" with
 test "thresholds on different subjects are warned of if they leave a mark no room" with scenarios {
   play(() => {
     cast = Cast()
-    _ = share_anyway(cast, total_in([:math, :physics]))
-    _ = share_anyway(cast, at_least(24, sciences))
-    expect warning_for(cast, at_least(7.76, [:chemistry])) == ["chemistry is 7.75"]
-    expect warning_for(cast, at_least(7.77, [:chemistry])) == []
+    _ = share(cast.an, terms_for(total_in([:math, :physics])))
+    _ = share(cast.an, terms_for(at_least(24, sciences)))
+    expect warning_for(cast.an, at_least(7.76, [:chemistry])) == ["chemistry is 7.75"]
+    expect warning_for(cast.an, at_least(7.77, [:chemistry])) == []
   })
 }
 
@@ -134,42 +130,43 @@ test "thresholds on different subjects are warned of if they leave a mark no roo
 test "a mark that was shown before its regrade doesn't excuse the new one" with scenarios {
   play(() => {
     (cast, is_regraded_first) = (Cast(), each(false, true))
-    ids = [marks_in([:physics]), total_in([:math, :chemistry])].map(it => share_anyway(cast, it))
+    questions = [marks_in([:physics]), total_in([:math, :chemistry])]
+    codes = questions.map(question => share(cast.an, terms_for(question)))
     if is_regraded_first { cast.regrade("physics 9") }
-    for id in ids { cast.an.send(Server.codes.withdraw(id)) }
+    for code in codes { cast.an.send(Server.codes.withdraw(code.id)) }
     wait(1s)
     if not is_regraded_first { cast.regrade("physics 9") }
-    expect warning_for(cast, their_total) == ["physics is 9.00"]
+    expect warning_for(cast.an, their_total) == ["physics is 9.00"]
   })
 }
 
 test "a mark that has been removed is warned of, since it may come back" with scenarios {
   play(() => {
     cast = Cast()
-    _ = share_anyway(cast, total_in([:math, :physics]))
+    _ = share(cast.an, terms_for(total_in([:math, :physics])))
     cast.remove_mark(:physics)
-    expect warning_for(cast, marks_in([:math])) == ["physics was 7.85"]
+    expect warning_for(cast.an, marks_in([:math])) == ["physics was 7.85"]
   })
 }
 
 test "two totals are warned of if they'd give a mark away once it's put back" with scenarios {
   play(() => {
     cast = Cast()
-    _ = share_anyway(cast, their_total)
+    _ = share(cast.an, terms_for(their_total))
     cast.remove_mark(:physics)
     cast.regrade("math 9")
-    expect warning_for(cast, total_in([:math, :chemistry])) == ["physics was 7.85"]
+    expect warning_for(cast.an, total_in([:math, :chemistry])) == ["physics was 7.85"]
   })
 }
 
 test "a code that gives no answer today doesn't excuse its marks" with scenarios {
   play(() => {
     cast = Cast()
-    _ = share_anyway(cast, two_marks)
-    _ = share_anyway(cast, marks_in([:chemistry]))
+    _ = share(cast.an, terms_for(two_marks))
+    _ = share(cast.an, terms_for(marks_in([:chemistry])))
     cast.remove_mark(:physics)
     cast.regrade("math 9")
-    expect warning_for(cast, total_in([:math, :chemistry])) == ["math is 9.00"]
+    expect warning_for(cast.an, total_in([:math, :chemistry])) == ["math is 9.00"]
   })
 }
 
@@ -181,11 +178,11 @@ test "nor does it excuse a mark that it once helped to give away" with scenarios
       marks_in([:literature]),
       total_in([:physics, :chemistry]),
     ] {
-      _ = share_anyway(cast, question)
+      _ = share(cast.an, terms_for(question), accepting: [:math])
     }
 
     cast.remove_mark(:literature)
-    expect warning_for(cast, their_total) == ["math is 8.40"]
+    expect warning_for(cast.an, their_total) == ["math is 8.40"]
   })
 }
 
@@ -193,11 +190,12 @@ test "a mark that was given away is warned of again after its regrade" with scen
   play(() => {
     cast = Cast()
     for question in [total_in([:math, :physics]), their_total] {
-      cast.an.send(Server.codes.withdraw(share_anyway(cast, question)))
+      code = share(cast.an, terms_for(question), accepting: [:chemistry])
+      cast.an.send(Server.codes.withdraw(code.id))
     }
 
     cast.regrade("chemistry 9")
-    expect warning_for(cast, their_total) == ["chemistry is 9.00"]
+    expect warning_for(cast.an, their_total) == ["chemistry is 9.00"]
   })
 }
 
@@ -207,25 +205,16 @@ test "a total gives away only the marks that stood while it worked" with scenari
     code = share(cast.an, Terms { ..terms_for(their_total), last_day })
     cast.regrade("chemistry 9")
     if each(true, false) { cast.an.send(Server.codes.withdraw(code.id)) } else { wait(9h) }
-    expect warning_for(cast, two_marks) == ["chemistry is 9.00"]
+    expect warning_for(cast.an, two_marks) == ["chemistry is 9.00"]
     wait(1s)
     cast.regrade("chemistry 5")
-    expect warning_for(cast, two_marks) == ["chemistry was 7.75"]
+    expect warning_for(cast.an, two_marks) == ["chemistry was 7.75"]
   })
 }
 
 // ## After a rename
 
-// This also checks that the warning holds the code back.
-fn warned_for(an: TestClient, question: Question, recipient: Str) -> List<Subject> {
-  terms = terms_for(question, recipient)
-  found = an.send(Server.codes.preview(terms)).exposures.map(exposure => exposure.subject)
-  if not found.is_empty() {
-    expect share(an, terms) fails e and e.message.contains("Accept the warning")
-  }
-
-  found
-}
+const gives_chemistry: List<Text> = ["chemistry is 7.75"]
 
 test "a renamed recipient's codes count for its new name, and for its old one" with scenarios {
   play(() => {
@@ -233,8 +222,11 @@ test "a renamed recipient's codes count for its new name, and for its old one" w
     code = share(an, terms_for(each(two_marks, total_in([:math, :physics])), "Vietel"))
     if each(true, false) { an.send(Server.codes.withdraw(code.id)) }
     _ = an.send(renaming(an, "Vietel", "Viettel"))
-    for name in ["viettel", "vietel"] { expect warned_for(an, their_total, name) == [:chemistry] }
-    expect warned_for(an, their_total, "FPT") == []
+    for name in ["viettel", "vietel"] {
+      expect warning_for(an, their_total, name) == gives_chemistry
+    }
+
+    expect warning_for(an, their_total, "FPT") == []
   })
 }
 
@@ -243,11 +235,11 @@ test "joined recipients' codes count together, for any of their names" with scen
     an = Cast().an
     _ = share(an, terms_for(marks_in([:math]), "FTU"))
     _ = share(an, terms_for(marks_in([:physics]), "Ngoại thương"))
-    expect warned_for(an, their_total, "FTU") == []
+    expect warning_for(an, their_total, "FTU") == []
     _ = an.send(renaming(an, "FTU", "ngoai thuong", joining: "Ngoại thương"))
     _ = an.send(renaming(an, "ngoai thuong", "ĐHNT"))
     for name in ["FTU", "Ngoại thương", "ĐHNT"] {
-      expect warned_for(an, their_total, name) == [:chemistry]
+      expect warning_for(an, their_total, name) == gives_chemistry
     }
   })
 }
@@ -258,12 +250,13 @@ test "a code that's made for the old name counts for the new one, even once it's
     an = Cast().an
     for (subject, new_name) in [(Subject.math, "Viettel"), (:physics, "VT")] {
       _ = share(an, terms_for(marks_in([subject]), "Vietel"))
-      expect warned_for(an, their_total, "Viettel").has(:chemistry) == (subject is :physics)
+      expect warning_for(an, their_total, "Viettel").any(it => it.starts_with("chemistry"))
+        == (subject is :physics)
       _ = an.send(renaming(an, "Vietel", new_name))
     }
 
     for name in ["Vietel", "Viettel", "VT"] {
-      expect warned_for(an, their_total, name) == [:chemistry]
+      expect warning_for(an, their_total, name) == gives_chemistry
     }
   })
 }
@@ -275,8 +268,8 @@ test "a code that has been renamed away excuses no mark for its old name" with s
     _ = share(an, terms_for(marks_in([:chemistry]), "FPT"))
     _ = an.send(renaming(an, "FPT", "FTU"))
     _ = share(an, terms_for(each(two_marks, total_in([:math, :physics])), "FPT"))
-    expect warned_for(an, their_total, "FPT") == [:chemistry]
-    expect not warned_for(an, their_total, "FTU").has(:chemistry)
+    expect warning_for(an, their_total, "FPT") == gives_chemistry
+    expect not warning_for(an, their_total, "FTU").any(it => it.starts_with("chemistry"))
   })
 }
 
@@ -288,15 +281,15 @@ test "a mark that's shown under another heading doesn't excuse what a renamed to
     _ = an.send(renaming(an, "ĐHQG", "ĐHQG Hà Nội"))
     chemistry = share(an, terms_for(marks_in([:chemistry]), "ĐHQG"))
     _ = an.send(renaming(an, "ĐHQG", "ĐHQG HCM"))
-    for name in ["ĐHQG", "ĐHQG Hà Nội"] { expect warned_for(an, pair, name) == [:chemistry] }
-    expect warned_for(an, pair, "ĐHQG HCM") == []
+    for name in ["ĐHQG", "ĐHQG Hà Nội"] { expect warning_for(an, pair, name) == gives_chemistry }
+    expect warning_for(an, pair, "ĐHQG HCM") == []
     for harmless in [marks_in([:literature]), at_least(16.25, [:math, :physics])] {
-      expect warned_for(an, harmless, "ĐHQG") == []
+      expect warning_for(an, harmless, "ĐHQG") == []
     }
 
     if each(true, false) {
       an.send(Server.codes.withdraw(chemistry.id))
-      expect warned_for(an, pair, "ĐHQG HCM") == [:chemistry]
+      expect warning_for(an, pair, "ĐHQG HCM") == gives_chemistry
     } else {
       _ = an.send(Server.codes.make(terms_for(pair, "ĐHQG"), [:chemistry]))
       expect an.send(Server.codes.by_recipient()).map(it => copy it.name)

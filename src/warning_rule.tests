@@ -4,7 +4,7 @@ import random
 import server/scenarios { wait }
 import ../share/marks { Points }
 import ../share/question { Answer, Extent }
-import ./cast { Cast, look_up, renaming, terms_for }
+import ./cast { Cast, look_up, renaming, share, terms_for }
 import ./codes { OwnCode }
 import ./main { play }
 
@@ -97,7 +97,7 @@ fn Model.share(edit self, cast: Cast, edit draw: random.Rng) {
     expect warned == []
   }
 
-  real = cast.an.send(Server.codes.one(cast.an.send(Server.codes.make(terms, warned))))
+  real = share(cast.an, terms, accepting: warned)
   @codes.push(ModelCode {
     real,
     made_for: recipient,
@@ -259,8 +259,8 @@ fn rank(sums: [Sum]) -> Int {
   for sum in sums {
     var rest = Map.of(sum, mark => (mark, 1.0))
     for axis in axes {
-      share = dot(rest, axis) / dot(axis, axis)
-      for mark, weight in axis { rest.get_or_insert(mark, 0.0) -= share * weight }
+      overlap = dot(rest, axis) / dot(axis, axis)
+      for mark, weight in axis { rest.get_or_insert(mark, 0.0) -= overlap * weight }
     }
 
     if dot(rest, rest) > 1e-9 { axes.push(rest) }
