@@ -8,6 +8,7 @@ import server/scenarios { TestClient, anonymous }
 import ../share/details { Details }
 import ../share/marks { Sheet, Subject, marks_of, sheet_of }
 import ../share/question { Question }
+import ../share/samples { usual_marks }
 import ../share/terms { Statement, Terms }
 import ./account { joined, signed_in }
 import ./codes { OwnCode, RecipientCodes }
@@ -60,8 +61,6 @@ pub fn details_of(name: Str, number: Str) -> Details {
   email = Email.read("{state.name_order(name).0}@example.com") else never
   Details { name, number, born: time.Date.of(2008, 5, 14) else never, email }
 }
-
-pub const usual_marks = "math 8.4 literature 6.75 physics 7.85 chemistry 7.75"
 
 pub fn adding(name: Str, number: Str, written: Str = usual_marks) -> ExportCall<Text> {
   Server.register.add(NewRecord { details: details_of(name, number), sheet: sheet_of(written) })

@@ -5,11 +5,11 @@ import server/scenarios { TestClient, anonymous, becomes_true, kill, start, wait
 import ../share/details { Details }
 import ../share/marks { sheet_of }
 import ../share/question { Question, at_least, marks_in, sciences, total_in }
+import ../share/samples { usual_marks }
 import ../share/terms { Detail }
 import ./account { joined, signed_in }
 import ./cast {
   Cast, adding, begin_code, codes_of, details_of, look_up, reply_to, runs_off, share, terms_for,
-  usual_marks,
 }
 import ./main { play }
 import ./people { id_of, invited }

@@ -4,7 +4,8 @@ import test_tabs { BrowserTab, css, open_blank_tab, open_tab }
 import time
 import server/scenarios { checkpoint, stored_rows, wait }
 import ../share/marks { Subject }
-import ../share/question { Question, at_least, marks_in, sciences, total_in }
+import ../share/question { at_least, marks_in, sciences }
+import ../share/samples { Sample }
 import ../share/terms { Detail, Terms }
 import ./account { joined }
 import ./cast { Cast, adding, share, terms_for }
@@ -12,24 +13,20 @@ import ./codes { OwnCode }
 import ./main { play }
 import ./people { id_of }
 
-// An's codes, as the ticket names them.
-fn terms_of(letter: Str) -> Terms {
-  match letter {
-    "A" => terms_for(marks_in(sciences))
-    "B" => terms_for(total_in(sciences))
-    "C" => terms_for(at_least(23.5, sciences))
-    "D" => terms_for(at_least(25, sciences))
-    "E" => terms_for(marks_in([:math, :physics]))
-    "F" => terms_for(total_in([:math, :literature, :physics, :chemistry]))
-    "G" => Terms { ..terms_for(total_in(sciences)), details: Set.of([:name, :number]) }
-    else => terms_for(at_least(24, sciences))
-  }
+fn terms_of(sample: Sample) -> Terms {
+  var terms = terms_for(sample.question)
+  if sample.shows_number { terms.details.add(:number) }
+  terms
 }
 
-fn Cast.codes(self, letters: Str) -> List<Text> {
-  letters.words()
-    .list()
-    .map(letter => copy share(@an, terms_of(letter), accepting: Subject.all).text)
+// An makes this code, whatever it gives away with her others.
+fn Cast.sample(self, sample: Sample) -> OwnCode {
+  share(@an, terms_of(sample), accepting: Subject.all)
+}
+
+// A sheet with a new code for each of these.
+fn Cast.sheet_of(self, rows: [Sample]) -> Text {
+  "Code\n{rows.map(row => copy @sample(row).text).join("\n")}"
 }
 
 const sheet_field = "Rows, with their headings"
@@ -83,13 +80,22 @@ const no_bonus = "The sheet has no Bonus column, so no bonus was added."
 test "a visitor gets each row's verdict and the counts, and can filter by verdict"
     with scenarios, test_tabs {
   play(() => {
-    tab = open_list("Code\n{Cast().codes("A B C D E F").join("\n")}")
+    rows: List<Sample> = [:marks, :total, :reaches_23_50, :under_25, :no_chemistry, :total_of_four]
+    tab = open_list(Cast().sheet_of(rows))
     expect check_at(tab, "24.01")
       == ["Below 24.00", "Below 24.00", unknown, unknown, unknown, unknown]
-    expect check_at(tab, "23.50")[2] == "Meets"
-    expect check_at(tab, "24.99")[3] == unknown and check_at(tab, "25.00")[3] == "Below"
-    expect check_at(tab, "20.75")[5] == "Meets" and check_at(tab, "20.76")[5] == unknown
-    expect check_at(tab, "10.00")[4] == unknown
+    edges: List<(Sample, Text, Text)> = [
+      (:reaches_23_50, "23.50", "Meets"),
+      (:under_25, "24.99", unknown),
+      (:under_25, "25.00", "Below"),
+      (:total_of_four, "20.75", "Meets"),  // Literature is at most 10 of the 30.75.
+      (:total_of_four, "20.76", unknown),
+      (:no_chemistry, "10.00", unknown),
+    ]
+    for (sample, cut_off, verdict) in edges {
+      expect check_at(tab, cut_off)[rows.find(sample) else never] == verdict
+    }
+
     expect check_at(tab, "24.00")
       == ["Meets 24.00", "Meets 24.00", unknown, unknown, unknown, unknown]
     expect tab.texts(css(".stats > div"))
@@ -104,13 +110,13 @@ test "a visitor gets each row's verdict and the counts, and can filter by verdic
 test "a subject counts twice, and the cut-off may go as high as that allows"
     with scenarios, test_tabs {
   play(() => {
-    tab = open_list("Code\n{Cast().codes("A B").join("\n")}")
+    tab = open_list(Cast().sheet_of([:marks, :total]))
     tab.click("Count Mathematics twice")
     expect check_at(tab, "32.40") == ["Meets 32.40", unknown]
     expect tab.is_visible(
       "2 × Mathematics + Physics + Chemistry, with a cut-off of 32.40. Read from Code."
     )
-    expect check_at(tab, "28.00")[1] == "Meets"
+    expect check_at(tab, "28.00") == ["Meets 32.40", "Meets"]
     expect check_at(tab, "40.00") == ["Below 32.40", "Below"]
     expect check_at(tab, each("40.01", "0", "24.005")) == []
     expect tab.is_visible("Enter a cut-off from 0.01 to 40.00, with at most two decimals.")
@@ -119,11 +125,17 @@ test "a subject counts twice, and the cut-off may go as high as that allows"
 
 test "a Number is checked against the one that the code shows" with scenarios, test_tabs {
   play(() => {
-    [g, b] = Cast().codes("G B") else never
-    loose = g.lower_ascii().replace("-", "")
-    tab = open_list(
-      "Code,Number\n{g},01000001\n{loose},1000001\n{g},01000002\n{b},01000001\n{b},01000002"
-    )
+    cast = Cast()
+    (numbered, plain) = (cast.sample(:numbered_total).text, cast.sample(:total).text)
+    loose = numbered.lower_ascii().replace("-", "")
+    tab = open_list("""
+      Code,Number
+      {numbered},01000001
+      {loose},1000001
+      {numbered},01000002
+      {plain},01000001
+      {plain},01000002
+      """)
     expect check_at(tab, "24.00") == [
       "Meets 24.00 Number confirmed Repeated code",
       "Meets 24.00 Number confirmed Repeated code",
@@ -154,7 +166,7 @@ test "Số báo danh is read as Number, so it can't be given beside SBD" with sc
 test "a row has all that Check a code shows, even if it's unreadable" with scenarios, test_tabs {
   play(() => {
     (cast, last_day) = (Cast(), time.Date.of(2027, 4, 30))
-    code = share(cast.an, Terms { ..terms_of("A"), details: Set.of(Detail.all), last_day }).text
+    code = share(cast.an, Terms { ..terms_of(:marks), details: Set.of(Detail.all), last_day }).text
     cast.regrade("math 9")
     cast.correct(details => { details.name = "Lê Văn Ân" })
     tab = open_list("Code,Bonus\n{code},x")
@@ -169,7 +181,7 @@ test "results give their moment in Vietnam, and stay until the next check"
     with scenarios, test_tabs {
   play(() => {
     cast = Cast()
-    tab = open_list("Code\n{cast.codes("B")[0]}")
+    tab = open_list(cast.sheet_of([:total]))
     expect check_at(tab, "24") == ["Meets 24.00"]
     expect tab.has_text(css(".results [role=status]"), "As of 2027-03-01 16:00:")
 
@@ -189,7 +201,7 @@ test "results give their moment in Vietnam, and stay until the next check"
 test "a list's codes stay out of the address, the log, the store and the browser's storage"
     with scenarios, test_tabs {
   play(() => {
-    [code] = Cast().codes("B") else never
+    code = Cast().sample(:total).text
     wait(1m)  // so that the sign-in has saved when An was last seen
     (rows, since) = (stored_rows(), checkpoint())
     tab = open_list("Code\n{code}")
@@ -219,8 +231,10 @@ test "a sheet that's refused says why, and has no results" with scenarios, test_
 
 test "ditto marks refuse the list, and give nobody another's verdict" with scenarios, test_tabs {
   play(() => {
-    [a, b, c] = Cast().math_codes() else never
-    tab = open_math_list("Họ tên\tNgành\tMã\nAn\tKinh tế\t{a}\nBình\t\"\t{b}\nChi\t\"\t{c}")
+    [ans, binhs, chis] = Cast().math_codes() else never
+    tab = open_math_list(
+      "Họ tên\tNgành\tMã\nAn\tKinh tế\t{ans}\nBình\t\"\t{binhs}\nChi\t\"\t{chis}"
+    )
     expect check_at(tab, "8.00") == []
     expect tab.is_visible("Line 3 can't be split into cells. Check its quotation marks.")
   })
@@ -271,10 +285,15 @@ fn column(file: Str, heading: Str) -> List<Text> {
 test "bonuses count, and the download has the sheet's own columns and then the results"
     with scenarios, test_tabs {
   play(() => {
-    [a, b, c, d, h] = Cast().codes("A B C D H") else never
-    tab = open_list(
-      "Hồ sơ;Mã;Điểm ưu tiên\n001;{a};0,25\n002;{b};0.24\n003;{c};0.75\n004;{d};0.255\nHuế 5;{h};"
-    )
+    cast = Cast()
+    tab = open_list("""
+      Hồ sơ;Mã;Điểm ưu tiên
+      001;{cast.sample(:marks).text};0,25
+      002;{cast.sample(:total).text};0.24
+      003;{cast.sample(:reaches_23_50).text};0.75
+      004;{cast.sample(:under_25).text};0.255
+      Huế 5;{cast.sample(:reaches_24).text};
+      """)
     bad_bonus = "Unreadable A bonus is from 0 to 10, with at most two decimals."
     expect check_at(tab, "24.25") == ["Meets 24.25", "Below 24.24", "Meets", bad_bonus, unknown]
 
@@ -290,8 +309,9 @@ test "withdrawn, expired and unknown codes have the same row, on the page and in
     with scenarios, test_tabs {
   play(() => {
     cast = Cast()
-    withdrawn = share(cast.an, terms_of("B"))
-    expired = share(cast.an, Terms { ..terms_of("G"), last_day: time.Date.of(2027, 3, 1) })
+    withdrawn = cast.sample(:total)
+    expired =
+      share(cast.an, Terms { ..terms_of(:numbered_total), last_day: time.Date.of(2027, 3, 1) })
     cast.an.send(Server.codes.withdraw(withdrawn.id))
     wait(8h)
     cast.regrade("math 8.5")
@@ -349,7 +369,7 @@ test "results can't be downloaded after an edit, even one that's undone" with sc
 
 test "nor after an edit that's made while they're on their way" with scenarios, test_tabs {
   play(() => {
-    tab = open_list("Code\n{Cast().codes("B")[0]}")
+    tab = open_list(Cast().sheet_of([:total]))
     tab.set_network(:late_reply(3s), only: "/_calls/visitors/look_up_all")
     expect check_at(tab, "24") == []
     tab.type("Cut-off", "25")
@@ -363,7 +383,7 @@ test "the download has all of 2,000 rows in order, even while a filter is on"
   set_time_limit(5m)
   play(() => {
     var codes = List.filled_by(2_000, n => n.zero_pad(16))
-    codes[1_500] = Cast().codes("B")[0]
+    codes[1_500] = Cast().sample(:total).text
     tab = open_list("Code\n{codes.join("\n")}")
     _ = check_at(tab, "24")
     tab.click("Filter by Verdict")
@@ -382,8 +402,7 @@ test "a download is checked again after the appeals, and changed verdicts are ma
     with scenarios, test_tabs {
   play(() => {
     cast = Cast()
-    codes =
-      ["A", "B", "C", "H"].map(letter => share(cast.an, terms_of(letter), accepting: Subject.all))
+    codes = [Sample.marks, :total, :reaches_23_50, :reaches_24].map(it => cast.sample(it))
     tab = open_list("Code\n{codes.map(code => copy code.text).join("\n")}")
     expect check_at(tab, "24.00") == ["Meets 24.00", "Meets 24.00", unknown, "Meets"]
     first = download(tab)
@@ -413,9 +432,9 @@ test "a download is checked again after the appeals, and changed verdicts are ma
 test "quoted line breaks and ditto marks are read, and so is their download"
     with scenarios, test_tabs {
   play(() => {
-    [a, b, c] = Cast().math_codes("{",".repeat(40)}\n{",".repeat(40)}") else never
+    [ans, binhs, chis] = Cast().math_codes("{",".repeat(40)}\n{",".repeat(40)}") else never
     tab = open_math_list(
-      "Họ tên,Ngành,Mã\nAn,\"Kinh tế\nđối ngoại\",{a}\nBình,\"\"\"\",{b}\nChi,\"\"\"\",{c}"
+      "Họ tên,Ngành,Mã\nAn,\"Kinh tế\nđối ngoại\",{ans}\nBình,\"\"\"\",{binhs}\nChi,\"\"\"\",{chis}"
     )
     for _ in 0..2 {
       expect check_at(tab, "8.00") == ["Meets 8.40", "Below 5.00", "Meets 9.00"]

@@ -9,8 +9,9 @@ import ../share/code_text
 import ../share/details { Details }
 import ../share/marks { sheet_of }
 import ../share/question { at_least, marks_in, sciences, total_in }
+import ../share/samples { usual_marks }
 import ../share/terms { Detail, Recipient, Terms }
-import ./cast { Cast, look_up, reply_to, share, terms_for, usual_marks }
+import ./cast { Cast, look_up, reply_to, share, terms_for }
 import ./codes { OwnCode }
 import ./main { play }
 import ./register

@@ -9,7 +9,7 @@ import ./verdicts { Verdict, results_of, statement_of }
 with Intl = messages.English {}
 
 test "a row has all that its code shows, with both flags" {
-  var results = results_of("Code,Number\nh,1000001\nh,")
+  var results = results_of("Code,Number\nreaches_24,1000001\nreaches_24,")
   results.outcomes[0].statement = Statement {
     ..statement_of(at_least(24, sciences)),
     born: time.Date.of(2008, 5, 14),
@@ -21,7 +21,7 @@ test "a row has all that its code shows, with both flags" {
 
   [headings, row, _] = csv.rows(write(results), ',') else never
   expect List.filled_by(row.size, i => "{headings[i]} = {row[i]}") == [
-    "Code = h",
+    "Code = reaches_24",
     "Number = 1000001",
     "Verdict = Meets",
     "Check: was = ",
@@ -46,10 +46,10 @@ test "a row has all that its code shows, with both flags" {
 }
 
 test "a row with the wrong count of cells keeps them all, and has its verdict under Verdict" {
-  rows = csv.rows(write(results_of("Code,Bonus\na,0,25\nb")), ',')
+  rows = csv.rows(write(results_of("Code,Bonus\nmarks,0,25\ntotal")), ',')
   expect rows.all(row => row.size == rows[0].size)
   expect rows[1..].map(row => (copy row[2], copy row[row.size - 1]))
-    == [("Unreadable", "a | 0 | 25"), ("Unreadable", "b")]
+    == [("Unreadable", "marks | 0 | 25"), ("Unreadable", "total")]
 }
 
 test "no heading or cell of the college's runs as a formula" {
@@ -80,25 +80,33 @@ test "a download that's checked again has the same cells and verdicts" {
   odd = quoted(
     each("=1+1", "'=1+1", "'007", "a;=b", "-", "x\ny", "\"", "\tHuế", "Score", "Verdict")
   )
-  expect_same_again(
-    "{odd};Mã;SBD;Bonus\n{odd};g;1000001;0,25\n;g;01000002;\n;c;;\n;d;{odd};\n;a;;{odd}\n;{odd};;\n1;b\n1;b;;0;25"
-  )
+  expect_same_again("""
+    {odd};Mã;SBD;Bonus
+    {odd};numbered_total;1000001;0,25
+    ;numbered_total;01000002;
+    ;reaches_23_50;;
+    ;under_25;{odd};
+    ;marks;;{odd}
+    ;{odd};;
+    1;total
+    1;total;;0;25
+    """)
 }
 
 test "so it does whatever the cells are" (rows: List<(Text, Text)>) {
   // The blank columns make a row too wide for its cells' later lines to pass for whole ones.
   blanks =
     ",".repeat(rows.map(((own, other)) => (own + other).bytes.count(it => it == ',')).max() else 0)
-  lines = rows.map(((own, other)) => "a,{blanks}{quoted(own)},{quoted(other)}")
+  lines = rows.map(((own, other)) => "marks,{blanks}{quoted(own)},{quoted(other)}")
   expect_same_again("Code,{blanks}Note,Number\n{lines.join("\n")}")
 }
 
 test "a download isn't refused for its line breaks, whichever cell has them" {
   commas = "{",".repeat(40)}{each("\n", "\r\n", "\r")}{",".repeat(40)}"
   cell = quoted(commas)
-  expect_same_again("Code\t{cell}\tNote\na\t{cell}\t\nb\t{cell}")
+  expect_same_again("Code\t{cell}\tNote\nmarks\t{cell}\t\ntotal\t{cell}")
 
-  var results = results_of("Code\na")
+  var results = results_of("Code\nmarks")
   results.outcomes[0].statement = Statement {
     ..statement_of(at_least(24, sciences)),
     name: commas,
@@ -109,7 +117,7 @@ test "a download isn't refused for its line breaks, whichever cell has them" {
 }
 
 test "ditto marks that are added to a download refuse it" {
-  file = write(results_of("Note,Code\nx,a\nx,b"))
+  file = write(results_of("Note,Code\nx,marks\nx,total"))
   (rows, padding) = (csv.rows(file, ','), ",".repeat(ResultColumn.all.size))
   pasted = rows.map(cells => cells.join("\t")).join("\n")
   unquoted = pasted.replace(",", "").replace("\t", ",")
@@ -117,7 +125,7 @@ test "ditto marks that are added to a download refuse it" {
     (file.replace("\n\"x\",", "\n\","), 2),
     (unquoted.replace("\nx,", "\n\","), 2),
     (pasted.replace("\nx\t", "\n\"\t"), 2),
-    ("{file}\",c{padding}\n\",d{padding}", 4),
+    ("{file}\",reaches_23_50{padding}\n\",under_25{padding}", 4),
   )
   expect results_of(edited) fails refusal
     and refusal.message == "Line {line} can't be split into cells. Check its quotation marks."
@@ -128,7 +136,12 @@ test "how its headings are spaced makes no difference to a sheet, or to its down
   second: Gap?,
   is_padded: Bool,
 ) {
-  plain = "Mã,Số báo danh,Điểm ưu tiên\ng,01000001,0.25\ng,01000002,\ng,,0,25"
+  plain = """
+    Mã,Số báo danh,Điểm ưu tiên
+    numbered_total,01000001,0.25
+    numbered_total,01000002,
+    numbered_total,,0,25
+    """
   for sheet in [Text(plain), write(results_of(plain))] {
     (_, some(rows)) = sheet.cut('\n') else never
     headings = csv.rows(sheet, ',')[0].map(it => respaced(it, first, second, is_padded))
@@ -144,24 +157,24 @@ fn as_read(sheet: Str) -> List<Applicant> {
 }
 
 test "a changed verdict is marked once, and a row that's been added isn't" {
-  second = results_of(write(results_of("Code\na\nc\nabc")), "24.01")
+  second = results_of(write(results_of("Code\nmarks\nreaches_23_50\nabc")), "24.01")
   expect marks_of_change(second) == [:meets, none, none]
-  expect csv.rows(write(second), ',')[1][..3] == ["a", "Below", "Meets"]
+  expect csv.rows(write(second), ',')[1][..3] == ["marks", "Below", "Meets"]
 
-  added = "b{",".repeat(ResultColumn.all.size)}"
+  added = "total{",".repeat(ResultColumn.all.size)}"
   third = results_of(write(second) + added, "24.01")
   expect marks_of_change(third) == [none, none, none, none]
   expect third.outcomes[3].judgment.verdict is :below
 }
 
 test "a row whose cells didn't fit stays unreadable until it's mended" {
-  file = write(results_of(write(results_of("Code,Bonus\na,0,25", "24.25")), "24.25"))
+  file = write(results_of(write(results_of("Code,Bonus\nmarks,0,25", "24.25")), "24.25"))
   [stuck] = results_of(file, "24.25").outcomes else never
   expect stuck.applicant.reading
     == :unreadable("This had the wrong count of cells. Mend it, and clear “Check: row to mend”.")
 
   var rows = csv.rows(file, ',')
-  expect rows[1][..2] == ["a", "0"] and rows[1].pop() == "a | 0 | 25"
+  expect rows[1][..2] == ["marks", "0"] and rows[1].pop() == "marks | 0 | 25"
   rows[1][1] = "0,25"
   rows[1].push("")
   mended = rows.map(cells => cells.map(cell => quoted(cell)).join(";")).join("\n")
@@ -170,15 +183,15 @@ test "a row whose cells didn't fit stays unreadable until it's mended" {
 }
 
 test "the college's own columns are kept, even a Verdict, or one that's added after the results" {
-  file = write(results_of("Code,Name,Score,Verdict\na,An,9,Admit"))
+  file = write(results_of("Code,Name,Score,Verdict\nmarks,An,9,Admit"))
   wider = file.lines().map(line => "{line},Verdict").join("\n")
   again = results_of(wider, "25")
   expect again.headings == ["Code", "Name", "Score", "Verdict", "Verdict"]
-  expect again.outcomes[0].applicant.cells == ["a", "An", "9", "Admit", "Verdict"]
+  expect again.outcomes[0].applicant.cells == ["marks", "An", "9", "Admit", "Verdict"]
   expect marks_of_change(again) == [:meets]
 }
 
 test "a download that's been cut down to its verdicts is still compared" {
-  again = results_of("Verdict,Code\nBelow,a\nMeets,b\n,c")
+  again = results_of("Verdict,Code\nBelow,marks\nMeets,total\n,reaches_23_50")
   expect again.headings == ["Code"] and marks_of_change(again) == [:below, none, none]
 }

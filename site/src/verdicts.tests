@@ -1,11 +1,10 @@
 import time
 import ../../share/marks { Subject, marks_of }
-import ../../share/question { Question, at_least, marks_in, sciences, total_in }
+import ../../share/question { Question, at_least, sciences, total_in }
+import ../../share/samples { Sample, usual_marks }
 import ./cut_off { criteria_at }
 
-const ans_marks = "math 8.4 literature 6.75 physics 7.85 chemistry 7.75"
-
-pub fn statement_of(asked: Question, written: Str = ans_marks) -> Statement {
+pub fn statement_of(asked: Question, written: Str = usual_marks) -> Statement {
   Statement {
     recipient: "Đại học Huế",
     name: "Lê Văn An",
@@ -20,18 +19,12 @@ pub fn statement_of(asked: Question, written: Str = ans_marks) -> Statement {
   }
 }
 
-// Stands in for the server, with An's codes from the ticket, which are called a to h.
+// Stands in for the server. In these sheets, a Sample's name is its code, and any other is dead.
 fn look_up(code: Str) -> Statement? {
-  match code {
-    "A" => statement_of(marks_in(sciences))
-    "B" => statement_of(total_in(sciences))
-    "C" => statement_of(at_least(23.5, sciences))
-    "D" => statement_of(at_least(25, sciences))
-    "E" => statement_of(marks_in([:math, :physics]))
-    "F" => statement_of(total_in([:math, :literature, :physics, :chemistry]))
-    "G" => Statement { ..statement_of(total_in(sciences)), number: "01000001" }
-    "H" => statement_of(at_least(24, sciences))
-    else => none
+  sample = try Sample.all.first_where(it => code_text.normalize(it.name) == code)
+  Statement {
+    ..statement_of(sample.question),
+    number: if sample.shows_number { "01000001" } else { none },
   }
 }
 
@@ -52,39 +45,42 @@ fn verdicts(sheet: Str, cut_off: Str = "24", doubled: [Subject] = []) -> List<Te
 
 test "each kind of code settles a cut-off exactly as far as it can" {
   (code, cut_off, expected) = each(
-    ("a", "24.00", "Meets 24.00"),
-    ("a", "24.01", "Below 24.00"),
-    ("b", "24.00", "Meets 24.00"),
-    ("b", "24.01", "Below 24.00"),
-    ("c", "23.50", "Meets"),
-    ("c", "23.51", "Can't tell"),
-    ("d", "24.99", "Can't tell"),
-    ("d", "25.00", "Below"),
-    ("e", "10.00", "Can't tell"),
-    ("f", "20.75", "Meets"),
-    ("f", "20.76", "Can't tell"),
-    ("f", "30.00", "Can't tell"),
+    ("marks", "24.00", "Meets 24.00"),
+    ("marks", "24.01", "Below 24.00"),
+    ("total", "24.00", "Meets 24.00"),
+    ("total", "24.01", "Below 24.00"),
+    ("reaches_23_50", "23.50", "Meets"),
+    ("reaches_23_50", "23.51", "Can't tell"),
+    ("under_25", "24.99", "Can't tell"),
+    ("under_25", "25.00", "Below"),
+    ("no_chemistry", "10.00", "Can't tell"),
+    ("total_of_four", "20.75", "Meets"),
+    ("total_of_four", "20.76", "Can't tell"),
+    ("total_of_four", "30.00", "Can't tell"),
   )
   expect verdicts("Code\n{code}", cut_off) == [expected]
 }
 
 test "a subject that counts twice leaves a total's score open" {
   (code, cut_off, expected) = each(
-    ("a", "32.40", "Meets 32.40"),
-    ("a", "32.41", "Below 32.40"),
-    ("b", "28.00", "Meets"),
-    ("b", "28.01", "Can't tell"),
-    ("b", "34.00", "Can't tell"),
-    ("b", "34.01", "Below"),
+    ("marks", "32.40", "Meets 32.40"),
+    ("marks", "32.41", "Below 32.40"),
+    ("total", "28.00", "Meets"),
+    ("total", "28.01", "Can't tell"),
+    ("total", "34.00", "Can't tell"),
+    ("total", "34.01", "Below"),
   )
   expect verdicts("Code\n{code}", cut_off, [:math]) == [expected]
-  expect verdicts("Code\nb", "48", sciences) == ["Meets 48.00"]
+  expect verdicts("Code\ntotal", "48", sciences) == ["Meets 48.00"]
 }
 
 test "a bonus is added once, and doesn't settle a code that leaves out a subject" {
-  expect verdicts("Code;Bonus\na;0,25\nb;0.24\nc;0.75\nd;0.255\nh;", "24.25")
-    == ["Meets 24.25", "Below 24.24", "Meets", "Unreadable", "Can't tell"]
-  expect verdicts("Code,Bonus\na,1\ne,10", "10", [:math]) == ["Meets 33.40", "Can't tell"]
+  expect verdicts(
+    "Code;Bonus\nmarks;0,25\ntotal;0.24\nreaches_23_50;0.75\nunder_25;0.255\nreaches_24;",
+    "24.25",
+  ) == ["Meets 24.25", "Below 24.24", "Meets", "Unreadable", "Can't tell"]
+  expect verdicts("Code,Bonus\nmarks,1\nno_chemistry,10", "10", [:math])
+    == ["Meets 33.40", "Can't tell"]
 }
 
 test "a threshold at an end of the scale leaves one score" {
@@ -97,7 +93,15 @@ test "a threshold at an end of the scale leaves one score" {
 }
 
 test "a row gets the first verdict that applies" {
-  sheet = "Code,Number,Bonus\nabc,1,\ng,01000002,x\nabc,01000002,\n,,0\ng,01000002,\ng,,"
+  sheet = """
+    Code,Number,Bonus
+    abc,1,
+    numbered_total,01000002,x
+    abc,01000002,
+    ,,0
+    numbered_total,01000002,
+    numbered_total,,
+    """
   expect verdicts(sheet)
     == ["Unreadable", "Unreadable", "Shows nothing", "Shows nothing", "Wrong person", "Meets 24.00"]
 
@@ -109,13 +113,21 @@ test "a row gets the first verdict that applies" {
 }
 
 test "a Number is confirmed, or not, only by a working code" {
-  sheet = "Code,Number\ng,1000001\ng,01000002\ng,\nb,01000001\nb,\nabc,01000001"
+  sheet = """
+    Code,Number
+    numbered_total,1000001
+    numbered_total,01000002
+    numbered_total,
+    total,01000001
+    total,
+    abc,01000001
+    """
   expect results_of(sheet).outcomes.map(it => it.confirmation)
     == [:confirmed, none, none, :not_confirmed, none, none]
 }
 
 test "rows with the same code are all repeated, whether or not it works, unless it's blank" {
-  sheet = "Code,Bonus\na,0\nb,0\nA,x\nabc,0\na-b-c,0\nabd,0\n,0\n,0"
+  sheet = "Code,Bonus\nmarks,0\ntotal,0\nMARKS,x\nabc,0\na-b-c,0\nabd,0\n,0\n,0"
   expect results_of(sheet).outcomes.map(it => it.is_repeated)
     == [true, false, true, true, true, false, false, false]
 }
