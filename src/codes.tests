@@ -258,6 +258,18 @@ test "a candidate copies a code's link, and later withdraws it" with scenarios, 
   })
 }
 
+test "a withdrawn code is still listed as withdrawn after its last day" with scenarios, test_tabs {
+  play(() => {
+    an = Cast().an
+    code = share(an, Terms { ..terms_for(marks_in([:math])), last_day: march(1) })
+    an.send(Server.codes.withdraw(code.id))
+    wait(24h)
+    tab = an.open_tab("/codes")
+    expect tab.texts(css(".summary, .badge")) == ["Marks in Mathematics", "Withdrawn"]
+    expect tab.count(css("li button")) == 0
+  })
+}
+
 // Returns the codes for Chemistry and for the total.
 fn give_marks_and_total(an: TestClient, last_day: time.Date? = none) -> (OwnCode, OwnCode) {
   _ = share(an, terms_for(marks_in([:math, :physics]), "Viettel"))

@@ -1,4 +1,4 @@
-import test_tabs { css }
+import test_tabs { BrowserTab, css }
 import server/scenarios { wait }
 import ../share/marks { marks_of }
 import ./account { joined, signed_in }
@@ -94,5 +94,35 @@ test "rows that the preview hasn't shown yet aren't imported" with scenarios, te
     expect office.send(Server.register.count()) == 0
     tab.click("Import 3 candidates")
     expect office.send(Server.register.count()) == 3
+  })
+}
+
+// Pastes a row for each of these names, all with the same mark.
+fn preview_of(names: [Str], mark: Str = "8") -> BrowserTab {
+  rows =
+    List.filled_by(names.size, i => "{names[i]},{i.zero_pad(8)},4/5/2008,c{i}@example.com,{mark}")
+  tab = signed_in("admin").open_tab("/candidates/import")
+  tab.paste("Rows, with their headings", "Name,Number,Born,Email,Math\n{rows.join("\n")}")
+  tab
+}
+
+test "unlike a list, an import takes a quotation mark only in a quoted cell"
+    with scenarios, test_tabs {
+  play(() => {
+    unclear = "This line can't be split into cells. Check its quotation marks."
+    expect preview_of(["An", `"`, `"`]).texts(css(".problems li")) == ["Line 3: {unclear}"]
+    expect preview_of([`Lê "Bin" An`]).texts(css(".problems li")) == ["Line 2: {unclear}"]
+    quoted = preview_of([`"Lê ""Bin"" An"`])
+    expect quoted.is_visible("Ready to import") and quoted.has_text(css("table"), `Lê "Bin" An`)
+  })
+}
+
+test "every line that needs mending is counted, and the first ten are listed"
+    with scenarios, test_tabs {
+  play(() => {
+    tab = preview_of(["An"; 12], mark: "11")
+    expect tab.is_visible("12 lines need mending before anything is imported")
+    problem = "Mathematics has to be 0 to 10, with at most two decimals."
+    expect tab.texts(css(".problems li")) == List.filled_by(10, i => "Line {i + 2}: {problem}")
   })
 }

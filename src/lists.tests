@@ -240,6 +240,26 @@ test "ditto marks refuse the list, and give nobody another's verdict" with scena
   })
 }
 
+test "unlike an import, a list keeps an unknown column and a stray quotation mark"
+    with scenarios, test_tabs {
+  play(() => {
+    code = share(Cast().an, math_terms()).text
+    tab = open_math_list("STT,Name,Code\n1,Lê \"Bin\" An,{code}")
+    expect check_at(tab, "8.00") == ["Meets 8.40"]
+    expect tab.texts(css(".own small")) == ["1 · Lê \"Bin\" An · {code}"]
+  })
+}
+
+test "a link is read in any case, but not one to another screen" with scenarios, test_tabs {
+  play(() => {
+    code = share(Cast().an, math_terms()).text
+    tab = open_math_list(
+      "Code\nHTTPS://X.EXAMPLE/CHECK#{code.lower_ascii()}\nhttps://x.example/check-list#{code}"
+    )
+    expect check_at(tab, "8.00") == ["Meets 8.40", "Shows nothing"]
+  })
+}
+
 test "on a phone, each verdict can be read without scrolling sideways" with scenarios, test_tabs {
   play(() => {
     cast = Cast()

@@ -1,4 +1,4 @@
-import test_tabs { open_tab }
+import test_tabs { css, open_tab }
 import server/scenarios { TestClient, anonymous, checkpoint }
 import ./account { mailed_code, signed_in }
 import ./main { play }
@@ -37,6 +37,23 @@ test "an admin invites someone as an officer, demotes them, and disables them"
     expect ann.send(Server.people.list()) fails e and e.kind is :forbidden
     for target in ["Change ann@example.com", "Disable", "Disable it"] { office.click(target) }
     expect ann.send(Server.people.list()) fails e and e.kind is :signed_out
+  })
+}
+
+test "a deleted invitation's link is dead, and its role isn't kept for the next"
+    with scenarios, test_tabs {
+  play(() => {
+    (admin, since) = (signed_in("admin"), checkpoint())
+    admin.send(Server.people.invite("Hoa", "hoa@example.com", :officer))
+    code = mailed_code("hoa", since)
+    office = admin.open_tab("/people")
+    for target in ["Change hoa@example.com", "Delete the invitation"] { office.click(target) }
+    expect office.count(css("tbody tr")) == 1 and not office.has_text(css("table"), "hoa@")
+    expect anonymous().send(Server.reset.set_password(code, "a-password")) fails e
+      and e.message == "This link has been used or has expired."
+
+    (hoa, _) = invited("hoa", :candidate)
+    expect hoa.send(Server.account.me())?.is_officer == false
   })
 }
 

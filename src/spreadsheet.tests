@@ -84,6 +84,7 @@ test "whatever quotation marks the names have, each line is a candidate, or ther
 
 test "headings that are unknown, repeated or missing are refused" {
   expect problems_in("Name,Number,Born,Email,Maths") == ["1: “Maths” isn't a known heading."]
+  expect problems_in("STT,Name,Number,Born,Email,Math") == ["1: “STT” isn't a known heading."]
   expect problems_in("Name,Number,Born,Email,Math,Toán") == ["1: “Toán” repeats another column."]
   expect problems_in("Name,Math")
     == ["1: The headings have to include Name, Number, Born and Email."]

@@ -298,6 +298,26 @@ test "a mark that's shown under another heading doesn't excuse what a renamed to
   })
 }
 
+test "nor does it after a regrade, and the warning quotes the new mark" with scenarios {
+  play(() => {
+    (cast, pair) = (Cast(), total_in([:math, :physics]))
+    for (question, new_name) in [
+      (their_total, "ĐHQG Hà Nội"),
+      (marks_in([:chemistry]), "ĐHQG HCM"),
+    ] {
+      _ = share(cast.an, terms_for(question, "ĐHQG"))
+      _ = cast.an.send(renaming(cast.an, "ĐHQG", new_name))
+    }
+
+    cast.regrade("chemistry 9")
+    for name in ["ĐHQG", "ĐHQG Hà Nội"] {
+      expect warning_for(cast.an, pair, name) == ["chemistry is 9.00"]
+    }
+
+    expect warning_for(cast.an, pair, "ĐHQG HCM") == []
+  })
+}
+
 // Each threshold is just reached or just missed, since others give nothing away.
 fn drawn_question(edit draw: random.Rng, marks: Marks, has_thresholds: Bool) -> Question {
   subjects = picked(draw.below(15) + 1, four)
