@@ -30,39 +30,47 @@ pub fn marks_given_away(sightings: [Sighting]) -> List<SubjectMark> {
   equations.solvable(exact_sums + pinned, unknowns.size).map(at => unknowns[at])
 }
 
-// The marks that `new` would be news of, to someone who holds `held`, and who may hold any of
-// `doubtful`. So what those give away doesn't count as known.
-pub fn newly_given_away(
-  new: Sighting,
-  held: [Sighting],
-  doubtful: [Sighting],
-) -> List<SubjectMark> {
-  known = marks_given_away(held)
-  found = marks_given_away(held + doubtful + [copy new]).filter(it => not known.has(it))
+// Answers that a recipient may have written down. They hold all the `certain` ones, and any choice
+// of the `doubtful`.
+pub data Notes { certain: List<Sighting>, doubtful: List<Sighting> }
+
+// The marks that `new` would be news of. What the doubtful notes give away doesn't count as known.
+pub fn newly_given_away(new: Sighting, notes: Notes) -> List<SubjectMark> {
+  Notes { certain, doubtful } = notes
+  known = marks_given_away(certain)
+  found = marks_given_away(certain + doubtful + [copy new]).filter(it => not known.has(it))
   if doubtful.is_empty() or found.is_empty() { return found }
-  helped = helped_by(new, held, doubtful)
-  found.filter(it => helped.has(it))
+  owed = marks_owed_to(new, notes)
+  found.filter(it => owed.has(it))
 }
 
-// The marks in which `new` may play a part. A bound can't pin anything by itself. If there are
-// more, this errs toward warning, and takes each to be as good as an exact sum.
-fn helped_by(new: Sighting, held: [Sighting], doubtful: [Sighting]) -> List<SubjectMark> {
-  var unknowns = List<SubjectMark>(), separate = List<Clues>()
-  for sighting in doubtful {
-    separate.push(clues_in(facts_from(edit unknowns, [sighting]), unknowns))
+// The marks in which `new` may play a part. Say that one doubtful note shows Chemistry, and another
+// has the total of Mathematics, Physics and Chemistry. Chemistry follows from those whatever `new`
+// is. It's owed to a new total of Mathematics and Physics, since they may hold only the second
+// note, but not to a new Literature mark.
+fn marks_owed_to(new: Sighting, notes: Notes) -> List<SubjectMark> {
+  // Two doubtful notes about the same sum aren't made one fact, since they may hold only one.
+  var unknowns = List<SubjectMark>(), doubtful = Clues {}
+  for sighting in notes.doubtful {
+    Clues { exact_sums, touched } = clues_in(facts_from(edit unknowns, [sighting]), unknowns)
+    doubtful.exact_sums.append(exact_sums)
+    doubtful.touched.append(touched)
   }
 
   added = clues_in(facts_from(edit unknowns, [new]), unknowns)
-  certain = clues_in(on_the_scale(facts_from(edit unknowns, held), unknowns.size), unknowns)
+  certain =
+    clues_in(on_the_scale(facts_from(edit unknowns, notes.certain), unknowns.size), unknowns)
 
-  touched = certain.touched + separate.flat_map(it => copy it.touched)
-  var new_sums = added.exact_sums, doubtful_sums = separate.flat_map(it => copy it.exact_sums)
+  // A bound can't pin anything by itself. If there are more, this errs toward warning, and takes
+  // each to be as good as an exact sum.
+  touched = certain.touched + doubtful.touched
+  var new_sums = added.exact_sums, doubtful_sums = doubtful.exact_sums
   if Set.of(touched + added.touched).size > 1 {
     new_sums.append(added.touched.map(bound => copy bound.sum))
     doubtful_sums.append(touched.map(bound => copy bound.sum))
   }
 
-  equations.helped_by(new_sums, certain.exact_sums, doubtful_sums, unknowns.size)
+  equations.newly_solvable(new_sums, certain.exact_sums, doubtful_sums, unknowns.size)
     .map(at => unknowns[at])
 }
 

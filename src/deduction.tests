@@ -128,7 +128,7 @@ test "from sums that they may or may not hold, it finds just the marks that coul
 ) {
   var draw = random.new(seed)
   sums = List.filled_by(7, _ => total_in(picked(draw.below(15) + 1, four)))
-  (new, held, doubtful) = (sums[0], sums[1..1 + draw.below(3)], sums[3..3 + draw.below(5)])
+  (new, certain, doubtful) = (sums[0], sums[1..1 + draw.below(3)], sums[3..3 + draw.below(5)])
   var expected = Set<Subject>()
   for choice in 0..1 << doubtful.size {
     var chosen = List<Question>()
@@ -136,14 +136,22 @@ test "from sums that they may or may not hold, it finds just the marks that coul
       if (choice >> i) & 1 == 1 { chosen.push(asked) }
     }
 
-    known = known_marks(held + chosen, middling())
-    for subject in known_marks(held + chosen + [copy new], middling()) {
+    known = known_marks(certain + chosen, middling())
+    for subject in known_marks(certain + chosen + [copy new], middling()) {
       if not known.has(subject) { expected.add(subject) }
     }
   }
 
-  found = newly_given_away(sighted([new])[0], sighted(held), sighted(doubtful))
+  notes = Notes { certain: sighted(certain), doubtful: sighted(doubtful) }
+  found = newly_given_away(sighted([new])[0], notes)
   expect Set.of(found.map(it => it.subject)) == expected
+}
+
+test "a mark that doubtful notes give away is owed only to a code that could help" {
+  notes = Notes { certain: [], doubtful: sighted([marks_in([:chemistry]), total_in(sciences)]) }
+  [pair, literature] = sighted([total_in([:math, :physics]), marks_in([:literature])]) else never
+  expect marks_owed_to(pair, notes) == listed(marks_of("chemistry 6"))
+  expect marks_owed_to(literature, notes) == listed(marks_of("literature 5"))
 }
 
 fn sighted(questions: [Question]) -> List<Sighting> {

@@ -24,8 +24,8 @@ pub fn State.exposures(
   earlier = @as_earlier(user_id, candidate, made, now)
   history = candidate.gradings.map(grading => grading.marks)
   found = warning.exposures(terms, earlier, history)
-  spec asked = warning.questions_given(terms, earlier)
-  spec answered = warning.questions_answered(terms, earlier, history[history.size - 1])
+  spec asked = holdings.questions_given(terms, earlier)
+  spec answered = holdings.questions_answered(terms, earlier, history[history.size - 1])
   prove every record_id: Text {
     every subject: Subject {
       if @record_held_by(user_id) == record_id

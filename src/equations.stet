@@ -27,10 +27,13 @@ pub fn solvable(known_sums: [List<Int>], unknown_count: Size) -> List<Int> {
 }
 
 // The unknowns that can be solved with the `new` sums and not without, by someone who knows the
-// `certain` ones and some choice of the `doubtful`. There are too many choices to try. But each sum
-// that follows from a basis could stand in for any of the rows that it takes. So there's such a
-// choice just if a chain of those swaps leads from a new sum to a row that the unknown takes.
-pub fn helped_by(
+// `certain` ones and some choice of the `doubtful`. If a + b is new, and a + b + c and c are both
+// doubtful, that's c, since they may know only a + b + c. If c is certain, there are none.
+//
+// There are too many choices to try. But each sum that follows from a basis could stand in for any
+// of the rows that it takes. So there's such a choice just if a chain of those swaps leads from a
+// new sum to a row that the unknown takes.
+pub fn newly_solvable(
   new: [List<Int>],
   certain: [List<Int>],
   doubtful: [List<Int>],
@@ -54,6 +57,12 @@ pub fn helped_by(
   List.filled_by(unknown_count, unknown => unknown).filter(unknown => {
     basis.rows_taken(basis.rest_of([unknown])) is some(taken) and taken.any(at => reached.has(at))
   })
+}
+
+test "a doubtful sum doesn't make an unknown old news, and a certain one does" {
+  (a, b, c) = (0, 1, 2)
+  expect newly_solvable([[a, b]], [], [[a, b, c], [c]], 3) == [c]
+  expect newly_solvable([[a, b]], [[c]], [[a, b, c]], 3) == []
 }
 
 // After its counts, each row has a place for each sum of the basis, with how many times it was made

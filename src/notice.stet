@@ -3,7 +3,7 @@
 import ../share/marks { Marks, Subject }
 import ../share/question { Question }
 import ./deduction { Sighting }
-import ./warning
+import ./subtraction
 
 // The marks that follow from those answers, though none shows them.
 pub fn given_away(active: [Question], current: Marks) -> List<Subject> {
@@ -17,14 +17,13 @@ pub fn given_away(active: [Question], current: Marks) -> List<Subject> {
   answering = active.filter(asked => has_answer(asked, current))
   sightings = answering.map(question => Sighting { question, marks: current })
   deduced = deduction.marks_given_away(sightings).map(it => it.subject)
-  prove every other: Subject {
-    is_on_show(other, active, current) == answering.any(asked => warning.shows(asked, other))
-  }
+  shown = subtraction.shown_by(answering)
+  prove every other: Subject { is_on_show(other, active, current) == shown.has(other) }
 
   prove every subject: Subject {
     every total in active {
       if is_left_over(subject, total, active, current) {
-        warning.leaves_only(subject, total, total, answering)
+        subtraction.leaves(total, subject, shown)
           and any asked in answering { identical(asked, total) }
       }
     }
@@ -32,18 +31,21 @@ pub fn given_away(active: [Question], current: Marks) -> List<Subject> {
 
   prove every subject: Subject {
     if any total in active { is_left_over(subject, total, active, current) } {
-      is_exposed(subject, answering, deduced)
+      is_exposed(subject, answering, shown, deduced)
     }
   }
 
-  Subject.all.filter(subject => is_exposed(subject, answering, deduced))
+  Subject.all.filter(subject => is_exposed(subject, answering, shown, deduced))
 }
 
-// As in the warning, a plain subtraction is found without the deduction, which isn't proved.
-fn is_exposed(subject: Subject, answering: [Question], deduced: [Subject]) -> Bool {
-  not answering.any(asked => warning.shows(asked, subject))
-    and (deduced.has(subject)
-      or answering.any(total => warning.leaves(total, subject, total, answering)))
+fn is_exposed(
+  subject: Subject,
+  answering: [Question],
+  shown: [Subject],
+  deduced: [Subject],
+) -> Bool {
+  not shown.has(subject)
+    and (deduced.has(subject) or answering.any(total => subtraction.leaves(total, subject, shown)))
 }
 
 // What withdrawing the code for `asked`, which is one of `active`, would add to those.
@@ -59,7 +61,7 @@ pub fn left_if_withdrawn(asked: Question, active: [Question], current: Marks) ->
 }
 
 fn shows_now(asked: Question, subject: Subject, current: Marks) -> Bool {
-  warning.shows(asked, subject) and has_answer(asked, current)
+  subtraction.shows(asked, subject) and has_answer(asked, current)
 }
 
 fn has_answer(asked: Question, current: Marks) -> Bool {

@@ -16,8 +16,9 @@ import ../share/details { Details }
 import ../share/marks { Marks, Subject }
 import ../share/office_time
 import ../share/terms { Recipient, Terms }
+import ./holdings { Earlier }
 import ./roles { Role }
-import ./warning { Earlier, Exposure }
+import ./warning { Exposure }
 import ./warning_rule
 
 // A form shows the message that follows each `where`.

@@ -5,8 +5,9 @@ import ../share/marks { Subject }
 import ../share/office_time
 import ../share/question { Question }
 import ../share/terms { Terms }
+import ./holdings { Earlier }
 import ./state { Candidate, Code, State }
-import ./warning { Earlier }
+import ./warning
 
 // Whether each code that a change adds lists every mark that it gives away as accepted.
 pub spec fn is_kept(before: State, after: State, now: Moment) -> Bool {
@@ -40,7 +41,7 @@ spec fn is_left_over(db: State, record_id: Str, new: Terms, subject: Subject) ->
   leaves_only(db, record_id, new, new.question, subject) or any id: Text {
     given(db, record_id, new, id) is some(code)
       and leaves_only(db, record_id, new, code.terms.question, subject)
-      and any other in code.terms.question.subjects { lists(new.question, other) }
+      and any other in code.terms.question.subjects { shows_mark(new.question, other) }
   }
 }
 
@@ -58,16 +59,16 @@ spec fn leaves_only(
 
 // A code that has ended counts here.
 spec fn is_told(db: State, record_id: Str, new: Terms, subject: Subject) -> Bool {
-  lists(new.question, subject) or any id: Text {
-    given(db, record_id, new, id) is some(code) and lists(code.terms.question, subject)
+  shows_mark(new.question, subject) or any id: Text {
+    given(db, record_id, new, id) is some(code) and shows_mark(code.terms.question, subject)
   }
 }
 
 // A mark needs no warning if the recipient can simply read it today.
 spec fn is_on_show(db: State, record_id: Str, new: Terms, now: Moment, subject: Subject) -> Bool {
-  lists(new.question, subject) or any id: Text {
+  shows_mark(new.question, subject) or any id: Text {
     db.saved_code(record_id, id) is some(code)
-      and lists(code.terms.question, subject)
+      and shows_mark(code.terms.question, subject)
       and answers(db, record_id, new, code, now)
   }
 }
@@ -82,7 +83,7 @@ pub spec fn is_active(db: State, code: Code, now: Moment) -> Bool {
 // it.
 spec fn answers(db: State, record_id: Str, new: Terms, code: Code, now: Moment) -> Bool {
   is_active(db, code, now)
-    and warning.is_listed_with(new, code.terms, new_name(db, record_id, code))
+    and holdings.has_same_heading(new, code.terms, new_name(db, record_id, code))
     and db.saved_record(record_id) is some(record)
     and every chosen in code.terms.question.subjects {
       record.gradings[record.gradings.size - 1].marks.has(chosen)
@@ -94,7 +95,7 @@ spec fn given(db: State, record_id: Str, new: Terms, id: Str) -> Code? {
   code = try db.saved_code(record_id, id)
   is_theirs = any link_id: Text {
     db.saved_code(record_id, link_id) is some(link)
-      and warning.may_be_for(
+      and holdings.may_be_for(
         new,
         link.terms,
         new_name(db, record_id, link),
@@ -110,7 +111,7 @@ pub spec fn new_name(db: State, record_id: Str, code: Code) -> Text? {
   db.saved_new_name(record_id, state.code_id(code.text))
 }
 
-spec fn lists(question: Question, subject: Subject) -> Bool {
+spec fn shows_mark(question: Question, subject: Subject) -> Bool {
   question.extent is :marks and question.subjects.has(subject)
 }
 
@@ -152,7 +153,7 @@ pub proof fn given_are_linked(
     if given(db, record_id, new, id) is some(saved) {
       any code in earlier {
         identical(code.terms, saved.terms) and any link in earlier {
-          warning.may_be_for(new, link.terms, link.new_name, code.terms, code.new_name)
+          holdings.may_be_for(new, link.terms, link.new_name, code.terms, code.new_name)
         }
       }
     }
@@ -184,7 +185,7 @@ pub proof fn answering_are_saved(
   require every asked in answered {
     any code in earlier {
       identical(code.terms.question, asked)
-        and warning.is_listed_with(new, code.terms, code.new_name)
+        and holdings.has_same_heading(new, code.terms, code.new_name)
         and code.is_active
         and every chosen in asked.subjects {
           record.gradings[record.gradings.size - 1].marks.has(chosen)
@@ -229,9 +230,9 @@ pub proof fn follows_from_lists(
   claim warning.needs_warning(subject, new.question, asked, answered)
 
   prove not is_on_show(db, record_id, new, now, subject)
-  prove not warning.is_listed(subject, new.question, answered)
+  prove not warning.is_mark_shown(subject, new.question, answered)
   prove every other: Subject {
-    if is_told(db, record_id, new, other) { warning.is_listed(other, new.question, asked) }
+    if is_told(db, record_id, new, other) { warning.is_mark_shown(other, new.question, asked) }
   }
 
   prove every total: Question {
