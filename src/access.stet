@@ -87,13 +87,7 @@ pub fn statement_for_visitor(db: State, typed: Str, now: Moment) -> Statement? {
       and not (found.terms.last_day is some(last) and last < office_time.today(now))
       and db.candidates.row(row.owner) is some(held)
       and held.read(private_rows.read_as(row.owner)) is some(candidate) {
-    result == statement.of(
-      candidate,
-      found.terms,
-      found.first_grading,
-      found.first_correction,
-      found.made_on(),
-    )
+    result == statement.of(candidate, found)
   }
 
   id = state.code_id(typed)
@@ -103,11 +97,5 @@ pub fn statement_for_visitor(db: State, typed: Str, now: Moment) -> Statement? {
   code = try stored.read(reader)
   if code.terms.has_expired(office_time.today(now)) { return none }
   record = try db.candidates.get(stored.owner)
-  statement.of(
-    try record.read(reader),
-    code.terms,
-    code.first_grading,
-    code.first_correction,
-    code.made_on(),
-  )
+  statement.of(try record.read(reader), code)
 }

@@ -173,13 +173,7 @@ fn shown(db: State, candidate: Candidate, code: Code, new_name: Text?, now: Mome
     text: code_text.in_groups(code.text),
     status: status_of(db.withdrawals.has(id), code.terms.has_expired(office_time.today(now))),
     recipient: new_name else code.terms.recipient,
-    statement: statement.of(
-      candidate,
-      code.terms,
-      code.first_grading,
-      code.first_correction,
-      code.made_on(),
-    ),
+    statement: statement.of(candidate, code),
   }
 }
 
@@ -214,13 +208,7 @@ export query preview(user: User, db: State, now: Now, terms: Terms) -> Preview {
   candidate = own_record(db, user)
   check_terms(candidate, terms, now)
   Preview {
-    statement: statement.of(
-      candidate,
-      terms,
-      candidate.gradings.size - 1,
-      candidate.corrections.size,
-      office_time.today(now),
-    ),
+    statement: statement.of(candidate, draft(candidate, terms, now)),
     exposures: db.exposures(user.id, candidate, access.own_codes(db, user), terms, now),
     at_risk: db.marks_at_risk(user.id, candidate, terms),
   }
@@ -290,13 +278,10 @@ export mutation make(
   }
 
   code = Code {
+    ..draft(candidate, terms, tx.now),
     text: code_text.random(),
-    terms,
     accepted: exposed + copy at_risk,
-    made_at: tx.now,
-    first_grading: candidate.gradings.size - 1,
     maker_id: tx.user_id,
-    first_correction: candidate.corrections.size,
   }
 
   prove every exposure in exposures { code.accepted.has(exposure.subject) }
@@ -389,6 +374,18 @@ export mutation rename(
 
   db.put_new_name(owner, renamed, name)
   name
+}
+
+// A code as the preview shows it, which has no text or maker yet.
+fn draft(candidate: Candidate, terms: Terms, now: Moment) -> Code {
+  Code {
+    text: "",
+    terms,
+    accepted: [],
+    made_at: now,
+    first_grading: candidate.gradings.size - 1,
+    first_correction: candidate.corrections.size,
+  }
 }
 
 fn check_terms(candidate: Candidate, terms: Terms, now: Moment) {

@@ -1,11 +1,10 @@
 // Proofs that a reply doesn't depend on what's hidden from its caller. Nothing calls these. Each
 // gets a reply, changes a secret, and asks again. A refusal could give a secret away too, so it's
 // compared, or else counts as a leak.
-import time
 import server/backend { Now, Staff, User }
 import server/private_rows { Private }
 import ../share/question
-import ../share/terms { Recipient, Statement, Terms }
+import ../share/terms { Recipient, Statement }
 import ./codes
 import ./register
 import ./state { Candidate, Code, Correction, Grading, State }
@@ -40,43 +39,31 @@ pub fn code_reveals_no_other_record(
 }
 
 // A regrade that leaves a code's answer alone leaves all of its statement alone.
-pub fn harmless_regrade_is_unseen(
-  candidate: Candidate,
-  regrade: Grading,
-  terms: Terms,
-  first_grading: Size,
-  first_correction: Size,
-  made_on: time.Date,
-) -> Bool fails nothing {
+pub fn harmless_regrade_is_unseen(candidate: Candidate, regrade: Grading, code: Code) -> Bool
+    fails nothing {
   claim result
 
-  if first_grading >= candidate.gradings.size { return true }
-  before = statement.of(candidate, terms, first_grading, first_correction, made_on)
-  if question.answer(terms.question, regrade.marks) != before.answer { return true }
+  if code.first_grading >= candidate.gradings.size { return true }
+  before = statement.of(candidate, code)
+  if question.answer(code.terms.question, regrade.marks) != before.answer { return true }
   regraded = Candidate { ..candidate, gradings: candidate.gradings + [regrade] }
-  statement.of(regraded, terms, first_grading, first_correction, made_on) == before
+  statement.of(regraded, code) == before
 }
 
 // So does a correction that leaves alone the details that it shows.
-pub fn hidden_correction_is_unseen(
-  candidate: Candidate,
-  correction: Correction,
-  terms: Terms,
-  first_grading: Size,
-  first_correction: Size,
-  made_on: time.Date,
-) -> Bool fails nothing {
+pub fn hidden_correction_is_unseen(candidate: Candidate, correction: Correction, code: Code) -> Bool
+    fails nothing {
   claim result
 
   Correction { was, now, .. } = correction
-  if was != candidate.details or first_correction > candidate.corrections.size { return true }
-  if terms.details.has(:name) and now.name != was.name { return true }
-  if terms.details.has(:born) and now.born != was.born { return true }
-  if terms.details.has(:number) and now.number != was.number { return true }
-  before = statement.of(candidate, terms, first_grading, first_correction, made_on)
+  if was != candidate.details or code.first_correction > candidate.corrections.size { return true }
+  if code.terms.details.has(:name) and now.name != was.name { return true }
+  if code.terms.details.has(:born) and now.born != was.born { return true }
+  if code.terms.details.has(:number) and now.number != was.number { return true }
+  before = statement.of(candidate, code)
   corrections = candidate.corrections + [correction]
   corrected = Candidate { ..candidate, details: now, corrections }
-  statement.of(corrected, terms, first_grading, first_correction, made_on) == before
+  statement.of(corrected, code) == before
 }
 
 // To anyone but its maker, a code's id is like one that was never used, even if they hold its

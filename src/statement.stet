@@ -1,41 +1,32 @@
 // Puts together what a code says. The candidate's preview comes from here too, so it can't differ
 // from what the recipient gets.
-import time
 import ../share/question
-import ../share/terms { Detail, Statement, Terms }
-import ./state { Candidate, Correction }
+import ../share/terms { Detail, Statement }
+import ./state { Candidate, Code, Correction }
 
-// `first_grading` is the position of the grading that was current when the code was made, and
-// `first_correction` is how many corrections there had been.
-pub fn of(
-  candidate: Candidate,
-  terms: Terms,
-  first_grading: Size,
-  first_correction: Size,
-  made_on: time.Date,
-) -> Statement {
+pub fn of(candidate: Candidate, code: Code) -> Statement {
   spec gradings = candidate.gradings
-  claim result.question == terms.question and result.recipient == terms.recipient
-  claim result.made_on == made_on and result.last_day == terms.last_day
-  claim result.answer == question.answer(terms.question, gradings[gradings.size - 1].marks)
-  claim result.is_changed == any i in first_grading..gradings.size {
-    question.answer(terms.question, gradings[i].marks)
-      != question.answer(terms.question, gradings[first_grading].marks)
+  claim result.question == code.terms.question and result.recipient == code.terms.recipient
+  claim result.made_on == code.made_on() and result.last_day == code.terms.last_day
+  claim result.answer == question.answer(code.terms.question, gradings[gradings.size - 1].marks)
+  claim result.is_changed == any i in code.first_grading..gradings.size {
+    question.answer(code.terms.question, gradings[i].marks)
+      != question.answer(code.terms.question, gradings[code.first_grading].marks)
   }
 
-  claim if terms.details.has(:name) {
+  claim if code.terms.details.has(:name) {
     result.name == candidate.details.name
   } else {
     result.name is none
   }
 
-  claim if terms.details.has(:born) {
+  claim if code.terms.details.has(:born) {
     result.born == candidate.details.born
   } else {
     result.born is none
   }
 
-  claim if terms.details.has(:number) {
+  claim if code.terms.details.has(:number) {
     result.number == candidate.details.number
   } else {
     result.number is none
@@ -43,16 +34,18 @@ pub fn of(
 
   claim every detail: Detail {
     result.corrected.has(detail)
-      == (terms.details.has(detail) and any i in first_correction..candidate.corrections.size {
-        Correction { was, now, .. } = candidate.corrections[i]
-        (detail is :name and was.name != now.name)
-          or (detail is :born and was.born != now.born)
-          or (detail is :number and was.number != now.number)
-      })
+      == (code.terms.details.has(detail)
+        and any i in code.first_correction..candidate.corrections.size {
+          Correction { was, now, .. } = candidate.corrections[i]
+          (detail is :name and was.name != now.name)
+            or (detail is :born and was.born != now.born)
+            or (detail is :number and was.number != now.number)
+        })
   }
 
-  history = candidate.gradings[first_grading..].map(grading => grading.marks)
-  corrections = candidate.corrections[first_correction..]
+  terms = code.terms
+  history = candidate.gradings[code.first_grading..].map(grading => grading.marks)
+  corrections = candidate.corrections[code.first_correction..]
   Statement {
     recipient: terms.recipient,
     name: if terms.details.has(:name) { candidate.details.name } else { none },
@@ -64,7 +57,7 @@ pub fn of(
     corrected: Detail.all.filter(detail => {
       terms.details.has(detail) and corrections.any(correction => changes(correction, detail))
     }),
-    made_on,
+    made_on: code.made_on(),
     last_day: terms.last_day,
   }
 }
