@@ -8,6 +8,7 @@ import ../share/office_time
 import ../share/question { Question }
 import ../share/terms { Recipient, Statement, Terms, recipient_key }
 import ./access
+import ./headings { Entry, Group }
 import ./notice
 import ./state { Candidate, Code, State }
 import ./statement
@@ -61,74 +62,53 @@ export query by_recipient(user: User, db: State, now: Now) -> List<RecipientCode
   }
 
   candidate = access.own_record(db, user) else return []
-  var groups = Map<Text, List<Code>>()
-  made = access.own_codes(db, user)
-  for done, code in made.reversed() {
-    invariant every _, kept in groups {
-      every listed in kept {
-        any own in made { identical(own, listed) }
-      }
-    }
-
-    invariant every id: Text {
-      groups.values().sum(kept => kept.count(it => state.code_id(it.text) == id))
-        == made.reversed()[..done].count(it => state.code_id(it.text) == id)
-    }
-
-    groups.get_or_insert(listed_key(db, user, code), []).push(code)
-  }
-
-  groups.values().map(theirs => listing(db, user, candidate, theirs, now))
+  headings.all(db, user).map(group => listing(db, candidate, group, now))
 }
 
-// `theirs` has one recipient's codes, newest first.
-fn listing(
-  db: State,
-  user: User,
-  candidate: Candidate,
-  theirs: [Code],
-  now: Moment,
-) -> RecipientCodes {
+fn listing(db: State, candidate: Candidate, group: Group, now: Moment) -> RecipientCodes {
   claim result.given_away == notice.given_away(active_questions(result.codes), candidate.marks())
-  claim every listed in result.codes { is_among(listed, theirs) }
+  claim every listed in result.codes { is_among(listed, group.entries.map(entry => entry.code)) }
   claim every id: Text {
-    result.codes.count(listed => listed.id == id)
-      == theirs.count(code => state.code_id(code.text) == id)
+    result.codes.count(listed => listed.id == id) == group.entries.count(entry => entry.id == id)
   }
 
-  new_name = new_name_among(db, user, theirs)
-  with_notice(theirs.map(code => shown(db, candidate, code, new_name, now)), candidate.marks())
-}
-
-// Codes are listed together if they have the same key.
-fn listed_key(db: State, user: User, code: Code) -> Text {
-  recipient_key(db.new_name_of(user.id, code) else code.terms.recipient)
-}
-
-// Gives the oldest first.
-fn listed_under(db: State, user: User, key: Str) -> List<Code> {
-  access.own_codes(db, user).filter(code => listed_key(db, user, code) == key)
-}
-
-// A rename gives all of a recipient's codes the same name, and later ones have none of their own.
-fn new_name_among(db: State, user: User, theirs: [Code]) -> Text? {
-  for code in theirs {
-    if db.new_name_of(user.id, code) is some(name) { return name }
-  }
-
-  none
-}
-
-fn with_notice(theirs: [OwnCode], current: Marks) -> RecipientCodes {
-  claim result.given_away == notice.given_away(active_questions(result.codes), current)
-  claim result.codes.size == theirs.size and every i in 0..theirs.size {
-    identical(result.codes[i].statement, theirs[i].statement) and result.codes[i].id == theirs[i].id
-  }
-
+  (theirs, current) = (shown(db, candidate, group, now), candidate.marks())
   active = active_questions(theirs)
   codes = theirs.map(code => with_withdrawal(code, active, current))
-  given_away = notice.given_away(active_questions(codes), current)
-  RecipientCodes { id: theirs[theirs.size - 1].id, name: theirs[0].recipient, codes, given_away }
+  RecipientCodes {
+    id: group.id() else panic("a listed recipient has a code"),
+    name: group.heading(),
+    given_away: notice.given_away(active_questions(codes), current),
+    codes,
+  }
+}
+
+// It's as `by_recipient` lists it, without the deductions for the recipient's other codes.
+export query one(user: User, db: State, now: Now, id: Text) -> OwnCode {
+  code = access.own_code(db, user, id) else fail no_such_code()
+  candidate = own_record(db, user)
+  theirs = shown(db, candidate, headings.under(db, user, headings.key_of(db, user, code)), now)
+  wanted = theirs.first_where(it => it.id == id) else panic("a code is under its own heading")
+  with_withdrawal(wanted, active_questions(theirs), candidate.marks())
+}
+
+fn shown(db: State, candidate: Candidate, group: Group, now: Moment) -> List<OwnCode> {
+  group.entries.map(entry => {
+    Entry { id, code } = entry
+    OwnCode {
+      id,
+      text: code_text.in_groups(code.text),
+      status: status_of(db.withdrawals.has(id), code.terms.has_expired(office_time.today(now))),
+      recipient: group.name_for(code),
+      statement: statement.of(candidate, code),
+    }
+  })
+}
+
+table status_of(is_withdrawn: Bool, has_expired: Bool) -> Status {
+  true  | _     => :withdrawn
+  false | true  => :expired
+  false | false => :active
 }
 
 // `active` has the questions of its recipient's active codes.
@@ -156,31 +136,6 @@ spec fn is_among(listed: OwnCode, made: [Code]) -> Bool {
     listed.statement.recipient == code.terms.recipient
       and listed.statement.question == code.terms.question
   }
-}
-
-export query one(user: User, db: State, now: Now, id: Text) -> OwnCode {
-  code = access.own_code(db, user, id) else fail no_such_code()
-  (candidate, theirs) = (own_record(db, user), listed_under(db, user, listed_key(db, user, code)))
-  new_name = new_name_among(db, user, theirs)
-  active = active_questions(theirs.map(other => shown(db, candidate, other, new_name, now)))
-  with_withdrawal(shown(db, candidate, code, new_name, now), active, candidate.marks())
-}
-
-fn shown(db: State, candidate: Candidate, code: Code, new_name: Text?, now: Moment) -> OwnCode {
-  id = state.code_id(code.text)
-  OwnCode {
-    id,
-    text: code_text.in_groups(code.text),
-    status: status_of(db.withdrawals.has(id), code.terms.has_expired(office_time.today(now))),
-    recipient: new_name else code.terms.recipient,
-    statement: statement.of(candidate, code),
-  }
-}
-
-table status_of(is_withdrawn: Bool, has_expired: Bool) -> Status {
-  true  | _     => :withdrawn
-  false | true  => :expired
-  false | false => :active
 }
 
 // `at_risk` has the marks that codes which this account can't see might help to give away.
@@ -329,8 +284,8 @@ export mutation rename(
       and access.own_code(old db, user, id) is some(chosen)
       and every other_id: Text {
         if access.own_code(old db, user, other_id) is some(other)
-            and (listed_key(old db, user, other) == listed_key(old db, user, chosen)
-              or listed_key(old db, user, other) == recipient_key(result)) {
+            and (headings.key_of(old db, user, other) == headings.key_of(old db, user, chosen)
+              or headings.key_of(old db, user, other) == recipient_key(result)) {
           db.saved_new_name(record_id, other_id) == result
         } else {
           identical(db.new_names.row(other_id), (old db).new_names.row(other_id))
@@ -341,37 +296,25 @@ export mutation rename(
   // The harm is a join that the candidate didn't agree to, since it can't be undone.
   claim if succeeds and joining is none and access.own_code(old db, user, id) is some(chosen) {
     every other in access.own_codes(old db, user) {
-      listed_key(old db, user, other) == listed_key(old db, user, chosen)
-        or listed_key(old db, user, other) != recipient_key(result)
+      headings.key_of(old db, user, other) == headings.key_of(old db, user, chosen)
+        or headings.key_of(old db, user, other) != recipient_key(result)
     }
   }
 
   code = access.own_code(db, user, id) else fail no_such_code()
-  old_key = listed_key(db, user, code)
-  theirs = listed_under(db, user, old_key)
-  heading = new_name_among(db, user, theirs) else theirs[theirs.size - 1].terms.recipient
-  name = Recipient.of(change.over(heading).trim())
+  old_key = headings.key_of(db, user, code)
+  theirs = headings.under(db, user, old_key)
+  name = Recipient.of(change.over(theirs.heading()).trim())
     else fail calls.invalid("Say who it's for, in up to 120 characters.")
 
   new_key = recipient_key(name)
-  others = if new_key == old_key { List<Code>() } else { listed_under(db, user, new_key) }
-  if joining != others.first().map(oldest => state.code_id(oldest.text)) {
+  namesake = if new_key == old_key { none } else { some(headings.under(db, user, new_key)) }
+  if joining != namesake?.id() {
     fail calls.invalid("Your other recipients have just changed. Check the name, and try again.")
   }
 
   owner = db.record_held_by(user.id) else fail no_marks()
-  renamed = db.code_ids_of(owner).filter(other_id => {
-    other = access.own_code(db, user, other_id) else return false
-    key = listed_key(db, user, other)
-    key == old_key or key == new_key
-  })
-
-  prove every other_id: Text {
-    renamed.has(other_id)
-      == (access.own_code(db, user, other_id) is some(other)
-        and (listed_key(db, user, other) == old_key or listed_key(db, user, other) == new_key))
-  }
-
+  renamed = (theirs.entries + (namesake?.entries else [])).map(entry => copy entry.id)
   db.put_new_name(owner, renamed, name)
   name
 }
