@@ -12,19 +12,12 @@ pub fn key_of(db: State, user: User, code: Code) -> Text {
 pub data Entry { id: Text, code: Code }
 
 // One recipient's codes, newest first. `new_name` is from their last rename, if they've had one.
-pub data Group { entries: List<Entry>, new_name: Text? }
+pub data Group { entries: List<Entry> = [], new_name: Text? = none }
 
 // A rename gives all of a recipient's codes the same name, and later ones have none of their own.
-fn group_of(db: State, user: User, take entries: List<Entry>) -> Group {
-  claim identical(result.entries, entries)
-
-  for entry in entries {
-    if db.new_name_of(user.id, entry.code) is some(name) {
-      return Group { new_name: name, entries }
-    }
-  }
-
-  Group { entries, new_name: none }
+fn Group.add(edit self, db: State, user: User, take entry: Entry) {
+  if @new_name is none { @new_name = db.new_name_of(user.id, entry.code) }
+  @entries.push(entry)
 }
 
 // Whom the candidate is told that one of these codes is for.
@@ -48,25 +41,25 @@ pub fn all(db: State, user: User) -> List<Group> {
       == access.own_codes(db, user).count(code => state.code_id(code.text) == id)
   }
 
-  var by_key = Map<Text, List<Entry>>()
+  var groups = Map<Text, Group>()
   made = access.own_codes(db, user)
   for done, code in made.reversed() {
-    invariant every _, kept in by_key {
-      every entry in kept {
+    invariant every _, group in groups {
+      every entry in group.entries {
         any own in made { identical(own, entry.code) }
       }
     }
 
     invariant every id: Text {
-      by_key.values().sum(kept => kept.count(entry => entry.id == id))
+      groups.values().sum(group => group.entries.count(entry => entry.id == id))
         == made.reversed()[..done].count(it => state.code_id(it.text) == id)
     }
 
-    by_key.get_or_insert(key_of(db, user, code), [])
-      .push(Entry { id: state.code_id(code.text), code })
+    edit group = groups.get_or_insert(key_of(db, user, code), Group {})
+    group.add(db, user, Entry { id: state.code_id(code.text), code })
   }
 
-  by_key.values().map(entries => group_of(db, user, entries))
+  groups.values()
 }
 
 // The group with this key, which may have no codes.
@@ -76,13 +69,19 @@ pub fn under(db: State, user: User, key: Str) -> Group {
       == (access.own_code(db, user, id) is some(code) and key_of(db, user, code) == key)
   }
 
-  record_id = db.record_held_by(user.id) else return group_of(db, user, [])
+  record_id = db.record_held_by(user.id) else return Group {}
   var entries = db.code_ids_of(record_id).filter_map(id => {
     code = try access.own_code(db, user, id)
     if key_of(db, user, code) == key { some(Entry { id, code }) } else { none }
   })
 
   entries.sort_by(entry => entry.code.made_at)
-  entries.reverse()
-  group_of(db, user, entries)
+  var group = Group {}
+  for done, entry in entries.reversed() {
+    invariant identical(group.entries, entries.reversed()[..done])
+
+    group.add(db, user, entry)
+  }
+
+  group
 }
