@@ -80,10 +80,10 @@ fn read_header(line: Int, headings: [Text]) -> List<Column> {
 }
 
 fn column_for(heading: Str) -> Column? {
-  plain = text_search.fold(sheet_text.unwrapped(heading))
+  plain = sheet_text.plain_heading(heading)
+  if sheet_text.is_number_heading(plain) { return :number }
   match plain {
     "name" | "ho va ten" | "ho ten" => :name
-    "number" | "so bao danh" | "sbd" => :number
     "born" | "ngay sinh" => :born
     "email" => :email
     "vat ly" => :mark(:physics)

@@ -15,7 +15,7 @@ pub fn write(results: Results) -> Text {
     })
 
   var file = csv.Writer.for_people(',', formats)
-  file.write_row(results.headings + ResultColumn.all.map(column => Text(column.heading)))
+  file.write_row(results.headings + result_columns.all_headings())
   for outcome in results.outcomes {
     found = ResultColumn.all.map(column => cell(column, outcome, results) else "")
     file.write_row(outcome.applicant.cells + found)
