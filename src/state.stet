@@ -1,6 +1,6 @@
-// What the server saves, and the rules that it follows. Rows are held in memory, and each change is
-// synced to a log on disk before the reply is sent.
-part earlier_codes
+// What the server saves. Rows are held in memory, and each change is synced to a log on disk before
+// the reply is sent. state_rules.stet has the rules that every change has to pass.
+part earlier_codes, state_rules
 
 import codec
 import email { Email }
@@ -180,13 +180,6 @@ pub fn State.code_ids_of(self, record_id: Str) -> List<Text> {
   @codes.all_with_key(it => it.owner, record_id).keys()
 }
 
-// The address on the record that this code is for.
-fn State.address_behind(self, id: Str) -> Email? {
-  owner = (try @codes.get(id)).owner
-  stored = try @candidates.get(owner)
-  (try stored.read(private_rows.read_as(owner))).details.email
-}
-
 pub fn State.withdraw(edit self, id: Str, now: Moment) {
   if not @withdrawals.has(id) { @withdrawals.insert(id, now) }
 }
@@ -257,184 +250,19 @@ pub State is saved_state.Stored {
   // This runs after every change, whichever mutation, job or sign-up made it. If a rule is broken,
   // nothing is saved.
   fn rules(before: State, after: State, edit tx: saved_state.Tx) {
-    State { names, addresses, candidates, codes, withdrawals, new_names } = after
-    is_officer = tx.role >= Role.officer.rank()
+    // A new table won't compile until it's listed here, which is the time to give it its rules.
+    State { names: _, addresses: _, candidates: _, codes: _, withdrawals: _, new_names: _ } = after
 
-    // The guard on warnings, below, shares its code with `make`. This doesn't.
+    // The guard on warnings, in `code_rules`, shares its code with `make`, and this doesn't. Keep
+    // it here: a `proved require` in this function is what passes its helpers' on to every route.
     if not tx.skips_proof {
       proved require warning_rule.is_kept(before, after, tx.now)
     }
 
-    only_own_name = names.all_changes(before.names, (member_id, _, _) => member_id == tx.user_id)
-    tx.guard_rule("only staff can set someone else's name", only_own_name or is_officer)
-
-    is_confirmed = addresses.all_changes(before.addresses, (user_id, _, address) => {
-      address == tx.members.get(user_id).map(member => member.name.lower_ascii())
-    })
-
-    tx.guard_rule("an account's address is the one that it signs in with", is_confirmed)
-
-    is_unchanged = candidates.all_changes(before.candidates, (_, _, _) => false)
-    kept_records = tx.keeps_rule("only an officer changes a record", is_officer or is_unchanged)
-    proved require kept_records
-
-    (held, holds) = (before.record_held_by(tx.user_id), after.record_held_by(tx.user_id))
-    is_anothers =
-      candidates.all_changes(before.candidates, (id, _, _) => held != id and holds != id)
-
-    kept_apart = tx.keeps_rule("nobody changes their own record", is_anothers)
-    proved require kept_apart
-
-    only_grows = candidates.all_changes(before.candidates, (id, old_row, new_row) => {
-      earlier = (old_row else return true).read(private_rows.read_as(id)) else return true
-      later = (new_row else return false).read(private_rows.read_as(id)) else return false
-      later.gradings.size >= earlier.gradings.size
-        and later.gradings[..earlier.gradings.size] == earlier.gradings
-    })
-
-    kept_history = tx.keeps_rule("earlier marks are never erased", only_grows)
-    proved require kept_history
-
-    are_signed = candidates.all_changes(before.candidates, (id, old_row, new_row) => {
-      later = (new_row else return true).read(private_rows.read_as(id)) else return false
-      first_new = old_row?.read(private_rows.read_as(id))?.gradings.size else 0
-      later.gradings.size <= first_new
-        or later.gradings[first_new..].all(
-          grading => grading.officer_id == tx.user_id and grading.at == tx.now
-        )
-    })
-
-    kept_signatures = tx.keeps_rule("a grading says who made it and when", are_signed)
-    proved require kept_signatures
-
-    are_traced = candidates.all_changes(before.candidates, (id, old_row, new_row) => {
-      later = (new_row else return true).read(private_rows.read_as(id)) else return false
-      earlier = old_row?.read(private_rows.read_as(id)) else return later.corrections.is_empty()
-      (was, now) = (earlier.details, later.details)
-      if was == now { return later.corrections == earlier.corrections }
-      later.corrections
-        == earlier.corrections + [Correction { was, now, at: tx.now, officer_id: tx.user_id }]
-    })
-
-    kept_traces = tx.keeps_rule("each change of details leaves one lasting entry", are_traced)
-    proved require kept_traces
-
-    // An earlier release took any date in the past, and a record may keep the one that it has.
-    are_plausible = candidates.all_changes(before.candidates, (id, old_row, new_row) => {
-      born = new_row?.read(private_rows.read_as(id))?.details.born else return true
-      born.year >= 1900 or old_row?.read(private_rows.read_as(id))?.details.born == born
-    })
-
-    kept_births = tx.keeps_rule("no record is given a date of birth before 1900", are_plausible)
-    proved require kept_births
-
-    is_own = codes.all_changes(before.codes, (_, _, new_row) => {
-      stored = new_row else return false
-      held == stored.owner
-        and stored.read(private_rows.read_as(stored.owner))?.maker_id == tx.user_id
-    })
-
-    kept_makers = tx.keeps_rule("only its candidate makes a code", is_own)
-    proved require kept_makers
-
-    kept_codes = tx.keeps_rule("a code never changes", codes.all_old_rows(before.codes, _ => false))
-    proved require kept_codes
-
-    starts_now = codes.all_changes(before.codes, (_, _, new_row) => {
-      stored = new_row else return true
-      reader = private_rows.read_as(stored.owner)
-      code = stored.read(reader) else return false
-      record = candidates.get(stored.owner) else return false
-      candidate = record.read(reader) else return false
-      code.made_at == tx.now
-        and code.first_grading == candidate.gradings.size - 1
-        and code.first_correction == candidate.corrections.size
-    })
-
-    kept_starts = tx.keeps_rule("a new code starts from the current marks and details", starts_now)
-    proved require kept_starts
-
-    is_findable = codes.all_changes(before.codes, (id, _, new_row) => {
-      stored = new_row else return true
-      stored.read(private_rows.read_as(stored.owner)) is some(code) and code_id(code.text) == id
-    })
-
-    kept_ids = tx.keeps_rule("a code is saved where its text leads", is_findable)
-    proved require kept_ids
-
-    was_warned = codes.all_changes(before.codes, (_, _, new_row) => {
-      stored = new_row else return true
-      reader = private_rows.read_as(stored.owner)
-      code = stored.read(reader) else return false
-      record = candidates.get(stored.owner) else return false
-      candidate = record.read(reader) else return false
-      made = before.code_ids_of(stored.owner).filter_map(id => {
-        if not before.is_code_of(tx.user_id, id) { return none }
-        other = try before.codes.get(id)
-        some(copy (try other.read(reader)))
-      })
-
-      before.exposures(tx.user_id, candidate, made, code.terms, tx.now)
-          .all(it => code.accepted.has(it.subject))
-        and before.marks_at_risk(tx.user_id, candidate, code.terms).all(it => code.accepted.has(it))
-    })
-
-    tx.guard_rule("no code gives a mark away without a warning", was_warned)
-
-    may_withdraw =
-      withdrawals.all_changes(before.withdrawals, (id, _, _) => before.is_code_of(tx.user_id, id))
-    kept_withdrawers =
-      tx.keeps_rule("no candidate withdraws another's code", is_officer or may_withdraw)
-    proved require kept_withdrawers
-
-    are_readdressed = withdrawals.all_changes(before.withdrawals, (id, _, _) => {
-      before.address_behind(id) != after.address_behind(id)
-    })
-
-    kept_working = tx.keeps_rule(
-      "no edit of a record but a new address withdraws a code",
-      is_unchanged or are_readdressed,
-    )
-    proved require kept_working
-
-    // A proof can't tell that an account is disabled, so this is only guarded.
-    are_disabled = withdrawals.all_changes(before.withdrawals, (id, _, _) => {
-      after.address_behind(id) is some(address)
-        and tx.members.by_name("{address}")?.disabled == true
-    })
-
-    tx.guard_rule(
-      "an officer withdraws a code only by a new address or by disabling its holder",
-      may_withdraw or are_readdressed or are_disabled,
-    )
-
-    leaves_none_working = candidates.all_changes(before.candidates, (id, old_row, new_row) => {
-      earlier = (old_row else return true).read(private_rows.read_as(id)) else return true
-      later = (new_row else return true).read(private_rows.read_as(id)) else return true
-      later.details.email == earlier.details.email
-        or after.code_ids_of(id).all(code => withdrawals.has(code))
-    })
-
-    kept_handovers = tx.keeps_rule("a new address withdraws a record's codes", leaves_none_working)
-    proved require kept_handovers
-
-    is_final = withdrawals.all_old_rows(before.withdrawals, _ => false)
-    kept_withdrawals = tx.keeps_rule("a withdrawn code never works again", is_final)
-    proved require kept_withdrawals
-
-    may_rename = new_names.all_changes(before.new_names, (id, _, new_row) => {
-      before.is_code_of(tx.user_id, id) and new_row?.owner == held
-    })
-
-    kept_renamers = tx.keeps_rule("only a code's maker renames its recipient", may_rename)
-    proved require kept_renamers
-
-    is_harmless = new_names.all_changes(before.new_names, (_, _, _) => false)
-      or (is_unchanged
-        and codes.all_changes(before.codes, (_, _, _) => false)
-        and withdrawals.all_changes(before.withdrawals, (_, _, _) => false))
-
-    kept_answers = tx.keeps_rule("a rename changes no record, code or withdrawal", is_harmless)
-    proved require kept_answers
+    account_rules(before, after, edit tx)
+    record_rules(before, after, edit tx)
+    code_rules(before, after, edit tx)
+    withdrawal_rules(before, after, edit tx)
+    rename_rules(before, after, edit tx)
   }
 }
