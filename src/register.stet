@@ -4,6 +4,7 @@ import fields
 import extra/data_table { Query, ServerPage }
 import server/backend { Staff, Tx }
 import server/private_rows { Private }
+import server/store
 import ../share/details { Details }
 import ../share/marks { Marks, Sheet, SubjectMark }
 import ../share/office_time
@@ -23,18 +24,37 @@ pub data Listed {
 pub Listed is fields.Fields
 
 export query list(officer: Staff, db: State, query: Query) -> ServerPage<Listed> {
-  order = query.order("number")
-  var walk = db.candidates.all_by(it => it.by_number)
-  if order.field == "name" { walk = db.candidates.all_by(it => it.by_name) }
-  if order.is_descending { walk = walk.reversed() }
+  (ids, total) = if query.order("number").field == "name" {
+    find_page(db.candidates.all_by(it => it.by_name), query, place => take place.searched)
+  } else {
+    find_page(db.candidates.all_by(it => it.by_number), query, place => take place.searched)
+  }
 
-  // The whole register wouldn't fit in a request's memory, so this holds one page at a time. If it
-  // ends before the one that's wanted, that leaves the last.
+  rows = ids.map(id => {
+    candidate = access.record_for_office(db, officer, id)
+    Listed(id, candidate.details, candidate.marks(), candidate.gradings.size - 1)
+  })
+
+  ServerPage { rows, total, query }
+}
+
+type Walk<Place: store.SavedKey> =
+  store.Iter<Text, Private<Candidate>, store.InMemory, store.ByIndex<Place>>
+
+// Gives the ids on the page that's wanted, and how many records match. The whole register wouldn't
+// fit in a request's memory, so this holds one page at a time. If it ends before the one that's
+// wanted, that leaves the last.
+fn find_page<Place: store.SavedKey>(
+  take ascending: Walk<Place>,
+  query: Query,
+  searched_in: fn(take Place) -> Text,
+) -> (List<Text>, Int) {
+  walk = if query.order("number").is_descending { ascending.reversed() } else { ascending }
   (words, start, size) = (query.search_words(), query.offset(), query.limit())
   var ids = List<Text>(), total = 0
   for row in take walk {
     if not words.is_empty() {
-      (_, _, _, searched) = row.walk_key()
+      searched = searched_in(row.walk_key())
       if not words.all(word => searched.contains(word)) { continue }
     }
 
@@ -46,12 +66,7 @@ export query list(officer: Staff, db: State, query: Query) -> ServerPage<Listed>
     total += 1
   }
 
-  rows = ids.map(id => {
-    candidate = access.record_for_office(db, officer, id)
-    Listed(id, candidate.details, candidate.marks(), candidate.gradings.size - 1)
-  })
-
-  ServerPage { rows, total, query }
+  (ids, total)
 }
 
 pub fn Listed.new(id: Str, details: Details, current: Marks, regrades: Int = 0) -> Listed {

@@ -44,15 +44,19 @@ pub data Candidate {
 
 pub fn Candidate.marks(self) -> Marks { @gradings[@gradings.size - 1].marks }
 
-// A record's place in one of the register's orders: its given name and whole name, or blanks, and
-// its number. Last is the text that a search looks in, so that it needn't read any record.
-type Place = (Text, Text, Text, Text)
+// A record's place in each of the register's orders, which go by these fields in turn. `searched`
+// is the text that a search looks in, so that it needn't read any record.
+pub data NumberPlace { number: Text, searched: Text }
+pub data NamePlace { given_name: Text, whole_name: Text, number: Text, searched: Text }
+
+pub NumberPlace is Ordered
+pub NamePlace is Ordered
 
 pub data CandidateIndexes {
   number: store.Index<Text>,
   email: store.Index<Text>,
-  by_number: store.Index<Place>,
-  by_name: store.Index<Place>,
+  by_number: store.Index<NumberPlace>,
+  by_name: store.Index<NamePlace>,
 }
 
 pub CandidateIndexes is store.Indexes<Text, Private<Candidate>> {
@@ -61,9 +65,9 @@ pub CandidateIndexes is store.Indexes<Text, Private<Candidate>> {
     @number.add_unique(details.number)
     @email.add_unique("{details.email}")
     searched = text_search.fold("{details.name} {details.number} {details.email}")
-    (given, whole) = name_order(details.name)
-    @by_number.add(("", "", details.number, searched))
-    @by_name.add((given, whole, details.number, searched))
+    (given_name, whole_name) = name_order(details.name)
+    @by_number.add(NumberPlace { number: details.number, searched })
+    @by_name.add(NamePlace { given_name, whole_name, number: details.number, searched })
   }
 }
 
