@@ -38,19 +38,19 @@ pub fn read_mark(typed: Str) -> Mark? { Mark.of(try read_points(typed)) }
 pub type TypedMark = Text
   where it.is_blank() or read_mark(it) is not none, "Enter 0 to 10, with at most two decimals."
 
-pub data SheetLine { key subject: Subject, typed: TypedMark }
-pub type Sheet = List<SheetLine>
+pub data TypedLine { key subject: Subject, typed: TypedMark }
+pub type TypedMarks = List<TypedLine>
 
-pub fn to_sheet(marks: Marks) -> Sheet {
-  Subject.all.map(subject => SheetLine {
+pub fn to_typed(marks: Marks) -> TypedMarks {
+  Subject.all.map(subject => TypedLine {
     subject,
     typed: marks.get(subject).map(mark => "{mark}") else "",
   })
 }
 
-pub fn from_sheet(sheet: [SheetLine]) -> Marks {
+pub fn from_typed(lines: [TypedLine]) -> Marks {
   var marks: Marks = Map()
-  for line in sheet {
+  for line in lines {
     if read_mark(line.typed) is some(mark) { marks[line.subject] = mark }
   }
 

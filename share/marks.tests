@@ -9,7 +9,7 @@ pub fn marks_of(written: Str) -> Marks {
   marks
 }
 
-pub fn sheet_of(written: Str) -> Sheet { to_sheet(marks_of(written)) }
+pub fn typed_marks_of(written: Str) -> TypedMarks { to_typed(marks_of(written)) }
 
 test "a mark is read with a point or a comma" {
   expect read_mark(each("8.25", "8,25", " 8,250 ")) == 8.25
@@ -21,13 +21,13 @@ test "what isn't a mark is refused, and never rounded" {
 }
 
 test "a blank line is no mark, and a zero is one" {
-  sheet: Sheet = [
-    SheetLine { subject: :math, typed: "0" },
-    SheetLine { subject: :physics, typed: " " },
+  typed: TypedMarks = [
+    TypedLine { subject: :math, typed: "0" },
+    TypedLine { subject: :physics, typed: " " },
   ]
-  expect listed(from_sheet(sheet)) == [SubjectMark { subject: :math, mark: 0 }]
+  expect listed(from_typed(typed)) == [SubjectMark { subject: :math, mark: 0 }]
 }
 
-test "marks come back from a sheet as they were" (marks: Marks) {
-  expect from_sheet(to_sheet(marks)) == marks
+test "marks come back from their typed form as they were" (marks: Marks) {
+  expect from_typed(to_typed(marks)) == marks
 }

@@ -6,7 +6,7 @@ import test_tabs { BrowserTab, css }
 import time
 import server/scenarios { TestClient, anonymous }
 import ../share/details { Details }
-import ../share/marks { Sheet, Subject, marks_of, sheet_of }
+import ../share/marks { TypedMarks, Subject, marks_of, typed_marks_of }
 import ../share/question { Question }
 import ../share/samples { usual_marks }
 import ../share/terms { Statement, Terms }
@@ -26,7 +26,7 @@ pub fn Cast.new() -> Cast {
   Cast { office, an: joined("an"), record }
 }
 
-pub fn Cast.regrading(self, written: Str) -> ExportCall<Sheet> {
+pub fn Cast.regrading(self, written: Str) -> ExportCall<TypedMarks> {
   regrading(@office, @record, written)
 }
 
@@ -36,7 +36,7 @@ pub fn Cast.remove_mark(self, subject: Subject) {
   current = copy @office.send(Server.register.record(@record)).marks
   var fewer = copy current
   _ = fewer.swap_remove(subject)
-  removal = Edit.of(marks.to_sheet(current), marks.to_sheet(fewer))
+  removal = Edit.of(marks.to_typed(current), marks.to_typed(fewer))
   _ = @office.send(Server.register.regrade(@record, removal, "Entered by mistake"))
 }
 
@@ -63,15 +63,18 @@ pub fn details_of(name: Str, number: Str) -> Details {
 }
 
 pub fn adding(name: Str, number: Str, written: Str = usual_marks) -> ExportCall<Text> {
-  Server.register.add(NewRecord { details: details_of(name, number), sheet: sheet_of(written) })
+  Server.register.add(NewRecord {
+    details: details_of(name, number),
+    sheet: typed_marks_of(written),
+  })
 }
 
 // The call that changes the written marks, and leaves the rest as they are now.
-pub fn regrading(office: TestClient, id: Str, written: Str) -> ExportCall<Sheet> {
+pub fn regrading(office: TestClient, id: Str, written: Str) -> ExportCall<TypedMarks> {
   current = copy office.send(Server.register.record(id)).marks
   var changed = copy current
   for subject, mark in marks_of(written) { changed[subject] = mark }
-  Server.register.regrade(id, Edit.of(marks.to_sheet(current), marks.to_sheet(changed)), "Appeal")
+  Server.register.regrade(id, Edit.of(marks.to_typed(current), marks.to_typed(changed)), "Appeal")
 }
 
 // ## Codes

@@ -3,7 +3,7 @@ import test_tabs { BrowserTab, css }
 import time
 import server/scenarios { TestClient, anonymous, becomes_true, kill, start, wait }
 import ../share/details { Details }
-import ../share/marks { sheet_of }
+import ../share/marks { typed_marks_of }
 import ../share/question { Question, at_least, marks_in, sciences, total_in }
 import ../share/samples { usual_marks }
 import ../share/terms { Detail }
@@ -425,7 +425,7 @@ test "an open form follows a regrade that removes a chosen subject" with scenari
   play(() => {
     cast = Cast()
     tab = begin_code(cast.an, "Viettel", "A total")
-    removal = Edit.of(sheet_of(usual_marks), sheet_of("math 8.4 physics 7"))
+    removal = Edit.of(typed_marks_of(usual_marks), typed_marks_of("math 8.4 physics 7"))
     _ = cast.office.send(Server.register.regrade(cast.record, removal, "Entered by mistake"))
     wait(5s)
     expect tab.texts(css(".answer p")) == ["15.40 out of 20", "Mathematics + Physics"]
@@ -495,7 +495,7 @@ test "nothing that anyone can type runs off a candidate's or a recipient's phone
   set_time_limit(5m)
   play(() => {
     (cast, recipient, officer) = (Cast(), "W".repeat(120), invited("w".repeat(60), :officer).0)
-    change = Edit.of(sheet_of(usual_marks), sheet_of("math 9 physics 7"))
+    change = Edit.of(typed_marks_of(usual_marks), typed_marks_of("math 9 physics 7"))
     _ = officer.send(Server.register.regrade(cast.record, change, "W".repeat(300)))
     for name in ["w".repeat(64), "an"] { Cast { ..cast, office: officer }.hand_to(name) }
     code = share(cast.an, Terms {

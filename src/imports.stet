@@ -3,16 +3,19 @@ import calls
 import server/backend { Now, Staff, Tx }
 import ../share/details { Details }
 import ./access
-import ./register { Listed }
+import ./register { RecordSummary }
 import ./spreadsheet { Problem, Reading }
 import ./state { State }
 
 // Each row's id is its line.
-pub data ImportPreview { rows: List<Listed>, problems: List<Problem> }
+pub data ImportPreview { rows: List<RecordSummary>, problems: List<Problem> }
 
 export query preview(officer: Staff, db: State, now: Now, text: Text) -> ImportPreview {
   Reading { rows, problems } = checked(db, officer, now, text)
-  ImportPreview { rows: rows.map(row => Listed("{row.line}", row.details, row.marks)), problems }
+  ImportPreview {
+    rows: rows.map(row => RecordSummary("{row.line}", row.details, row.marks)),
+    problems,
+  }
 }
 
 // Saves every row or none, and returns how many there were. It only adds, so that a mark can't be

@@ -6,13 +6,14 @@ import server/backend { Staff, Tx }
 import server/private_rows { Private }
 import server/store
 import ../share/details { Details }
-import ../share/marks { Marks, Sheet, SubjectMark }
+import ../share/marks { Marks, TypedMarks, SubjectMark }
 import ../share/office_time
 import ./access
 import ./history { Transcript }
 import ./state { Candidate, Correction, Grading, Reason, State }
 
-pub data Listed {
+// A row of the register, or of an import's preview.
+pub data RecordSummary {
   id: Text,
   name: Text,
   number: Text,
@@ -21,9 +22,9 @@ pub data Listed {
   regrades: Int,
 }
 
-pub Listed is fields.Fields
+pub RecordSummary is fields.Fields
 
-export query list(officer: Staff, db: State, query: Query) -> ServerPage<Listed> {
+export query list(officer: Staff, db: State, query: Query) -> ServerPage<RecordSummary> {
   (ids, total) = if query.order("number").field == "name" {
     find_page(db.candidates.all_by(it => it.by_name), query, place => take place.searched)
   } else {
@@ -32,7 +33,7 @@ export query list(officer: Staff, db: State, query: Query) -> ServerPage<Listed>
 
   rows = ids.map(id => {
     candidate = access.record_for_office(db, officer, id)
-    Listed(id, candidate.details, candidate.marks(), candidate.gradings.size - 1)
+    RecordSummary(id, candidate.details, candidate.marks(), candidate.gradings.size - 1)
   })
 
   ServerPage { rows, total, query }
@@ -69,9 +70,14 @@ fn find_page<Place: store.SavedKey>(
   (ids, total)
 }
 
-pub fn Listed.new(id: Str, details: Details, current: Marks, regrades: Int = 0) -> Listed {
+pub fn RecordSummary.new(
+  id: Str,
+  details: Details,
+  current: Marks,
+  regrades: Int = 0,
+) -> RecordSummary {
   Details { name, number, email, .. } = details
-  Listed { id, name, number, email: "{email}", marks: marks.listed(current), regrades }
+  RecordSummary { id, name, number, email: "{email}", marks: marks.listed(current), regrades }
 }
 
 export query count(_officer: Staff, db: State) -> Int { db.candidates.size() }
@@ -80,11 +86,12 @@ export query record(officer: Staff, db: State, id: Text) -> Transcript {
   history.transcript(db, access.record_for_office(db, officer, id))
 }
 
-pub data NewRecord { details: Details, sheet: Sheet }
+// The marks are sent as `sheet`, here and in `regrade`, so that existing callers keep working.
+pub data NewRecord { details: Details, sheet: TypedMarks }
 
 // Returns the new record's id.
 export mutation add(_officer: Staff, edit db: State, edit tx: Tx, new: NewRecord) -> Text {
-  enter(edit db, edit tx, new.details, marks.from_sheet(new.sheet))
+  enter(edit db, edit tx, new.details, marks.from_typed(new.sheet))
 }
 
 pub fn enter(edit db: State, edit tx: Tx, details: Details, first_marks: Marks) -> Text {
@@ -96,21 +103,21 @@ pub fn enter(edit db: State, edit tx: Tx, details: Details, first_marks: Marks) 
   id
 }
 
-// All the changes on the sheet are one regrade, so no code sees some of them without the rest.
+// All the changed marks are one regrade, so no code sees some of them without the rest.
 export mutation regrade(
   officer: Staff,
   edit db: State,
   edit tx: Tx,
   id: Text,
-  sheet: Edit<Sheet>,
+  sheet: Edit<TypedMarks>,
   reason: Reason,
-) -> Sheet {
+) -> TypedMarks {
   candidate = access.record_for_office(db, officer, id)
-  new_marks = marks.from_sheet(sheet.over(marks.to_sheet(candidate.marks())))
+  new_marks = marks.from_typed(sheet.over(marks.to_typed(candidate.marks())))
   if new_marks == candidate.marks() { fail calls.invalid("You haven't changed any mark.") }
   gradings = candidate.gradings + [new_grading(tx, new_marks, reason)]
   save(edit db, tx, id, Candidate { ..candidate, gradings })
-  marks.to_sheet(new_marks)
+  marks.to_typed(new_marks)
 }
 
 fn new_grading(tx: Tx, new_marks: Marks, reason: Reason) -> Grading {

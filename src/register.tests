@@ -5,7 +5,7 @@ import tasks
 import test_tabs { BrowserTab, css }
 import time
 import server/scenarios { TestClient, anonymous, wait }
-import ../share/marks { marks_of, sheet_of }
+import ../share/marks { marks_of, typed_marks_of }
 import ./account { joined, signed_in }
 import ./cast { adding, details_of, regrading }
 import ./imports
@@ -75,7 +75,7 @@ test "a number or an address can't be used twice, and nobody is born tomorrow" w
     unborn = Details { ..details_of("Chi", "01000003"), born: time.Date.of(2027, 3, 2) else never }
     expect office.send(Server.register.add(NewRecord {
       details: unborn,
-      sheet: sheet_of("math 5"),
+      sheet: typed_marks_of("math 5"),
     })) fails e and e.message == "A date of birth has to be in the past."
   })
 }
@@ -87,7 +87,7 @@ test "the server refuses a date of birth before 1900, whatever a form lets by" w
     refusal = "A date of birth can't be before 1900."
     expect office.send(Server.register.add(NewRecord {
       details,
-      sheet: sheet_of("math 5"),
+      sheet: typed_marks_of("math 5"),
     })) fails e and e.message == refusal
 
     id = office.send(adding("An", "01000001"))
@@ -159,7 +159,7 @@ test "the register agrees with a plain list, as names and numbers are corrected"
       (number, email) = ((draw.below(9) * 100 + step).zero_pad(8), "c{step}@example.com")
       details = Details { ..details_of(typed, number), email: Email.read(email) else never }
       id = if plain.is_empty() or draw.below(4) > 0 {
-        office.send(Server.register.add(NewRecord { details, sheet: sheet_of("math 5") }))
+        office.send(Server.register.add(NewRecord { details, sheet: typed_marks_of("math 5") }))
       } else {
         corrected = plain.remove(draw.below(plain.size)).id
         was = copy office.send(Server.register.record(corrected)).details

@@ -7,7 +7,7 @@ import time
 import server/scenarios { anonymous, becomes_true, checkpoint, stored_rows, wait }
 import ../share/code_text
 import ../share/details { Details }
-import ../share/marks { sheet_of }
+import ../share/marks { typed_marks_of }
 import ../share/question { at_least, marks_in, sciences, total_in }
 import ../share/samples { usual_marks }
 import ../share/terms { Detail, Recipient, Terms }
@@ -176,7 +176,7 @@ test "a code gives no answer once one of its marks is removed" with scenarios, t
   play(() => {
     cast = Cast()
     code = share(cast.an, terms_for(at_least(5, sciences)))
-    removal = Edit.of(sheet_of(usual_marks), sheet_of("math 8.4 physics 7.85"))
+    removal = Edit.of(typed_marks_of(usual_marks), typed_marks_of("math 8.4 physics 7.85"))
     _ = cast.office.send(Server.register.regrade(cast.record, removal, "Entered by mistake"))
     tab = open_link(code)
     expect tab.has_text(css(".answer"), "There's no answer") and tab.is_visible(flag)

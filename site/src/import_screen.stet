@@ -4,7 +4,7 @@ import extra/data_table
 import widgets/toasts
 import ../../share/marks { Subject }
 import ../../src/imports
-import ../../src/register { Listed }
+import ../../src/register { RecordSummary }
 import ../../src/spreadsheet { Problem }
 import ./layout { Layout }
 import ./previewed { Previewed }
@@ -81,7 +81,7 @@ view Problems(problems: List<Problem>) {
   </div>
 }
 
-view NewRows(rows: List<Listed>) {
+view NewRows(rows: List<RecordSummary>) {
   live columns = [
     data_table.column("name", "Name"),
     data_table.column("number", "Number"),

@@ -11,12 +11,12 @@ import ./verdicts { Outcome, Results, Verdict }
 import ./wording
 
 // What the table filters by. `position` finds the rest in the results.
-data Listed { position: Int, verdict: Verdict, has_changed: Bool }
-Listed is fields.Fields
+data TableRow { position: Int, verdict: Verdict, has_changed: Bool }
+TableRow is fields.Fields
 
 pub view ListResults(results: Results, is_edited: Bool) {
   var only_changed = false
-  live rows = List.filled_by(results.outcomes.size, position => Listed {
+  live rows = List.filled_by(results.outcomes.size, position => TableRow {
     position,
     verdict: results.outcomes[position].judgment.verdict,
     has_changed: results.outcomes[position].was() is not none,

@@ -3,12 +3,12 @@ import editing { Draft }
 import router
 import widgets/toasts
 import ../../share/details { Details }
-import ../../share/marks { Marks, Sheet, Subject }
+import ../../share/marks { Marks, TypedMarks, Subject }
 import ../../src/register { NewRecord }
 import ./layout { Field }
 
 pub view NewRecordForm() {
-  var draft = Draft<NewRecord>.blank().preset((edit new) => new.sheet.set(marks.to_sheet(Map())))
+  var draft = Draft<NewRecord>.blank().preset((edit new) => new.sheet.set(marks.to_typed(Map())))
 
   <form
     class="card broad"
@@ -21,7 +21,7 @@ pub view NewRecordForm() {
   >
     <DetailsFields details={edit @draft.details}/>
     <h2>"Marks"</h2>
-    <SheetFields sheet={edit @draft.sheet}/>
+    <MarkFields lines={edit @draft.sheet}/>
     <footer>
       <button type="button" on.click={router.push("/candidates")}>"Cancel"</button>
       <button class="primary">"Save the record"</button>
@@ -30,7 +30,7 @@ pub view NewRecordForm() {
 }
 
 pub view RegradeForm(id: Text, current: Marks, on.close) {
-  var draft = Draft.of(marks.to_sheet(current))
+  var draft = Draft.of(marks.to_typed(current))
 
   <form
     edits={edit @draft}
@@ -41,7 +41,7 @@ pub view RegradeForm(id: Text, current: Marks, on.close) {
       on.close()
     }
   >
-    <SheetFields sheet={edit @draft}/>
+    <MarkFields lines={edit @draft}/>
     <Field label="Reason, which the candidate will see" name="reason" autocomplete="off"/>
     <footer>
       <button type="button" on.click={on.close()}>"Cancel"</button>
@@ -86,14 +86,14 @@ view DetailsFields(edit details: Draft<Details>) {
   </div>
 }
 
-// A sheet from `marks.to_sheet` has a line for each subject, in order.
-view SheetFields(edit sheet: Draft<Sheet>) {
+// `marks.to_typed` gives a line for each subject, in order.
+view MarkFields(edit lines: Draft<TypedMarks>) {
   <p class="muted">"Type 8.25 or 8,25. Leave a subject blank if they didn't sit it."</p>
   <div class="fields short">
-    for i, subject in Subject.all if i < @sheet.size key i {
+    for i, subject in Subject.all if i < @lines.size key i {
       <Field
         label={subject.title}
-        value={edit @sheet[i].typed}
+        value={edit @lines[i].typed}
         inputmode="decimal"
         autocomplete="off"
       />

@@ -2,7 +2,7 @@
 import icons { Icon }
 import extra/data_table { Query }
 import ../../share/marks { SubjectMark }
-import ../../src/register { Listed }
+import ../../src/register { RecordSummary }
 import ./layout { Layout }
 
 view RegisterScreen(
@@ -62,7 +62,7 @@ view RegisterScreen(
   <data_table.Footer table={@table}/>
 }
 
-view RegisterCell(entry: Listed, field: Str) {
+view RegisterCell(entry: RecordSummary, field: Str) {
   match field {
     "name" => <div>
       <a class="row-link" href="/candidates/{entry.id}">{entry.name}</a>

@@ -64,7 +64,7 @@ view AnswerBody(question: Question, answer: Answer) {
       <p class="muted">{wording.sum_of(question.subjects)}</p>
     </div>
     :reaches(is_reached) => if question.extent is :threshold(least) {
-      <Verdict is_reached={is_reached} least={least}/>
+      <ThresholdAnswer is_reached={is_reached} least={least}/>
       <p class="muted">{wording.sum_of(question.subjects)}</p>
     }
     :incomplete => <p>
@@ -73,7 +73,7 @@ view AnswerBody(question: Question, answer: Answer) {
   }
 }
 
-view Verdict(is_reached: Bool, least: Points) {
+view ThresholdAnswer(is_reached: Bool, least: Points) {
   if is_reached {
     <p class="verdict success"><Icon name={icons.circle_check}/>"Reaches {least}"</p>
   } else {
