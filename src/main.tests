@@ -1,4 +1,4 @@
-// Scenes run the real main on a simulated network, disk and clock. items.tests has examples.
+// Scenes run the real main on a simulated network, disk and clock. cast.tests has their helpers.
 import server/scenarios
 import ./account { joined }  // so that stet eval has it
 
@@ -13,7 +13,6 @@ pub fn play_with_memory(memory: Size, scene: fn()) {
   }, settings: scene_settings(), scene)
 }
 
-// Put any settings that the server needs here, as in "LIMIT=5".
 fn scene_settings() -> List<Text> {
   [
     "ADMIN_EMAIL=admin@example.com",

@@ -12,22 +12,9 @@ view RegisterScreen(
   edit page: Int = 1,
   edit page_size: Int = 25,
 ) at "/candidates" in Layout {
-  live found = await Server.register.list(Query {
-    search: @search,
-    filter: @filter,
-    sort: @sort,
-    page: @page,
-    page_size: @page_size,
-  })
-
-  live query = Query {
-    search: @search,
-    filter: @filter,
-    sort: @sort,
-    page: @page,
-    page_size: @page_size,
-  }
-
+  // An awaited query can use only the screen's parameters, so it can't be passed `@query`.
+  live found = await Server.register.list(query_of(@search, @filter, @sort, @page, @page_size))
+  live query = query_of(@search, @filter, @sort, @page, @page_size)
   live columns = [
     data_table.column("name", "Name"),
     data_table.column("number", "Number"),
@@ -60,6 +47,11 @@ view RegisterScreen(
     view cell(entry, field) { <RegisterCell entry={entry} field={field}/> }
   </data_table.Table>
   <data_table.Footer table={@table}/>
+}
+
+// The opposite of `Query.parts`.
+fn query_of(search: Text, filter: Text, sort: Text, page: Int, page_size: Int) -> Query {
+  Query { search, filter, sort, page, page_size }
 }
 
 view RegisterCell(entry: RecordSummary, field: Str) {
