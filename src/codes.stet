@@ -11,7 +11,7 @@ import ../share/office_time
 import ../share/question { Question }
 import ../share/terms { Recipient, Statement, Terms, recipient_key }
 import ./access
-import ./headings { Entry, Group }
+import ./headings { Entry, RecipientGroup }
 import ./notice
 import ./state { Candidate, Code, State }
 import ./statement

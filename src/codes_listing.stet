@@ -48,7 +48,7 @@ export query by_recipient(user: User, db: State, now: Now) -> List<RecipientCode
   headings.all(db, user).map(group => listing(db, candidate, group, now))
 }
 
-fn listing(db: State, candidate: Candidate, group: Group, now: Moment) -> RecipientCodes {
+fn listing(db: State, candidate: Candidate, group: RecipientGroup, now: Moment) -> RecipientCodes {
   claim result.given_away == notice.given_away(active_questions(result.codes), candidate.marks())
   claim every listed in result.codes { is_among(listed, group.entries.map(entry => entry.code)) }
   claim every id: Text {
@@ -75,7 +75,7 @@ export query one(user: User, db: State, now: Now, id: Text) -> OwnCode {
   with_withdrawal(wanted, active_questions(theirs), candidate.marks())
 }
 
-fn shown(db: State, candidate: Candidate, group: Group, now: Moment) -> List<OwnCode> {
+fn shown(db: State, candidate: Candidate, group: RecipientGroup, now: Moment) -> List<OwnCode> {
   group.entries.map(entry => {
     Entry { id, code } = entry
     OwnCode {

@@ -12,24 +12,24 @@ pub fn key_of(db: State, user: User, code: Code) -> Text {
 pub data Entry { id: Text, code: Code }
 
 // One recipient's codes, newest first. `new_name` is from their last rename, if they've had one.
-pub data Group { entries: List<Entry> = [], new_name: Text? = none }
+pub data RecipientGroup { entries: List<Entry> = [], new_name: Text? = none }
 
 // A rename gives all of a recipient's codes the same name, and later ones have none of their own.
-fn Group.add(edit self, db: State, user: User, take entry: Entry) {
+fn RecipientGroup.add(edit self, db: State, user: User, take entry: Entry) {
   if @new_name is none { @new_name = db.new_name_of(user.id, entry.code) }
   @entries.push(entry)
 }
 
 // Whom the candidate is told that one of these codes is for.
-pub fn Group.name_for(self, code: Code) -> Text { @new_name else code.terms.recipient }
+pub fn RecipientGroup.name_for(self, code: Code) -> Text { @new_name else code.terms.recipient }
 
-pub fn Group.heading(self) -> Text { @name_for(@entries[0].code) }
+pub fn RecipientGroup.heading(self) -> Text { @name_for(@entries[0].code) }
 
 // That's its oldest code's, so a group with no codes has none.
-pub fn Group.id(self) -> Text? { @entries.last()?.id }
+pub fn RecipientGroup.id(self) -> Text? { @entries.last()?.id }
 
 // The recipient with the newest code is first.
-pub fn all(db: State, user: User) -> List<Group> {
+pub fn all(db: State, user: User) -> List<RecipientGroup> {
   claim every group in result {
     every entry in group.entries {
       any own in access.own_codes(db, user) { identical(own, entry.code) }
@@ -41,7 +41,7 @@ pub fn all(db: State, user: User) -> List<Group> {
       == access.own_codes(db, user).count(code => state.code_id(code.text) == id)
   }
 
-  var groups = Map<Text, Group>()
+  var groups = Map<Text, RecipientGroup>()
   made = access.own_codes(db, user)
   for done, code in made.reversed() {
     invariant every _, group in groups {
@@ -55,7 +55,7 @@ pub fn all(db: State, user: User) -> List<Group> {
         == made.reversed()[..done].count(it => state.code_id(it.text) == id)
     }
 
-    edit group = groups.get_or_insert(key_of(db, user, code), Group {})
+    edit group = groups.get_or_insert(key_of(db, user, code), RecipientGroup {})
     group.add(db, user, Entry { id: state.code_id(code.text), code })
   }
 
@@ -63,20 +63,20 @@ pub fn all(db: State, user: User) -> List<Group> {
 }
 
 // The group with this key, which may have no codes.
-pub fn under(db: State, user: User, key: Str) -> Group {
+pub fn under(db: State, user: User, key: Str) -> RecipientGroup {
   claim every id: Text {
     (any entry in result.entries { entry.id == id })
       == (access.own_code(db, user, id) is some(code) and key_of(db, user, code) == key)
   }
 
-  record_id = db.record_held_by(user.id) else return Group {}
+  record_id = db.record_held_by(user.id) else return RecipientGroup {}
   var entries = db.code_ids_of(record_id).filter_map(id => {
     code = try access.own_code(db, user, id)
     if key_of(db, user, code) == key { some(Entry { id, code }) } else { none }
   })
 
   entries.sort_by(entry => entry.code.made_at)
-  var group = Group {}
+  var group = RecipientGroup {}
   for done, entry in entries.reversed() {
     invariant identical(group.entries, entries.reversed()[..done])
 
