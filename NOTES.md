@@ -64,15 +64,13 @@ Codes:
 - My codes marks each active code's corrected details. That flag is separate from the regrade's, and either or both may show.
 - Wherever a code is entered, text that has `/check#`, in any case, counts as all that follows the first of those. The link is never opened, and the site that it names doesn't matter.
 - A code may have a last day, and works until that ends in Vietnam (UTC+7).
-- An account can make 200 codes for its record.
 - While a preview is catching up with its form, it's dimmed, and the code can't be made or the rows imported.
 
 The warning and the notice:
 - Recipients have no accounts, so "the same recipient" goes by the name that the candidate types, ignoring case, accents, spaces and punctuation. "HUST" and "Bách khoa Hà Nội" count as two, until a rename joins them, so the form offers the names that My codes has now.
 - The warning never forbids sharing. It also covers marks that follow from any mix of totals, thresholds that are exactly reached or missed by a hundredth, and the ends of the scale. It leaves out a subject whose mark an active code shows that recipient today.
-- The warning counts the answers that codes gave before a regrade, so it may name a mark that has since been changed or removed. It also treats every earlier answer as if it were up to date, so after a regrade it may warn when it needn't.
+- The warning counts the answers that codes gave before a regrade, so it may name a mark that has since been changed or removed. It also treats every earlier answer as if it were up to date.
 - An earlier holder's codes count too, but naming a mark would reveal them. So once a new address has taken a record from an account, each total, and each choice of marks that leaves a subject out, gets a general warning to accept, whether or not there are such codes. That includes a candidate who has only moved to a new address.
-- The first release didn't save who made a code. Once such a code is withdrawn, it's shown to nobody, and its record gets that general warning.
 - The withdrawal's dialog names any mark that withdrawing would add to the notice, and never stands in the way.
 
 Renaming a recipient:
@@ -83,8 +81,8 @@ Renaming a recipient:
 Reading a sheet, for an import or a list:
 - In a heading, any run of spaces and line breaks counts as one space.
 - A sheet is refused if a quotation mark leaves it unclear where a row ends.
-- An import adds up to 2,000 candidates, all or none, and never changes a record. It reads 04/05/2008 as the 4th of May, and takes "Vật lý" and "Địa lý" as it does "Vật lí" and "Địa lí".
-- A list has up to 2,000 rows, not counting blank ones. It needs the heading Code (or Mã), and may have Number (or SBD, or Số báo danh) and Bonus (or Điểm ưu tiên), in any case and with or without accents. Any other column is the college's own, so the results say which ones were read, and that no bonus was added if there's no Bonus column.
+- An import only adds candidates, and never changes a record. It reads 04/05/2008 as the 4th of May, and takes "Vật lý" and "Địa lý" as it does "Vật lí" and "Địa lí".
+- A list needs the heading Code (or Mã), and may have Number (or SBD, or Số báo danh) and Bonus (or Điểm ưu tiên), in any case and with or without accents. Any other column is the college's own, so the results say which ones were read, and that no bonus was added if there's no Bonus column.
 
 Checking a list:
 - A bonus is written like a mark, so it's from 0 to 10, and a blank one is 0. A Number is blank, or has eight digits, or seven if it has lost its leading zero.
